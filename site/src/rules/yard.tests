@@ -1,8 +1,9 @@
 import ./cars { Stop, train_for }
+import ./helpers { tracks_of }
 import ./tracks { Length }
 
 fn yard_with(lengths: [Length], stops: [Stop]) -> Yard {
-  var yard = Yard(List.filled_by(siding_count, id => Track { length: lengths.get(id) else 0 }))
+  var yard = Yard(tracks_of(lengths))
   expect yard.receive(train_for(stops))
   yard
 }

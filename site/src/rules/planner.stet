@@ -1,0 +1,98 @@
+// Plans the passes that put a train in order.
+//
+// With long sidings, the stretches can simply be dealt out in turn, and no plan is shorter. With
+// short ones the best plan is hard to find, so the planner drafts several and keeps the shortest.
+import random
+import ./cars { Car, in_delivery_order }
+import ./cutting { Block, Weights, cut_blocks }
+import ./passes { Pass, after_pass, sorts }
+import ./stretches { find_stretches }
+import ./tracks { Track, siding_count }
+
+const most_drafts = 24
+
+// These put the stretches first, and the crowding last. So the most jumbled block is always cut
+// somewhere, and a draft always comes to an end.
+const strict = Weights { stretches: 10_000.0, length: 100.0, crowding: 1.0 }
+
+// Why a jumbled train can't be sorted. One siding gives a train back just as it was.
+pub type Shortage = too_few_sidings | too_little_room(missing: Int)
+
+pub fn shortage(train: [Car], tracks: [Track]) -> Shortage? {
+  room = tracks.sum(track => Int(track.room()))
+  if open_count(tracks) < 2 { return :too_few_sidings }
+  if room < train.size { return :too_little_room(train.size - room) }
+  none
+}
+
+fn open_count(tracks: [Track]) -> Int { tracks.count(track => track.room() > 0) }
+
+pub fn plan_passes(train: [Car], tracks: [Track]) -> List<Pass>? {
+  require tracks.size == siding_count
+  claim if in_delivery_order(train) { result is some(plan) and plan.is_empty() }
+  claim if result is some(plan) { sorts(plan, train, tracks) }
+  claim (result is none) == (not in_delivery_order(train) and shortage(train, tracks) is not none)
+
+  is_sorted = in_delivery_order(train)
+  if not is_sorted and shortage(train, tracks) is not none { return none }
+  plan: List<Pass> = if is_sorted { [] } else { shortest_draft(train, tracks) }
+  if not sorts(plan, train, tracks) { panic("the planner drafted a plan that doesn't work") }
+  plan
+}
+
+// A pass divides the number of stretches by the number of sidings, at best.
+fn fewest_passes(stretch_count: Int, sidings: Int) -> Int {
+  if stretch_count <= 1 { 0 } else { 1 + fewest_passes(stretch_count.ceil_div(sidings), sidings) }
+}
+
+fn shortest_draft(train: [Car], tracks: [Track]) -> List<Pass> {
+  stretches = find_stretches(train)
+  var stretch_of = List<Int>(), ranks = List<Size>.filled(train.size, 0)
+  for number, stretch in stretches {
+    for place in stretch {
+      ranks[place] = stretch_of.size
+      stretch_of.push(number)
+    }
+  }
+
+  var best = draft(stretch_of, tracks, strict, train.size) else panic("a strict draft always ends")
+  var rng = random.new(1)
+  for _ in 1..most_drafts {
+    if best.size == fewest_passes(stretches.size, open_count(tracks)) { break }
+    weights = Weights {
+      stretches: 1.0,
+      length: rng.float() * 2.0,
+      crowding: rng.float().powi(2) * 6.0,
+    }
+
+    if draft(stretch_of, tracks, weights, best.size - 1) is some(shorter) { best = shorter }
+  }
+
+  by_place(best, ranks)
+}
+
+// Passes that give the siding for each rank, or none if it takes more than `most_passes`.
+fn draft(stretch_of: [Int], tracks: [Track], weights: Weights, most_passes: Int) -> List<Pass>? {
+  var plan = List<Pass>(), blocks: List<Block> = [Block { from: 0, to: stretch_of.size }]
+  while blocks.any(block => block.stretch_count(stretch_of) > 1) {
+    if plan.size == most_passes { return none }
+    (sidings, pieces) = cut_blocks(blocks, stretch_of, tracks, weights)
+    plan.insert(0, sidings)
+    blocks = pieces
+  }
+
+  plan
+}
+
+// Lists each pass in the order that the cars will come to the hump. `ranks` is in the train's
+// order.
+fn by_place(by_rank: [Pass], take ranks: List<Size>) -> List<Pass> {
+  var plan = List<Pass>()
+  for sidings in by_rank {
+    pass = ranks.map(rank => sidings[rank])
+    ranks = after_pass(ranks, pass)
+    plan.push(pass)
+  }
+
+  plan
+}
