@@ -30,10 +30,12 @@ pub fn fits(pass: [SidingId], tracks: [Track]) -> Bool {
   true
 }
 
-// Whether these passes leave the train in order, without overfilling a siding on the way.
+// Whether these passes leave the train in order, without overfilling a siding on the way, or going
+// on once it's sorted.
 pub fn sorts(plan: [Pass], train: [Car], tracks: [Track]) -> Bool {
   pass = plan.first() else return in_delivery_order(train)
   pass.size == train.size
+    and not in_delivery_order(train)
     and fits(pass, tracks)
     and sorts(plan[1..], after_pass(train, pass), tracks)
 }

@@ -68,7 +68,7 @@ fn shortest_draft(train: [Car], tracks: [Track]) -> List<Pass> {
     if draft(stretch_of, tracks, weights, best.size - 1) is some(shorter) { best = shorter }
   }
 
-  by_place(best, ranks)
+  by_place(best, train, ranks)
 }
 
 // Passes that give the siding for each rank, or none if it takes more than `most_passes`.
@@ -84,13 +84,14 @@ fn draft(stretch_of: [Int], tracks: [Track], weights: Weights, most_passes: Int)
   plan
 }
 
-// Lists each pass in the order that the cars will come to the hump. `ranks` is in the train's
-// order.
-fn by_place(by_rank: [Pass], take ranks: List<Size>) -> List<Pass> {
+// Lists each pass in the order that the cars will come to the hump. A draft ranks even the cars for
+// one stop, so the train may be in delivery order before the draft is over.
+fn by_place(by_rank: [Pass], take train: List<Car>, take ranks: List<Size>) -> List<Pass> {
   var plan = List<Pass>()
   for sidings in by_rank {
+    if in_delivery_order(train) { break }
     pass = ranks.map(rank => sidings[rank])
-    ranks = after_pass(ranks, pass)
+    (train, ranks) = (after_pass(train, pass), after_pass(ranks, pass))
     plan.push(pass)
   }
 

@@ -41,6 +41,10 @@ test "a siding for one car sorts a train one car at a time" {
   expect passes_to_sort(backward(20), tracks_of([19, 1])) == 19
 }
 
+test "a plan ends as soon as the train is in order" {
+  expect passes_to_sort([1, 1, 1, 1, 1, 1, 2, 1, 1, 1, 1, 1], tracks_of([6, 6])) == 1
+}
+
 test "there's no plan without two open sidings and room for the train" {
   train = train_for([3, 2, 1])
   var tracks = tracks_of([9, 9])

@@ -1,0 +1,96 @@
+import ./cars { Stop, train_for }
+import ./helpers { tracks_of }
+import ./tracks { Length }
+
+fn dispatcher_with(lengths: [Length], stops: [Stop]) -> Dispatcher {
+  var dispatcher = Dispatcher(tracks_of(lengths))
+  dispatcher.receive(train_for(stops))
+  dispatcher
+}
+
+// Carries out one order, unless it's to wait or to depart.
+fn Dispatcher.work(edit self) -> Bool {
+  match @order() {
+    :hump => _ = @hump()
+    :collect(siding) => @collect(siding)
+    :depart | :wait => return false
+  }
+
+  true
+}
+
+fn Dispatcher.finish(edit self) -> List<Stop> {
+  while @work() {}
+  @depart().map(car => car.stop)
+}
+
+test "a train goes through the passes that were foretold" {
+  var dispatcher = dispatcher_with([4, 4], [8, 7, 6, 5, 4, 3, 2, 1])
+  expect dispatcher.outlook() == [4, 2, 1]
+  expect dispatcher.finish() == [1, 2, 3, 4, 5, 6, 7, 8]
+  expect dispatcher.passes_begun == 3
+}
+
+test "a sorted train departs without a pass" {
+  dispatcher = dispatcher_with([4, 4], [1, 5, 5, 6])
+  expect dispatcher.order() == :depart and dispatcher.passes_begun == 0
+}
+
+test "a train waits for room, and goes on once it has some" {
+  var dispatcher = dispatcher_with([2, 1], [4, 3, 2, 1])
+  expect dispatcher.order() == :wait
+  dispatcher.set_track(1, Track { length: 2 })
+  expect dispatcher.finish() == [1, 2, 3, 4]
+}
+
+test "a waiting train that's sorted by hand departs" {
+  var dispatcher = dispatcher_with([], [3, 1, 2])
+  dispatcher.move_cars([(0, 2)])
+  expect dispatcher.order() == :depart
+}
+
+test "a siding that's closed during a pass stays open until its cars are collected" {
+  var dispatcher = dispatcher_with([6, 6], [3, 1, 4, 2])
+  expect dispatcher.hump() == 1
+  dispatcher.set_track(1, Track { length: 1, is_open: false })
+  expect dispatcher.yard.sidings[1].track == Track { length: 2, is_open: true }
+  expect dispatcher.finish() == [1, 2, 3, 4]
+  expect dispatcher.yard.sidings[1].track == Track { length: 1, is_open: false }
+}
+
+test "a car that's moved during a pass keeps its siding" {
+  var dispatcher = dispatcher_with([2, 2], [3, 1, 4, 2])
+  _ = dispatcher.hump()
+  dispatcher.move_cars([(0, 1)])
+  expect dispatcher.forecast().map(car => car.stop) == [1, 2, 3, 4]
+  expect dispatcher.outlook().is_empty()
+}
+
+test "a new plan that sorts the train early isn't carried on with" {
+  var dispatcher = dispatcher_with([4, 5, 4], [1, 1, 1, 1, 1, 2, 1, 1, 1, 1, 1, 1])
+  _ = dispatcher.hump()
+  dispatcher.set_track(2, Track { length: 0 })
+  for siding in 0..2 { dispatcher.set_track(siding, Track { length: 6 }) }
+  expect dispatcher.finish().last() == 2
+}
+
+type Event = work(u8) | lay(SidingId, Track) | move(u8, u8)
+
+test "whatever a person does meanwhile, the train leaves in order" (
+  stops: [Stop; 12],
+  events: List<Event>,
+) {
+  var dispatcher = dispatcher_with([4, 5, 4], stops)
+  for event in events {
+    size = dispatcher.yard.lead.size
+    match event {
+      :work(times) => for _ in 0..times % 16 { _ = dispatcher.work() }
+      :lay(siding, track) => dispatcher.set_track(siding, track)
+      :move(from, to) => if size > 0 { dispatcher.move_cars([(Int(from) % size, Int(to) % size)]) }
+    }
+  }
+
+  for siding in 0..2 { dispatcher.set_track(siding, Track { length: 6 }) }
+  expect dispatcher.finish() == stops.sorted()
+  expect dispatcher.yard.sidings.map(siding => siding.track) == dispatcher.wanted
+}
