@@ -1,0 +1,53 @@
+import shading { Vec2, vec2 }
+import test_tabs { BrowserTab, TestColor, css, open_blank_tab, open_tab, wait }
+
+with test_tabs
+
+const yard = "#yard"
+
+// The GPU is drawn in software, so the page only draws when a test looks at it.
+fn open_world() -> BrowserTab {
+  tab = open_blank_tab()
+  tab.add_gpu()
+  tab.resize(960, 600)
+  tab.set_frame_rate(10)
+  tab.set_gpu_drawing(false)
+  tab.visit("/")
+  wait(300ms)
+  tab
+}
+
+fn look(tab: BrowserTab) {
+  tab.set_gpu_drawing(true)
+  wait(200ms)
+  tab.set_gpu_drawing(false)
+}
+
+// Where a point of the world is on the yard's canvas.
+fn on_screen(tab: BrowserTab, at: Vec2) -> (F64, F64) {
+  box = tab.bounding_box(css(yard))
+  scale = min(box.width / 47.2, box.height / 18.1)
+  (box.width / 2 + (F64(at.x) - 23.6) * scale, box.height / 2 + (F64(at.y) - 5.85) * scale)
+}
+
+fn color_of(tab: BrowserTab, at: Vec2) -> TestColor {
+  (x, y) = on_screen(tab, at)
+  tab.color_at(css(yard), x, y)
+}
+
+fn is_green(color: TestColor) -> Bool { color.g > color.r + 5 and color.g > color.b + 15 }
+
+test "the main line crosses a meadow, with a stream below it" {
+  set_time_limit(3m)
+  tab = open_world()
+  look(tab)
+  expect is_green(color_of(tab, vec2(2, -1))) and not is_green(color_of(tab, vec2(2, 0)))
+  water = color_of(tab, vec2(3, 13.6))
+  expect water.b > water.r + 40
+}
+
+test "a browser without WebGPU is told so" {
+  tab = open_tab("/")
+  wait(1s)
+  expect tab.is_visible("This page needs WebGPU.")
+}
