@@ -1,0 +1,207 @@
+// The railway in motion. The dispatcher says what happens next, and this takes the time to do it.
+import shading { sqrt }
+import ../rules/cars { Car }
+import ../rules/dispatcher { Dispatcher }
+import ../rules/timetable { Timetable }
+import ../rules/tracks { SidingId, Track }
+import ./map { Pose, Route }
+import ./mover { Mover }
+import ./spur { Spur }
+
+pub const engine_length: F32 = 2.6
+
+const humping_speed: F32 = 3
+const running_speed: F32 = 17
+const engine_power: F32 = 13
+
+// A train stands this long before each pass, and before it leaves.
+pub const standing_seconds: F32 = 3.5
+
+// Trains come from, and go to, places that are well out of sight.
+const entrance: F32 = 45
+const exit: F32 = -110
+
+pub type Phase = arriving | standing(seconds: F32) | pushing | fetching(SidingId) | hauling
+
+// An engine's place is that of the coupling behind it, which stays put as cars come and go.
+pub data Departure { name: Text, cars: List<Car>, passes: Int, engine: Mover }
+
+pub type Railway {
+  pub readonly dispatcher: Dispatcher,
+  pub readonly spurs: List<Spur>,
+  pub readonly train_name: Text = "",
+  pub readonly engine: Mover = Mover { along: entrance },
+  pub readonly route: Route = :main_line,
+  pub readonly phase: Phase = :arriving,
+  pub readonly departure: Departure? = none,
+  pub timetable: Timetable,
+}
+
+pub fn Railway.new(tracks: [Track], take timetable: Timetable) -> Railway {
+  spurs = List.filled_by(tracks.size, id => Spur(id, tracks[id].length))
+  var railway = Railway { dispatcher: Dispatcher(tracks), spurs, timetable }
+  railway.call_next_train()
+  railway
+}
+
+// ## Where things are
+
+// How far along its route the middle of a car is, if it's at this place in a train of this size.
+pub fn car_along(engine: Mover, place: Int, size: Int) -> F32 {
+  engine.along + F32(size - place) - 0.5
+}
+
+pub fn engine_pose(route: Route, engine: Mover) -> Pose {
+  route.vehicle_pose(engine.along - engine_length / 2, engine_length)
+}
+
+fn Railway.train_length(self) -> F32 { F32(@dispatcher.yard.lead.size) }
+
+fn Railway.tail(self) -> F32 { @engine.along + @train_length() }
+
+// A siding can't be altered while the engine is working in it.
+pub fn Railway.is_working_in(self, siding: SidingId) -> Bool {
+  @route == :siding(siding) and (@phase is :fetching(_) or @tail() > map.first_switch)
+}
+
+// ## A person's changes
+
+pub fn Railway.set_track(edit self, siding: SidingId, track: Track) {
+  @dispatcher.set_track(siding, track)
+}
+
+// Tracks are laid and lifted even while the trains are paused.
+pub fn Railway.lay_tracks(edit self, seconds: F32) {
+  for id, siding in @dispatcher.yard.sidings {
+    if not @is_working_in(id) { @spurs[id].lay(siding.track.length, seconds) }
+  }
+}
+
+// ## Running the trains
+
+pub fn Railway.run(edit self, seconds: F32) {
+  for edit spur in @spurs { spur.roll(seconds) }
+  if edit @departure is some(leaving) and leaving.engine.drive_to(exit, running_speed, 6, seconds) {
+    @departure = none
+  }
+
+  match @phase {
+    :arriving => @draw_up(seconds)
+    :standing(so_far) => @stand(so_far + seconds)
+    :pushing => @push(seconds)
+    :fetching(siding) => @fetch(siding, seconds)
+    :hauling => @haul(seconds)
+  }
+}
+
+fn Railway.call_next_train(edit self) {
+  train = @timetable.next(@dispatcher.wanted.sum(track => Int(track.room())))
+  @dispatcher.receive(train.cars)
+  (@train_name, @route, @phase) = (train.name, :main_line, :arriving)
+  @engine = Mover { along: entrance, speed: -running_speed }
+}
+
+// Drives until the train's tail is at this place.
+fn Railway.bring_tail_to(edit self, along: F32, seconds: F32) -> Bool {
+  @engine.drive_to(along - @train_length(), running_speed, engine_power, seconds)
+}
+
+// Stops the train on the lead, just clear of the junction.
+fn Railway.draw_up(edit self, seconds: F32) {
+  if @bring_tail_to(-0.8, seconds) { @phase = :standing(0) }
+}
+
+fn Railway.stand(edit self, seconds: F32) {
+  @phase = :standing(min(seconds, standing_seconds))
+  if seconds < standing_seconds { return }
+  match @dispatcher.order() {
+    :hump => (@phase, @route) = (:pushing, :siding(0))
+    :depart => @depart()
+    :wait | :collect(_) => {}
+  }
+}
+
+fn Railway.depart(edit self) {
+  cars = @dispatcher.depart()
+  @departure = Departure {
+    name: @train_name,
+    cars,
+    passes: @dispatcher.passes_begun,
+    engine: @engine,
+  }
+
+  @call_next_train()
+}
+
+fn Railway.push(edit self, seconds: F32) {
+  match @dispatcher.order() {
+    :hump => @push_toward_crest(seconds)
+    :collect(siding) => {
+      _ = @engine.drive_to(map.crest + 0.3, humping_speed, engine_power, seconds)
+      if @spurs.all(spur => spur.is_clear_of_switches()) { @begin_fetching(siding) }
+    }
+
+    // A person has made the pass needless or impossible, before its first car went over.
+    :depart | :wait => @phase = :hauling
+  }
+}
+
+// The engine slows to a walk as the tail nears the crest, where each car is let go.
+fn Railway.push_toward_crest(edit self, seconds: F32) {
+  run_up = max(map.crest - @tail(), 0)
+  limit = sqrt(humping_speed * humping_speed + engine_power * run_up)
+  _ = @engine.drive_to(map.crest + 1, limit, engine_power, seconds)
+  middle = @tail() - 0.5
+  if middle >= map.crest {
+    @spurs[@dispatcher.hump()].receive(Mover { along: middle, speed: @engine.speed })
+  }
+}
+
+fn Railway.begin_fetching(edit self, siding: SidingId) {
+  (@phase, @route) = (:fetching(siding), :siding(siding))
+}
+
+fn Railway.fetch(edit self, siding: SidingId, seconds: F32) {
+  if @bring_tail_to(@spurs[siding].open_end(), seconds) and @spurs[siding].is_at_rest() {
+    @dispatcher.collect(siding)
+    @spurs[siding].clear()
+    @phase = :hauling
+  }
+}
+
+// With more cars to collect, the train only backs out as far as the switch that leads to them.
+fn Railway.haul(edit self, seconds: F32) {
+  if @dispatcher.order() is :collect(next) and @route is :siding(current) {
+    if @bring_tail_to(map.parting(current, next) - 0.2, seconds) { @begin_fetching(next) }
+  } else {
+    @draw_up(seconds)
+  }
+}
+
+// ## Every car in sight
+
+pub data PlacedCar { car: Car, pose: Pose }
+
+pub fn Railway.cars_on_lead(self) -> List<PlacedCar> {
+  coupled(@dispatcher.yard.lead, @route, @engine)
+}
+
+pub fn Railway.cars_in(self, siding: SidingId) -> List<PlacedCar> {
+  (cars, movers) = (@dispatcher.yard.sidings[siding].cars, @spurs[siding].cars)
+  List.filled_by(cars.size, place => PlacedCar {
+    car: cars[place],
+    pose: Route.siding(siding).vehicle_pose(movers[place].along),
+  })
+}
+
+pub fn Railway.cars_leaving(self) -> List<PlacedCar> {
+  leaving = @departure else return []
+  coupled(leaving.cars, :main_line, leaving.engine)
+}
+
+fn coupled(cars: [Car], route: Route, engine: Mover) -> List<PlacedCar> {
+  List.filled_by(cars.size, place => PlacedCar {
+    car: cars[place],
+    pose: route.vehicle_pose(car_along(engine, place, cars.size)),
+  })
+}

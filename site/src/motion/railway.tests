@@ -1,0 +1,95 @@
+import ../rules/cars { in_delivery_order }
+import ../rules/helpers { tracks_of }
+import ../rules/timetable { Service }
+import ../rules/tracks { Length, siding_count }
+
+const tick: F32 = 1.0 / 30
+
+fn railway_with(lengths: [Length], service: Service) -> Railway {
+  var timetable = Timetable(1)
+  timetable.request = service
+  Railway(tracks_of(lengths), timetable)
+}
+
+// The cars of the train that's being worked, in the order of their ids.
+fn Railway.own_cars(self) -> List<PlacedCar> {
+  var placed = @cars_on_lead()
+  for siding in 0..siding_count { placed.append(@cars_in(siding)) }
+  placed.sorted_by(it => it.car.id)
+}
+
+// Takes one step, and checks that it would look right: no car jumps, runs into another vehicle, or
+// is past a buffer stop.
+fn Railway.checked_step(edit self) {
+  (name, before) = (copy @train_name, @own_cars())
+  @lay_tracks(tick)
+  @run(tick)
+  after = @own_cars()
+  if name == @train_name {
+    for id, placed in after { expect (placed.pose.at - before[id].pose.at).length() < 1.7 }
+  }
+
+  engine = engine_pose(@route, @engine)
+  places = (after + @cars_leaving()).map(it => it.pose.at)
+    + [engine.offset(0.8, 0), engine.offset(-0.8, 0)]
+  for later, at in places {
+    expect places[..later].all(other => (other - at).length() > 0.85)
+  }
+
+  for spur in @spurs {
+    expect spur.cars.all(car => car.along + 0.5 <= spur.end + 0.001)
+  }
+
+  if @route is :siding(siding) { expect @tail() <= @spurs[siding].end + 0.001 }
+}
+
+fn Railway.run_until_departure(edit self) -> Departure {
+  name = copy @train_name
+  for _ in 0..30_000 {
+    @checked_step()
+    if @departure is some(leaving) and leaving.name == name { return leaving }
+  }
+
+  panic("the train never left")
+}
+
+test "one train after another is sorted, with no collision" {
+  set_time_limit(2m)
+  var railway = railway_with([10, 0, 9, 0, 0, 9, 0, 8], :jumbled)
+  for _ in 0..2 {
+    arrived = copy railway.dispatcher.yard.manifest
+    left = railway.run_until_departure()
+    expect in_delivery_order(left.cars) and left.cars.sorted_by(car => car.id) == arrived
+    expect left.passes >= 2
+  }
+}
+
+test "a sorted train stays on the main line" {
+  var railway = railway_with([20, 20], :sorted)
+  while railway.departure is none {
+    expect railway.route == :main_line
+    railway.checked_step()
+  }
+
+  expect railway.departure?.passes == 0
+}
+
+test "a train backs off the hump if the sidings are closed as it approaches" {
+  var railway = railway_with([6, 6], :jumbled)
+  while railway.tail() < 8 or railway.phase != :pushing { railway.checked_step() }
+  railway.set_track(0, Track { length: 6, is_open: false })
+  for _ in 0..300 { railway.checked_step() }
+  expect railway.phase is :standing(_) and railway.dispatcher.passes_begun == 0
+}
+
+test "tracks can be changed at any moment" (changes: [(u8, SidingId, Track); 10]) {
+  set_time_limit(2m)
+  var railway = railway_with([3, 3, 0, 0, 3, 3], :jumbled)
+  for (ticks, siding, track) in changes {
+    for _ in 0..ticks { railway.checked_step() }
+    railway.set_track(siding, track)
+  }
+
+  for siding in 0..siding_count { railway.set_track(siding, Track { length: 5 }) }
+  expect in_delivery_order(railway.run_until_departure().cars)
+}
