@@ -4,9 +4,8 @@ import gpu
 import graphics
 import shading { vec2 }
 import ./drawing/scene { Scene }
-import ./motion/map
 import ./page/camera
-import ./rules/tracks { siding_count }
+import ./page/play
 
 var yard_canvas: HTMLCanvasElement? = none
 var has_gpu: Bool? = none
@@ -24,20 +23,19 @@ task find_gpu {
   }
 }
 
-task play {
+task animate {
   run while @has_gpu == true and @yard_canvas is some(canvas)
 
-  var scene = Scene()
-  ends = List.filled_by(siding_count, siding => map.mouth(siding) + 12)
+  var scene = Scene(), last_frame = await Window.next_frame()
   loop {
     now = await Window.next_frame()
+
+    // A hidden tab gets no frames, so the gap is limited.
+    play.advance(F32(min(now - last_frame, 250.0) / 1000))
+    last_frame = now
     graphics.resize_to_display(canvas)
-    scene.draw(
-      canvas,
-      camera.fitted(vec2(F32(canvas.width), F32(canvas.height))),
-      ends,
-      F32(now / 1000),
-    )
+    shown = camera.fitted(vec2(F32(canvas.width), F32(canvas.height)))
+    scene.draw(canvas, shown, play.railway, play.time)
   }
 }
 

@@ -1,5 +1,6 @@
 import shading { Vec2, vec2 }
 import test_tabs { BrowserTab, TestColor, css, open_blank_tab, open_tab, wait }
+import ./motion/map
 
 with test_tabs
 
@@ -50,4 +51,20 @@ test "a browser without WebGPU is told so" {
   tab = open_tab("/")
   wait(1s)
   expect tab.is_visible("This page needs WebGPU.")
+}
+
+fn is_vivid(color: TestColor) -> Bool {
+  max(color.r, max(color.g, color.b)) - min(color.r, min(color.g, color.b)) > 90
+}
+
+test "cars stand against the buffer stop of an open siding, and none is in the closed one" {
+  set_time_limit(3m)
+  tab = open_world()
+  wait(8s)
+  look(tab)
+  for (siding, length) in [(2, 11), (3, 16), (4, 13), (5, 9)] {
+    expect is_vivid(color_of(tab, map.siding_place(siding, F32(length) - 0.5) + vec2(0, 0.22)))
+  }
+
+  expect not is_vivid(color_of(tab, map.siding_place(1, 13.5) + vec2(0, 0.22)))
 }

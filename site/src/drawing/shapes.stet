@@ -1,12 +1,13 @@
 // Nearly everything in the yard is built from rounded boxes, which one shader draws.
 import gpu
-import graphics { Blend, Fragment, RenderPass }
-import shading { Quad, Rgb, Rgba, Vec2, noise, sign, vec2 }
+import graphics { Fragment, RenderPass, Texture }
+import shading { Quad, Rgb, Rgba, Vec2, noise, sign, smoothstep, vec2 }
 import ../motion/map { Pose }
+import ./font
 import ./sky { Sky }
 
 // How a shape's top catches the light. A gable and a barrel run along its heading.
-pub type Surface = flat | gable | barrel | dome | gravel | leaves
+pub type Surface = flat | gable | barrel | dome | gravel | leaves | glyph(u8)
 
 pub data Shape {
   pose: Pose,
@@ -46,13 +47,33 @@ pub fn Shape.shadow(self, height: F32, sky: Sky) -> Shape {
   }
 }
 
+// One of the font's glyphs, whose ink is this high.
+pub fn glyph(index: Int, at: Vec2, height: F32, color: Rgb) -> Shape {
+  Shape { pose: upright(at), size: font.cell * (height / 6), color, surface: :glyph(u8(index)) }
+}
+
+pub fn number(value: Int, at: Vec2, height: F32, color: Rgb) -> List<Shape> {
+  digits = "{value}"
+  List.filled_by(digits.size, place => {
+    across = (F32(place) - F32(digits.size - 1) / 2) * height * 0.98
+    glyph(digits[place] - '0', at + vec2(across, 0), height, color)
+  })
+}
+
 // Later shapes cover earlier ones.
-pub fn draw(edit pass: RenderPass, shapes: gpu.Buffer<Shape>, sky: Sky, blend: Blend = :alpha) {
+pub fn draw(edit pass: RenderPass, shapes: gpu.Buffer<Shape>, atlas: Texture, sky: Sky) {
   pass.draw_quads(
     shapes,
-    blend,
+    :alpha,
     shape => shape.quad(sky),
-    (pixel, shape) => shape.color_at(pixel, sky),
+    (pixel, shape) => {
+      :glyph(index) = shape.surface else return shape.color_at(pixel, sky)
+      unit = shape.size.y / font.cell.y
+      distance = font.distance_to_ink(atlas, index, (pixel.position_2d() - shape.pose.at) / unit)
+      shape.color.with_alpha(
+        shape.opacity * sky.coverage(distance * unit) * smoothstep(1.38, 1, distance)
+      )
+    },
   )
 }
 
@@ -68,7 +89,7 @@ pub fn Shape.color_at(self, pixel: Fragment, sky: Sky) -> Rgba {
   share = local / (@size / 2)
   var distance = distance_to_box(local, @size / 2, @corner), lean = Vec2.zero(), grain: F32 = 1
   match @surface {
-    :flat => {}
+    :flat | :glyph(_) => {}
     :gable => lean = vec2(0, sign(share.y) * 0.36)
     :barrel => lean = vec2(share.x.powi(9), share.y * (0.4 + share.y * share.y * 0.8))
     :dome => lean = share * (0.4 + share.length_squared() * 0.6)
