@@ -68,3 +68,26 @@ test "cars stand against the buffer stop of an open siding, and none is in the c
 
   expect not is_vivid(color_of(tab, map.siding_place(1, 13.5) + vec2(0, 0.22)))
 }
+
+// The color in the tapestry, this far left of the loom's end and this far down, in threads.
+fn thread_color(tab: BrowserTab, back: F64, down: F64) -> TestColor {
+  box = tab.bounding_box(css("#tapestry"))
+  tab.color_at(css("#tapestry"), box.width - back * box.height / 50, down * box.height / 50)
+}
+
+fn is_red(color: TestColor) -> Bool {
+  color.r > 150 and color.r > 2 * color.g and color.r > 2 * color.b
+}
+
+fn is_pink(color: TestColor) -> Bool { color.r > color.g + 60 and color.b > color.g + 50 }
+
+test "a pass weaves a stripe, and the train before it left a rainbow" {
+  set_time_limit(3m)
+  tab = open_world()
+  look(tab)
+  expect is_red(thread_color(tab, 63, 4.5)) and is_pink(thread_color(tab, 63, 39.5))
+  expect not is_vivid(thread_color(tab, 19, 39.5)) and not is_vivid(thread_color(tab, 19, 4.5))
+  wait(15s)
+  look(tab)
+  expect is_vivid(thread_color(tab, 19, 39.5)) and not is_vivid(thread_color(tab, 19, 4.5))
+}

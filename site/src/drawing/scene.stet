@@ -14,7 +14,7 @@ import ./trains
 
 // What stays on the GPU from frame to frame. `rails` was laid for sidings with these `ends`.
 pub type Scene {
-  atlas: Texture,
+  pub readonly atlas: Texture,
   props: gpu.Buffer<Prop>,
   rails: gpu.Buffer<Shape>,
   ends: List<F32> = [],

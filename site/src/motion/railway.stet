@@ -4,6 +4,7 @@ import ../rules/cars { Car }
 import ../rules/dispatcher { Dispatcher }
 import ../rules/timetable { Timetable }
 import ../rules/tracks { SidingId, Track }
+import ./loom { Loom }
 import ./map { Pose, Route }
 import ./mover { Mover }
 import ./spur { Spur }
@@ -34,6 +35,7 @@ pub type Railway {
   pub readonly route: Route = :main_line,
   pub readonly phase: Phase = :arriving,
   pub readonly departure: Departure? = none,
+  pub readonly loom: Loom = Loom {},
   pub timetable: Timetable,
 }
 
@@ -70,8 +72,9 @@ pub fn Railway.set_track(edit self, siding: SidingId, track: Track) {
   @dispatcher.set_track(siding, track)
 }
 
-// Tracks are laid and lifted even while the trains are paused.
-pub fn Railway.lay_tracks(edit self, seconds: F32) {
+// Lets a person's changes show, which they do even while the trains are paused.
+pub fn Railway.settle(edit self, seconds: F32) {
+  @loom.follow(@dispatcher, seconds)
   for id, siding in @dispatcher.yard.sidings {
     if not @is_working_in(id) { @spurs[id].lay(siding.track.length, seconds) }
   }

@@ -22,7 +22,7 @@ fn Railway.own_cars(self) -> List<PlacedCar> {
 // is past a buffer stop.
 fn Railway.checked_step(edit self) {
   (name, before) = (copy @train_name, @own_cars())
-  @lay_tracks(tick)
+  @settle(tick)
   @run(tick)
   after = @own_cars()
   if name == @train_name {

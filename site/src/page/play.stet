@@ -19,11 +19,12 @@ const first_tracks: List<Track> = [
 pub var railway = opening_scene()
 pub var time: F32 = 0
 
-// A visit begins with the first pass under way.
+// A visit begins with a pass under way, and with some earlier trains already in the tapestry.
 fn opening_scene() -> Railway {
   var opening = Railway(first_tracks, Timetable(3))
-  while opening.dispatcher.passes_begun == 0 or opening.dispatcher.yard.lead.size > 22 {
-    opening.run(longest_step)
+  while opening.timetable.count < 15 or opening.dispatcher.yard.lead.size > 22 {
+    opening.settle(0.1)
+    opening.run(0.1)
   }
 
   opening
@@ -33,7 +34,7 @@ pub fn advance(seconds: F32) {
   @time += seconds
   steps = (seconds / longest_step).to_int_clamped() + 1
   for _ in 0..steps {
-    @railway.lay_tracks(seconds / F32(steps))
+    @railway.settle(seconds / F32(steps))
     @railway.run(seconds / F32(steps))
   }
 }

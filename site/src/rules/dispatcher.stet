@@ -4,6 +4,7 @@ import ./cars { Car }
 import ./passes { Pass, after_pass, load, sorts }
 import ./planner { plan_passes }
 import ./stretches { find_stretches }
+import ./tapestry { Tapestry }
 import ./tracks { SidingId, Track, siding_count }
 import ./yard { Yard }
 
@@ -20,6 +21,7 @@ pub type Dispatcher {
   // The passes that haven't begun.
   pub readonly plan: List<Pass>? = some([]),
   pub readonly passes_begun: Int = 0,
+  pub readonly tapestry: Tapestry = Tapestry(),
 } where wanted.size == siding_count
 
 pub fn Dispatcher.new(tracks: [Track]) -> Dispatcher {
@@ -66,6 +68,7 @@ pub fn Dispatcher.receive(edit self, train: [Car]) {
   if not @yard.receive(train) { panic("a train arrived before the last one left") }
   @passes_begun = 0
   @plan = plan_passes(train, @wanted)
+  @tapestry.weave(:arrival, train)
 }
 
 // Sends the next car down, and returns its siding. A pass begins with its first car.
@@ -87,6 +90,7 @@ pub fn Dispatcher.collect(edit self, siding: SidingId) {
 
   while @yard.draw_out(siding) {}
   @relay(siding)
+  if @yard.is_gathered() { @tapestry.weave(:pass, @yard.lead) }
 }
 
 pub fn Dispatcher.depart(edit self) -> List<Car> {
@@ -115,6 +119,7 @@ pub fn Dispatcher.move_cars(edit self, moves: [(Size, Size)]) {
     }
   }
 
+  if @yard.is_gathered() { @tapestry.weave(:hand, @yard.lead) }
   @replan()
 }
 

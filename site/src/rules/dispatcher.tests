@@ -74,6 +74,25 @@ test "a new plan that sorts the train early isn't carried on with" {
   expect dispatcher.finish().last() == 2
 }
 
+test "the tapestry gets a stripe for the arrival, and one for each pass" {
+  var dispatcher = dispatcher_with([2, 2], [4, 3, 2, 1])
+  _ = dispatcher.finish()
+  stripes = dispatcher.tapestry.stripes
+  expect stripes.map(stripe => stripe.cars.map(car => Int(car.stop)))
+    == [[4, 3, 2, 1], [3, 1, 4, 2], [1, 2, 3, 4]]
+  expect stripes.map(stripe => stripe.stretch_count) == [4, 2, 1]
+}
+
+test "moves by hand share one stripe, which goes if they're undone" {
+  var dispatcher = dispatcher_with([2, 2], [4, 3, 2, 1])
+  dispatcher.move_cars([(0, 1)])
+  dispatcher.move_cars([(1, 3)])
+  expect dispatcher.tapestry.stripes.map(stripe => stripe.cause) == [:arrival, :hand]
+  expect dispatcher.tapestry.stripes[1].cars == dispatcher.yard.lead
+  dispatcher.move_cars([(3, 0)])
+  expect dispatcher.tapestry.stripes.size == 1
+}
+
 type Event = work(u8) | lay(SidingId, Track) | move(u8, u8)
 
 test "whatever a person does meanwhile, the train leaves in order" (

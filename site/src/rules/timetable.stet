@@ -25,7 +25,7 @@ const names: List<Text> = [
 pub data Train { name: Text, cars: List<Car> }
 
 // `request` is a kind of train to send next, ahead of the roster.
-pub type Timetable { rng: Rng, count: Size = 0, pub request: Service? = none }
+pub type Timetable { rng: Rng, pub readonly count: Size = 0, pub request: Service? = none }
 
 pub fn Timetable.new(seed: Int) -> Timetable { Timetable { rng: random.new(seed) } }
 

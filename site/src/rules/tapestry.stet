@@ -1,0 +1,42 @@
+// A record of the order that each train was in, when it arrived and after each pass.
+import ./cars { Car }
+import ./stretches { find_stretches }
+
+// This is more than the widest window shows.
+const most_stripes = 90
+
+pub type Cause = arrival | pass | hand
+
+// Stripes are numbered from the first that was ever woven.
+pub data Stripe { number: Int, cause: Cause, cars: List<Car>, stretch_count: Int }
+
+pub type Tapestry { pub readonly stripes: List<Stripe> = [] }
+
+pub fn Tapestry.new() -> Tapestry { Tapestry {} }
+
+pub fn Tapestry.next_number(self) -> Int {
+  if @stripes.last() is some(last) { last.number + 1 } else { 0 }
+}
+
+pub fn Tapestry.next_stripe(self, cause: Cause, cars: [Car]) -> Stripe {
+  Stripe { number: @next_number(), cause, cars, stretch_count: find_stretches(cars).size }
+}
+
+// All that's done by hand between two passes makes one stripe, or none if it changes nothing.
+pub fn Tapestry.weave(edit self, cause: Cause, cars: [Car]) {
+  if cause == :hand and @stripes.last()?.cause == :hand { _ = @stripes.pop() }
+  if cause == :hand and @stripes.last() is some(last) and last.cars == cars { return }
+  @stripes.push(@next_stripe(cause, cars))
+  if @stripes.size > most_stripes { _ = @stripes.remove(0) }
+}
+
+// The stripes of the train that came last.
+pub fn Tapestry.latest_train(self) -> [Stripe] {
+  @stripes[(@stripes.find_last_where(stripe => stripe.cause == :arrival) else 0)..]
+}
+
+test "the oldest stripes are let go, and the rest keep their numbers" {
+  var tapestry = Tapestry()
+  for _ in 0..100 { tapestry.weave(:pass, []) }
+  expect tapestry.stripes.size == 90 and tapestry.stripes[0].number == 10
+}
