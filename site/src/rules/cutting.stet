@@ -10,8 +10,8 @@ import ./tracks { SidingId, Track, siding_count }
 pub data Block { from: Size, to: Size }
 
 // How much a cut is marked down for the stretches in a piece, for the length of a piece that isn't
-// in order yet, and for using up a siding's room.
-pub data Weights { stretches: F64, length: F64, crowding: F64 }
+// in order yet, for using up a siding's room, and for each piece that it makes.
+pub data Weights { stretches: F64, length: F64, crowding: F64, pieces: F64 = 0.0 }
 
 // `stretch_of` has the number of each rank's stretch.
 pub fn Block.stretch_count(self, stretch_of: [Int]) -> Int {
@@ -77,7 +77,7 @@ fn cheapest_cut(block: Block, stretch_of: [Int], rooms: [Int], weights: Weights)
 fn Block.cost(self, stretch_of: [Int], room: Int, weights: Weights) -> F64 {
   if @from == @to { return 0.0 }
   (size, stretches) = (F64(@to - @from), F64(@stretch_count(stretch_of)))
-  crowding = weights.crowding * size * size / F64(room)
-  if stretches == 1.0 { return crowding }
-  crowding + weights.stretches * stretches * stretches + weights.length * size
+  placing = weights.pieces + weights.crowding * size * size / F64(room)
+  if stretches == 1.0 { return placing }
+  placing + weights.stretches * stretches * stretches + weights.length * size
 }

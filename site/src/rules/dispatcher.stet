@@ -2,8 +2,7 @@
 // changes something.
 import ./cars { Car }
 import ./passes { Pass, after_pass, load, sorts }
-import ./planner { plan_passes }
-import ./stretches { find_stretches }
+import ./planner { plan_passes, stretch_counts }
 import ./tapestry { Tapestry }
 import ./tracks { SidingId, Track, siding_count }
 import ./yard { Yard }
@@ -53,13 +52,7 @@ pub fn Dispatcher.forecast(self) -> List<Car> {
 // How many stretches will be left after each pass that hasn't begun.
 pub fn Dispatcher.outlook(self) -> List<Int> {
   plan = @plan else return []
-  var train = @forecast(), counts = List<Int>()
-  for pass in plan {
-    train = after_pass(train, pass)
-    counts.push(find_stretches(train).size)
-  }
-
-  counts
+  stretch_counts(plan, @forecast())
 }
 
 // ## The engine's work

@@ -1,8 +1,8 @@
 // Plans the passes that put a train in order.
 //
 // With long sidings, the stretches can simply be dealt out in turn, and no plan is shorter. With
-// short ones the best plan is hard to find, so the planner drafts several and keeps the shortest.
-import random
+// short ones the best plan is hard to find, so the planner drafts several and keeps the best.
+import random { Rng }
 import ./cars { Car, in_delivery_order }
 import ./cutting { Block, Weights, cut_blocks }
 import ./passes { Pass, after_pass, sorts }
@@ -35,40 +35,54 @@ pub fn plan_passes(train: [Car], tracks: [Track]) -> List<Pass>? {
 
   is_sorted = in_delivery_order(train)
   if not is_sorted and shortage(train, tracks) is not none { return none }
-  plan: List<Pass> = if is_sorted { [] } else { shortest_draft(train, tracks) }
+  plan: List<Pass> = if is_sorted { [] } else { best_draft(train, tracks) }
   if not sorts(plan, train, tracks) { panic("the planner drafted a plan that doesn't work") }
   plan
 }
 
-// A pass divides the number of stretches by the number of sidings, at best.
-fn fewest_passes(stretch_count: Int, sidings: Int) -> Int {
-  if stretch_count <= 1 { 0 } else { 1 + fewest_passes(stretch_count.ceil_div(sidings), sidings) }
-}
-
-fn shortest_draft(train: [Car], tracks: [Track]) -> List<Pass> {
-  stretches = find_stretches(train)
+fn best_draft(train: [Car], tracks: [Track]) -> List<Pass> {
   var stretch_of = List<Int>(), ranks = List<Size>.filled(train.size, 0)
-  for number, stretch in stretches {
+  for number, stretch in find_stretches(train) {
     for place in stretch {
       ranks[place] = stretch_of.size
       stretch_of.push(number)
     }
   }
 
-  var best = draft(stretch_of, tracks, strict, train.size) else panic("a strict draft always ends")
-  var rng = random.new(1)
+  first = draft(stretch_of, tracks, strict, train.size) else panic("a strict draft always ends")
+  var best = by_place(first, train, ranks), rng = random.new(1)
   for _ in 1..most_drafts {
-    if best.size == fewest_passes(stretches.size, open_count(tracks)) { break }
-    weights = Weights {
-      stretches: 1.0,
-      length: rng.float() * 2.0,
-      crowding: rng.float().powi(2) * 6.0,
-    }
-
-    if draft(stretch_of, tracks, weights, best.size - 1) is some(shorter) { best = shorter }
+    by_rank = draft(stretch_of, tracks, random_weights(edit rng), best.size) else continue
+    plan = by_place(by_rank, train, ranks)
+    if demerits(plan, train) < demerits(best, train) { best = plan }
   }
 
-  by_place(best, train, ranks)
+  best
+}
+
+fn random_weights(edit rng: Rng) -> Weights {
+  Weights {
+    stretches: 1.0,
+    length: rng.float() * 2.0,
+    crowding: rng.float().powi(2) * 6.0,
+    pieces: rng.float().powi(3) * 60.0,
+  }
+}
+
+// Of two plans that are equally short, the better one brings order sooner.
+fn demerits(plan: [Pass], train: [Car]) -> (Int, Int) {
+  (plan.size, stretch_counts(plan, train).sum())
+}
+
+// How many stretches are left after each pass.
+pub fn stretch_counts(plan: [Pass], take train: List<Car>) -> List<Int> {
+  var counts = List<Int>()
+  for pass in plan {
+    train = after_pass(train, pass)
+    counts.push(find_stretches(train).size)
+  }
+
+  counts
 }
 
 // Passes that give the siding for each rank, or none if it takes more than `most_passes`.

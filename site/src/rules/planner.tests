@@ -77,3 +77,11 @@ test "long sidings take as few passes as the stretches allow" (seed: u32) {
   passes = passes_to_sort(stops, tracks_of(List<Length>.filled(sidings, 22))) else panic("no plan")
   expect passes == 0 or sidings.pow(passes - 1) < find_stretches(train_for(stops)).size
 }
+
+test "in a roomy yard, even a long plan's first pass joins up many stretches" {
+  var rng = random.new(each(0..20)), stops = backward(30)
+  rng.shuffle(edit stops)
+  train = train_for(stops)
+  plan = plan_passes(train, tracks_of([11, 16, 13, 9])) else panic("no plan")
+  expect stretch_counts(plan, train)[0] * 4 <= find_stretches(train).size * 3
+}
