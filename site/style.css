@@ -11,3 +11,19 @@ canvas { display: block; width: 100%; }
 #yard { position: absolute; inset: 0; height: 100%; touch-action: none; }
 #tapestry { flex: none; height: clamp(84px, 23vh, 250px); }
 .no-gpu { position: absolute; inset: 40% 0 auto; text-align: center; }
+
+main > header { display: flex; align-items: center; gap: 0.4rem 1.5rem; padding: 0.5rem 1rem; border-bottom: 2px solid #8c2f35; color: #f6ecd2; }
+h1 { margin: 0; font: italic 700 1.4rem/1 Georgia, "Liberation Serif", serif; color: #e6b450; white-space: nowrap; }
+
+.news { flex: 1; min-width: 0; line-height: 1.35; }
+.news > * { display: block; margin: 0; overflow: hidden; text-overflow: ellipsis; white-space: nowrap; }
+
+.steps small { display: block; line-height: 1.3; white-space: nowrap; }
+.steps ol { display: flex; gap: 1rem; max-width: 18rem; margin: 0; padding: 0; overflow: hidden; list-style: none; }
+.steps li { position: relative; flex: none; min-width: 1.8rem; margin: 0; border: 1px dashed #8a8a9c; border-radius: 1rem; font-weight: 600; line-height: 1.25rem; text-align: center; }
+.steps li + li::before { content: "›" / ""; position: absolute; left: -0.7rem; color: #8a8a9c; }
+.steps li.done { border: 1px solid transparent; background: #f6ecd2; color: #14121c; }
+.steps li.whole { border-color: #e6b450; }
+.steps li.whole.done { background: #e6b450; }
+
+.controls { display: flex; align-items: center; gap: 0.4rem; }

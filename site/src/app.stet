@@ -6,6 +6,7 @@ import shading { vec2 }
 import ./drawing/cloth
 import ./drawing/scene { Scene }
 import ./page/camera
+import ./page/header { Header }
 import ./page/play
 
 var yard_canvas: HTMLCanvasElement? = none
@@ -45,6 +46,7 @@ task animate {
 
 view Page() {
   <main class="dark">
+    <Header/>
     <div class="yard">
       <canvas
         id="yard"

@@ -1,5 +1,5 @@
 import shading { Vec2, vec2 }
-import test_tabs { BrowserTab, TestColor, css, open_blank_tab, open_tab, wait }
+import test_tabs { BrowserTab, TestColor, becomes_true, css, open_blank_tab, open_tab, wait }
 import ./motion/map
 
 with test_tabs
@@ -90,4 +90,38 @@ test "a pass weaves a stripe, and the train before it left a rainbow" {
   wait(15s)
   look(tab)
   expect is_vivid(thread_color(tab, 19, 39.5)) and not is_vivid(thread_color(tab, 19, 4.5))
+}
+
+fn activity(tab: BrowserTab) -> Text { tab.texts(css("#activity"))[0] }
+
+fn wait_for(tab: BrowserTab, news: Str) {
+  expect becomes_true(3m, () => activity(tab).contains(news))
+}
+
+test "the header follows a train through its passes" {
+  set_time_limit(3m)
+  tab = open_world()
+  expect tab.is_visible("The Old Rattler, 36 cars")
+    and activity(tab) == "Pass 1 of 3: over the hump."
+  expect tab.texts(css(".steps li")) == ["17", "9", "4", "1"]
+    and tab.count(css(".steps .done")) == 1
+  tab.click("5×")
+  wait_for(tab, "Pass 1 of 3: collecting siding F.")
+  wait_for(tab, "9 stretches are in order. Joining them takes 2 passes.")
+  expect tab.count(css(".steps .done")) == 2
+  wait_for(tab, "Pass 3 of 3: over the hump.")
+  wait_for(tab, "In delivery order, and ready to leave.")
+  wait_for(tab, "Arriving, as The Old Rattler leaves after 3 passes.")
+}
+
+test "nothing moves on while the page is paused" {
+  set_time_limit(3m)
+  tab = open_world()
+  tab.click("5×")
+  tab.click("Pause")
+  wait(4s)
+  expect activity(tab).contains("over the hump")
+  tab.click("Play")
+  wait(3s)
+  expect activity(tab).contains("collecting")
 }

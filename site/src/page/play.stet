@@ -3,6 +3,7 @@ import ../motion/railway { Railway }
 import ../rules/timetable { Timetable }
 import ../rules/tracks { Track }
 
+pub const speeds: List<Int> = [1, 2, 5]
 const longest_step: F32 = 1.0 / 60
 
 const first_tracks: List<Track> = [
@@ -18,10 +19,12 @@ const first_tracks: List<Track> = [
 
 pub var railway = opening_scene()
 pub var time: F32 = 0
+pub var is_paused = false
+pub var speed = 1
 
 // A visit begins with a pass under way, and with some earlier trains already in the tapestry.
 fn opening_scene() -> Railway {
-  var opening = Railway(first_tracks, Timetable(3))
+  var opening = Railway(first_tracks, Timetable(6))
   while opening.timetable.count < 15 or opening.dispatcher.yard.lead.size > 22 {
     opening.settle(0.1)
     opening.run(0.1)
@@ -30,11 +33,16 @@ fn opening_scene() -> Railway {
   opening
 }
 
-pub fn advance(seconds: F32) {
-  @time += seconds
+pub fn toggle_pause() { @is_paused = not @is_paused }
+
+pub fn set_speed(times: Int) { (@speed, @is_paused) = (times, false) }
+
+pub fn advance(real_seconds: F32) {
+  @time += real_seconds
+  seconds = real_seconds * F32(@speed)
   steps = (seconds / longest_step).to_int_clamped() + 1
   for _ in 0..steps {
     @railway.settle(seconds / F32(steps))
-    @railway.run(seconds / F32(steps))
+    if not @is_paused { @railway.run(seconds / F32(steps)) }
   }
 }

@@ -1,0 +1,46 @@
+// The bar along the top, with news of the train and the controls.
+import icons { Icon }
+import ./play
+import ./report { Report }
+
+pub view Header() {
+  live news = report.report(play.railway)
+
+  <header>
+    <h1>"Over the Hump"</h1>
+    <div class="news">
+      <strong>{@news.title}</strong>
+      <p id="activity" class.warning={@news.is_stuck}>{@news.activity}</p>
+    </div>
+    <Steps news={@news}/>
+    <div class="controls">
+      <Clock/>
+    </div>
+  </header>
+}
+
+view Steps(news: Report) {
+  <div class="steps">
+    <small id="steps-label">"Stretches, pass by pass"</small>
+    <ol aria-labelledby="steps-label">
+      for at, count in news.steps key at {
+        <li class.done={at < news.steps_done} class.whole={count == 1}>"{count}"</li>
+      }
+    </ol>
+  </div>
+}
+
+view Clock() {
+  live label = if play.is_paused { "Play" } else { "Pause" }
+
+  <button class="icon" aria-label={@label} on.click={play.toggle_pause()}>
+    <Icon name={if play.is_paused { icons.play } else { icons.pause }}/>
+  </button>
+  <div class="segmented" role="group" aria-label="Speed">
+    for speed in play.speeds {
+      <button aria-pressed={play.speed == speed} on.click={play.set_speed(speed)}>
+        "{speed}×"
+      </button>
+    }
+  </div>
+}

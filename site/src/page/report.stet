@@ -1,0 +1,62 @@
+// What the page says about the train.
+import ../motion/railway { Railway }
+import ../rules/dispatcher { Dispatcher }
+import ../rules/planner { shortage }
+import ../rules/stretches { find_stretches }
+import ../rules/tracks { SidingId }
+
+// `steps` counts the train's stretches at each stage, and the first `steps_done` are behind it.
+pub data Report {
+  title: Text,
+  activity: Text,
+  steps: List<Int> = [],
+  steps_done: Int = 0,
+  is_stuck: Bool = false,
+}
+
+pub fn letter(siding: SidingId) -> Text { "{Char(u8('A' + siding))}" }
+
+pub fn report(railway: Railway) -> Report {
+  dispatcher = railway.dispatcher
+  var steps = dispatcher.tapestry.latest_train().map(stripe => stripe.stretch_count)
+  steps_done = steps.size
+  if not dispatcher.yard.is_gathered() { steps.push(find_stretches(dispatcher.forecast()).size) }
+  Report {
+    title: "{railway.train_name}, {dispatcher.yard.manifest.size} cars",
+    activity: activity(railway),
+    steps: steps + dispatcher.outlook(),
+    steps_done,
+    is_stuck: dispatcher.plan is none,
+  }
+}
+
+fn activity(railway: Railway) -> Text {
+  dispatcher = railway.dispatcher
+  if railway.phase == :arriving and railway.departure is some(left) {
+    how = if left.passes == 0 { "without a pass" } else { "after {passes(left.passes)}" }
+    return "Arriving, as {left.name} leaves {how}."
+  }
+
+  plan = dispatcher.plan else return trouble(dispatcher)
+  total = dispatcher.passes_begun + plan.size
+  match dispatcher.order() {
+    :depart | :wait => "In delivery order, and ready to leave."
+    :collect(siding) =>
+      "Pass {dispatcher.passes_begun} of {total}: collecting siding {letter(siding)}."
+    :hump if dispatcher.to_hump.is_empty() => {
+      count = find_stretches(dispatcher.yard.lead).size
+      "{count} stretches are in order. Joining them takes {passes(plan.size)}."
+    }
+    :hump => "Pass {dispatcher.passes_begun} of {total}: over the hump."
+  }
+}
+
+fn passes(count: Int) -> Text { count.with_noun("pass", "passes") }
+
+fn trouble(dispatcher: Dispatcher) -> Text {
+  match shortage(dispatcher.yard.manifest, dispatcher.wanted) {
+    some(:too_little_room(missing)) =>
+      "The sidings need room for {missing.with_noun("more car", "more cars")}."
+    else => "Sorting takes at least two open sidings."
+  }
+}
