@@ -10,6 +10,8 @@ canvas { display: block; width: 100%; }
 .yard { position: relative; flex: 1; min-height: 0; }
 #yard { position: absolute; inset: 0; height: 100%; touch-action: none; }
 #tapestry { flex: none; height: clamp(84px, 23vh, 250px); }
+#yard.pointing { cursor: pointer; }
+#hint { position: absolute; bottom: 0.4rem; left: 50%; translate: -50%; width: max-content; max-width: calc(100% - 8rem); margin: 0; padding: 0.15rem 0.9rem; border-radius: 1rem; background: #12141fcc; color: #f6ecd2; font-size: 0.85rem; text-align: center; pointer-events: none; }
 .no-gpu { position: absolute; inset: 40% 0 auto; text-align: center; }
 
 main > header { display: flex; align-items: center; gap: 0.4rem 1.5rem; padding: 0.5rem 1rem; border-bottom: 2px solid #8c2f35; color: #f6ecd2; }

@@ -3,10 +3,13 @@ import browser
 import gpu
 import graphics
 import shading { vec2 }
+import extra/zoomable/buttons { Buttons }
 import ./drawing/cloth
 import ./drawing/scene { Scene }
 import ./page/camera
+import ./page/hand
 import ./page/header { Header }
+import ./page/hints { hint }
 import ./page/play
 
 var yard_canvas: HTMLCanvasElement? = none
@@ -37,8 +40,8 @@ task animate {
     play.advance(F32(min(now - last_frame, 250.0) / 1000))
     last_frame = now
     graphics.resize_to_display(canvas)
-    shown = camera.fitted(vec2(F32(canvas.width), F32(canvas.height)))
-    scene.draw(canvas, shown, play.railway, play.time)
+    hand.resize(canvas.client_width, canvas.client_height)
+    scene.draw(canvas, hand.viewpoint.camera(), play.railway, hand.pointed_at, play.time)
     graphics.resize_to_display(strip)
     cloth.draw(strip, play.railway, scene.atlas)
   }
@@ -47,15 +50,7 @@ task animate {
 view Page() {
   <main class="dark">
     <Header/>
-    <div class="yard">
-      <canvas
-        id="yard"
-        role="img"
-        aria-label="A hump yard, seen from above"
-        on.mount={@yard_canvas = element}
-      ></canvas>
-      if @has_gpu == false { <p class="no-gpu">"This page needs WebGPU."</p> }
-    </div>
+    <Yard/>
     <canvas
       id="tapestry"
       role="img"
@@ -63,4 +58,34 @@ view Page() {
       on.mount={@tapestry_canvas = element}
     ></canvas>
   </main>
+}
+
+view Yard() {
+  live scale = hand.viewpoint.zoom.scale
+
+  <div class="yard">
+    <canvas
+      id="yard"
+      role="img"
+      aria-label="A hump yard, seen from above"
+      class.pointing={hand.pointed_at is not none}
+      on.mount={@yard_canvas = element}
+      on.pointerdown={hand.press(event)}
+      on.pointermove={hand.move(event)}
+      on.pointerup={hand.lift(event)}
+      on.pointercancel={hand.cancel(event)}
+      on.pointerleave={hand.leave()}
+      on.wheel.prevent={hand.turn_wheel(event)}
+    ></canvas>
+    <Buttons
+      can_zoom_in={@scale < camera.closest}
+      can_zoom_out={@scale > 1}
+      on.zoom={hand.zoom_by(value)}
+    />
+    if @has_gpu == false {
+      <p class="no-gpu">"This page needs WebGPU."</p>
+    } else {
+      <p id="hint">{hint(play.railway, hand.pointed_at)}</p>
+    }
+  </div>
 }

@@ -1,6 +1,7 @@
 import shading { Vec2, vec2 }
 import test_tabs { BrowserTab, TestColor, becomes_true, css, open_blank_tab, open_tab, wait }
 import ./motion/map
+import ./rules/tracks { SidingId }
 
 with test_tabs
 
@@ -27,8 +28,8 @@ fn look(tab: BrowserTab) {
 // Where a point of the world is on the yard's canvas.
 fn on_screen(tab: BrowserTab, at: Vec2) -> (F64, F64) {
   box = tab.bounding_box(css(yard))
-  scale = min(box.width / 47.2, box.height / 18.1)
-  (box.width / 2 + (F64(at.x) - 23.6) * scale, box.height / 2 + (F64(at.y) - 5.85) * scale)
+  scale = min(box.width / 47.8, box.height / 18.5)
+  (box.width / 2 + (F64(at.x) - 23.9) * scale, box.height / 2 + (F64(at.y) - 6.05) * scale)
 }
 
 fn color_of(tab: BrowserTab, at: Vec2) -> TestColor {
@@ -38,13 +39,14 @@ fn color_of(tab: BrowserTab, at: Vec2) -> TestColor {
 
 fn is_green(color: TestColor) -> Bool { color.g > color.r + 5 and color.g > color.b + 15 }
 
+fn is_water(color: TestColor) -> Bool { color.b > color.r + 40 }
+
 test "the main line crosses a meadow, with a stream below it" {
   set_time_limit(3m)
   tab = open_world()
   look(tab)
   expect is_green(color_of(tab, vec2(2, -1))) and not is_green(color_of(tab, vec2(2, 0)))
-  water = color_of(tab, vec2(3, 13.6))
-  expect water.b > water.r + 40
+  expect is_water(color_of(tab, vec2(3, 13.6)))
 }
 
 test "a browser without WebGPU is told so" {
@@ -124,4 +126,76 @@ test "nothing moves on while the page is paused" {
   tab.click("Play")
   wait(3s)
   expect activity(tab).contains("collecting")
+}
+
+fn point_at(tab: BrowserTab, at: Vec2) {
+  (x, y) = on_screen(tab, at)
+  tab.point_at(css(yard), x, y)
+}
+
+fn drag(tab: BrowserTab, from: Vec2, to: Vec2) {
+  point_at(tab, from)
+  tab.pointer_down()
+  point_at(tab, to)
+  tab.pointer_up()
+}
+
+fn press_on(tab: BrowserTab, at: Vec2) { drag(tab, at, at) }
+
+fn knob(siding: SidingId, length: F32) -> Vec2 { map.siding_place(siding, length + 0.85) }
+
+fn lamp(siding: SidingId, length: F32) -> Vec2 { map.siding_place(siding, length + 1.9) }
+
+// This looks beside the white patch in the middle of the red beam.
+fn has_buffer_stop(tab: BrowserTab, siding: SidingId, length: F32) -> Bool {
+  is_red(color_of(tab, map.siding_place(siding, length + 0.1) + vec2(0, 0.27)))
+}
+
+test "a siding is added, shortened and opened by its controls" {
+  set_time_limit(3m)
+  tab = open_world()
+  tab.click("Pause")
+  look(tab)
+  expect not has_buffer_stop(tab, 7, 12) and has_buffer_stop(tab, 1, 14)
+  expect is_red(color_of(tab, lamp(1, 14) + vec2(0.28, 0)))
+    and is_red(color_of(tab, map.siding_place(1, 0)))
+
+  press_on(tab, knob(7, 0))
+  press_on(tab, lamp(1, 14))
+  drag(tab, knob(1, 14), knob(1, 6))
+  expect tab.texts(css("#hint")) == ["Siding B holds 6 cars. Drag to change that."]
+  wait(1500ms)
+  look(tab)
+  expect has_buffer_stop(tab, 7, 12)
+    and has_buffer_stop(tab, 1, 6)
+    and not has_buffer_stop(tab, 1, 14)
+  expect is_green(color_of(tab, lamp(1, 6) + vec2(0.28, 0)))
+    and not is_red(color_of(tab, map.siding_place(1, 0)))
+}
+
+test "a train waits when too many sidings are closed, and the header says why" {
+  set_time_limit(3m)
+  tab = open_world()
+  press_on(tab, lamp(3, 16))
+  expect activity(tab) == "The sidings need room for 3 more cars."
+  press_on(tab, lamp(2, 11))
+  press_on(tab, lamp(4, 13))
+  expect activity(tab) == "Sorting takes at least two open sidings."
+  press_on(tab, lamp(1, 14))
+  drag(tab, knob(1, 14), knob(1, 22))
+  drag(tab, knob(5, 9), knob(5, 22))
+  expect activity(tab) == "Pass 1 of 5: over the hump."
+}
+
+test "the yard is zoomed by its buttons, or by the wheel" {
+  set_time_limit(3m)
+  tab = open_world()
+  tab.click("Zoom in")
+  look(tab)
+  (gate, middle) = (map.siding_place(1, 0), vec2(23.9, 6.05))
+  expect is_red(color_of(tab, middle + (gate - middle) * 2)) and not is_red(color_of(tab, gate))
+  tab.click("Show all")
+  expect tab.is_disabled("Zoom out")
+  tab.scroll_by(css(yard), 0, -200)
+  expect tab.is_enabled("Zoom out")
 }

@@ -10,6 +10,7 @@ const rainbow: List<Rgb> = [
 pub const ink = srgb(0x14121c)
 pub const cream = srgb(0xf6ecd2)
 pub const brass = srgb(0xe6b450)
+pub const signal_red = srgb(0xc23a2e)
 pub const iron = srgb(0x26262c)
 
 pub fn color_for(stop: Stop) -> Rgb {

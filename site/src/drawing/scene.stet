@@ -4,6 +4,8 @@ import gpu
 import graphics { Frame, Texture }
 import shading { Camera2d, black }
 import ../motion/railway { Railway }
+import ../motion/targets { Target }
+import ./fittings
 import ./font
 import ./ground
 import ./rails
@@ -33,6 +35,7 @@ pub fn Scene.draw(
   canvas: HTMLCanvasElement,
   camera: Camera2d,
   railway: Railway,
+  pointed_at: Target?,
   time: F32,
 ) {
   ends = railway.spurs.map(spur => spur.end)
@@ -44,6 +47,9 @@ pub fn Scene.draw(
     pass.fill(pixel => ground.color_at(pixel.position_2d(), sky))
     shapes.draw(edit pass, @rails, @atlas, sky)
     scenery.draw(edit pass, @props, sky)
-    shapes.draw(edit pass, gpu.Buffer.of(trains.shapes(railway, sky)), @atlas, sky)
+    moving = fittings.trackside(railway, sky)
+      + trains.shapes(railway, sky)
+      + fittings.controls(railway, pointed_at)
+    shapes.draw(edit pass, gpu.Buffer.of(moving), @atlas, sky)
   })
 }

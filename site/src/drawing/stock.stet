@@ -2,13 +2,12 @@
 import shading { Rgb, Vec2, srgb, vec2 }
 import ../motion/map { Pose }
 import ../motion/railway { PlacedCar }
-import ./palette { brass, color_for, ink, iron }
+import ./palette { brass, color_for, ink, iron, signal_red }
 import ./shapes { Shape, Surface, disc, number }
 import ./sky { Sky }
 
 const body = vec2(0.88, 0.64)
 const boiler_green = srgb(0x1f6a52)
-const signal_red = srgb(0xc23a2e)
 const cab_roof = srgb(0xe8e0cc)
 
 type Kind = boxcar | tanker | hopper | container | gondola

@@ -26,7 +26,7 @@ pub const mouth_x: F32 = 23.2
 
 // The corners of what a window always has room for.
 pub const top_left = vec2(0, -3.2)
-pub const bottom_right = vec2(mouth_x + longest_siding + 2, 14.9)
+pub const bottom_right = vec2(mouth_x + longest_siding + 2.6, 15.3)
 
 // Each siding turns off a slanting ladder track. Two of these curves, back to back, reach the
 // sidings that are nearest the middle.

@@ -1,9 +1,10 @@
 // The page's railway, and how time passes on it.
 import ../motion/railway { Railway }
 import ../rules/timetable { Timetable }
-import ../rules/tracks { Track }
+import ../rules/tracks { Length, SidingId, Track }
 
 pub const speeds: List<Int> = [1, 2, 5]
+const new_siding = Track { length: 12 }
 const longest_step: F32 = 1.0 / 60
 
 const first_tracks: List<Track> = [
@@ -36,6 +37,20 @@ fn opening_scene() -> Railway {
 pub fn toggle_pause() { @is_paused = not @is_paused }
 
 pub fn set_speed(times: Int) { (@speed, @is_paused) = (times, false) }
+
+pub fn set_length(siding: SidingId, length: Length) {
+  old_track = @railway.dispatcher.wanted[siding]
+  @railway.set_track(siding, Track { length, is_open: old_track.is_open or old_track.length == 0 })
+}
+
+pub fn lay_if_missing(siding: SidingId) {
+  if @railway.dispatcher.wanted[siding].length == 0 { @railway.set_track(siding, new_siding) }
+}
+
+pub fn toggle_open(siding: SidingId) {
+  track = @railway.dispatcher.wanted[siding]
+  @railway.set_track(siding, Track { length: track.length, is_open: not track.is_open })
+}
 
 pub fn advance(real_seconds: F32) {
   @time += real_seconds

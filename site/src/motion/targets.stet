@@ -1,0 +1,45 @@
+// The things in the yard that a person can take hold of.
+import shading { Vec2 }
+import ../rules/tracks { Length, SidingId, Track, longest_siding, siding_count }
+import ./map
+import ./railway { Railway }
+
+// A knob sets a siding's length, and a lamp opens or closes it.
+pub type Target = knob(SidingId) | lamp(SidingId)
+
+const knob_gap: F32 = 0.85
+
+pub fn knob_place(siding: SidingId, track: Track) -> Vec2 {
+  map.siding_place(siding, F32(track.length) + knob_gap)
+}
+
+pub fn lamp_place(siding: SidingId, track: Track) -> Vec2 {
+  map.siding_place(siding, F32(track.length) + knob_gap + 1.05)
+}
+
+// The length that brings a siding's knob nearest to this point.
+pub fn length_toward(at: Vec2) -> Length {
+  (at.x - map.mouth_x - knob_gap).round().to_int_clamped(0, longest_siding)
+}
+
+// The nearest target, if it's within reach.
+pub fn target_near(railway: Railway, at: Vec2, reach: F32) -> Target? {
+  var nearest: Target? = none, least = reach
+  for (target, place) in all_targets(railway) {
+    distance = (place - at).length()
+    if distance < least { (nearest, least) = (target, distance) }
+  }
+
+  nearest
+}
+
+fn all_targets(railway: Railway) -> List<(Target, Vec2)> {
+  var targets = List<(Target, Vec2)>()
+  for siding in 0..siding_count {
+    track = railway.dispatcher.wanted[siding]
+    targets.push((:knob(siding), knob_place(siding, track)))
+    if track.length > 0 { targets.push((:lamp(siding), lamp_place(siding, track))) }
+  }
+
+  targets
+}

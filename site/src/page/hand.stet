@@ -1,0 +1,77 @@
+// What the pointer does on the yard. It works a target if it's on one, and otherwise moves the
+// view.
+import shading { Vec2, vec2 }
+import extra/gestures { Motion, Pointers }
+import ../motion/targets { Target, length_toward, target_near }
+import ./camera { Viewpoint }
+import ./play
+
+pub var viewpoint = Viewpoint {}
+pub var held: Target? = none
+var pointers = Pointers()
+var on_canvas: Vec2? = none
+
+// A small target can be missed by a finger's width.
+pub live pointed_at = if @held is none and @on_canvas is some(at) {
+  target_near(play.railway, @viewpoint.point_under(at), max(0.62, @viewpoint.pixel() * 14))
+} else {
+  @held
+}
+
+fn place_of(event: PointerEvent) -> Vec2 { vec2(F32(event.x), F32(event.y)) }
+
+pub fn press(event: PointerEvent) {
+  if event.button != 0 { return }
+  @pointers.press(event)
+  (@on_canvas, @held) = (place_of(event), none)
+
+  // A second finger turns a drag into a pinch.
+  if @pointers.count() == 1 { @held = @pointed_at }
+}
+
+pub fn move(event: PointerEvent) {
+  @on_canvas = place_of(event)
+  motion = @pointers.move(event) else return
+  match @held {
+    some(:knob(siding)) =>
+      play.set_length(siding, length_toward(@viewpoint.point_under(place_of(event))))
+    else => @viewpoint.follow(motion)
+  }
+}
+
+pub fn lift(event: PointerEvent) {
+  if @pointers.lift(event) and @held is some(target) { tap(target) }
+  @held = none
+  if event.touch { leave() }
+}
+
+fn tap(target: Target) {
+  match target {
+    :knob(siding) => play.lay_if_missing(siding)
+    :lamp(siding) => play.toggle_open(siding)
+  }
+}
+
+pub fn cancel(event: PointerEvent) {
+  @pointers.cancel(event)
+  (@on_canvas, @held) = (none, none)
+}
+
+pub fn leave() { @on_canvas = none }
+
+pub fn turn_wheel(event: PointerEvent) {
+  @viewpoint.follow(gestures.wheel(event, always_zooms: true))
+}
+
+pub fn zoom_by(scale: F64) {
+  @viewpoint.follow(Motion {
+    x: F64(@viewpoint.canvas.x) / 2,
+    y: F64(@viewpoint.canvas.y) / 2,
+    scale,
+  })
+}
+
+pub fn resize(width: Int, height: Int) {
+  size = vec2(F32(width), F32(height))
+  if size != @viewpoint.canvas { @viewpoint.resize(size) }
+}
