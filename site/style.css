@@ -11,6 +11,7 @@ canvas { display: block; width: 100%; }
 #yard { position: absolute; inset: 0; height: 100%; touch-action: none; }
 #tapestry { flex: none; height: clamp(84px, 23vh, 250px); }
 #yard.pointing { cursor: pointer; }
+#yard.carrying { cursor: grabbing; }
 #hint { position: absolute; bottom: 0.4rem; left: 50%; translate: -50%; width: max-content; max-width: calc(100% - 8rem); margin: 0; padding: 0.15rem 0.9rem; border-radius: 1rem; background: #12141fcc; color: #f6ecd2; font-size: 0.85rem; text-align: center; pointer-events: none; }
 .no-gpu { position: absolute; inset: 40% 0 auto; text-align: center; }
 

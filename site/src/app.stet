@@ -37,11 +37,11 @@ task animate {
     now = await Window.next_frame()
 
     // A hidden tab gets no frames, so the gap is limited.
-    play.advance(F32(min(now - last_frame, 250.0) / 1000))
+    play.advance(F32(min(now - last_frame, 250.0) / 1000), hand.is_holding_car)
     last_frame = now
     graphics.resize_to_display(canvas)
     hand.resize(canvas.client_width, canvas.client_height)
-    scene.draw(canvas, hand.viewpoint.camera(), play.railway, hand.pointed_at, play.time)
+    scene.draw(canvas, hand.viewpoint.camera(), play.railway, hand.pointing, play.time)
     graphics.resize_to_display(strip)
     cloth.draw(strip, play.railway, scene.atlas)
   }
@@ -68,7 +68,8 @@ view Yard() {
       id="yard"
       role="img"
       aria-label="A hump yard, seen from above"
-      class.pointing={hand.pointed_at is not none}
+      class.pointing={hand.pointing.target is not none}
+      class.carrying={hand.is_holding_car}
       on.mount={@yard_canvas = element}
       on.pointerdown={hand.press(event)}
       on.pointermove={hand.move(event)}
@@ -85,7 +86,7 @@ view Yard() {
     if @has_gpu == false {
       <p class="no-gpu">"This page needs WebGPU."</p>
     } else {
-      <p id="hint">{hint(play.railway, hand.pointed_at)}</p>
+      <p id="hint">{hint(play.railway, hand.pointing.target)}</p>
     }
   </div>
 }

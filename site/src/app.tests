@@ -199,3 +199,33 @@ test "the yard is zoomed by its buttons, or by the wheel" {
   tab.scroll_by(css(yard), 0, -200)
   expect tab.is_enabled("Zoom out")
 }
+
+// The middle of a car in a train that's standing on the lead.
+fn standing_car(place: Int) -> Vec2 { vec2(7.3 + F32(place), 0) }
+
+test "a car is picked up, and put down elsewhere in the train" {
+  set_time_limit(3m)
+  tab = open_world()
+  tab.click("5×")
+  wait_for(tab, "In delivery order")
+  tab.click("1×")
+  expect becomes_true(20s, () => {
+    point_at(tab, standing_car(35))
+    tab.texts(css("#hint"))[0].contains("stop 30")
+  })
+
+  wait(1500ms)
+  point_at(tab, standing_car(0))
+  tab.pointer_down()
+  point_at(tab, standing_car(20) + vec2(0, 2))
+  wait(5s)
+  look(tab)
+  expect is_red(color_of(tab, standing_car(20) + vec2(0, 2.3)))
+  expect not is_vivid(color_of(tab, standing_car(20)))
+  expect activity(tab) == "2 stretches are in order. Joining them takes 1 pass."
+
+  tab.pointer_up()
+  look(tab)
+  expect is_red(color_of(tab, standing_car(20) + vec2(0, 0.22)))
+  expect is_pink(color_of(tab, standing_car(35) + vec2(0, 0.22)))
+}

@@ -4,7 +4,7 @@ import gpu
 import graphics { Frame, Texture }
 import shading { Camera2d, black }
 import ../motion/railway { Railway }
-import ../motion/targets { Target }
+import ../motion/targets { Pointing }
 import ./fittings
 import ./font
 import ./ground
@@ -35,7 +35,7 @@ pub fn Scene.draw(
   canvas: HTMLCanvasElement,
   camera: Camera2d,
   railway: Railway,
-  pointed_at: Target?,
+  pointing: Pointing,
   time: F32,
 ) {
   ends = railway.spurs.map(spur => spur.end)
@@ -48,8 +48,9 @@ pub fn Scene.draw(
     shapes.draw(edit pass, @rails, @atlas, sky)
     scenery.draw(edit pass, @props, sky)
     moving = fittings.trackside(railway, sky)
-      + trains.shapes(railway, sky)
-      + fittings.controls(railway, pointed_at)
+      + trains.shapes(railway, pointing, sky)
+      + fittings.controls(railway, pointing.target)
+      + trains.carried(railway, pointing, sky)
     shapes.draw(edit pass, gpu.Buffer.of(moving), @atlas, sky)
   })
 }

@@ -36,6 +36,11 @@ pub fn Shape.faded(self, opacity: F32, blur: F32 = 0) -> Shape {
   Shape { ..self, opacity: @opacity * opacity, blur: @blur + blur }
 }
 
+pub fn Shape.enlarged(self, about: Vec2, scale: F32) -> Shape {
+  pose = Pose { at: about + (@pose.at - about) * scale, heading: @pose.heading }
+  Shape { ..self, pose, size: @size * scale, corner: @corner * scale }
+}
+
 // The shadow that a shape casts from this height.
 pub fn Shape.shadow(self, height: F32, sky: Sky) -> Shape {
   Shape {

@@ -1,5 +1,5 @@
 // The railway in motion. The dispatcher says what happens next, and this takes the time to do it.
-import shading { sqrt }
+import shading { exp, sign, smoothstep, sqrt }
 import ../rules/cars { Car }
 import ../rules/dispatcher { Dispatcher }
 import ../rules/timetable { Timetable }
@@ -36,6 +36,8 @@ pub type Railway {
   pub readonly phase: Phase = :arriving,
   pub readonly departure: Departure? = none,
   pub readonly loom: Loom = Loom {},
+  // How far each car that a hand has displaced still has to slide to its place, by the car's id.
+  slides: List<F32> = [],
   pub timetable: Timetable,
 }
 
@@ -61,6 +63,16 @@ fn Railway.train_length(self) -> F32 { F32(@dispatcher.yard.lead.size) }
 
 fn Railway.tail(self) -> F32 { @engine.along + @train_length() }
 
+pub fn Railway.pose_of_place(self, place: Int) -> Pose {
+  @route.vehicle_pose(car_along(@engine, place, @dispatcher.yard.lead.size))
+}
+
+// A hand can't reach the cars that are beyond the hump, even if they're coupled to the train.
+pub fn Railway.first_in_reach(self) -> Size {
+  if @route == :main_line { return 0 }
+  (@tail() - 0.5 - map.crest).ceil().to_int_clamped(0, @dispatcher.yard.lead.size)
+}
+
 // A siding can't be altered while the engine is working in it.
 pub fn Railway.is_working_in(self, siding: SidingId) -> Bool {
   @route == :siding(siding) and (@phase is :fetching(_) or @tail() > map.first_switch)
@@ -72,9 +84,24 @@ pub fn Railway.set_track(edit self, siding: SidingId, track: Track) {
   @dispatcher.set_track(siding, track)
 }
 
+pub fn Railway.move_cars(edit self, moves: [(Size, Size)]) {
+  require moves.all(((from, to)) => min(from, to) >= @first_in_reach())
+
+  before = copy @dispatcher.yard.lead
+  @dispatcher.move_cars(moves)
+  for place, car in @dispatcher.yard.lead {
+    old_place = before.find(car) else panic("a train keeps its cars")
+    @slides[car.id] += F32(place - old_place)
+  }
+
+  // A standing train waits a little longer, in case there's more to come.
+  if @phase is :standing(so_far) { @phase = :standing(min(so_far, standing_seconds / 2)) }
+}
+
 // Lets a person's changes show, which they do even while the trains are paused.
 pub fn Railway.settle(edit self, seconds: F32) {
   @loom.follow(@dispatcher, seconds)
+  for edit slide in @slides { slide *= exp(-9 * seconds) }
   for id, siding in @dispatcher.yard.sidings {
     if not @is_working_in(id) { @spurs[id].lay(siding.track.length, seconds) }
   }
@@ -100,6 +127,7 @@ pub fn Railway.run(edit self, seconds: F32) {
 fn Railway.call_next_train(edit self) {
   train = @timetable.next(@dispatcher.wanted.sum(track => Int(track.room())))
   @dispatcher.receive(train.cars)
+  @slides = List<F32>.filled(train.cars.size, 0)
   (@train_name, @route, @phase) = (train.name, :main_line, :arriving)
   @engine = Mover { along: entrance, speed: -running_speed }
 }
@@ -185,8 +213,17 @@ fn Railway.haul(edit self, seconds: F32) {
 
 pub data PlacedCar { car: Car, pose: Pose }
 
+// A car with a long way to slide steps off the rails, to pass the others.
 pub fn Railway.cars_on_lead(self) -> List<PlacedCar> {
-  coupled(@dispatcher.yard.lead, @route, @engine)
+  lead = @dispatcher.yard.lead
+  List.filled_by(lead.size, place => {
+    slide = @slides[lead[place].id]
+    pose = @route.vehicle_pose(car_along(@engine, place, lead.size) + slide)
+    PlacedCar {
+      car: lead[place],
+      pose: pose.moved(0, right: sign(slide) * smoothstep(0.9, 2.5, slide.abs()) * 0.75),
+    }
+  })
 }
 
 pub fn Railway.cars_in(self, siding: SidingId) -> List<PlacedCar> {
@@ -199,12 +236,8 @@ pub fn Railway.cars_in(self, siding: SidingId) -> List<PlacedCar> {
 
 pub fn Railway.cars_leaving(self) -> List<PlacedCar> {
   leaving = @departure else return []
-  coupled(leaving.cars, :main_line, leaving.engine)
-}
-
-fn coupled(cars: [Car], route: Route, engine: Mover) -> List<PlacedCar> {
-  List.filled_by(cars.size, place => PlacedCar {
-    car: cars[place],
-    pose: route.vehicle_pose(car_along(engine, place, cars.size)),
+  List.filled_by(leaving.cars.size, place => PlacedCar {
+    car: leaving.cars[place],
+    pose: Route.main_line.vehicle_pose(car_along(leaving.engine, place, leaving.cars.size)),
   })
 }

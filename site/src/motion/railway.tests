@@ -93,3 +93,21 @@ test "tracks can be changed at any moment" (changes: [(u8, SidingId, Track); 10]
   for siding in 0..siding_count { railway.set_track(siding, Track { length: 5 }) }
   expect in_delivery_order(railway.run_until_departure().cars)
 }
+
+test "cars that are coupled to the train, but still down in the fan, are out of reach" {
+  var railway = railway_with([6, 6], :jumbled)
+  while railway.phase != :hauling { railway.checked_step() }
+  expect railway.first_in_reach() == 6 and railway.dispatcher.yard.lead.size == 6
+  while railway.phase is not :standing(_) { railway.checked_step() }
+  expect railway.first_in_reach() == 0
+}
+
+test "a car that's moved by hand slides from its old place to its new one" {
+  var railway = railway_with([6, 6], :jumbled)
+  before = railway.cars_on_lead()
+  railway.move_cars([(2, 9)])
+  expect railway.cars_on_lead()[9].car == before[2].car
+  expect railway.cars_on_lead()[9].pose.at.x == before[2].pose.at.x
+  railway.settle(2)
+  expect (railway.cars_on_lead()[9].pose.at - before[9].pose.at).length() < 0.01
+}

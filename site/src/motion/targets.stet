@@ -1,11 +1,19 @@
 // The things in the yard that a person can take hold of.
 import shading { Vec2 }
+import ../rules/cars { Car }
 import ../rules/tracks { Length, SidingId, Track, longest_siding, siding_count }
 import ./map
 import ./railway { Railway }
 
 // A knob sets a siding's length, and a lamp opens or closes it.
-pub type Target = knob(SidingId) | lamp(SidingId)
+pub type Target = knob(SidingId) | lamp(SidingId) | car(Car)
+
+// What the pointer is on, and where it has taken it, if that's a car.
+pub data Pointing { target: Target? = none, carried_to: Vec2? = none }
+
+pub fn Pointing.is_carrying(self, car: Car) -> Bool {
+  @carried_to is not none and @target == :car(car)
+}
 
 const knob_gap: F32 = 0.85
 
@@ -20,6 +28,17 @@ pub fn lamp_place(siding: SidingId, track: Track) -> Vec2 {
 // The length that brings a siding's knob nearest to this point.
 pub fn length_toward(at: Vec2) -> Length {
   (at.x - map.mouth_x - knob_gap).round().to_int_clamped(0, longest_siding)
+}
+
+// The place in the train that's nearest to this point, of those that a hand can reach.
+pub fn place_toward(railway: Railway, at: Vec2) -> Size? {
+  var nearest: Size? = none, least = F32.max_value()
+  for place in railway.first_in_reach()..railway.dispatcher.yard.lead.size {
+    distance = (railway.pose_of_place(place).at - at).length()
+    if distance < least { (nearest, least) = (place, distance) }
+  }
+
+  nearest
 }
 
 // The nearest target, if it's within reach.
@@ -39,6 +58,10 @@ fn all_targets(railway: Railway) -> List<(Target, Vec2)> {
     track = railway.dispatcher.wanted[siding]
     targets.push((:knob(siding), knob_place(siding, track)))
     if track.length > 0 { targets.push((:lamp(siding), lamp_place(siding, track))) }
+  }
+
+  for placed in railway.cars_on_lead()[railway.first_in_reach()..] {
+    targets.push((:car(placed.car), placed.pose.at))
   }
 
   targets

@@ -2,20 +2,27 @@
 // view.
 import shading { Vec2, vec2 }
 import extra/gestures { Motion, Pointers }
-import ../motion/targets { Target, length_toward, target_near }
+import ../motion/targets { Pointing, Target, length_toward, place_toward, target_near }
 import ./camera { Viewpoint }
 import ./play
 
 pub var viewpoint = Viewpoint {}
-pub var held: Target? = none
+var held: Target? = none
 var pointers = Pointers()
 var on_canvas: Vec2? = none
 
 // A small target can be missed by a finger's width.
-pub live pointed_at = if @held is none and @on_canvas is some(at) {
+live pointed_at = if @held is none and @on_canvas is some(at) {
   target_near(play.railway, @viewpoint.point_under(at), max(0.62, @viewpoint.pixel() * 14))
 } else {
   @held
+}
+
+pub live is_holding_car = @held is some(:car(_))
+
+pub live pointing = Pointing {
+  target: @pointed_at,
+  carried_to: if @is_holding_car { @on_canvas.map(at => @viewpoint.point_under(at)) } else { none },
 }
 
 fn place_of(event: PointerEvent) -> Vec2 { vec2(F32(event.x), F32(event.y)) }
@@ -32,9 +39,12 @@ pub fn press(event: PointerEvent) {
 pub fn move(event: PointerEvent) {
   @on_canvas = place_of(event)
   motion = @pointers.move(event) else return
+  at = @viewpoint.point_under(place_of(event))
   match @held {
-    some(:knob(siding)) =>
-      play.set_length(siding, length_toward(@viewpoint.point_under(place_of(event))))
+    some(:knob(siding)) => play.set_length(siding, length_toward(at))
+    some(:car(car)) => if place_toward(play.railway, at) is some(place) {
+      play.move_car(car, place)
+    }
     else => @viewpoint.follow(motion)
   }
 }
@@ -49,6 +59,7 @@ fn tap(target: Target) {
   match target {
     :knob(siding) => play.lay_if_missing(siding)
     :lamp(siding) => play.toggle_open(siding)
+    :car(_) => {}
   }
 }
 

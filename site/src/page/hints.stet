@@ -6,8 +6,8 @@ import ./report { letter }
 pub fn hint(railway: Railway, target: Target?) -> Text {
   wanted = railway.dispatcher.wanted
   match target {
-    none =>
-      "Drag a brass knob to change a siding's length. Press a letter to close it, or + to add one."
+    none => "Drag cars to shuffle them, or a brass knob to resize a siding. A letter closes one, and + adds one."
+    some(:car(car)) => "This car is for stop {car.stop}. Drag it to another place in the train."
     some(:knob(siding)) if wanted[siding].length == 0 =>
       "Press or drag to lay siding {letter(siding)}."
     some(:knob(siding)) => {

@@ -1,5 +1,6 @@
 // The page's railway, and how time passes on it.
 import ../motion/railway { Railway }
+import ../rules/cars { Car }
 import ../rules/timetable { Timetable }
 import ../rules/tracks { Length, SidingId, Track }
 
@@ -52,12 +53,18 @@ pub fn toggle_open(siding: SidingId) {
   @railway.set_track(siding, Track { length: track.length, is_open: not track.is_open })
 }
 
-pub fn advance(real_seconds: F32) {
+pub fn move_car(car: Car, to: Size) {
+  from = @railway.dispatcher.yard.lead.find(car) else return
+  if from != to { @railway.move_cars([(from, to)]) }
+}
+
+// The trains also stand still while a person is holding a car.
+pub fn advance(real_seconds: F32, is_held: Bool) {
   @time += real_seconds
   seconds = real_seconds * F32(@speed)
   steps = (seconds / longest_step).to_int_clamped() + 1
   for _ in 0..steps {
     @railway.settle(seconds / F32(steps))
-    if not @is_paused { @railway.run(seconds / F32(steps)) }
+    if not @is_paused and not is_held { @railway.run(seconds / F32(steps)) }
   }
 }
