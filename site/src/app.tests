@@ -229,3 +229,62 @@ test "a car is picked up, and put down elsewhere in the train" {
   expect is_red(color_of(tab, standing_car(20) + vec2(0, 0.22)))
   expect is_pink(color_of(tab, standing_car(35) + vec2(0, 0.22)))
 }
+
+// Whether any pixel on a short line has a color of this kind.
+fn crosses(tab: BrowserTab, from: Vec2, to: Vec2, is_sought: fn(TestColor) -> Bool) -> Bool {
+  steps = ((to - from).length() * 20).to_int_clamped()
+  for step in 0..=steps {
+    if is_sought(color_of(tab, from.mix(to, F32(step) / F32(steps)))) { return true }
+  }
+
+  false
+}
+
+fn is_pale(color: TestColor) -> Bool { min(color.r, min(color.g, color.b)) > 170 }
+
+fn is_blue(color: TestColor) -> Bool { color.b > 150 and color.b > color.r + 50 }
+
+test "a standing train has arcs for its stretches, and letters for its sidings" {
+  set_time_limit(3m)
+  tab = open_world()
+  tab.click("5×")
+  wait_for(tab, "9 stretches")
+  tab.click("1×")
+  wait(7s)
+  tab.click("Pause")
+  look(tab)
+
+  // The longest arc joins the cars for stops 23 and 24, which are at places 5 and 30.
+  summit = standing_car(5).mix(standing_car(30), 0.5) - vec2(0, 2.38)
+  expect crosses(tab, summit - vec2(0, 0.15), summit + vec2(0, 0.15), is_blue)
+  expect crosses(
+    tab,
+    standing_car(0) + vec2(-0.2, 0.82),
+    standing_car(0) + vec2(0.2, 0.82),
+    is_pale,
+  )
+
+  rim = standing_car(30) + vec2(0, 0.38)
+  expect not is_pale(color_of(tab, rim))
+  point_at(tab, standing_car(5))
+  look(tab)
+  expect tab.texts(css("#hint"))[0].contains("stop 23") and is_pale(color_of(tab, rim))
+}
+
+fn brightness(color: TestColor) -> Int { color.r + color.g + color.b }
+
+test "night falls on the meadow, but not under a floodlight" {
+  set_time_limit(3m)
+  tab = open_world()
+  (meadow, by_mast) = (vec2(2, -2), vec2(45.6, 2.6))
+  look(tab)
+  by_day = brightness(color_of(tab, meadow))
+  tab.set_frame_rate(4)
+  tab.click("5×")
+  wait(34s)
+  tab.set_frame_rate(10)
+  wait(300ms)
+  look(tab)
+  expect brightness(color_of(tab, meadow)) < by_day * 2 / 3
+  expect brightness(color_of(tab, by_mast)) > brightness(color_of(tab, meadow)) * 3 / 2
+}

@@ -13,7 +13,7 @@ const gauge: F32 = 0.38
 const horizon: F32 = 90
 
 // A piece of a route, from one distance along it to another.
-pub data Span { route: Route, from: F32, to: F32 }
+data Span { route: Route, from: F32, to: F32 }
 
 // `ends` says how far along its route each siding has been laid.
 pub fn shapes(ends: [F32]) -> List<Shape> {
@@ -42,7 +42,7 @@ pub fn shapes(ends: [F32]) -> List<Shape> {
 fn as_gravel(bed: Shape) -> Shape { Shape { ..bed, surface: :gravel, blur: 0.07 } }
 
 // Strokes that follow the span, this far to its right. A straight takes only one.
-pub fn Span.line(self, right: F32, width: F32, color: Rgb) -> List<Shape> {
+fn Span.line(self, right: F32, width: F32, color: Rgb) -> List<Shape> {
   steps = max(((@to - @from) / 0.4).to_int_clamped(), 1)
   var strokes = List<Shape>(), start = @route.pose(@from)
   for step in 1..=steps {

@@ -8,6 +8,8 @@ import ../motion/targets { Pointing }
 import ./fittings
 import ./font
 import ./ground
+import ./lamps
+import ./marks
 import ./rails
 import ./scenery { Prop }
 import ./shapes { Shape }
@@ -40,17 +42,29 @@ pub fn Scene.draw(
 ) {
   ends = railway.spurs.map(spur => spur.end)
   if ends != @ends { (@ends, @rails) = (ends, gpu.Buffer.of(rails.shapes(ends))) }
-  frame = Frame(canvas)
+  var frame = Frame(canvas)
   sky = Sky(time, camera.size.x / F32(frame.width))
+  light = lamps.light_map(edit frame, camera, railway, sky)
   frame.render_to_screen(black, (edit pass) => {
     pass.camera = camera
     pass.fill(pixel => ground.color_at(pixel.position_2d(), sky))
     shapes.draw(edit pass, @rails, @atlas, sky)
     scenery.draw(edit pass, @props, sky)
-    moving = fittings.trackside(railway, sky)
-      + trains.shapes(railway, pointing, sky)
-      + fittings.controls(railway, pointing.target)
-      + trains.carried(railway, pointing, sky)
-    shapes.draw(edit pass, gpu.Buffer.of(moving), @atlas, sky)
+
+    // Night only falls on what's been drawn so far, so that the cars' colors can always be read.
+    pass.fill_with_alpha(:multiply, pixel => pixel.sample(light, pixel.uv))
+    shapes.draw(edit pass, gpu.Buffer.of(foreground(railway, pointing, sky)), @atlas, sky)
   })
+}
+
+fn foreground(railway: Railway, pointing: Pointing, sky: Sky) -> List<Shape> {
+  fittings.trackside(railway, sky)
+    + marks.routes(railway)
+    + trains.shadows(railway, pointing, sky)
+    + marks.stretches(railway, pointing.target)
+    + trains.vehicles(railway, pointing)
+    + lamps.bulbs(railway, sky)
+    + marks.switch_list(railway)
+    + fittings.controls(railway, pointing.target)
+    + trains.carried(railway, pointing, sky)
 }

@@ -18,7 +18,7 @@ const planks = srgb(0x8a7454)
 // Something that stands on the ground, and casts a shadow from its height.
 pub data Prop { shape: Shape, height: F32 }
 
-pub fn props() -> List<Prop> { buildings() + trees() }
+pub fn props() -> List<Prop> { buildings() + trees() + masts.flat_map(mast) }
 
 // The shadows go under all of the props.
 pub fn draw(edit pass: RenderPass, standing: gpu.Buffer<Prop>, sky: Sky) {
@@ -38,6 +38,20 @@ pub fn draw(edit pass: RenderPass, standing: gpu.Buffer<Prop>, sky: Sky) {
 
 pub const tower = vec2(10.6, 5.4)
 pub const cottages: List<Vec2> = [vec2(8.2, 13.2), vec2(11.2, 13.5)]
+
+// Floodlights stand along the lead, by the hump, and around the fan.
+pub const masts: List<Vec2> = [
+  vec2(4.2, 6), vec2(9.6, 10.3), vec2(14, 1.6), vec2(16.6, 4.9), vec2(17.4, 13.2), vec2(26, 2.9),
+  vec2(27, 14.5), vec2(35.5, 2.9), vec2(36.5, 14.5), vec2(45, 2.9),
+]
+
+// The pole is hidden under its lamp, and is only there for its shadow.
+fn mast(at: Vec2) -> List<Prop> {
+  List.filled_by(12, k => Prop { shape: disc(at, 0.05, slate), height: F32(k) * 0.1 }) + [
+    Prop { shape: disc(at, 0.17, slate * 0.3), height: 1.3 },
+    Prop { shape: disc(at, 0.11, slate * 2, surface: :dome), height: 0 },
+  ]
+}
 
 fn buildings() -> List<Prop> {
   var built = house(upright(tower), vec2(2.1, 1.3), slate, 1.1)
@@ -100,6 +114,7 @@ fn has_room_for_tree(at: Vec2, radius: F32) -> Bool {
     (at - map.crest_place - vec2(1.5, 0)).length() - 4.6,
     (at - vec2(5.6, 3.6)).length() - 1,
     (at - vec2(11, 13.3)).length() - 3.8,
+    masts.map(place => (at - place).length() - 0.4).min() else 0,
     ground.distance_to_fan(at) - 0.3,
     ground.distance_to_stream(at) + 0.3,
   ]

@@ -1,10 +1,23 @@
 // The conditions that every shader draws by.
-import shading { Vec2, smoothstep, vec2 }
+import math { tau }
+import shading { Rgb, Vec2, cos, exp, rgb, sin, smoothstep, vec2, white }
 
-// `shadow` is where the shadow of something 1 high falls, and `pixel` is a pixel's size.
-pub data Sky { time: F32, shadow: Vec2, pixel: F32 }
+const day_seconds: F32 = 300
+const moonlight = rgb(0.1, 0.15, 0.36)
+const sunset = rgb(1, 0.74, 0.56)
 
-pub fn Sky.new(time: F32, pixel: F32) -> Sky { Sky { time, shadow: vec2(0.45, 0.6), pixel } }
+// `shadow` is where the shadow of something 1 high falls, and `pixel` is a pixel's size. `night`
+// runs from 0 to 1.
+pub data Sky { time: F32, shadow: Vec2, light: Rgb, night: F32, pixel: F32 }
+
+// Time begins in the morning. The nights are short, as they are in summer.
+pub fn Sky.new(time: F32, pixel: F32) -> Sky {
+  turn = (time / day_seconds - 0.1) * F32(tau)
+  sun_height = cos(turn) + 0.45
+  night = smoothstep(0.15, -0.3, sun_height)
+  light = white.mix(sunset, smoothstep(0.8, 0.1, sun_height)).mix(moonlight, night)
+  Sky { time, shadow: vec2(-sin(turn) * 0.75, 0.6), light, night, pixel }
+}
 
 // How brightly a surface is lit, if it leans this way. It's 1 for a level one.
 pub fn Sky.light_on(self, lean: Vec2) -> F32 { max(1 - lean.dot(@shadow) * 0.9, 0.25) }
@@ -14,3 +27,5 @@ pub fn Sky.coverage(self, distance: F32, blur: F32 = 0) -> F32 {
   edge = @pixel * 0.7 + blur
   smoothstep(edge, -edge, distance)
 }
+
+expect Sky(0, 1).night == 0 and Sky(180, 1).night == 1 and Sky(300, 1).night == 0

@@ -60,10 +60,13 @@ fn car_body(kind: Kind, pose: Pose, color: Rgb) -> List<Shape> {
   }
 }
 
+pub fn engine_shadow(pose: Pose, sky: Sky) -> Shape {
+  part(pose, 0, vec2(2.5, 0.66), iron, corner: 0.1).shadow(0.34, sky)
+}
+
 // An engine's pose heads toward its train, so its front is behind.
-pub fn engine(pose: Pose, sky: Sky) -> List<Shape> {
+pub fn engine(pose: Pose) -> List<Shape> {
   [
-    part(pose, 0, vec2(2.5, 0.66), iron, corner: 0.1).shadow(0.34, sky),
     part(pose, 0, vec2(2.64, 0.1), iron),
     part(pose, -0.4, vec2(1.7, 0.68), iron),
     part(pose, -1.22, vec2(0.1, 0.72), signal_red),

@@ -1,25 +1,24 @@
 // Every vehicle in sight, where the railway has it.
 import ../motion/map { Pose }
-import ../motion/railway { PlacedCar, Railway, engine_pose }
+import ../motion/railway { PlacedCar, Railway }
 import ../motion/targets { Pointing }
-import ../rules/tracks { siding_count }
 import ./shapes { Shape }
 import ./sky { Sky }
 import ./stock
 
-pub fn shapes(railway: Railway, pointing: Pointing, sky: Sky) -> List<Shape> {
-  var cars = railway.cars_on_lead().filter(placed => not pointing.is_carrying(placed.car))
-  cars.append(railway.cars_leaving())
-  for siding in 0..siding_count { cars.append(railway.cars_in(siding)) }
+pub fn shadows(railway: Railway, pointing: Pointing, sky: Sky) -> List<Shape> {
+  cars_on_rails(railway, pointing).map(placed => stock.car_shadow(placed.pose, sky))
+    + railway.engines().map(engine => stock.engine_shadow(engine, sky))
+}
 
-  var drawn = cars.map(placed => stock.car_shadow(placed.pose, sky))
-  drawn.append(stock.engine(engine_pose(railway.route, railway.engine), sky))
-  if railway.departure is some(leaving) {
-    drawn.append(stock.engine(engine_pose(:main_line, leaving.engine), sky))
-  }
+pub fn vehicles(railway: Railway, pointing: Pointing) -> List<Shape> {
+  railway.engines().flat_map(stock.engine) + cars_on_rails(railway, pointing)
+    .flat_map(placed => raised(placed, map.height_at(placed.pose.at)))
+}
 
-  for placed in cars { drawn.append(raised(placed, map.height_at(placed.pose.at))) }
-  drawn
+fn cars_on_rails(railway: Railway, pointing: Pointing) -> List<PlacedCar> {
+  railway.cars_on_lead().filter(placed => not pointing.is_carrying(placed.car))
+    + railway.other_cars()
 }
 
 // The car that a person has picked up, if there is one.

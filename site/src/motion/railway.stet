@@ -51,17 +51,15 @@ pub fn Railway.new(tracks: [Track], take timetable: Timetable) -> Railway {
 // ## Where things are
 
 // How far along its route the middle of a car is, if it's at this place in a train of this size.
-pub fn car_along(engine: Mover, place: Int, size: Int) -> F32 {
-  engine.along + F32(size - place) - 0.5
-}
+fn car_along(engine: Mover, place: Int, size: Int) -> F32 { engine.along + F32(size - place) - 0.5 }
 
-pub fn engine_pose(route: Route, engine: Mover) -> Pose {
+fn engine_pose(route: Route, engine: Mover) -> Pose {
   route.vehicle_pose(engine.along - engine_length / 2, engine_length)
 }
 
 fn Railway.train_length(self) -> F32 { F32(@dispatcher.yard.lead.size) }
 
-fn Railway.tail(self) -> F32 { @engine.along + @train_length() }
+pub fn Railway.tail(self) -> F32 { @engine.along + @train_length() }
 
 pub fn Railway.pose_of_place(self, place: Int) -> Pose {
   @route.vehicle_pose(car_along(@engine, place, @dispatcher.yard.lead.size))
@@ -209,9 +207,20 @@ fn Railway.haul(edit self, seconds: F32) {
   }
 }
 
-// ## Every car in sight
+// ## Every vehicle in sight
 
 pub data PlacedCar { car: Car, pose: Pose }
+
+pub fn Railway.engines(self) -> List<Pose> {
+  working = engine_pose(@route, @engine)
+  leaving = @departure else return [working]
+  [working, engine_pose(:main_line, leaving.engine)]
+}
+
+// The cars that aren't coupled to the working engine.
+pub fn Railway.other_cars(self) -> List<PlacedCar> {
+  @spurs.flat_map(spur => @cars_in(spur.id)) + @cars_leaving()
+}
 
 // A car with a long way to slide steps off the rails, to pass the others.
 pub fn Railway.cars_on_lead(self) -> List<PlacedCar> {
@@ -226,7 +235,7 @@ pub fn Railway.cars_on_lead(self) -> List<PlacedCar> {
   })
 }
 
-pub fn Railway.cars_in(self, siding: SidingId) -> List<PlacedCar> {
+fn Railway.cars_in(self, siding: SidingId) -> List<PlacedCar> {
   (cars, movers) = (@dispatcher.yard.sidings[siding].cars, @spurs[siding].cars)
   List.filled_by(cars.size, place => PlacedCar {
     car: cars[place],
@@ -234,7 +243,7 @@ pub fn Railway.cars_in(self, siding: SidingId) -> List<PlacedCar> {
   })
 }
 
-pub fn Railway.cars_leaving(self) -> List<PlacedCar> {
+fn Railway.cars_leaving(self) -> List<PlacedCar> {
   leaving = @departure else return []
   List.filled_by(leaving.cars.size, place => PlacedCar {
     car: leaving.cars[place],

@@ -60,11 +60,11 @@ pub fn move_car(car: Car, to: Size) {
 
 // The trains also stand still while a person is holding a car.
 pub fn advance(real_seconds: F32, is_held: Bool) {
-  @time += real_seconds
-  seconds = real_seconds * F32(@speed)
+  (seconds, is_running) = (real_seconds * F32(@speed), not @is_paused and not is_held)
+  if is_running { @time += seconds }
   steps = (seconds / longest_step).to_int_clamped() + 1
   for _ in 0..steps {
     @railway.settle(seconds / F32(steps))
-    if not @is_paused and not is_held { @railway.run(seconds / F32(steps)) }
+    if is_running { @railway.run(seconds / F32(steps)) }
   }
 }

@@ -37,6 +37,15 @@ pub fn Dispatcher.order(self) -> Order {
   if plan.is_empty() { :depart } else { :hump }
 }
 
+// The sidings for the cars on the lead, in the pass that's under way or about to begin.
+pub fn Dispatcher.switch_list(self) -> Pass {
+  if @yard.is_gathered() and @plan is some(plan) and plan.first() is some(pass) {
+    pass
+  } else {
+    @to_hump
+  }
+}
+
 // The train as it will stand once the pass that's under way is over.
 pub fn Dispatcher.forecast(self) -> List<Car> {
   var train = List<Car>(), pass = List<SidingId>()

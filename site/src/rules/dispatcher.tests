@@ -31,6 +31,13 @@ test "a train goes through the passes that were foretold" {
   expect dispatcher.passes_begun == 3
 }
 
+test "the switch list has the sidings that the cars will be sent to" {
+  var dispatcher = dispatcher_with([2, 2], [3, 1, 4, 2])
+  expect dispatcher.switch_list() == [1, 0, 1, 0]
+  _ = dispatcher.hump()
+  expect dispatcher.switch_list() == [0, 1, 0]
+}
+
 test "a sorted train departs without a pass" {
   dispatcher = dispatcher_with([4, 4], [1, 5, 5, 6])
   expect dispatcher.order() == :depart and dispatcher.passes_begun == 0
