@@ -288,3 +288,14 @@ test "night falls on the meadow, but not under a floodlight" {
   expect brightness(color_of(tab, meadow)) < by_day * 2 / 3
   expect brightness(color_of(tab, by_mast)) > brightness(color_of(tab, meadow)) * 3 / 2
 }
+
+test "the engine steams along behind its train, past the sheep" {
+  set_time_limit(3m)
+  tab = open_world()
+  tab.click("Pause")
+  look(tab)
+  (coal, cab, steam, bare_track) = (vec2(12.65, 0), vec2(13.3, -0.15), vec2(15.5, 0), vec2(25.5, 0))
+  expect brightness(color_of(tab, coal)) < 150 and is_pale(color_of(tab, cab))
+  expect brightness(color_of(tab, steam)) > 450 and brightness(color_of(tab, bare_track)) < 400
+  expect [F32(1.7), 1.9, 2.1].any(y => crosses(tab, vec2(21, y), vec2(23.5, y), is_pale))
+}

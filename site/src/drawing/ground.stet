@@ -12,12 +12,17 @@ const shallows = srgb(0x5a8f94)
 const deep_water = srgb(0x2c5670)
 
 pub fn color_at(at: Vec2, sky: Sky) -> Rgb {
-  (patches, tufts) = (noise(at * 0.17) * 0.7 + noise(at * 0.7) * 0.3, noise(at * vec2(9, 5)))
+  (patches, tufts) = (noise(at * 0.17) * 0.7 + noise(at * 0.7) * 0.3, tufts_at(at))
   height = map.height_at(at)
   meadow = grass.mix(dry_grass, smoothstep(0.35, 0.8, patches) * 0.7 + height * 0.6)
   ragged = (patches - 0.5) * 1.2 + (tufts - 0.5) * 0.35
   land = meadow.mix(cinders, smoothstep(0.5, -0.5, distance_to_fan(at) + ragged) * 0.75)
-  with_stream(land * ((0.92 + tufts * 0.16) * hillside_light(at, height, sky)), at, patches, sky)
+  with_stream(land * ((0.88 + tufts * 0.24) * hillside_light(at, height, sky)), at, patches, sky)
+}
+
+// Turning the noise hides its grid, and turning by a long vector also makes it finer.
+fn tufts_at(at: Vec2) -> F32 {
+  noise(at.rotate(vec2(5, 3))) * 0.5 + noise(at.rotate(vec2(9, -16))) * 0.5
 }
 
 // The hump is shaded by its slope, and ringed with contours as it would be on a map.
@@ -25,7 +30,7 @@ fn hillside_light(at: Vec2, height: F32, sky: Sky) -> F32 {
   downhill =
     vec2(height - map.height_at(at + vec2(0.1, 0)), height - map.height_at(at + vec2(0, 0.1)))
   contour = smoothstep(0.9, 1, sin(height * 37)) * smoothstep(0.05, 0.2, height)
-  sky.light_on(downhill * 30) * (1 - contour * 0.14)
+  sky.light_on(downhill * 42) * (1 + height * 0.5 - contour * 0.2)
 }
 
 // How far a point is outside the cindered ground that the sidings lie on.

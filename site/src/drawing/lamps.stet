@@ -6,7 +6,7 @@ import shading { Camera2d, Quad, Rgb, Vec2, noise, rgb, saturate, smoothstep, tr
 import ../motion/map { Pose }
 import ../motion/railway { Railway }
 import ./palette { color_for }
-import ./scenery
+import ./buildings
 import ./shapes { Shape, disc }
 import ./sky { Sky }
 
@@ -39,8 +39,8 @@ fn cloud_at(at: Vec2, sky: Sky) -> F32 {
 }
 
 fn lamps(railway: Railway) -> List<Lamp> {
-  var lit = scenery.masts.map(at => Lamp { at, radius: 6, color: lamplight * 1.1 })
-  for at in scenery.cottages + [scenery.tower] {
+  var lit = buildings.masts.map(at => Lamp { at, radius: 6, color: lamplight * 1.1 })
+  for at in buildings.cottages + [buildings.tower] {
     lit.push(Lamp { at: at + vec2(0, 0.8), radius: 1.7, color: lamplight * 1.5 })
   }
 
@@ -63,7 +63,7 @@ fn headlight(engine: Pose) -> List<Lamp> {
 
 // The lamps themselves, which are drawn after the dark has fallen on the ground.
 pub fn bulbs(railway: Railway, sky: Sky) -> List<Shape> {
-  places = scenery.masts + railway.engines().map(engine => engine.offset(-1.3, 0))
+  places = buildings.masts + railway.engines().map(engine => engine.offset(-1.3, 0))
   places.flat_map(at => [
     disc(at, 0.3, lamplight).faded(sky.night * 0.45, blur: 0.3),
     disc(at, 0.1, rgb(1, 0.95, 0.8)).faded(sky.night),

@@ -5,16 +5,19 @@ import graphics { Frame, Texture }
 import shading { Camera2d, black }
 import ../motion/railway { Railway }
 import ../motion/targets { Pointing }
+import ./buildings
 import ./fittings
 import ./font
 import ./ground
 import ./lamps
+import ./life
 import ./marks
 import ./rails
 import ./scenery { Prop }
 import ./shapes { Shape }
 import ./sky { Sky }
 import ./trains
+import ./woods
 
 // What stays on the GPU from frame to frame. `rails` was laid for sidings with these `ends`.
 pub type Scene {
@@ -27,7 +30,7 @@ pub type Scene {
 pub fn Scene.new() -> Scene {
   Scene {
     atlas: font.new(),
-    props: gpu.Buffer.of(scenery.props()),
+    props: gpu.Buffer.of(buildings.props() + woods.props()),
     rails: gpu.Buffer.of(rails.shapes([])),
   }
 }
@@ -49,6 +52,7 @@ pub fn Scene.draw(
     pass.camera = camera
     pass.fill(pixel => ground.color_at(pixel.position_2d(), sky))
     shapes.draw(edit pass, @rails, @atlas, sky)
+    shapes.draw(edit pass, gpu.Buffer.of(life.sheep(sky)), @atlas, sky)
     scenery.draw(edit pass, @props, sky)
 
     // Night only falls on what's been drawn so far, so that the cars' colors can always be read.
@@ -63,6 +67,7 @@ fn foreground(railway: Railway, pointing: Pointing, sky: Sky) -> List<Shape> {
     + trains.shadows(railway, pointing, sky)
     + marks.stretches(railway, pointing.target)
     + trains.vehicles(railway, pointing)
+    + life.puffs(railway.steam, sky)
     + lamps.bulbs(railway, sky)
     + marks.switch_list(railway)
     + fittings.controls(railway, pointing.target)

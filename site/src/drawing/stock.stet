@@ -1,7 +1,7 @@
 // The rolling stock: five kinds of freight car, and a steam engine.
 import shading { Rgb, Vec2, srgb, vec2 }
 import ../motion/map { Pose }
-import ../motion/railway { PlacedCar }
+import ../motion/railway { PlacedCar, chimney_ahead }
 import ./palette { brass, color_for, ink, iron, signal_red }
 import ./shapes { Shape, Surface, disc, number }
 import ./sky { Sky }
@@ -75,8 +75,6 @@ pub fn engine(pose: Pose) -> List<Shape> {
     + [part(pose, 0.18, vec2(0.58, 0.72), cab_roof, corner: 0.07, surface: :gable)]
     + tender(pose)
 }
-
-pub const chimney_ahead: F32 = -0.95
 
 fn boiler(pose: Pose) -> List<Shape> {
   [

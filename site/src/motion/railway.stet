@@ -8,8 +8,10 @@ import ./loom { Loom }
 import ./map { Pose, Route }
 import ./mover { Mover }
 import ./spur { Spur }
+import ./steam { Steam }
 
-pub const engine_length: F32 = 2.6
+const engine_length: F32 = 2.6
+pub const chimney_ahead: F32 = -0.95
 
 const humping_speed: F32 = 3
 const running_speed: F32 = 17
@@ -36,6 +38,7 @@ pub type Railway {
   pub readonly phase: Phase = :arriving,
   pub readonly departure: Departure? = none,
   pub readonly loom: Loom = Loom {},
+  pub readonly steam: Steam = Steam(),
   // How far each car that a hand has displaced still has to slide to its place, by the car's id.
   slides: List<F32> = [],
   pub timetable: Timetable,
@@ -113,12 +116,25 @@ pub fn Railway.run(edit self, seconds: F32) {
     @departure = none
   }
 
+  @raise_steam(seconds)
   match @phase {
     :arriving => @draw_up(seconds)
     :standing(so_far) => @stand(so_far + seconds)
     :pushing => @push(seconds)
     :fetching(siding) => @fetch(siding, seconds)
     :hauling => @haul(seconds)
+  }
+}
+
+fn Railway.raise_steam(edit self, seconds: F32) {
+  @steam.drift(seconds)
+  @steam.raise(engine_pose(@route, @engine).offset(chimney_ahead, 0), @engine.speed, seconds)
+  if @departure is some(leaving) {
+    @steam.raise(
+      engine_pose(:main_line, leaving.engine).offset(chimney_ahead, 0),
+      leaving.engine.speed,
+      seconds,
+    )
   }
 }
 
