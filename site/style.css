@@ -12,7 +12,7 @@ canvas { display: block; width: 100%; }
 #tapestry { flex: none; height: clamp(84px, 23vh, 250px); }
 #yard.pointing { cursor: pointer; }
 #yard.carrying { cursor: grabbing; }
-#hint { position: absolute; bottom: 0.4rem; left: 50%; translate: -50%; width: max-content; max-width: calc(100% - 8rem); margin: 0; padding: 0.15rem 0.9rem; border-radius: 1rem; background: #12141fcc; color: #f6ecd2; font-size: 0.85rem; text-align: center; pointer-events: none; }
+#hint { position: absolute; bottom: 0.4rem; left: 50%; translate: -50%; width: max-content; max-width: calc(100% - 15rem); margin: 0; padding: 0.15rem 0.9rem; border-radius: 1rem; background: #12141fcc; color: #f6ecd2; font-size: 0.85rem; text-align: center; pointer-events: none; }
 .no-gpu { position: absolute; inset: 40% 0 auto; text-align: center; }
 
 main > header { display: flex; align-items: center; gap: 0.4rem 1.5rem; padding: 0.5rem 1rem; border-bottom: 2px solid #8c2f35; color: #f6ecd2; }
@@ -30,3 +30,17 @@ h1 { margin: 0; font: italic 700 1.4rem/1 Georgia, "Liberation Serif", serif; co
 .steps li.whole.done { background: #e6b450; }
 
 .controls { display: flex; align-items: center; gap: 0.4rem; }
+
+.sidings { --gap: 0.35rem; }
+.siding { display: grid; grid-template-columns: 1rem 1fr 1.4rem auto; align-items: center; gap: 0.6rem; }
+
+dialog.train { width: min(44rem, 100vw - 1rem); max-width: none; }
+.car { display: block; width: 2.2rem; border-radius: 0.3rem; color: #14121c; font-weight: 700; line-height: 1.7rem; text-align: center; }
+
+@media (max-width: 820px) {
+  main > header { flex-wrap: wrap; gap: 0.4rem 0.8rem; padding-inline: 0.7rem; }
+  h1 { flex: 1; }
+  .news { order: 2; flex-basis: 100%; font-size: 0.85rem; }
+  .controls { order: 3; flex-basis: 100%; justify-content: space-between; gap: 0.2rem; }
+  #hint { top: 0.4rem; bottom: auto; max-width: calc(100% - 1rem); font-size: 0.75rem; }
+}

@@ -11,9 +11,11 @@ import ./page/hand
 import ./page/header { Header }
 import ./page/hints { hint }
 import ./page/play
+import ./page/train_dialog { TrainDialog }
 
 var yard_canvas: HTMLCanvasElement? = none
 var tapestry_canvas: HTMLCanvasElement? = none
+var is_train_open = false
 var has_gpu: Bool? = none
 
 // A browser may take its GPU away, as after a long sleep, and then have none for a while.
@@ -37,7 +39,7 @@ task animate {
     now = await Window.next_frame()
 
     // A hidden tab gets no frames, so the gap is limited.
-    play.advance(F32(min(now - last_frame, 250.0) / 1000), hand.is_holding_car)
+    play.advance(F32(min(now - last_frame, 250.0) / 1000), hand.is_holding_car or @is_train_open)
     last_frame = now
     graphics.resize_to_display(canvas)
     hand.resize(canvas.client_width, canvas.client_height)
@@ -49,7 +51,7 @@ task animate {
 
 view Page() {
   <main class="dark">
-    <Header/>
+    <Header on.open_train={@is_train_open = true}/>
     <Yard/>
     <canvas
       id="tapestry"
@@ -57,6 +59,7 @@ view Page() {
       aria-label="A tapestry, with a stripe for the order of the cars after each pass"
       on.mount={@tapestry_canvas = element}
     ></canvas>
+    if @is_train_open { <TrainDialog on.close={@is_train_open = false}/> }
   </main>
 }
 

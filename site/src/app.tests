@@ -109,7 +109,7 @@ test "the header follows a train through its passes" {
     and tab.count(css(".steps .done")) == 1
   tab.click("5×")
   wait_for(tab, "Pass 1 of 3: collecting siding F.")
-  wait_for(tab, "9 stretches are in order. Joining them takes 2 passes.")
+  wait_for(tab, "The train is in 9 stretches. Joining them takes 2 passes.")
   expect tab.count(css(".steps .done")) == 2
   wait_for(tab, "Pass 3 of 3: over the hump.")
   wait_for(tab, "In delivery order, and ready to leave.")
@@ -222,7 +222,7 @@ test "a car is picked up, and put down elsewhere in the train" {
   look(tab)
   expect is_red(color_of(tab, standing_car(20) + vec2(0, 2.3)))
   expect not is_vivid(color_of(tab, standing_car(20)))
-  expect activity(tab) == "2 stretches are in order. Joining them takes 1 pass."
+  expect activity(tab) == "The train is in 2 stretches. Joining them takes 1 pass."
 
   tab.pointer_up()
   look(tab)
@@ -298,4 +298,61 @@ test "the engine steams along behind its train, past the sheep" {
   expect brightness(color_of(tab, coal)) < 150 and is_pale(color_of(tab, cab))
   expect brightness(color_of(tab, steam)) > 450 and brightness(color_of(tab, bare_track)) < 400
   expect [F32(1.7), 1.9, 2.1].any(y => crosses(tab, vec2(21, y), vec2(23.5, y), is_pale))
+}
+
+// The panels work without a GPU, and time then stands still at the opening scene.
+test "the sidings can be changed from their panel" {
+  tab = open_tab("/")
+  tab.click("Sidings")
+  expect tab.is_visible("The open sidings hold 49 cars.") and tab.is_disabled("Siding A is open")
+  tab.click("Siding B is open")
+  expect tab.is_visible("The open sidings hold 63 cars.")
+  expect activity(tab) == "Pass 1 of 3: over the hump."
+  tab.type("Length of siding A", "5")
+  tab.type("Length of siding D", "2")
+  expect tab.is_visible("The open sidings hold 54 cars.") and tab.is_checked("Siding A is open")
+  for siding in ["B", "C", "E"] { tab.click("Siding {siding} is open") }
+  expect activity(tab) == "The sidings need room for 20 more cars."
+}
+
+test "the train's dialog moves, reverses and jumbles the cars that are in reach" {
+  tab = open_tab("/")
+  tab.click("Train")
+  before = tab.texts(css(".car"))
+  expect before.size == 22 and before[..4] == ["28", "15", "26", "6"]
+  expect tab.is_visible(
+    "This pass will leave the train in 9 stretches. Joining them takes 2 passes."
+  )
+
+  tab.focus(css(".cars li:first-child button"))
+  for key in ["space", "right", "right", "space"] { tab.press(key) }
+  moved = tab.texts(css(".car"))
+  expect moved[..4] == ["15", "26", "28", "6"]
+  tab.click("Reverse")
+  expect tab.texts(css(".car")) == moved.reversed()
+  tab.click("Jumble")
+  expect tab.texts(css(".car")) != moved.reversed()
+    and tab.texts(css(".car")).sorted() == before.sorted()
+}
+
+test "a train that's sent for already sorted leaves without a pass" {
+  set_time_limit(3m)
+  tab = open_world()
+  tab.click("Train")
+  tab.type("The next train", "Already in order")
+  tab.click("Done")
+  tab.click("5×")
+  wait_for(tab, "leaves after 3 passes")
+  expect tab.texts(css(".steps li")) == ["1"]
+  wait_for(tab, "Arriving, as The Harbor Flyer leaves without a pass.")
+}
+
+test "the page fits a phone" {
+  set_time_limit(3m)
+  tab = open_world()
+  tab.resize(390, 800)
+  wait(200ms)
+  controls = tab.bounding_box(css(".controls"))
+  expect controls.x + controls.width <= 390 and not tab.overflows_horizontally(css("header"))
+  expect not tab.bounding_box(css("#hint")).overlaps(tab.bounding_box("Zoom in"))
 }

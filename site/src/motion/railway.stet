@@ -74,6 +74,8 @@ pub fn Railway.first_in_reach(self) -> Size {
   (@tail() - 0.5 - map.crest).ceil().to_int_clamped(0, @dispatcher.yard.lead.size)
 }
 
+pub fn Railway.cars_in_reach(self) -> List<Car> { @dispatcher.yard.lead[@first_in_reach()..] }
+
 // A siding can't be altered while the engine is working in it.
 pub fn Railway.is_working_in(self, siding: SidingId) -> Bool {
   @route == :siding(siding) and (@phase is :fetching(_) or @tail() > map.first_switch)

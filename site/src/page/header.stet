@@ -2,8 +2,9 @@
 import icons { Icon }
 import ./play
 import ./report { Report }
+import ./sidings_panel { SidingsPanel }
 
-pub view Header() {
+pub view Header(on.open_train) {
   live news = report.report(play.railway)
 
   <header>
@@ -14,6 +15,10 @@ pub view Header() {
     </div>
     <Steps news={@news}/>
     <div class="controls">
+      <SidingsPanel/>
+      <button aria-label="Train" on.click={on.open_train()}>
+        <Icon name={icons.shuffle}/><span class="wide-only">"Train"</span>
+      </button>
       <Clock/>
     </div>
   </header>

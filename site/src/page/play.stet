@@ -1,7 +1,7 @@
 // The page's railway, and how time passes on it.
 import ../motion/railway { Railway }
 import ../rules/cars { Car }
-import ../rules/timetable { Timetable }
+import ../rules/timetable { Service, Timetable }
 import ../rules/tracks { Length, SidingId, Track }
 
 pub const speeds: List<Int> = [1, 2, 5]
@@ -58,7 +58,24 @@ pub fn move_car(car: Car, to: Size) {
   if from != to { @railway.move_cars([(from, to)]) }
 }
 
-// The trains also stand still while a person is holding a car.
+// Each car in turn is moved to a random place among those before it, so any order is as likely.
+pub fn jumble() { move_each(place => Random.below(place + 1)) }
+
+pub fn reverse() { move_each(_ => 0) }
+
+// `new_place` is given each car's place, and both are counted from the first car that's in reach.
+fn move_each(new_place: fn(Size) -> Size) {
+  first = @railway.first_in_reach()
+  moves = List<(Size, Size)>.filled_by(
+    @railway.cars_in_reach().size,
+    place => (first + place, first + new_place(place)),
+  )
+  @railway.move_cars(moves)
+}
+
+pub fn request(service: Service?) { @railway.timetable.request = service }
+
+// The trains also stand still while a person is busy with the cars.
 pub fn advance(real_seconds: F32, is_held: Bool) {
   (seconds, is_running) = (real_seconds * F32(@speed), not @is_paused and not is_held)
   if is_running { @time += seconds }

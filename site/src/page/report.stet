@@ -43,12 +43,23 @@ fn activity(railway: Railway) -> Text {
     :depart | :wait => "In delivery order, and ready to leave."
     :collect(siding) =>
       "Pass {dispatcher.passes_begun} of {total}: collecting siding {letter(siding)}."
-    :hump if dispatcher.to_hump.is_empty() => {
-      count = find_stretches(dispatcher.yard.lead).size
-      "{count} stretches are in order. Joining them takes {passes(plan.size)}."
-    }
+    :hump if dispatcher.to_hump.is_empty() => outlook(dispatcher)
     :hump => "Pass {dispatcher.passes_begun} of {total}: over the hump."
   }
+}
+
+// What the train still needs, once any pass that's under way is over.
+pub fn outlook(dispatcher: Dispatcher) -> Text {
+  plan = dispatcher.plan else return trouble(dispatcher)
+  count = find_stretches(dispatcher.forecast()).size
+  opening = if dispatcher.yard.is_gathered() {
+    "The train is"
+  } else {
+    "This pass will leave the train"
+  }
+
+  if plan.is_empty() { return "{opening} in delivery order." }
+  "{opening} in {count} stretches. Joining them takes {passes(plan.size)}."
 }
 
 fn passes(count: Int) -> Text { count.with_noun("pass", "passes") }

@@ -1,0 +1,44 @@
+// The sidings' controls again, for a keyboard or a small screen.
+import icons { Icon }
+import widgets/menus
+import ../rules/tracks { SidingId, Track, longest_siding }
+import ./play
+import ./report { letter }
+
+pub view SidingsPanel() {
+  live tracks = play.railway.dispatcher.wanted
+  live room = @tracks.sum(track => Int(track.room()))
+
+  <menus.Popover id="sidings" popup_label="Sidings" aria-label="Sidings">
+    view label() {
+      <Icon name={icons.train_track}/><span class="wide-only">"Sidings"</span>
+    }
+    <div class="stack sidings">
+      for siding, track in @tracks key siding { <SidingRow siding={siding} track={track}/> }
+      <small id="room">"The open sidings hold {@room.with_noun("car", "cars")}."</small>
+    </div>
+  </menus.Popover>
+}
+
+view SidingRow(siding: SidingId, track: Track) {
+  <div class="siding">
+    <strong>{letter(siding)}</strong>
+    <input
+      type="range"
+      min="0"
+      max="{longest_siding}"
+      aria-label="Length of siding {letter(siding)}"
+      value={track.length}
+      on.input={play.set_length(siding, value)}
+    />
+    <span class="number">"{track.length}"</span>
+    <input
+      type="checkbox"
+      role="switch"
+      aria-label="Siding {letter(siding)} is open"
+      checked={track.room() > 0}
+      disabled={track.length == 0}
+      on.change={play.toggle_open(siding)}
+    />
+  </div>
+}
