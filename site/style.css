@@ -34,7 +34,9 @@ h1 { margin: 0; font: italic 700 1.4rem/1 Georgia, "Liberation Serif", serif; co
 .sidings { --gap: 0.35rem; }
 .siding { display: grid; grid-template-columns: 1rem 1fr 1.4rem auto; align-items: center; gap: 0.6rem; }
 
-dialog.train { width: min(44rem, 100vw - 1rem); max-width: none; }
+dialog.help h2 { outline: none; }
+dialog.help dl { columns: 15rem; display: block; }
+dialog.train, dialog.help { width: min(44rem, 100vw - 1rem); max-width: none; }
 .car { display: block; width: 2.2rem; border-radius: 0.3rem; color: #14121c; font-weight: 700; line-height: 1.7rem; text-align: center; }
 
 @media (max-width: 820px) {

@@ -4,18 +4,20 @@ import gpu
 import graphics
 import shading { vec2 }
 import extra/zoomable/buttons { Buttons }
+import widgets/tooltips
 import ./drawing/cloth
 import ./drawing/scene { Scene }
 import ./page/camera
+import ./page/commands
 import ./page/hand
 import ./page/header { Header }
+import ./page/help_dialog { HelpDialog }
 import ./page/hints { hint }
 import ./page/play
 import ./page/train_dialog { TrainDialog }
 
 var yard_canvas: HTMLCanvasElement? = none
 var tapestry_canvas: HTMLCanvasElement? = none
-var is_train_open = false
 var has_gpu: Bool? = none
 
 // A browser may take its GPU away, as after a long sleep, and then have none for a while.
@@ -39,7 +41,10 @@ task animate {
     now = await Window.next_frame()
 
     // A hidden tab gets no frames, so the gap is limited.
-    play.advance(F32(min(now - last_frame, 250.0) / 1000), hand.is_holding_car or @is_train_open)
+    play.advance(
+      F32(min(now - last_frame, 250.0) / 1000),
+      hand.is_holding_car or commands.dialog == :train,
+    )
     last_frame = now
     graphics.resize_to_display(canvas)
     hand.resize(canvas.client_width, canvas.client_height)
@@ -50,8 +55,8 @@ task animate {
 }
 
 view Page() {
-  <main class="dark">
-    <Header on.open_train={@is_train_open = true}/>
+  <main class="dark" on.keydown={commands.press(event)}>
+    <Header/>
     <Yard/>
     <canvas
       id="tapestry"
@@ -59,7 +64,9 @@ view Page() {
       aria-label="A tapestry, with a stripe for the order of the cars after each pass"
       on.mount={@tapestry_canvas = element}
     ></canvas>
-    if @is_train_open { <TrainDialog on.close={@is_train_open = false}/> }
+    if commands.dialog == :train { <TrainDialog on.close={commands.close_dialog()}/> }
+    if commands.dialog == :help { <HelpDialog on.close={commands.close_dialog()}/> }
+    <tooltips.Tooltips/>
   </main>
 }
 

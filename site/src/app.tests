@@ -356,3 +356,22 @@ test "the page fits a phone" {
   expect controls.x + controls.width <= 390 and not tab.overflows_horizontally(css("header"))
   expect not tab.bounding_box(css("#hint")).overlaps(tab.bounding_box("Zoom in"))
 }
+
+test "the keys pause, reverse the train and open the help" {
+  tab = open_tab("/")
+  tab.press("p")
+  expect tab.is_visible("Play")
+  tab.press("5")
+  expect tab.is_visible("Pause") and tab.attribute("5×", "aria-pressed") == "true"
+  tab.press("r")
+  tab.press("t")
+  expect tab.texts(css(".car"))[..3] == ["10", "23", "12"]
+  tab.click("Done")
+  tab.press("?")
+  expect tab.has_text(css("dialog"), "Jumble the train")
+}
+
+test "no mix of presses upsets the page" {
+  tab = open_tab("/")
+  tab.run_random_steps(80)
+}

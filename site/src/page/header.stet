@@ -1,10 +1,11 @@
 // The bar along the top, with news of the train and the controls.
 import icons { Icon }
+import ./commands
 import ./play
 import ./report { Report }
 import ./sidings_panel { SidingsPanel }
 
-pub view Header(on.open_train) {
+pub view Header() {
   live news = report.report(play.railway)
 
   <header>
@@ -16,10 +17,18 @@ pub view Header(on.open_train) {
     <Steps news={@news}/>
     <div class="controls">
       <SidingsPanel/>
-      <button aria-label="Train" on.click={on.open_train()}>
+      <button aria-label="Train" on.click={commands.run(:open(:train))}>
         <Icon name={icons.shuffle}/><span class="wide-only">"Train"</span>
       </button>
       <Clock/>
+      <button
+        class="icon"
+        aria-label="How it works"
+        data-tip="How it works"
+        on.click={commands.run(:open(:help))}
+      >
+        <Icon name={icons.circle_question_mark}/>
+      </button>
     </div>
   </header>
 }
@@ -38,7 +47,7 @@ view Steps(news: Report) {
 view Clock() {
   live label = if play.is_paused { "Play" } else { "Pause" }
 
-  <button class="icon" aria-label={@label} on.click={play.toggle_pause()}>
+  <button class="icon" aria-label={@label} data-tip={@label} on.click={play.toggle_pause()}>
     <Icon name={if play.is_paused { icons.play } else { icons.pause }}/>
   </button>
   <div class="segmented" role="group" aria-label="Speed">
