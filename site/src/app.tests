@@ -342,6 +342,8 @@ test "a train that's sent for already sorted leaves without a pass" {
   tab.type("The next train", "Already in order")
   tab.click("Done")
   tab.click("5×")
+  tab.click("Sound")
+  expect tab.attribute("Sound", "aria-pressed") == "true"
   wait_for(tab, "leaves after 3 passes")
   expect tab.texts(css(".steps li")) == ["1"]
   wait_for(tab, "Arriving, as The Harbor Flyer leaves without a pass.")

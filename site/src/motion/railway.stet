@@ -37,6 +37,7 @@ pub type Railway {
   pub readonly route: Route = :main_line,
   pub readonly phase: Phase = :arriving,
   pub readonly departure: Departure? = none,
+  pub readonly last_humped: Car? = none,
   pub readonly loom: Loom = Loom {},
   pub readonly steam: Steam = Steam(),
   // How far each car that a hand has displaced still has to slide to its place, by the car's id.
@@ -200,6 +201,7 @@ fn Railway.push_toward_crest(edit self, seconds: F32) {
   _ = @engine.drive_to(map.crest + 1, limit, engine_power, seconds)
   middle = @tail() - 0.5
   if middle >= map.crest {
+    @last_humped = @dispatcher.yard.lead[0]
     @spurs[@dispatcher.hump()].receive(Mover { along: middle, speed: @engine.speed })
   }
 }

@@ -2,9 +2,10 @@
 import widgets/menus
 import widgets/shortcuts { Command, Listener }
 import ./play
+import ./sound
 
 pub type Dialog = train | help
-pub type Action = pause | speed(Int) | jumble | reverse | sidings | open(Dialog)
+pub type Action = pause | speed(Int) | jumble | reverse | sidings | sound | open(Dialog)
 
 pub const all: List<Command<Action>> = [
   Command { id: :pause, label: "Pause or play", keys: "p" },
@@ -15,6 +16,7 @@ pub const all: List<Command<Action>> = [
   Command { id: :reverse, label: "Reverse the train", keys: "r" },
   Command { id: :open(:train), label: "Rearrange the train", keys: "t" },
   Command { id: :sidings, label: "Change the sidings", keys: "s" },
+  Command { id: :sound, label: "Sound on or off", keys: "m" },
   Command { id: :open(:help), label: "How it works", keys: "?" },
 ]
 
@@ -32,6 +34,7 @@ pub fn run(chosen: Action) {
     :jumble => play.jumble()
     :reverse => play.reverse()
     :sidings => menus.open_menu("sidings")
+    :sound => sound.toggle()
     :open(wanted) => @dialog = wanted
   }
 }

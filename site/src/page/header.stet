@@ -4,6 +4,7 @@ import ./commands
 import ./play
 import ./report { Report }
 import ./sidings_panel { SidingsPanel }
+import ./sound
 
 pub view Header() {
   live news = report.report(play.railway)
@@ -21,6 +22,15 @@ pub view Header() {
         <Icon name={icons.shuffle}/><span class="wide-only">"Train"</span>
       </button>
       <Clock/>
+      <button
+        class="icon"
+        aria-label="Sound"
+        data-tip="Sound"
+        aria-pressed={sound.is_on}
+        on.click={sound.toggle()}
+      >
+        <Icon name={if sound.is_on { icons.volume_2 } else { icons.volume_x }}/>
+      </button>
       <button
         class="icon"
         aria-label="How it works"
