@@ -5,6 +5,7 @@ import graphics { Frame, Texture }
 import shading { Camera2d, Quad, Rgb, Vec2, noise, rgb, saturate, smoothstep, transparent, vec2 }
 import ../motion/map { Pose }
 import ../motion/railway { Railway }
+import ../motion/vehicles { cars_in_sidings, cars_leaving, cars_on_lead, engines }
 import ./palette { color_for }
 import ./buildings
 import ./shapes { Shape, disc }
@@ -45,11 +46,11 @@ fn lamps(railway: Railway) -> List<Lamp> {
   }
 
   // Each car casts a little of its color around it.
-  for placed in railway.cars_on_lead() + railway.other_cars() {
+  for placed in cars_on_lead(railway) + cars_in_sidings(railway) + cars_leaving(railway) {
     lit.push(Lamp { at: placed.pose.at, radius: 1.5, color: color_for(placed.car.stop) * 0.7 })
   }
 
-  for engine in railway.engines() { lit.append(headlight(engine)) }
+  for engine in engines(railway) { lit.append(headlight(engine.pose)) }
   lit
 }
 
@@ -63,7 +64,7 @@ fn headlight(engine: Pose) -> List<Lamp> {
 
 // The lamps themselves, which are drawn after the dark has fallen on the ground.
 pub fn bulbs(railway: Railway, sky: Sky) -> List<Shape> {
-  places = buildings.masts + railway.engines().map(engine => engine.offset(-1.3, 0))
+  places = buildings.masts + engines(railway).map(engine => engine.pose.offset(-1.3, 0))
   places.flat_map(at => [
     disc(at, 0.3, lamplight).faded(sky.night * 0.45, blur: 0.3),
     disc(at, 0.1, rgb(1, 0.95, 0.8)).faded(sky.night),

@@ -2,8 +2,9 @@
 import math { pi }
 import shading { clamp, Vec2, direction, saturate, smoothstep, sqrt, vec2 }
 import ../motion/map { Route }
-import ../motion/railway { PlacedCar, Railway }
+import ../motion/railway { Railway }
 import ../motion/targets { Target }
+import ../motion/vehicles { PlacedCar, cars_on_lead, pose_of_place }
 import ../rules/stretches { Stretch, find_stretches }
 import ./font
 import ./palette { color_for, cream, ink }
@@ -18,7 +19,7 @@ const tallest_arc: F32 = 2.5
 // Arcs join the cars of each stretch while the train stands on the lead. If the pointer is on a
 // car, its stretch is picked out.
 pub fn stretches(railway: Railway, pointed_at: Target?) -> List<Shape> {
-  cars = railway.cars_on_lead()
+  cars = cars_on_lead(railway)
   all = if railway.dispatcher.yard.is_gathered() {
     find_stretches(railway.dispatcher.yard.lead)
   } else {
@@ -78,7 +79,7 @@ pub fn switch_list(railway: Railway) -> List<Shape> {
   opacity = if railway.phase is :standing(seconds) { smoothstep(1, 1.6, seconds) } else { 1 }
   var letters = List<Shape>()
   for place, siding in railway.dispatcher.switch_list() {
-    at = railway.pose_of_place(place).offset(0, -0.82)
+    at = pose_of_place(railway, place).offset(0, -0.82)
     letters.push(glyph(font.first_letter + siding, at, 0.26, cream).faded(opacity * 0.85))
   }
 

@@ -1,7 +1,7 @@
 // The rolling stock: five kinds of freight car, and a steam engine.
 import shading { Rgb, Vec2, srgb, vec2 }
 import ../motion/map { Pose }
-import ../motion/railway { PlacedCar, chimney_ahead }
+import ../motion/vehicles { PlacedCar, chimney_ahead }
 import ./palette { brass, color_for, ink, iron, signal_red }
 import ./shapes { Shape, Surface, disc, number }
 import ./sky { Sky }

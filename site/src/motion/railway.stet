@@ -1,24 +1,22 @@
 // The railway in motion. The dispatcher says what happens next, and this takes the time to do it.
-import shading { exp, sign, smoothstep, sqrt }
+import shading { exp, sqrt }
 import ../rules/cars { Car }
 import ../rules/dispatcher { Dispatcher }
 import ../rules/timetable { Timetable }
 import ../rules/tracks { SidingId, Track }
 import ./loom { Loom }
-import ./map { Pose, Route }
+import ./map { Route }
 import ./mover { Mover }
 import ./spur { Spur }
 import ./steam { Steam }
-
-const engine_length: F32 = 2.6
-pub const chimney_ahead: F32 = -0.95
+import ./vehicles { chimney_ahead, engines }
 
 const humping_speed: F32 = 3
 const running_speed: F32 = 17
 const engine_power: F32 = 13
 
 // A train stands this long before each pass, and before it leaves.
-pub const standing_seconds: F32 = 3.5
+const standing_seconds: F32 = 3.5
 
 // Trains come from, and go to, places that are well out of sight.
 const entrance: F32 = 45
@@ -26,13 +24,13 @@ const exit: F32 = -110
 
 pub type Phase = arriving | standing(seconds: F32) | pushing | fetching(SidingId) | hauling
 
-// An engine's place is that of the coupling behind it, which stays put as cars come and go.
 pub data Departure { name: Text, cars: List<Car>, passes: Int, engine: Mover }
 
 pub type Railway {
   pub readonly dispatcher: Dispatcher,
   pub readonly spurs: List<Spur>,
   pub readonly train_name: Text = "",
+  // An engine's place is that of its coupling, which stays put as cars come and go.
   pub readonly engine: Mover = Mover { along: entrance },
   pub readonly route: Route = :main_line,
   pub readonly phase: Phase = :arriving,
@@ -41,7 +39,7 @@ pub type Railway {
   pub readonly loom: Loom = Loom {},
   pub readonly steam: Steam = Steam(),
   // How far each car that a hand has displaced still has to slide to its place, by the car's id.
-  slides: List<F32> = [],
+  pub readonly slides: List<F32> = [],
   pub timetable: Timetable,
 }
 
@@ -54,20 +52,9 @@ pub fn Railway.new(tracks: [Track], take timetable: Timetable) -> Railway {
 
 // ## Where things are
 
-// How far along its route the middle of a car is, if it's at this place in a train of this size.
-fn car_along(engine: Mover, place: Int, size: Int) -> F32 { engine.along + F32(size - place) - 0.5 }
-
-fn engine_pose(route: Route, engine: Mover) -> Pose {
-  route.vehicle_pose(engine.along - engine_length / 2, engine_length)
-}
-
 fn Railway.train_length(self) -> F32 { F32(@dispatcher.yard.lead.size) }
 
 pub fn Railway.tail(self) -> F32 { @engine.along + @train_length() }
-
-pub fn Railway.pose_of_place(self, place: Int) -> Pose {
-  @route.vehicle_pose(car_along(@engine, place, @dispatcher.yard.lead.size))
-}
 
 // A hand can't reach the cars that are beyond the hump, even if they're coupled to the train.
 pub fn Railway.first_in_reach(self) -> Size {
@@ -131,13 +118,8 @@ pub fn Railway.run(edit self, seconds: F32) {
 
 fn Railway.raise_steam(edit self, seconds: F32) {
   @steam.drift(seconds)
-  @steam.raise(engine_pose(@route, @engine).offset(chimney_ahead, 0), @engine.speed, seconds)
-  if @departure is some(leaving) {
-    @steam.raise(
-      engine_pose(:main_line, leaving.engine).offset(chimney_ahead, 0),
-      leaving.engine.speed,
-      seconds,
-    )
+  for engine in engines(self) {
+    @steam.raise(engine.pose.offset(chimney_ahead, 0), engine.speed, seconds)
   }
 }
 
@@ -225,48 +207,4 @@ fn Railway.haul(edit self, seconds: F32) {
   } else {
     @draw_up(seconds)
   }
-}
-
-// ## Every vehicle in sight
-
-pub data PlacedCar { car: Car, pose: Pose }
-
-pub fn Railway.engines(self) -> List<Pose> {
-  working = engine_pose(@route, @engine)
-  leaving = @departure else return [working]
-  [working, engine_pose(:main_line, leaving.engine)]
-}
-
-// The cars that aren't coupled to the working engine.
-pub fn Railway.other_cars(self) -> List<PlacedCar> {
-  @spurs.flat_map(spur => @cars_in(spur.id)) + @cars_leaving()
-}
-
-// A car with a long way to slide steps off the rails, to pass the others.
-pub fn Railway.cars_on_lead(self) -> List<PlacedCar> {
-  lead = @dispatcher.yard.lead
-  List.filled_by(lead.size, place => {
-    slide = @slides[lead[place].id]
-    pose = @route.vehicle_pose(car_along(@engine, place, lead.size) + slide)
-    PlacedCar {
-      car: lead[place],
-      pose: pose.moved(0, right: sign(slide) * smoothstep(0.9, 2.5, slide.abs()) * 0.75),
-    }
-  })
-}
-
-fn Railway.cars_in(self, siding: SidingId) -> List<PlacedCar> {
-  (cars, movers) = (@dispatcher.yard.sidings[siding].cars, @spurs[siding].cars)
-  List.filled_by(cars.size, place => PlacedCar {
-    car: cars[place],
-    pose: Route.siding(siding).vehicle_pose(movers[place].along),
-  })
-}
-
-fn Railway.cars_leaving(self) -> List<PlacedCar> {
-  leaving = @departure else return []
-  List.filled_by(leaving.cars.size, place => PlacedCar {
-    car: leaving.cars[place],
-    pose: Route.main_line.vehicle_pose(car_along(leaving.engine, place, leaving.cars.size)),
-  })
 }

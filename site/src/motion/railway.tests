@@ -2,6 +2,7 @@ import ../rules/cars { in_delivery_order }
 import ../rules/helpers { tracks_of }
 import ../rules/timetable { Service }
 import ../rules/tracks { Length, siding_count }
+import ./vehicles { PlacedCar, cars_in_sidings, cars_leaving, cars_on_lead }
 
 const tick: F32 = 1.0 / 30
 
@@ -13,9 +14,7 @@ fn railway_with(lengths: [Length], service: Service) -> Railway {
 
 // The cars of the train that's being worked, in the order of their ids.
 fn Railway.own_cars(self) -> List<PlacedCar> {
-  var placed = @cars_on_lead()
-  for siding in 0..siding_count { placed.append(@cars_in(siding)) }
-  placed.sorted_by(it => it.car.id)
+  (cars_on_lead(self) + cars_in_sidings(self)).sorted_by(it => it.car.id)
 }
 
 // Takes one step, and checks that it would look right: no car jumps, runs into another vehicle, or
@@ -29,8 +28,8 @@ fn Railway.checked_step(edit self) {
     for id, placed in after { expect (placed.pose.at - before[id].pose.at).length() < 1.7 }
   }
 
-  engine = engine_pose(@route, @engine)
-  places = (after + @cars_leaving()).map(it => it.pose.at)
+  engine = engines(self)[0].pose
+  places = (after + cars_leaving(self)).map(it => it.pose.at)
     + [engine.offset(0.8, 0), engine.offset(-0.8, 0)]
   for later, at in places {
     expect places[..later].all(other => (other - at).length() > 0.85)
@@ -104,10 +103,10 @@ test "cars that are coupled to the train, but still down in the fan, are out of 
 
 test "a car that's moved by hand slides from its old place to its new one" {
   var railway = railway_with([6, 6], :jumbled)
-  before = railway.cars_on_lead()
+  before = cars_on_lead(railway)
   railway.move_cars([(2, 9)])
-  expect railway.cars_on_lead()[9].car == before[2].car
-  expect railway.cars_on_lead()[9].pose.at.x == before[2].pose.at.x
+  expect cars_on_lead(railway)[9].car == before[2].car
+  expect cars_on_lead(railway)[9].pose.at.x == before[2].pose.at.x
   railway.settle(2)
-  expect (railway.cars_on_lead()[9].pose.at - before[9].pose.at).length() < 0.01
+  expect (cars_on_lead(railway)[9].pose.at - before[9].pose.at).length() < 0.01
 }

@@ -4,6 +4,7 @@ import ../rules/cars { Car }
 import ../rules/tracks { Length, SidingId, Track, longest_siding, siding_count }
 import ./map
 import ./railway { Railway }
+import ./vehicles { cars_on_lead, pose_of_place }
 
 // A knob sets a siding's length, and a lamp opens or closes it.
 pub type Target = knob(SidingId) | lamp(SidingId) | car(Car)
@@ -34,7 +35,7 @@ pub fn length_toward(at: Vec2) -> Length {
 pub fn place_toward(railway: Railway, at: Vec2) -> Size? {
   var nearest: Size? = none, least = F32.max_value()
   for place in railway.first_in_reach()..railway.dispatcher.yard.lead.size {
-    distance = (railway.pose_of_place(place).at - at).length()
+    distance = (pose_of_place(railway, place).at - at).length()
     if distance < least { (nearest, least) = (place, distance) }
   }
 
@@ -60,7 +61,7 @@ fn all_targets(railway: Railway) -> List<(Target, Vec2)> {
     if track.length > 0 { targets.push((:lamp(siding), lamp_place(siding, track))) }
   }
 
-  for placed in railway.cars_on_lead()[railway.first_in_reach()..] {
+  for placed in cars_on_lead(railway)[railway.first_in_reach()..] {
     targets.push((:car(placed.car), placed.pose.at))
   }
 
