@@ -1,6 +1,6 @@
 // The dispatcher takes a train through the planner's passes, and plans again whenever a person
 // changes something.
-import ./cars { Car }
+import ./cars { Car, in_delivery_order }
 import ./passes { Pass, after_pass, load, sorts }
 import ./planner { plan_passes, stretch_counts }
 import ./tapestry { Tapestry }
@@ -67,8 +67,13 @@ pub fn Dispatcher.outlook(self) -> List<Int> {
 // ## The engine's work
 
 pub fn Dispatcher.receive(edit self, train: [Car]) {
+  claim @yard.manifest == train
+
+  // A train that arrives sorted is told to leave, with no pass made.
+  claim if in_delivery_order(train) { @order() == :depart and @passes_begun == 0 }
+
   if not @yard.receive(train) { panic("a train arrived before the last one left") }
-  @passes_begun = 0
+  (@to_hump, @passes_begun) = ([], 0)
   @plan = plan_passes(train, @wanted)
   @tapestry.weave(:arrival, train)
 }
@@ -97,6 +102,7 @@ pub fn Dispatcher.collect(edit self, siding: SidingId) {
 
 pub fn Dispatcher.depart(edit self) -> List<Car> {
   require @order() == :depart
+  claim is_permutation(result, old @yard.manifest) and in_delivery_order(result)
 
   @yard.depart() else panic("the plan ended before the train was in order")
 }

@@ -23,6 +23,10 @@ pub fn after_pass<T: Copy>(train: [T], pass: [SidingId]) -> List<T> {
 pub fn load(pass: [SidingId], siding: Int) -> Int { pass.count(to => to == siding) }
 
 pub fn fits(pass: [SidingId], tracks: [Track]) -> Bool {
+  claim result == every siding, track in tracks {
+    pass.count(to => to == siding) <= if track.is_open { track.length } else { 0 }
+  }
+
   for siding, track in tracks {
     if load(pass, siding) > track.room() { return false }
   }
