@@ -1,45 +1,14 @@
-import shading { Vec2, vec2 }
-import test_tabs { BrowserTab, TestColor, becomes_true, css, open_blank_tab, open_tab, wait }
+// Every visit opens on the same scene: The Old Rattler, partway through the first of three passes.
+import shading { vec2 }
+import test_tabs { becomes_true, css, open_tab, wait }
 import ./motion/map
-import ./rules/tracks { SidingId }
+import ./viewer {
+  activity, brightness, color_of, crosses, drag, has_buffer_stop, is_amber, is_blue, is_green,
+  is_ink, is_pale, is_pink, is_red, is_vivid, is_water, knob, lamp, look, on_screen, open_world,
+  point_at, press_on, standing_car, thread_color, wait_for, yard,
+}
 
 with test_tabs
-
-const yard = "#yard"
-
-// The GPU is drawn in software, so the page only draws when a test looks at it.
-fn open_world() -> BrowserTab {
-  tab = open_blank_tab()
-  tab.add_gpu()
-  tab.resize(960, 600)
-  tab.set_frame_rate(10)
-  tab.set_gpu_drawing(false)
-  tab.visit("/")
-  wait(300ms)
-  tab
-}
-
-fn look(tab: BrowserTab) {
-  tab.set_gpu_drawing(true)
-  wait(200ms)
-  tab.set_gpu_drawing(false)
-}
-
-// Where a point of the world is on the yard's canvas.
-fn on_screen(tab: BrowserTab, at: Vec2) -> (F64, F64) {
-  box = tab.bounding_box(css(yard))
-  scale = min(box.width / 47.8, box.height / 18.5)
-  (box.width / 2 + (F64(at.x) - 23.9) * scale, box.height / 2 + (F64(at.y) - 6.05) * scale)
-}
-
-fn color_of(tab: BrowserTab, at: Vec2) -> TestColor {
-  (x, y) = on_screen(tab, at)
-  tab.color_at(css(yard), x, y)
-}
-
-fn is_green(color: TestColor) -> Bool { color.g > color.r + 5 and color.g > color.b + 15 }
-
-fn is_water(color: TestColor) -> Bool { color.b > color.r + 40 }
 
 test "the main line crosses a meadow, with a stream below it" {
   set_time_limit(3m)
@@ -55,10 +24,6 @@ test "a browser without WebGPU is told so" {
   expect tab.is_visible("This page needs WebGPU.")
 }
 
-fn is_vivid(color: TestColor) -> Bool {
-  max(color.r, max(color.g, color.b)) - min(color.r, min(color.g, color.b)) > 90
-}
-
 test "cars stand against the buffer stop of an open siding, and none is in the closed one" {
   set_time_limit(3m)
   tab = open_world()
@@ -71,18 +36,6 @@ test "cars stand against the buffer stop of an open siding, and none is in the c
   expect not is_vivid(color_of(tab, map.siding_place(1, 13.5) + vec2(0, 0.22)))
 }
 
-// The color in the tapestry, this far left of the loom's end and this far down, in threads.
-fn thread_color(tab: BrowserTab, back: F64, down: F64) -> TestColor {
-  box = tab.bounding_box(css("#tapestry"))
-  tab.color_at(css("#tapestry"), box.width - back * box.height / 50, down * box.height / 50)
-}
-
-fn is_red(color: TestColor) -> Bool {
-  color.r > 150 and color.r > 2 * color.g and color.r > 2 * color.b
-}
-
-fn is_pink(color: TestColor) -> Bool { color.r > color.g + 60 and color.b > color.g + 50 }
-
 test "a pass weaves a stripe, and the train before it left a rainbow" {
   set_time_limit(3m)
   tab = open_world()
@@ -92,12 +45,6 @@ test "a pass weaves a stripe, and the train before it left a rainbow" {
   wait(15s)
   look(tab)
   expect is_vivid(thread_color(tab, 19, 39.5)) and not is_vivid(thread_color(tab, 19, 4.5))
-}
-
-fn activity(tab: BrowserTab) -> Text { tab.texts(css("#activity"))[0] }
-
-fn wait_for(tab: BrowserTab, news: Str) {
-  expect becomes_true(3m, () => activity(tab).contains(news))
 }
 
 test "the header follows a train through its passes" {
@@ -126,29 +73,6 @@ test "nothing moves on while the page is paused" {
   tab.click("Play")
   wait(3s)
   expect activity(tab).contains("collecting")
-}
-
-fn point_at(tab: BrowserTab, at: Vec2) {
-  (x, y) = on_screen(tab, at)
-  tab.point_at(css(yard), x, y)
-}
-
-fn drag(tab: BrowserTab, from: Vec2, to: Vec2) {
-  point_at(tab, from)
-  tab.pointer_down()
-  point_at(tab, to)
-  tab.pointer_up()
-}
-
-fn press_on(tab: BrowserTab, at: Vec2) { drag(tab, at, at) }
-
-fn knob(siding: SidingId, length: F32) -> Vec2 { map.siding_place(siding, length + 0.85) }
-
-fn lamp(siding: SidingId, length: F32) -> Vec2 { map.siding_place(siding, length + 1.9) }
-
-// This looks beside the white patch in the middle of the red beam.
-fn has_buffer_stop(tab: BrowserTab, siding: SidingId, length: F32) -> Bool {
-  is_red(color_of(tab, map.siding_place(siding, length + 0.1) + vec2(0, 0.27)))
 }
 
 test "a siding is added, shortened and opened by its controls" {
@@ -200,9 +124,6 @@ test "the yard is zoomed by its buttons, or by the wheel" {
   expect tab.is_enabled("Zoom out")
 }
 
-// The middle of a car in a train that's standing on the lead.
-fn standing_car(place: Int) -> Vec2 { vec2(7.3 + F32(place), 0) }
-
 test "a car is picked up, and put down elsewhere in the train" {
   set_time_limit(3m)
   tab = open_world()
@@ -230,20 +151,6 @@ test "a car is picked up, and put down elsewhere in the train" {
   expect is_pink(color_of(tab, standing_car(35) + vec2(0, 0.22)))
 }
 
-// Whether any pixel on a short line has a color of this kind.
-fn crosses(tab: BrowserTab, from: Vec2, to: Vec2, is_sought: fn(TestColor) -> Bool) -> Bool {
-  steps = ((to - from).length() * 20).to_int_clamped()
-  for step in 0..=steps {
-    if is_sought(color_of(tab, from.mix(to, F32(step) / F32(steps)))) { return true }
-  }
-
-  false
-}
-
-fn is_pale(color: TestColor) -> Bool { min(color.r, min(color.g, color.b)) > 170 }
-
-fn is_blue(color: TestColor) -> Bool { color.b > 150 and color.b > color.r + 50 }
-
 test "a standing train has arcs for its stretches, and letters for its sidings" {
   set_time_limit(3m)
   tab = open_world()
@@ -270,8 +177,6 @@ test "a standing train has arcs for its stretches, and letters for its sidings" 
   look(tab)
   expect tab.texts(css("#hint"))[0].contains("stop 23") and is_pale(color_of(tab, rim))
 }
-
-fn brightness(color: TestColor) -> Int { color.r + color.g + color.b }
 
 test "night falls on the meadow, but not under a floodlight" {
   set_time_limit(3m)
@@ -376,4 +281,77 @@ test "the keys pause, reverse the train and open the help" {
 test "no mix of presses upsets the page" {
   tab = open_tab("/")
   tab.run_random_steps(80)
+}
+
+test "a car is stencilled with its stop, and lights show its way" {
+  set_time_limit(3m)
+  tab = open_world()
+  tab.click("Pause")
+  look(tab)
+
+  // The car for stop 11 is rolling along siding D, and nothing is in siding B.
+  expect crosses(
+    tab,
+    vec2(22, 8.15),
+    vec2(22.6, 8.15),
+    color => is_vivid(color) and is_green(color),
+  )
+  expect not crosses(tab, vec2(22, 5.55), vec2(22.6, 5.55), is_vivid)
+
+  // Close up, the 24 on the car at the end of siding F is dark, and the roof above it isn't.
+  tab.resize(1920, 1200)
+  look(tab)
+  car = map.siding_place(5, 8.5)
+  expect crosses(tab, car + vec2(0.1, -0.1), car + vec2(0.1, 0.2), is_ink)
+  expect not crosses(tab, car + vec2(-0.2, -0.23), car + vec2(0.2, -0.23), is_ink)
+}
+
+test "threads cross between a train's stripes, and a number is stitched under each" {
+  set_time_limit(3m)
+  tab = open_world()
+  look(tab)
+  rows = List.filled_by(18, row => 5.0 + F64(row) * 2)
+  expect rows.count(down => brightness(thread_color(tab, 96, down)) > 250) >= 6
+  expect rows.count(down => brightness(thread_color(tab, 50, down)) > 250) == 0
+  expect [62.6, 63.0, 63.4].any(back => brightness(thread_color(tab, back, 43.8)) > 350)
+}
+
+test "a siding that's closed during a pass shows amber until its cars have left" {
+  set_time_limit(3m)
+  tab = open_world()
+  press_on(tab, lamp(5, 9))
+  look(tab)
+  expect is_amber(color_of(tab, lamp(5, 9) + vec2(0.28, 0)))
+  tab.click("5×")
+  wait_for(tab, "collecting siding D")
+  look(tab)
+  expect is_red(color_of(tab, lamp(5, 9) + vec2(0.28, 0)))
+    and is_red(color_of(tab, map.siding_place(5, 0)))
+}
+
+test "a finger drags a knob, and two fingers zoom" {
+  set_time_limit(3m)
+  tab = open_world(has_touch_screen: true)
+  ((x, y), (shorter, _)) = (on_screen(tab, knob(1, 14)), on_screen(tab, knob(1, 4)))
+  tab.finger_down(css(yard), x, y)
+  tab.finger_move(css(yard), shorter, y)
+  tab.finger_up()
+  tab.click("Sidings")
+  expect tab.value("Length of siding B") == "4" and tab.is_disabled("Zoom out")
+  tab.press("escape")
+
+  tab.finger_down(css(yard), 400, 30)
+  tab.finger_down(css(yard), 450, 30, finger: 2)
+  tab.finger_move(css(yard), 550, 30, finger: 2)
+  expect tab.is_enabled("Zoom out")
+}
+
+test "the yard comes back as it was after the GPU is lost" {
+  set_time_limit(3m)
+  tab = open_world()
+  press_on(tab, knob(7, 0))
+  tab.lose_gpu(missing_for: 1s)
+  wait(6s)
+  look(tab)
+  expect has_buffer_stop(tab, 7, 12) and is_red(thread_color(tab, 63, 4.5))
 }

@@ -93,6 +93,24 @@ test "tracks can be changed at any moment" (changes: [(u8, SidingId, Track); 10]
   expect in_delivery_order(railway.run_until_departure().cars)
 }
 
+test "cars can be moved by hand at any moment" (moves: [(u8, u8, u8); 10]) {
+  set_time_limit(2m)
+  var railway = railway_with([4, 0, 4, 0, 0, 4], :jumbled)
+  for (ticks, from, to) in moves {
+    for _ in 0..ticks { railway.checked_step() }
+    (first, count) = (railway.first_in_reach(), railway.cars_in_reach().size)
+    if count == 0 { continue }
+    railway.move_cars([(first + Int(from) % count, first + Int(to) % count)])
+
+    // A sliding car passes through its neighbors, so it's left to finish.
+    railway.settle(3)
+  }
+
+  arrived = copy railway.dispatcher.yard.manifest
+  left = railway.run_until_departure()
+  expect in_delivery_order(left.cars) and left.cars.sorted_by(car => car.id) == arrived
+}
+
 test "cars that are coupled to the train, but still down in the fan, are out of reach" {
   var railway = railway_with([6, 6], :jumbled)
   while railway.phase != :hauling { railway.checked_step() }

@@ -1,0 +1,122 @@
+// What the page's tests do as a viewer would: wait, point, and look at the picture.
+import shading { Vec2, vec2 }
+import test_tabs { BrowserTab, TestColor, becomes_true, css, open_blank_tab, wait }
+import ./motion/map
+import ./rules/tracks { SidingId }
+
+pub const yard = "#yard"
+
+// ## Time
+
+// The GPU is drawn in software, so the page only draws when a test looks at it.
+pub fn open_world(has_touch_screen: Bool = false) -> BrowserTab {
+  tab = open_blank_tab()
+  tab.add_gpu()
+  if has_touch_screen { tab.add_touch_screen() }
+  tab.resize(960, 600)
+  tab.set_frame_rate(10)
+  tab.set_gpu_drawing(false)
+  tab.visit("/")
+  wait(300ms)
+  tab
+}
+
+pub fn look(tab: BrowserTab) {
+  tab.set_gpu_drawing(true)
+  wait(200ms)
+  tab.set_gpu_drawing(false)
+}
+
+pub fn activity(tab: BrowserTab) -> Text { tab.texts(css("#activity"))[0] }
+
+pub fn wait_for(tab: BrowserTab, news: Str) {
+  expect becomes_true(3m, () => activity(tab).contains(news))
+}
+
+// ## Places
+
+// Where a point of the world is on the yard's canvas.
+pub fn on_screen(tab: BrowserTab, at: Vec2) -> (F64, F64) {
+  box = tab.bounding_box(css(yard))
+  scale = min(box.width / 47.8, box.height / 18.5)
+  (box.width / 2 + (F64(at.x) - 23.9) * scale, box.height / 2 + (F64(at.y) - 6.05) * scale)
+}
+
+// The middle of a car in a train that's standing on the lead.
+pub fn standing_car(place: Int) -> Vec2 { vec2(7.3 + F32(place), 0) }
+
+pub fn knob(siding: SidingId, length: F32) -> Vec2 { map.siding_place(siding, length + 0.85) }
+
+pub fn lamp(siding: SidingId, length: F32) -> Vec2 { map.siding_place(siding, length + 1.9) }
+
+// ## The pointer
+
+pub fn point_at(tab: BrowserTab, at: Vec2) {
+  (x, y) = on_screen(tab, at)
+  tab.point_at(css(yard), x, y)
+}
+
+pub fn drag(tab: BrowserTab, from: Vec2, to: Vec2) {
+  point_at(tab, from)
+  tab.pointer_down()
+  point_at(tab, to)
+  tab.pointer_up()
+}
+
+pub fn press_on(tab: BrowserTab, at: Vec2) { drag(tab, at, at) }
+
+// ## The picture
+
+pub fn color_of(tab: BrowserTab, at: Vec2) -> TestColor {
+  (x, y) = on_screen(tab, at)
+  tab.color_at(css(yard), x, y)
+}
+
+// The color in the tapestry, this far left of the loom's end and this far down, in threads.
+pub fn thread_color(tab: BrowserTab, back: F64, down: F64) -> TestColor {
+  box = tab.bounding_box(css("#tapestry"))
+  tab.color_at(css("#tapestry"), box.width - back * box.height / 50, down * box.height / 50)
+}
+
+// Whether any pixel on a short line has a color of this kind.
+pub fn crosses(tab: BrowserTab, from: Vec2, to: Vec2, is_sought: fn(TestColor) -> Bool) -> Bool {
+  steps = ((to - from).length() * 20).to_int_clamped()
+  for step in 0..=steps {
+    if is_sought(color_of(tab, from.mix(to, F32(step) / F32(steps)))) { return true }
+  }
+
+  false
+}
+
+// This looks beside the white patch in the middle of the red beam.
+pub fn has_buffer_stop(tab: BrowserTab, siding: SidingId, length: F32) -> Bool {
+  is_red(color_of(tab, map.siding_place(siding, length + 0.1) + vec2(0, 0.27)))
+}
+
+// ## Kinds of color
+
+pub fn brightness(color: TestColor) -> Int { color.r + color.g + color.b }
+
+pub fn is_vivid(color: TestColor) -> Bool {
+  max(color.r, max(color.g, color.b)) - min(color.r, min(color.g, color.b)) > 90
+}
+
+pub fn is_pale(color: TestColor) -> Bool { min(color.r, min(color.g, color.b)) > 170 }
+
+pub fn is_red(color: TestColor) -> Bool {
+  color.r > 150 and color.r > 2 * color.g and color.r > 2 * color.b
+}
+
+pub fn is_pink(color: TestColor) -> Bool { color.r > color.g + 60 and color.b > color.g + 50 }
+
+pub fn is_green(color: TestColor) -> Bool { color.g > color.r + 5 and color.g > color.b + 15 }
+
+pub fn is_blue(color: TestColor) -> Bool { color.b > 150 and color.b > color.r + 50 }
+
+pub fn is_water(color: TestColor) -> Bool { color.b > color.r + 40 }
+
+pub fn is_ink(color: TestColor) -> Bool { brightness(color) < 200 }
+
+pub fn is_amber(color: TestColor) -> Bool {
+  color.r > 220 and 140 < color.g < 215 and color.b < 100
+}
