@@ -87,8 +87,8 @@ test "a siding is added, shortened and opened by its controls" {
   press_on(tab, knob(7, 0))
   press_on(tab, lamp(1, 14))
   drag(tab, knob(1, 14), knob(1, 6))
-  expect tab.texts(css("#hint")) == ["Siding B holds 6 cars. Drag to change that."]
   wait(1500ms)
+  expect tab.texts(css("#hint")) == ["Siding B holds 6 cars. Drag to change that."]
   look(tab)
   expect has_buffer_stop(tab, 7, 12)
     and has_buffer_stop(tab, 1, 6)
@@ -316,17 +316,25 @@ test "threads cross between a train's stripes, and a number is stitched under ea
   expect [62.6, 63.0, 63.4].any(back => brightness(thread_color(tab, back, 43.8)) > 350)
 }
 
-test "a siding that's closed during a pass shows amber until its cars have left" {
+test "a siding that's closed and shortened during a pass shows amber until its cars have left" {
   set_time_limit(3m)
   tab = open_world()
   press_on(tab, lamp(5, 9))
+  drag(tab, knob(5, 9), knob(5, 3))
+
+  // This pass sends it six cars.
+  wait(300ms)
+  point_at(tab, knob(5, 6))
+  expect tab.is_visible("Siding F will be cut back to hold 3 cars, once this pass is done with it.")
   look(tab)
-  expect is_amber(color_of(tab, lamp(5, 9) + vec2(0.28, 0)))
+  expect is_amber(color_of(tab, lamp(5, 6) + vec2(0.28, 0))) and has_buffer_stop(tab, 5, 6)
+  expect is_amber(color_of(tab, map.siding_place(5, 3) + vec2(0, 0.47)))
+
   tab.click("5×")
   wait_for(tab, "collecting siding D")
   look(tab)
-  expect is_red(color_of(tab, lamp(5, 9) + vec2(0.28, 0)))
-    and is_red(color_of(tab, map.siding_place(5, 0)))
+  expect is_red(color_of(tab, lamp(5, 3) + vec2(0.28, 0))) and has_buffer_stop(tab, 5, 3)
+  expect is_red(color_of(tab, map.siding_place(5, 0)))
 }
 
 test "a finger drags a knob, and two fingers zoom" {

@@ -2,7 +2,7 @@
 import shading { Rgb, Vec2, srgb, vec2 }
 import ../motion/map { Route }
 import ../motion/railway { Railway }
-import ../motion/targets { Target, knob_place, lamp_place }
+import ../motion/targets { Target, knob_place, lamp_place, shown_length }
 import ../rules/tracks { SidingId, longest_siding, siding_count }
 import ./font
 import ./palette { brass, cream, ink, iron, signal_red }
@@ -16,11 +16,11 @@ const signal_amber = srgb(0xffb030)
 pub fn trackside(railway: Railway, sky: Sky) -> List<Shape> {
   var drawn = List<Shape>()
   for spur in railway.spurs {
-    drawn.append(survey_pegs(spur.id, spur.end - map.mouth(spur.id)))
+    drawn.append(survey_pegs(spur.id, spur.length()))
     if spur.end <= map.first_switch { continue }
     is_shut = not railway.dispatcher.yard.sidings[spur.id].track.is_open
       and not railway.is_working_in(spur.id)
-    if is_shut and spur.end > map.mouth(spur.id) { drawn.append(gate(spur.id, spur.end, sky)) }
+    if is_shut and spur.length() > 0 { drawn.append(gate(spur.id, spur.end, sky)) }
     drawn.append(buffer_stop(spur.id, spur.end, sky))
   }
 
@@ -60,25 +60,32 @@ fn gate(siding: SidingId, end: F32, sky: Sky) -> List<Shape> {
   [shade, pole.shadow(0.3, sky), pole] + stripes
 }
 
-// The controls show what was asked for, even while the yard is still catching up.
 pub fn controls(railway: Railway, pointed_at: Target?) -> List<Shape> {
   var drawn = List<Shape>()
   for siding in 0..siding_count {
-    track = railway.dispatcher.wanted[siding]
-    (knob, lamp) = (knob_place(siding, track), lamp_place(siding, track))
-    is_knob_lit = pointed_at == :knob(siding)
-    if track.length == 0 {
+    (knob, lamp) = (knob_place(railway, siding), lamp_place(railway, siding))
+    (length, is_knob_lit) = (shown_length(railway, siding), pointed_at == :knob(siding))
+    if length == 0 {
       drawn.append(button(knob, iron * 3, is_knob_lit) + plus_sign(knob))
       continue
     }
 
+    wanted = F32(railway.dispatcher.wanted[siding].length)
+    if wanted + 0.5 < length { drawn.append(marker(map.siding_place(siding, wanted))) }
     drawn.append(button(knob, brass, is_knob_lit) + [disc(knob, 0.33, ink)])
-    drawn.append(number(track.length, knob, 0.24, cream))
+    drawn.append(number(length.round().to_int_clamped(), knob, 0.24, cream))
     drawn.append(button(lamp, lamp_color(railway, siding), pointed_at == :lamp(siding)))
     drawn.push(glyph(font.first_letter + siding, lamp, 0.34, ink))
   }
 
   drawn
+}
+
+// A pair of posts shows where a siding will end, once its cars have left.
+fn marker(at: Vec2) -> List<Shape> {
+  [vec2(0, -1), vec2(0, 1)].map(
+    side => stroke(at + side * 0.38, at + side * 0.56, 0.14, signal_amber)
+  )
 }
 
 // Amber is for a siding that will close once its cars have left.

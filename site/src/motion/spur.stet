@@ -24,6 +24,9 @@ fn end_for(id: SidingId, length: Length) -> F32 {
   if length == 0 { map.first_switch } else { map.mouth(id) + F32(length) }
 }
 
+// It's negative while the track hasn't reached the siding's mouth.
+pub fn Spur.length(self) -> F32 { @end - map.mouth(@id) }
+
 pub fn Spur.lay(edit self, length: Length, seconds: F32) {
   reach = laying_speed * seconds
   @end = clamp(end_for(@id, length), @end - reach, @end + reach)

@@ -1,7 +1,7 @@
 // The things in the yard that a person can take hold of.
-import shading { Vec2 }
+import shading { Vec2, vec2 }
 import ../rules/cars { Car }
-import ../rules/tracks { Length, SidingId, Track, longest_siding, siding_count }
+import ../rules/tracks { Length, SidingId, longest_siding, siding_count }
 import ./map
 import ./railway { Railway }
 import ./vehicles { cars_on_lead, pose_of_place }
@@ -18,12 +18,17 @@ pub fn Pointing.is_carrying(self, car: Car) -> Bool {
 
 const knob_gap: F32 = 0.85
 
-pub fn knob_place(siding: SidingId, track: Track) -> Vec2 {
-  map.siding_place(siding, F32(track.length) + knob_gap)
+// A siding's controls run ahead of its buffer stop, but never stand among its cars.
+pub fn shown_length(railway: Railway, siding: SidingId) -> F32 {
+  max(F32(railway.dispatcher.wanted[siding].length), railway.spurs[siding].length())
 }
 
-pub fn lamp_place(siding: SidingId, track: Track) -> Vec2 {
-  map.siding_place(siding, F32(track.length) + knob_gap + 1.05)
+pub fn knob_place(railway: Railway, siding: SidingId) -> Vec2 {
+  map.siding_place(siding, shown_length(railway, siding) + knob_gap)
+}
+
+pub fn lamp_place(railway: Railway, siding: SidingId) -> Vec2 {
+  knob_place(railway, siding) + vec2(1.05, 0)
 }
 
 // The length that brings a siding's knob nearest to this point.
@@ -56,9 +61,10 @@ pub fn target_near(railway: Railway, at: Vec2, reach: F32) -> Target? {
 fn all_targets(railway: Railway) -> List<(Target, Vec2)> {
   var targets = List<(Target, Vec2)>()
   for siding in 0..siding_count {
-    track = railway.dispatcher.wanted[siding]
-    targets.push((:knob(siding), knob_place(siding, track)))
-    if track.length > 0 { targets.push((:lamp(siding), lamp_place(siding, track))) }
+    targets.push((:knob(siding), knob_place(railway, siding)))
+    if shown_length(railway, siding) > 0 {
+      targets.push((:lamp(siding), lamp_place(railway, siding)))
+    }
   }
 
   for placed in cars_on_lead(railway)[railway.first_in_reach()..] {

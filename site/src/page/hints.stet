@@ -1,6 +1,7 @@
 // A line that says what can be done with whatever the pointer is on.
 import ../motion/railway { Railway }
 import ../motion/targets { Target }
+import ../rules/tracks { SidingId }
 import ./report { letter }
 
 pub fn hint(railway: Railway, target: Target?) -> Text {
@@ -8,14 +9,22 @@ pub fn hint(railway: Railway, target: Target?) -> Text {
   match target {
     none => "Drag cars to shuffle them, or a brass knob to resize a siding. A letter closes one, and + adds one."
     some(:car(car)) => "This car is for stop {car.stop}. Drag it to another place in the train."
-    some(:knob(siding)) if wanted[siding].length == 0 =>
-      "Press or drag to lay siding {letter(siding)}."
-    some(:knob(siding)) => {
-      holds = "Siding {letter(siding)} holds {wanted[siding].length.with_noun("car", "cars")}"
-      is_waiting = railway.dispatcher.yard.sidings[siding].track.length > wanted[siding].length
-      if is_waiting { "{holds}, once this pass is over." } else { "{holds}. Drag to change that." }
-    }
+    some(:knob(siding)) => knob_hint(railway, siding)
     some(:lamp(siding)) =>
       "Press to {if wanted[siding].is_open { "close" } else { "open" }} siding {letter(siding)}."
+  }
+}
+
+fn knob_hint(railway: Railway, siding: SidingId) -> Text {
+  (name, length) = (letter(siding), railway.dispatcher.wanted[siding].length)
+  cars = length.with_noun("car", "cars")
+  if railway.dispatcher.yard.sidings[siding].track.length > length {
+    return "Siding {name} will be cut back to hold {cars}, once this pass is done with it."
+  }
+
+  if length == 0 {
+    "Press or drag to lay siding {name}."
+  } else {
+    "Siding {name} holds {cars}. Drag to change that."
   }
 }
