@@ -22,7 +22,7 @@ h1 { margin: 0; font: italic 700 1.4rem/1 Georgia, "Liberation Serif", serif; co
 .news > * { display: block; margin: 0; overflow: hidden; text-overflow: ellipsis; white-space: nowrap; }
 
 .steps small { display: block; line-height: 1.3; white-space: nowrap; }
-.steps ol { display: flex; gap: 1rem; max-width: 18rem; margin: 0; padding: 0; overflow: hidden; list-style: none; }
+.steps ol { display: flex; gap: 1rem; max-width: min(21rem, 48vw); margin: 0; padding: 0; overflow: auto hidden; scrollbar-width: thin; list-style: none; }
 .steps li { position: relative; flex: none; min-width: 1.8rem; margin: 0; border: 1px dashed #8a8a9c; border-radius: 1rem; font-weight: 600; line-height: 1.25rem; text-align: center; }
 .steps li + li::before { content: "›" / ""; position: absolute; left: -0.7rem; color: #8a8a9c; }
 .steps li.done { border: 1px solid transparent; background: #f6ecd2; color: #14121c; }

@@ -144,6 +144,7 @@ test "a car is picked up, and put down elsewhere in the train" {
   expect is_red(color_of(tab, standing_car(20) + vec2(0, 2.3)))
   expect not is_vivid(color_of(tab, standing_car(20)))
   expect activity(tab) == "The train is in 2 stretches. Joining them takes 1 pass."
+  expect tab.texts(css(".steps li")) == ["17", "9", "4", "2", "1"]
 
   tab.pointer_up()
   look(tab)

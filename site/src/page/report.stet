@@ -18,7 +18,13 @@ pub fn letter(siding: SidingId) -> Text { "{Char(u8('A' + siding))}" }
 
 pub fn report(railway: Railway) -> Report {
   dispatcher = railway.dispatcher
-  var steps = dispatcher.tapestry.latest_train().map(stripe => stripe.stretch_count)
+  var steps = List<Int>()
+  for stripe in dispatcher.tapestry.latest_train() {
+    // A shuffle by hand isn't a pass, so it only changes the count that the train had reached.
+    if stripe.cause == :hand { _ = steps.pop() }
+    steps.push(stripe.stretch_count)
+  }
+
   steps_done = steps.size
   if not dispatcher.yard.is_gathered() { steps.push(find_stretches(dispatcher.forecast()).size) }
   Report {
@@ -32,12 +38,12 @@ pub fn report(railway: Railway) -> Report {
 
 fn activity(railway: Railway) -> Text {
   dispatcher = railway.dispatcher
+  plan = dispatcher.plan else return trouble(dispatcher)
   if railway.phase == :arriving and railway.departure is some(left) {
     how = if left.passes == 0 { "without a pass" } else { "after {passes(left.passes)}" }
     return "Arriving, as {left.name} leaves {how}."
   }
 
-  plan = dispatcher.plan else return trouble(dispatcher)
   total = dispatcher.passes_begun + plan.size
   match dispatcher.order() {
     :depart | :wait => "In delivery order, and ready to leave."
