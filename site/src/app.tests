@@ -10,12 +10,17 @@ import ./viewer {
 
 with test_tabs
 
-test "the main line crosses a meadow, with a stream below it" {
+test "the main line crosses a meadow, with the hump, its buildings and a stream below" {
   set_time_limit(3m)
   tab = open_world()
   look(tab)
   expect is_green(color_of(tab, vec2(2, -1))) and not is_green(color_of(tab, vec2(2, 0)))
   expect is_water(color_of(tab, vec2(3, 13.6)))
+
+  (sunny_side, shady_side) = (map.crest_place - vec2(1, 1.8), map.crest_place + vec2(1, 1.8))
+  expect brightness(color_of(tab, sunny_side)) > brightness(color_of(tab, shady_side)) * 5 / 4
+  (cottage, tower) = (color_of(tab, vec2(8, 13.5)), color_of(tab, vec2(10.2, 5.1)))
+  expect cottage.r > cottage.g + 25 and tower.b > tower.r + 10
 }
 
 test "a browser without WebGPU is told so" {
@@ -241,7 +246,7 @@ test "the train's dialog moves, reverses and jumbles the cars that are in reach"
     and tab.texts(css(".car")).sorted() == before.sorted()
 }
 
-test "a train that's sent for already sorted leaves without a pass" {
+test "a train leaves as a rainbow, and one that's sent for already sorted makes no pass" {
   set_time_limit(3m)
   tab = open_world()
   tab.click("Train")
@@ -251,7 +256,12 @@ test "a train that's sent for already sorted leaves without a pass" {
   tab.click("Sound")
   expect tab.attribute("Sound", "aria-pressed") == "true"
   wait_for(tab, "leaves after 3 passes")
+  tab.click("Pause")
+  look(tab)
+  expect crosses(tab, standing_car(0) + vec2(0, 0.22), standing_car(2) + vec2(0, 0.22), is_red)
+  expect crosses(tab, standing_car(35) + vec2(0, 0.22), standing_car(36) + vec2(0, 0.22), is_pink)
   expect tab.texts(css(".steps li")) == ["1"]
+  tab.click("Play")
   wait_for(tab, "Arriving, as The Harbor Flyer leaves without a pass.")
 }
 

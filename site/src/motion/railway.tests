@@ -1,16 +1,9 @@
 import ../rules/cars { in_delivery_order }
-import ../rules/helpers { tracks_of }
-import ../rules/timetable { Service }
-import ../rules/tracks { Length, siding_count }
+import ../rules/tracks { siding_count }
+import ./helpers { railway_with }
 import ./vehicles { PlacedCar, cars_in_sidings, cars_leaving, cars_on_lead }
 
 const tick: F32 = 1.0 / 30
-
-fn railway_with(lengths: [Length], service: Service) -> Railway {
-  var timetable = Timetable(1)
-  timetable.request = service
-  Railway(tracks_of(lengths), timetable)
-}
 
 // The cars of the train that's being worked, in the order of their ids.
 fn Railway.own_cars(self) -> List<PlacedCar> {

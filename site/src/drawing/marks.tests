@@ -1,0 +1,34 @@
+import ../motion/helpers { railway_with, run_until }
+import ./fittings
+import ./stock
+
+// What these shapes spell, leaving out all that aren't glyphs.
+fn spelled(shapes: [Shape]) -> Text {
+  var text = ""
+  for shape in shapes {
+    if shape.surface is :glyph(index) { text.push("0123456789ABCDEFGH"[index]) }
+  }
+
+  text
+}
+
+test "the letters beside the cars name the sidings that they then roll into" {
+  var railway = railway_with([0, 4, 0, 4, 0, 0, 4], :jumbled)
+  run_until(edit railway, it => it.phase == :pushing)
+  (train, letters) = (copy railway.dispatcher.yard.lead, spelled(switch_list(railway)))
+  run_until(edit railway, it => it.dispatcher.yard.lead.is_empty())
+  expect letters.size == 12
+  for place, car in train {
+    expect railway.dispatcher.yard.sidings[letters[place] - 'A'].cars.has(car)
+  }
+}
+
+test "each siding's controls give its length and its letter" {
+  expect spelled(fittings.controls(railway_with([0, 14, 0, 5], :sorted), none)) == "14B5D"
+}
+
+test "each car is numbered with its stop" {
+  for placed in cars_on_lead(railway_with([20, 20], :jumbled)) {
+    expect spelled(stock.car(placed)) == "{placed.car.stop}"
+  }
+}
