@@ -33,7 +33,11 @@ pub fn Yard.is_gathered(self) -> Bool { @sidings.all(siding => siding.cars.is_em
 
 pub fn Yard.is_empty(self) -> Bool { @lead.is_empty() and @is_gathered() }
 
-pub fn Yard.is_ready_to_depart(self) -> Bool { @is_gathered() and in_delivery_order(@lead) }
+pub fn Yard.is_ready_to_depart(self) -> Bool {
+  claim result == (in_delivery_order(@lead) and every siding in @sidings { siding.cars.size == 0 })
+
+  @is_gathered() and in_delivery_order(@lead)
+}
 
 // Takes in a train, unless the last one is still here.
 pub fn Yard.receive(edit self, train: [Car]) -> Bool {
