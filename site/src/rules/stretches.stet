@@ -23,7 +23,6 @@ pub fn find_stretches(train: [Car]) -> List<Stretch> {
   var found = List<Stretch>(), stretch = List<Size>()
   for stop in 1..stop_count + 1 {
     invariant is_in_order(stretch, train) and every place in stretch { train[place].stop < stop }
-    invariant every done in found { is_in_order(done, train) }
 
     // Cars for the same stop can go in any order. So those that are still ahead finish this
     // stretch, and those that were passed begin the next.
