@@ -39,10 +39,15 @@ dialog.help dl { columns: 15rem; display: block; }
 dialog.train, dialog.help { width: min(44rem, 100vw - 1rem); max-width: none; }
 .car { display: block; width: 2.2rem; border-radius: 0.3rem; color: #14121c; font-weight: 700; line-height: 1.7rem; text-align: center; }
 
-@media (max-width: 820px) {
-  main > header { flex-wrap: wrap; gap: 0.4rem 0.8rem; padding-inline: 0.7rem; }
+@media (max-width: 1220px) {
+  main > header { flex-wrap: wrap; row-gap: 0.2rem; }
   h1 { flex: 1; }
-  .news { order: 2; flex-basis: 100%; font-size: 0.85rem; }
+  .news { order: 2; display: flex; flex-basis: 100%; gap: 1rem; }
+}
+
+@media (max-width: 820px) {
+  main > header { gap: 0.4rem 0.8rem; padding-inline: 0.7rem; }
+  .news { display: block; font-size: 0.85rem; }
   .controls { order: 3; flex-basis: 100%; justify-content: space-between; gap: 0.2rem; }
   #hint { top: 0.4rem; bottom: auto; max-width: calc(100% - 1rem); font-size: 0.75rem; }
 }

@@ -2,7 +2,6 @@
 import browser
 import gpu
 import graphics
-import shading { vec2 }
 import extra/zoomable/buttons { Buttons }
 import widgets/tooltips
 import ./drawing/cloth

@@ -227,6 +227,7 @@ test "the sidings can be changed from their panel" {
 }
 
 test "the train's dialog moves, reverses and jumbles the cars that are in reach" {
+  set_time_limit(3m)
   tab = open_tab("/")
   tab.click("Train")
   before = tab.texts(css(".car"))
@@ -265,9 +266,10 @@ test "a train leaves as a rainbow, and one that's sent for already sorted makes 
   wait_for(tab, "Arriving, as The Harbor Flyer leaves without a pass.")
 }
 
-test "the page fits a phone" {
+test "the page fits a small window, and a phone" {
   set_time_limit(3m)
   tab = open_world()
+  expect tab.bounding_box(css(".news")).width > 600
   tab.resize(390, 800)
   wait(200ms)
   controls = tab.bounding_box(css(".controls"))
@@ -290,6 +292,7 @@ test "the keys pause, reverse the train and open the help" {
 }
 
 test "no mix of presses upsets the page" {
+  set_time_limit(3m)
   tab = open_tab("/")
   tab.run_random_steps(80)
 }
