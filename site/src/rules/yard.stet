@@ -21,9 +21,16 @@ pub type Yard {
     @lead.count_of(car) + @sidings.sum(siding => siding.cars.count_of(car))
       == @manifest.count_of(car)
   }
+  // Cars only come and go at a siding's open end, even by a method that's added later.
+  claim every method {
+    every id in 0..siding_count { has_same_far_end(@sidings[id].cars, (old @sidings)[id].cars) }
+  }
+
+spec fn has_same_far_end(a: [Car], b: [Car]) -> Bool { a.is_prefix_of(b) or b.is_prefix_of(a) }
 
 pub fn Yard.new(tracks: [Track]) -> Yard {
   require tracks.size == siding_count
+  claim result.is_empty() and every id in 0..siding_count { result.sidings[id].track == tracks[id] }
 
   Yard { sidings: tracks.map(track => Siding { track }) }
 }
@@ -92,6 +99,7 @@ pub fn Yard.draw_out(edit self, from: SidingId) -> Bool {
 pub fn Yard.move_car(edit self, from: Size, to: Size) {
   require from < @lead.size and to < @lead.size
   claim @lead.size == old @lead.size and @lead[to] == (old @lead)[from]
+  claim @lead.without(to) == (old @lead).without(from)  // The other cars keep their order.
   claim identical(@sidings, old @sidings) and @manifest == old @manifest
 
   car = @lead.remove(from)
@@ -102,7 +110,8 @@ pub fn Yard.move_car(edit self, from: Size, to: Size) {
 pub fn Yard.lay(edit self, at: SidingId, track: Track) -> Bool {
   claim result == (old @sidings[at].cars.size <= track.room())
   claim if result { @sidings[at].track == track } else { identical(self, old self) }
-  claim every id in 0..siding_count { @sidings[id].cars == (old @sidings)[id].cars }
+  claim @sidings[at].cars == (old @sidings)[at].cars
+  claim every other in 0..siding_count { other == at or @sidings[other] == (old @sidings)[other] }
   claim @lead == old @lead and @manifest == old @manifest
 
   if @sidings[at].cars.size > track.room() { return false }
