@@ -15,14 +15,50 @@ spec fn is_in_order(stretch: [Size], train: [Car]) -> Bool {
   }
 }
 
-// As few stretches as there can be. One after another, they put the train in delivery order.
+spec fn joined(stretches: [Stretch]) -> [Size] { stretches.flat_map(stretch => stretch) }
+
+spec fn is_delivery_order(places: [Size], train: [Car]) -> Bool {
+  (every place in places { place < train.size })
+    and every k in 1..places.size { train[places[k - 1]].stop <= train[places[k]].stop }
+}
+
+// Whether each car is ticked off in time, if `walks` has the number of the walk that takes it.
+spec fn delivers(walks: [Size], train: [Car]) -> Bool {
+  walks.size == train.size and every a in 0..train.size {
+    every b in 0..train.size {
+      if train[a].stop < train[b].stop { walks[a] < walks[b] or (walks[a] == walks[b] and a < b) }
+    }
+  }
+}
+
 pub fn find_stretches(train: [Car]) -> List<Stretch> {
   // The cars of a stretch really are in order, both in the train and along the line.
-  claim every stretch in result { is_in_order(stretch, train) }
+  claim every stretch in result { stretch.size > 0 and is_in_order(stretch, train) }
+
+  // The stretches take in every car once, and one after another they're in delivery order.
+  claim every place in 0..train.size { joined(result).count_of(place) == 1 }
+  claim is_delivery_order(joined(result), train)
+
+  // No way of dividing the train has fewer. Walks are numbered from 0.
+  claim every walks: List<Size> {
+    if train.size > 0 and delivers(walks, train) {
+      any walk in walks { walk + 1 >= result.size }
+    }
+  }
 
   var found = List<Stretch>(), stretch = List<Size>()
   for stop in 1..stop_count + 1 {
     invariant is_in_order(stretch, train) and every place in stretch { train[place].stop < stop }
+    invariant is_delivery_order(joined(found) + stretch, train)
+    invariant every place in joined(found) + stretch { train[place].stop < stop }
+    invariant every place in 0..train.size {
+      (joined(found) + stretch).count_of(place) == Int(train[place].stop < stop)
+    }
+
+    invariant if stretch.is_empty() { found.is_empty() }
+    invariant every walks: List<Size> {
+      if delivers(walks, train) and stretch.last() is some(last) { walks[last] >= found.size }
+    }
 
     // Cars for the same stop can go in any order. So those that are still ahead finish this
     // stretch, and those that were passed begin the next.
@@ -40,6 +76,9 @@ fn places_for(stop: Int, train: [Car], from: Size, to: Size) -> List<Size> {
   require to <= train.size
   claim every place in result { from <= place < to and train[place].stop == stop }
   claim every k in 1..result.size { result[k - 1] < result[k] }
+  claim every place in 0..train.size {
+    result.count_of(place) == Int(from <= place < to and train[place].stop == stop)
+  }
 
   var places = List<Size>()
   for place in from..to {
