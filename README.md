@@ -25,7 +25,8 @@ the planner or a person does.
 - A train that's whole and in order is always free to depart, and can't be humped. One that arrives
   sorted is given the order to leave, with no pass made.
 
-It's also proved that the cars in each stretch that the planner finds are in order.
+It's also proved that the stretches that the planner finds are each in order, take in every car
+once, and are as few as they can be.
 
 **Checked on every call.** The planner's search isn't proved. It tries out each plan that it makes,
 and panics unless that sorts the train within the sidings' lengths.
@@ -33,9 +34,10 @@ and panics unless that sorts the train within the sidings' lengths.
 **Only tested:**
 - That any train is sorted in the end, given two open sidings and room for all of its cars, even if
   the sidings and the cars are changed along the way.
-- That the stretches take in every car, and are as few as they can be.
-- That with long sidings, a plan has as few passes as the stretches allow. With short ones the
-  planner keeps the best of several drafts, which may not be the shortest possible.
+- That if each open siding holds the whole train, a plan has as few passes as the stretches allow.
+  A siding holds 22 cars at most, so that's never so for the usual train of 36. There the planner
+  keeps the best of several drafts, which may not be the shortest possible. Even with two sidings of
+  22, a few such trains in a hundred take a pass more than their stretches allow.
 - That vehicles don't jump, collide or overrun a buffer stop, and that a hand can't reach the cars
   that are down in the fan.
 - The picture, the tapestry, the text and the controls, on a GPU that's drawn in software. Nobody

@@ -1,7 +1,8 @@
 // Plans the passes that put a train in order.
 //
-// With long sidings, the stretches can simply be dealt out in turn, and no plan is shorter. With
-// short ones the best plan is hard to find, so the planner drafts several and keeps the best.
+// If each open siding holds the whole train, the stretches can simply be dealt out in turn, and no
+// plan is shorter. Otherwise the best plan is hard to find, so the planner drafts several and keeps
+// the best.
 import random { Rng }
 import ./cars { Car, in_delivery_order }
 import ./cutting { Block, Weights, cut_blocks }

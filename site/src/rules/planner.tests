@@ -1,6 +1,6 @@
 import ./cars { Stop, longest_train, stop_count, train_for }
 import ./helpers { tracks_of }
-import ./tracks { Length }
+import ./tracks { Length, SidingId, longest_siding }
 import ./yard { Yard }
 
 // Carries out a plan in a real yard, which has its own rules, and returns how many passes it took.
@@ -70,12 +70,60 @@ test "the longest trains are sorted in yards with no room to spare" (seed: u32) 
   expect passes_to_sort(stops, tracks_of(lengths)) is not none
 }
 
-test "long sidings take as few passes as the stretches allow" (seed: u32) {
+// The fewest passes that could join a train's stretches, with this many sidings open.
+fn fewest_passes(stops: [Stop], sidings: Int) -> Int {
+  var passes = 0
+  while sidings.pow(passes) < find_stretches(train_for(stops)).size { passes += 1 }
+  passes
+}
+
+test "a pass joins no more stretches into one than it has sidings" (cars: List<(Stop, SidingId)>) {
+  (train, pass) = (train_for(cars.map(car => car.0)), cars.map(car => car.1))
+  expect find_stretches(train).size
+    <= Set.of(pass).size * find_stretches(after_pass(train, pass)).size
+}
+
+// This many sidings that each hold a train of this size, among others that are closed or not laid.
+fn long_tracks(sidings: Int, size: Int, edit rng: Rng) -> List<Track> {
+  var tracks = List.filled_by(siding_count, id => {
+    length = rng.between(size, longest_siding)
+    if id < sidings { return Track { length } }
+    if rng.below(2) == 0 { Track { length, is_open: false } } else { Track {} }
+  })
+
+  rng.shuffle(edit tracks)
+  tracks
+}
+
+test "sidings that each hold the whole train take as few passes as the stretches allow" (
+  seed: u32,
+) {
+  set_time_limit(2m)
   var rng = random.new(seed)
-  stops = List<Stop>.filled_by(22, _ => rng.between(1, stop_count))
-  sidings = rng.between(2, siding_count)
-  passes = passes_to_sort(stops, tracks_of(List<Length>.filled(sidings, 22))) else panic("no plan")
-  expect passes == 0 or sidings.pow(passes - 1) < find_stretches(train_for(stops)).size
+  for size in [rng.between(2, longest_siding - 1), longest_siding] {
+    last_stop = if rng.below(3) == 0 { 5 } else { stop_count }
+    stops = List<Stop>.filled_by(size, _ => rng.between(1, last_stop))
+    sidings = rng.between(2, siding_count)
+    expect passes_to_sort(stops, long_tracks(sidings, size, edit rng))
+      == fewest_passes(stops, sidings)
+  }
+}
+
+// These have the most stretches, and so reach each power of the number of sidings.
+test "so does a backward train of any size, on sidings that only just hold it" {
+  (size, sidings) = (each(1..=longest_siding), each(2..=siding_count))
+  expect passes_to_sort(backward(size), tracks_of(List<Length>.filled(sidings, size)))
+    == fewest_passes(backward(size), sidings)
+}
+
+// README.md warns of this. If a better planner fails it, that warning needs another look.
+test "a train that no siding holds may take a pass more than its stretches allow" {
+  stops: List<Stop> = [
+    8, 15, 27, 28, 23, 26, 23, 7, 19, 22, 25, 8, 4, 6, 14, 18, 22, 6, 1, 29, 14, 30, 24, 11, 23, 17,
+    15, 29, 16, 17, 23, 26, 10, 13, 9, 26,
+  ]
+
+  expect fewest_passes(stops, 2) == 4 and passes_to_sort(stops, tracks_of([22, 22])) == 5
 }
 
 test "in a roomy yard, even a long plan's first pass joins up many stretches" {
