@@ -12,11 +12,15 @@ pub type Stop = Int where 1 <= it <= stop_count
 // The id tells a car from the others in its train.
 pub data Car { id: Size, stop: Stop }
 
-pub fn in_delivery_order(train: [Car]) -> Bool {
-  // No car is ever in the way of one that has to be dropped off sooner.
-  claim result == every later in 0..train.size {
+// No car is ever in the way of one that has to be dropped off sooner.
+pub spec fn is_deliverable(train: [Car]) -> Bool {
+  every later in 0..train.size {
     every earlier in 0..later { train[earlier].stop <= train[later].stop }
   }
+}
+
+pub fn in_delivery_order(train: [Car]) -> Bool {
+  claim result == is_deliverable(train)
 
   for at in 1..train.size {
     if train[at - 1].stop > train[at].stop { return false }

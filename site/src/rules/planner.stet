@@ -4,9 +4,9 @@
 // plan is shorter. Otherwise the best plan is hard to find, so the planner drafts several and keeps
 // the best.
 import random { Rng }
-import ./cars { Car, in_delivery_order }
+import ./cars { Car, in_delivery_order, is_deliverable }
 import ./cutting { Block, Weights, cut_blocks }
-import ./passes { Pass, after_pass, sorts }
+import ./passes { Pass, after_pass, is_good_plan, sorts }
 import ./stretches { find_stretches }
 import ./tracks { Track, siding_count }
 
@@ -19,7 +19,15 @@ const strict = Weights { stretches: 10_000.0, length: 100.0, crowding: 1.0 }
 // Why a jumbled train can't be sorted. One siding gives a train back just as it was.
 pub type Shortage = too_few_sidings | too_little_room(missing: Int)
 
+// Whether two sidings are open, and the open ones have room for this many cars between them.
+pub spec fn can_sort(size: Int, tracks: [Track]) -> Bool {
+  tracks.count(track => track.is_open and track.length > 0) >= 2
+    and tracks.sum(track => if track.is_open { track.length } else { 0 }) >= size
+}
+
 pub fn shortage(train: [Car], tracks: [Track]) -> Shortage? {
+  claim (result is none) == can_sort(train.size, tracks)
+
   room = tracks.sum(track => Int(track.room()))
   if open_count(tracks) < 2 { return :too_few_sidings }
   if room < train.size { return :too_little_room(train.size - room) }
@@ -31,8 +39,8 @@ fn open_count(tracks: [Track]) -> Int { tracks.count(track => track.room() > 0) 
 pub fn plan_passes(train: [Car], tracks: [Track]) -> List<Pass>? {
   require tracks.size == siding_count
   claim if in_delivery_order(train) { result is some(plan) and plan.is_empty() }
-  claim if result is some(plan) { sorts(plan, train, tracks) }
-  claim (result is none) == (not in_delivery_order(train) and shortage(train, tracks) is not none)
+  claim if result is some(plan) { is_good_plan(plan, train, tracks) }
+  claim (result is not none) == (is_deliverable(train) or can_sort(train.size, tracks))
 
   is_sorted = in_delivery_order(train)
   if not is_sorted and shortage(train, tracks) is not none { return none }

@@ -55,8 +55,8 @@ test "there's no plan without two open sidings and room for the train" {
 }
 
 test "any train is sorted by any yard that has room" (stops: List<Stop>, tracks: [Track; 8]) {
-  can_sort = stops == stops.sorted() or shortage(train_for(stops), tracks) is none
-  expect (passes_to_sort(stops, tracks) is not none) == can_sort
+  is_sortable = stops == stops.sorted() or shortage(train_for(stops), tracks) is none
+  expect (passes_to_sort(stops, tracks) is not none) == is_sortable
 }
 
 test "the longest trains are sorted in yards with no room to spare" (seed: u32) {
