@@ -81,6 +81,28 @@ test "a new plan that sorts the train early isn't carried on with" {
   expect dispatcher.finish().last() == 2
 }
 
+test "a longer siding doesn't cost a pass, even where a fresh plan would" {
+  stops: List<Stop> = [
+    26, 4, 18, 23, 6, 29, 16, 25, 6, 27, 16, 12, 14, 7, 19, 17, 8, 28, 2, 21, 22, 26, 5, 1, 13, 21,
+    20, 1, 10, 15, 9, 11, 11, 30, 24, 3,
+  ]
+
+  var dispatcher = dispatcher_with([0, 0, 11, 16, 13, 9], stops)
+  expect dispatcher.plan?.size == 2
+  dispatcher.set_track(2, Track { length: 12 })
+  expect plan_passes(train_for(stops), dispatcher.wanted)?.size == 3
+  expect dispatcher.finish() == stops.sorted() and dispatcher.passes_begun == 2
+}
+
+test "another siding saves a pass where it can, and the old plan goes if it no longer fits" {
+  var dispatcher = dispatcher_with([9, 9], [9, 8, 7, 6, 5, 4, 3, 2, 1])
+  expect dispatcher.plan?.size == 4
+  dispatcher.set_track(2, Track { length: 9 })
+  expect dispatcher.plan?.size == 2
+  dispatcher.set_track(2, Track { length: 9, is_open: false })
+  expect dispatcher.plan?.size == 4
+}
+
 test "the tapestry gets a stripe for the arrival, and one for each pass" {
   var dispatcher = dispatcher_with([2, 2], [4, 3, 2, 1])
   _ = dispatcher.finish()
