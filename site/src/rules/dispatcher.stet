@@ -3,7 +3,7 @@
 import ./cars { Car, in_delivery_order }
 import ./passes { Pass, after_pass, load, sorts }
 import ./planner { plan_passes, stretch_counts }
-import ./tapestry { Tapestry }
+import ./tapestry { Tapestry, adds_stripe, ends_with, reweaves_by_hand }
 import ./tracks { SidingId, Track, siding_count }
 import ./yard { Yard }
 

@@ -11,8 +11,30 @@ pub type Cause = arrival | pass | hand
 pub data Stripe { number: Int, cause: Cause, cars: List<Car>, stretch_count: Int }
 
 pub type Tapestry { pub readonly stripes: List<Stripe> = [] }
+  claim @stripes.size <= most_stripes
+  claim every at in 1..@stripes.size { @stripes[at].number == @stripes[at - 1].number + 1 }
 
 pub fn Tapestry.new() -> Tapestry { Tapestry {} }
+
+pub spec fn ends_with(stripes: [Stripe], cars: [Car]) -> Bool {
+  stripes.size > 0 and stripes[stripes.size - 1].cars == cars
+}
+
+// Whether `after` is `before` with exactly one more stripe. A full tapestry lets its oldest go.
+pub spec fn adds_stripe(before: [Stripe], after: [Stripe], cause: Cause, cars: [Car]) -> Bool {
+  kept = if before.size == most_stripes { before[1..] } else { before }
+  after.size == kept.size + 1
+    and after[..kept.size] == kept
+    and after[kept.size].cause == cause
+    and after[kept.size].cars == cars
+}
+
+// Whether `after` differs from `before` only by a last stripe that was made by hand.
+pub spec fn reweaves_by_hand(before: [Stripe], after: [Stripe], cars: [Car]) -> Bool {
+  is_redone = before.size > 0 and before[before.size - 1].cause == :hand
+  settled = if is_redone { before[..before.size - 1] } else { before }
+  if ends_with(settled, cars) { after == settled } else { adds_stripe(settled, after, :hand, cars) }
+}
 
 pub fn Tapestry.next_number(self) -> Int {
   if @stripes.last() is some(last) { last.number + 1 } else { 0 }
@@ -24,6 +46,13 @@ pub fn Tapestry.next_stripe(self, cause: Cause, cars: [Car]) -> Stripe {
 
 // All that's done by hand between two passes makes one stripe, or none if it changes nothing.
 pub fn Tapestry.weave(edit self, cause: Cause, cars: [Car]) {
+  claim ends_with(@stripes, cars)
+  claim if cause == :hand {
+    reweaves_by_hand(old @stripes, @stripes, cars)
+  } else {
+    adds_stripe(old @stripes, @stripes, cause, cars)
+  }
+
   if cause == :hand and @stripes.last()?.cause == :hand { _ = @stripes.pop() }
   if cause == :hand and @stripes.last() is some(last) and last.cars == cars { return }
   @stripes.push(@next_stripe(cause, cars))
