@@ -1,11 +1,13 @@
 // The dispatcher takes a train through the planner's passes, and plans again whenever a person
 // changes something.
-import ./cars { Car, in_delivery_order }
-import ./passes { Pass, after_pass, load, sorts }
-import ./planner { plan_passes, stretch_counts }
-import ./tapestry { Tapestry, adds_stripe, ends_with, reweaves_by_hand }
+import ./cars { Car, in_delivery_order, is_deliverable }
+import ./passes { Pass, cars_for, has_room, is_good_plan, load, pulled_back, rolled_into, sorts }
+import ./planner { can_sort, plan_passes, stretch_counts }
+import ./tapestry { Tapestry }
 import ./tracks { SidingId, Track, siding_count }
 import ./yard { Yard }
+
+part proofs/dispatcher
 
 // What the engine should do next. It waits if the sidings can't sort the train.
 pub type Order = hump | collect(SidingId) | depart | wait
@@ -22,12 +24,57 @@ pub type Dispatcher {
   pub readonly passes_begun: Int = 0,
   pub readonly tapestry: Tapestry = Tapestry(),
 } where wanted.size == siding_count
+  // A pass that has begun has a siding for every car that's still on the lead.
+  claim @to_hump.is_empty() or (@to_hump.size == @yard.lead.size and not @yard.is_gathered())
+  // Each siding has room for the rest of the pass, and is otherwise as it was asked for.
+  claim every id in 0..siding_count { is_laid_for(@yard, id, @wanted[id], @to_hump) }
+  // The plan takes over where this pass leaves off.
+  claim suits(@plan, outcome(@yard, @to_hump), @wanted)
+
+spec fn is_laid_for(yard: Yard, id: SidingId, wanted: Track, to_hump: [SidingId]) -> Bool {
+  track = yard.sidings[id].track
+  needed = yard.sidings[id].cars.size + to_hump.count(to => to == id)
+  track.length == max(wanted.length, needed) and track.is_open == (wanted.is_open or needed > 0)
+}
+
+// Whether there's a plan just when the train can be sorted, and it's one that sorts it.
+spec fn suits(plan: List<Pass>?, train: [Car], tracks: [Track]) -> Bool {
+  (plan is not none) == (is_deliverable(train) or can_sort(train.size, tracks))
+    and if plan is some(passes) { is_good_plan(passes, train, tracks) }
+}
+
+// The cars that a siding will have once the rest of the pass has gone over the hump.
+spec fn bound_for(id: Int, yard: Yard, to_hump: [SidingId]) -> [Car] {
+  if 0 <= id < siding_count {
+    yard.sidings[id].cars + rolled_into(id, yard.lead, to_hump)
+  } else {
+    []
+  }
+}
+
+// The train as it will stand once the pass that's under way is over. Any car on the lead that isn't
+// waiting for the hump has been collected already.
+spec fn outcome(yard: Yard, to_hump: [SidingId]) -> [Car] {
+  collected: [Car] = if to_hump.size == 0 { yard.lead } else { [] }
+  range_list(0, siding_count).flat_map(id => bound_for(id, yard, to_hump)) + collected
+}
 
 pub fn Dispatcher.new(tracks: [Track]) -> Dispatcher {
+  claim result.yard.is_empty() and result.wanted == tracks
+
   Dispatcher { yard: Yard(tracks), wanted: tracks }
 }
 
 pub fn Dispatcher.order(self) -> Order {
+  // A train is told to leave just when the yard will let it.
+  claim (result == :depart) == @yard.is_ready_to_depart()
+
+  // It's only kept waiting if it's whole and jumbled, and the sidings can't sort it.
+  claim (result == :wait)
+    == (@yard.is_gathered()
+      and not is_deliverable(@yard.lead)
+      and not can_sort(@yard.lead.size, @wanted))
+
   if not @to_hump.is_empty() { return :hump }
   if @yard.sidings.find_last_where(siding => not siding.cars.is_empty()) is some(siding) {
     return :collect(siding)
@@ -48,14 +95,25 @@ pub fn Dispatcher.switch_list(self) -> Pass {
 
 // The train as it will stand once the pass that's under way is over.
 pub fn Dispatcher.forecast(self) -> List<Car> {
-  var train = List<Car>(), pass = List<SidingId>()
-  for id, siding in @yard.sidings {
-    train.extend(siding.cars)
-    pass.grow_by(siding.cars.size, id)
+  claim result == outcome(@yard, @to_hump)
+  claim if @yard.is_gathered() { result == @yard.lead }
+
+  forecast_for(@yard, @to_hump)
+}
+
+fn forecast_for(yard: Yard, to_hump: [SidingId]) -> List<Car> {
+  proved require to_hump.is_empty() or to_hump.size == yard.lead.size
+  claim result == outcome(yard, to_hump)
+
+  var train = List<Car>()
+  for id in 0..siding_count {
+    invariant train == range_list(0, id).flat_map(done => bound_for(done, yard, to_hump))
+
+    train.extend(yard.sidings[id].cars)
+    train.append(cars_for(id, yard.lead[..to_hump.size], to_hump))
   }
 
-  // Any car on the lead that isn't waiting for the hump has been collected already.
-  after_pass(train + @yard.lead[..@to_hump.size], pass + @to_hump) + @yard.lead[@to_hump.size..]
+  train + yard.lead[to_hump.size..]
 }
 
 // How many stretches will be left after each pass that hasn't begun.
@@ -82,22 +140,47 @@ pub fn Dispatcher.receive(edit self, train: [Car]) {
 pub fn Dispatcher.hump(edit self) -> SidingId {
   require @order() == :hump
 
+  // The train will come back as after_pass says, and no later car of the pass changes that.
+  claim outcome(@yard, @to_hump)
+    == if old @yard.is_gathered() {
+      pulled_back(old @yard.lead, (old self).switch_list())
+    } else {
+      outcome(old @yard, old @to_hump)
+    }
+
   if @to_hump.is_empty() and edit @plan is some(plan) {
     @to_hump = plan.remove(0)
     @passes_begun += 1
+    proof gathered_outcome(@yard, @to_hump)
+    proof pass_keeps_size(@yard.lead, @to_hump)
   }
 
+  spec rest = @to_hump
   siding = @to_hump.remove(0)
   if not @yard.hump(siding) { panic("the plan sent a car where the yard can't take it") }
+  proof humping_keeps_outcome(old @yard, @yard, rest)
   siding
 }
 
 pub fn Dispatcher.collect(edit self, siding: SidingId) {
   require @order() == :collect(siding)
+  claim outcome(@yard, @to_hump) == outcome(old @yard, old @to_hump)
 
-  while @yard.draw_out(siding) {}
-  @relay(siding)
+  draw_out_all(edit @yard, siding)
+  relay(edit @yard, siding, @wanted[siding], @to_hump)
+  proof collecting_keeps_outcome(old @yard, @yard, siding)
   if @yard.is_gathered() { @tapestry.weave(:pass, @yard.lead) }
+}
+
+fn draw_out_all(edit yard: Yard, siding: SidingId) {
+  claim yard.lead == (old yard.sidings)[siding].cars + old yard.lead
+  claim yard.sidings[siding].cars.is_empty() and yard.manifest == old yard.manifest
+  claim every id in 0..siding_count { id == siding or yard.sidings[id] == (old yard.sidings)[id] }
+
+  while yard.draw_out(siding) {
+    invariant yard.sidings[siding].cars + yard.lead
+      == (old yard.sidings)[siding].cars + old yard.lead
+  }
 }
 
 pub fn Dispatcher.depart(edit self) -> List<Car> {
@@ -110,16 +193,31 @@ pub fn Dispatcher.depart(edit self) -> List<Car> {
 // ## A person's changes
 
 pub fn Dispatcher.set_track(edit self, siding: SidingId, track: Track) {
+  claim @wanted == (old @wanted).with_item_at(siding, track)
+  claim outcome(@yard, @to_hump) == outcome(old @yard, old @to_hump)
+
+  // More room never costs a pass.
+  claim if track.room() >= (old @wanted)[siding].room() and old @plan is some(before) {
+    @plan is some(after) and after.size <= before.size
+  }
+
   if @wanted[siding] == track { return }
   @wanted[siding] = track
-  @relay(siding)
-  @replan()
+  relay(edit @yard, siding, track, @to_hump)
+  proof if track.room() >= (old @wanted)[siding].room() and @plan is some(plan) {
+    more_room_keeps_plan(plan, outcome(old @yard, @to_hump), old @wanted, @wanted)
+  }
+
+  replan(edit @plan, forecast_for(@yard, @to_hump), @wanted)
 }
 
 // Moves each car in turn from one place in the train to another. In the middle of a pass, a car
 // still goes to the siding that it was given, since the sidings have room for just those cars.
 pub fn Dispatcher.move_cars(edit self, moves: [(Size, Size)]) {
   for (from, to) in moves {
+    invariant @to_hump.size == old @to_hump.size and @yard.lead.size == old @yard.lead.size
+    invariant identical(@yard.sidings, old @yard.sidings) and is_permutation(@to_hump, old @to_hump)
+
     @yard.move_car(from, to)
     if not @to_hump.is_empty() {
       siding = @to_hump.remove(from)
@@ -128,25 +226,33 @@ pub fn Dispatcher.move_cars(edit self, moves: [(Size, Size)]) {
   }
 
   if @yard.is_gathered() { @tapestry.weave(:hand, @yard.lead) }
-  @replan()
+  replan(edit @plan, forecast_for(@yard, @to_hump), @wanted)
 }
 
 // Brings a siding as near to what's wanted as the cars in it, and those on their way, allow.
-fn Dispatcher.relay(edit self, siding: SidingId) {
-  wanted = @wanted[siding]
-  needed = @yard.sidings[siding].cars.size + load(@to_hump, siding)
+fn relay(edit yard: Yard, siding: SidingId, wanted: Track, to_hump: [SidingId]) {
+  claim is_laid_for(yard, siding, wanted, to_hump)
+  claim yard.lead == old yard.lead and yard.manifest == old yard.manifest
+  claim yard.sidings[siding].cars == (old yard.sidings)[siding].cars
+  claim every id in 0..siding_count { id == siding or yard.sidings[id] == (old yard.sidings)[id] }
+
+  needed = yard.sidings[siding].cars.size + load(to_hump, siding)
   track = Track { length: max(wanted.length, needed), is_open: wanted.is_open or needed > 0 }
-  if not @yard.lay(siding, track) { panic("a siding was laid too short for its cars") }
+  if not yard.lay(siding, track) { panic("a siding was laid too short for its cars") }
 }
 
 // The planner doesn't always find the shortest plan, so the old one stays if it still works and is
-// no longer. That way, more room never costs a pass.
-fn Dispatcher.replan(edit self) {
-  train = @forecast()
-  fresh = plan_passes(train, @wanted)
-  if @plan is some(kept) and fresh is some(plan) and kept.size < plan.size {
-    if sorts(kept, train, @wanted) { return }
+// shorter.
+fn replan(edit plan: List<Pass>?, train: [Car], tracks: [Track]) {
+  claim suits(plan, train, tracks)
+  claim if old plan is some(kept) and plan is some(now) and is_good_plan(kept, train, tracks) {
+    now.size <= kept.size
   }
 
-  @plan = fresh
+  fresh = plan_passes(train, tracks)
+  if plan is some(kept) and fresh is some(rival) and kept.size < rival.size {
+    if sorts(kept, train, tracks) { return }
+  }
+
+  plan = fresh
 }
