@@ -3,7 +3,7 @@
 import ./cars { Car, in_delivery_order, is_deliverable }
 import ./passes { Pass, cars_for, has_room, is_good_plan, load, pulled_back, rolled_into, sorts }
 import ./planner { can_sort, plan_passes, stretch_counts }
-import ./tapestry { Tapestry }
+import ./tapestry { Tapestry, adds_stripe, ends_with, reweaves_by_hand }
 import ./tracks { SidingId, Track, siding_count }
 import ./yard { Yard }
 
@@ -30,6 +30,20 @@ pub type Dispatcher {
   claim every id in 0..siding_count { is_laid_for(@yard, id, @wanted[id], @to_hump) }
   // The plan takes over where this pass leaves off.
   claim suits(@plan, outcome(@yard, @to_hump), @wanted)
+  // Between passes, the last stripe shows the train just as it stands.
+  claim if @yard.is_gathered() and not @yard.is_empty() { ends_with(@tapestry.stripes, @yard.lead) }
+  // Nothing is woven in the middle of a pass, and its end weaves exactly one stripe.
+  claim every method {
+    if not @yard.is_gathered() {
+      @tapestry == old @tapestry
+    } else if not old @yard.is_gathered() {
+      adds_stripe(old @tapestry.stripes, @tapestry.stripes, :pass, @yard.lead)
+    }
+  }
+  // Between passes, only a train's arrival or a hand weaves one.
+  claim every method except [receive, move_cars] {
+    if old @yard.is_gathered() { @tapestry == old @tapestry }
+  }
 
 spec fn is_laid_for(yard: Yard, id: SidingId, wanted: Track, to_hump: [SidingId]) -> Bool {
   track = yard.sidings[id].track
@@ -126,6 +140,7 @@ pub fn Dispatcher.outlook(self) -> List<Int> {
 
 pub fn Dispatcher.receive(edit self, train: [Car]) {
   claim @yard.manifest == train
+  claim adds_stripe(old @tapestry.stripes, @tapestry.stripes, :arrival, train)
 
   // A train that arrives sorted is told to leave, with no pass made.
   claim if in_delivery_order(train) { @order() == :depart and @passes_begun == 0 }
@@ -214,6 +229,10 @@ pub fn Dispatcher.set_track(edit self, siding: SidingId, track: Track) {
 // Moves each car in turn from one place in the train to another. In the middle of a pass, a car
 // still goes to the siding that it was given, since the sidings have room for just those cars.
 pub fn Dispatcher.move_cars(edit self, moves: [(Size, Size)]) {
+  claim if @yard.is_gathered() {
+    reweaves_by_hand(old @tapestry.stripes, @tapestry.stripes, @yard.lead)
+  }
+
   for (from, to) in moves {
     invariant @to_hump.size == old @to_hump.size and @yard.lead.size == old @yard.lead.size
     invariant identical(@yard.sidings, old @yard.sidings) and is_permutation(@to_hump, old @to_hump)
