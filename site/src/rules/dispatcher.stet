@@ -4,10 +4,14 @@ import ./cars { Car, in_delivery_order, is_deliverable }
 import ./passes { Pass, cars_for, has_room, is_good_plan, load, pulled_back, rolled_into, sorts }
 import ./planner { can_sort, plan_passes, stretch_counts }
 import ./tapestry { Tapestry, adds_stripe, ends_with, reweaves_by_hand }
-import ./tracks { SidingId, Track, siding_count }
+import ./tracks { SidingId, Track, longest_siding, siding_count }
 import ./yard { Yard }
 
 part proofs/dispatcher
+
+// A panic would stop the page. So every guard here is proved, and so is each `never`: the yard
+// refuses nothing that the dispatcher asks of it.
+must only panic explicitly
 
 // What the engine should do next. It waits if the sidings can't sort the train.
 pub type Order = hump | collect(SidingId) | depart | wait
@@ -74,6 +78,7 @@ spec fn outcome(yard: Yard, to_hump: [SidingId]) -> [Car] {
 }
 
 pub fn Dispatcher.new(tracks: [Track]) -> Dispatcher {
+  require tracks.size == siding_count
   claim result.yard.is_empty() and result.wanted == tracks
 
   Dispatcher { yard: Yard(tracks), wanted: tracks }
@@ -139,13 +144,14 @@ pub fn Dispatcher.outlook(self) -> List<Int> {
 // ## The engine's work
 
 pub fn Dispatcher.receive(edit self, train: [Car]) {
+  require @yard.is_empty()
   claim @yard.manifest == train
   claim adds_stripe(old @tapestry.stripes, @tapestry.stripes, :arrival, train)
 
   // A train that arrives sorted is told to leave, with no pass made.
   claim if in_delivery_order(train) { @order() == :depart and @passes_begun == 0 }
 
-  if not @yard.receive(train) { panic("a train arrived before the last one left") }
+  if not @yard.receive(train) { never }
   (@to_hump, @passes_begun) = ([], 0)
   @plan = plan_passes(train, @wanted)
   @tapestry.weave(:arrival, train)
@@ -172,7 +178,10 @@ pub fn Dispatcher.hump(edit self) -> SidingId {
 
   spec rest = @to_hump
   siding = @to_hump.remove(0)
-  if not @yard.hump(siding) { panic("the plan sent a car where the yard can't take it") }
+  prove rest.count(to => to == siding) > 0
+  prove @yard.sidings[siding].cars.size < @yard.sidings[siding].track.room()
+  prove not @yard.lead.is_empty() and not @yard.is_ready_to_depart()
+  if not @yard.hump(siding) { never }
   proof humping_keeps_outcome(old @yard, @yard, rest)
   siding
 }
@@ -202,7 +211,7 @@ pub fn Dispatcher.depart(edit self) -> List<Car> {
   require @order() == :depart
   claim is_permutation(result, old @yard.manifest) and in_delivery_order(result)
 
-  @yard.depart() else panic("the plan ended before the train was in order")
+  @yard.depart() else never
 }
 
 // ## A person's changes
@@ -229,6 +238,7 @@ pub fn Dispatcher.set_track(edit self, siding: SidingId, track: Track) {
 // Moves each car in turn from one place in the train to another. In the middle of a pass, a car
 // still goes to the siding that it was given, since the sidings have room for just those cars.
 pub fn Dispatcher.move_cars(edit self, moves: [(Size, Size)]) {
+  require moves.all(((from, to)) => max(from, to) < @yard.lead.size)
   claim if @yard.is_gathered() {
     reweaves_by_hand(old @tapestry.stripes, @tapestry.stripes, @yard.lead)
   }
@@ -250,6 +260,7 @@ pub fn Dispatcher.move_cars(edit self, moves: [(Size, Size)]) {
 
 // Brings a siding as near to what's wanted as the cars in it, and those on their way, allow.
 fn relay(edit yard: Yard, siding: SidingId, wanted: Track, to_hump: [SidingId]) {
+  require yard.sidings[siding].cars.size + load(to_hump, siding) <= longest_siding
   claim is_laid_for(yard, siding, wanted, to_hump)
   claim yard.lead == old yard.lead and yard.manifest == old yard.manifest
   claim yard.sidings[siding].cars == (old yard.sidings)[siding].cars
@@ -257,12 +268,13 @@ fn relay(edit yard: Yard, siding: SidingId, wanted: Track, to_hump: [SidingId]) 
 
   needed = yard.sidings[siding].cars.size + load(to_hump, siding)
   track = Track { length: max(wanted.length, needed), is_open: wanted.is_open or needed > 0 }
-  if not yard.lay(siding, track) { panic("a siding was laid too short for its cars") }
+  if not yard.lay(siding, track) { never }
 }
 
 // The planner doesn't always find the shortest plan, so the old one stays if it still works and is
 // shorter.
 fn replan(edit plan: List<Pass>?, train: [Car], tracks: [Track]) {
+  require tracks.size == siding_count
   claim suits(plan, train, tracks)
   claim if old plan is some(kept) and plan is some(now) and is_good_plan(kept, train, tracks) {
     now.size <= kept.size

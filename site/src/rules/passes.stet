@@ -2,6 +2,8 @@
 import ./cars { Car, in_delivery_order, is_deliverable }
 import ./tracks { SidingId, Track, siding_count }
 
+must only panic explicitly
+
 // The siding that each car is switched to, from the train's tail to its engine.
 pub type Pass = List<SidingId>
 

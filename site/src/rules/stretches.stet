@@ -6,6 +6,8 @@
 // decides how many passes a train needs.
 import ./cars { Car, stop_count }
 
+must only panic explicitly
+
 // The places of a stretch's cars in their train, which always rise.
 pub type Stretch = List<Size>
 

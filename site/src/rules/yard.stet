@@ -3,6 +3,8 @@
 import ./cars { Car, in_delivery_order }
 import ./tracks { SidingId, Track, siding_count }
 
+must only panic explicitly
+
 // The first car is against the buffer stop, and the last is at the open end.
 pub type Siding { pub readonly track: Track, pub readonly cars: List<Car> = [] }
   // No siding holds more than its length, and a closed one holds nothing.
