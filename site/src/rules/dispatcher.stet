@@ -34,6 +34,8 @@ pub type Dispatcher {
   claim every id in 0..siding_count { is_laid_for(@yard, id, @wanted[id], @to_hump) }
   // The plan takes over where this pass leaves off.
   claim suits(@plan, outcome(@yard, @to_hump), @wanted)
+  // Only an arrival or a departure changes which cars the train has.
+  claim every method except [receive, depart] { @yard.manifest == old @yard.manifest }
   // Between passes, the last stripe shows the train just as it stands.
   claim if @yard.is_gathered() and not @yard.is_empty() { ends_with(@tapestry.stripes, @yard.lead) }
   // Nothing is woven in the middle of a pass, and its end weaves exactly one stripe.
@@ -75,6 +77,19 @@ spec fn bound_for(id: Int, yard: Yard, to_hump: [SidingId]) -> [Car] {
 spec fn outcome(yard: Yard, to_hump: [SidingId]) -> [Car] {
   collected: [Car] = if to_hump.size == 0 { yard.lead } else { [] }
   range_list(0, siding_count).flat_map(id => bound_for(id, yard, to_hump)) + collected
+}
+
+// The passes that haven't begun, the cars left to hump in this one, and the sidings to collect. It
+// can't fall for ever, so a train that has a plan and is left alone comes to be told to leave.
+spec fn Dispatcher.work_left(self) -> (Int, Int, Int) {
+  (@plan?.size else 0, @to_hump.size, @yard.sidings.count(siding => siding.cars.size > 0))
+}
+
+// Whether an order has brought the train nearer to leaving, with the same passes planned in all.
+spec fn advances(before: Dispatcher, after: Dispatcher) -> Bool {
+  after.work_left() < before.work_left()
+    and (after.plan is none) == (before.plan is none)
+    and after.passes_begun + after.work_left().0 == before.passes_begun + before.work_left().0
 }
 
 pub fn Dispatcher.new(tracks: [Track]) -> Dispatcher {
@@ -160,6 +175,9 @@ pub fn Dispatcher.receive(edit self, train: [Car]) {
 // Sends the next car down, and returns its siding. A pass begins with its first car.
 pub fn Dispatcher.hump(edit self) -> SidingId {
   require @order() == :hump
+  claim advances(old self, self)
+  claim (old self).switch_list() == [result] + @to_hump
+  claim @yard.sidings[result].cars == (old @yard.sidings)[result].cars + [(old @yard.lead)[0]]
 
   // The train will come back as after_pass says, and no later car of the pass changes that.
   claim outcome(@yard, @to_hump)
@@ -188,6 +206,7 @@ pub fn Dispatcher.hump(edit self) -> SidingId {
 
 pub fn Dispatcher.collect(edit self, siding: SidingId) {
   require @order() == :collect(siding)
+  claim advances(old self, self)
   claim outcome(@yard, @to_hump) == outcome(old @yard, old @to_hump)
 
   draw_out_all(edit @yard, siding)
@@ -218,7 +237,9 @@ pub fn Dispatcher.depart(edit self) -> List<Car> {
 
 pub fn Dispatcher.set_track(edit self, siding: SidingId, track: Track) {
   claim @wanted == (old @wanted).with_item_at(siding, track)
-  claim outcome(@yard, @to_hump) == outcome(old @yard, old @to_hump)
+
+  // A pass that has begun goes on just as it would have.
+  claim @to_hump == old @to_hump and outcome(@yard, @to_hump) == outcome(old @yard, old @to_hump)
 
   // More room never costs a pass.
   claim if track.room() >= (old @wanted)[siding].room() and old @plan is some(before) {

@@ -80,13 +80,21 @@ fn Watch.set_track(edit self, siding: SidingId, track: Track) {
   @compare()
 }
 
+// The siding for each car that the pass has yet to hump, in the order of their ids.
+fn Watch.routes(self) -> List<(Size, SidingId)> {
+  to_hump = @dispatcher.to_hump
+  List.filled_by(to_hump.size, place => (@lead[place].id, to_hump[place])).sorted()
+}
+
 fn Watch.move_cars(edit self, moves: [(Size, Size)]) {
+  routes = @routes()
   @dispatcher.move_cars(moves)
   for (from, to) in moves {
     car = @lead.remove(from)
     @lead.insert(to, car)
   }
 
+  expect @routes() == routes
   if @is_between_passes() {
     if @stripes.last()?.0 == :hand { _ = @stripes.pop() }
     if @stripes.last()?.1 != @lead { @stripes.push((:hand, @lead)) }
