@@ -3,13 +3,16 @@ import shading { exp, sqrt }
 import ../rules/cars { Car }
 import ../rules/dispatcher { Dispatcher }
 import ../rules/timetable { Timetable }
-import ../rules/tracks { SidingId, Track }
+import ../rules/tracks { SidingId, Track, siding_count }
 import ./loom { Loom }
 import ./map { Route }
 import ./mover { Mover }
 import ./spur { Spur }
 import ./steam { Steam }
 import ./vehicles { chimney_ahead, engines }
+
+// A panic would stop the page. This proves that the dispatcher is only asked for what it ordered.
+must only panic explicitly
 
 const humping_speed: F32 = 3
 const running_speed: F32 = 17
@@ -41,9 +44,18 @@ pub type Railway {
   // How far each car that a hand has displaced still has to slide to its place, by the car's id.
   pub readonly slides: List<F32> = [],
   pub timetable: Timetable,
-}
+} where spurs.size == siding_count
+  // The engine only fetches what it was told to, whatever a person changes while it's on its way.
+  claim if @phase is :fetching(siding) { @dispatcher.order() == :collect(siding) }
+  // Each car in a siding is shown there, and no other.
+  claim every id in 0..siding_count {
+    @spurs[id].id == id and @spurs[id].cars.size == @dispatcher.yard.sidings[id].cars.size
+  }
+  claim every car in @dispatcher.yard.manifest { car.id < @slides.size }
 
 pub fn Railway.new(tracks: [Track], take timetable: Timetable) -> Railway {
+  require tracks.size == siding_count
+
   spurs = List.filled_by(tracks.size, id => Spur(id, tracks[id].length))
   var railway = Railway { dispatcher: Dispatcher(tracks), spurs, timetable }
   railway.call_next_train()
@@ -77,11 +89,15 @@ pub fn Railway.set_track(edit self, siding: SidingId, track: Track) {
 
 pub fn Railway.move_cars(edit self, moves: [(Size, Size)]) {
   require moves.all(((from, to)) => min(from, to) >= @first_in_reach())
+  require moves.all(((from, to)) => max(from, to) < @dispatcher.yard.lead.size)
 
   before = copy @dispatcher.yard.lead
   @dispatcher.move_cars(moves)
   for place, car in @dispatcher.yard.lead {
-    old_place = before.find(car) else panic("a train keeps its cars")
+    prove @dispatcher.yard.lead.count_of(car) > 0
+    prove @dispatcher.yard.manifest.count_of(car) > 0
+    prove @dispatcher.yard.manifest.has(car)
+    old_place = before.find(car) else never
     @slides[car.id] += F32(place - old_place)
   }
 
@@ -124,6 +140,8 @@ fn Railway.raise_steam(edit self, seconds: F32) {
 }
 
 fn Railway.call_next_train(edit self) {
+  proved require @dispatcher.yard.is_empty()
+
   train = @timetable.next(@dispatcher.wanted.sum(track => Int(track.room())))
   @dispatcher.receive(train.cars)
   @slides = List<F32>.filled(train.cars.size, 0)
@@ -152,6 +170,8 @@ fn Railway.stand(edit self, seconds: F32) {
 }
 
 fn Railway.depart(edit self) {
+  proved require @dispatcher.order() == :depart
+
   cars = @dispatcher.depart()
   @departure = Departure {
     name: @train_name,
@@ -164,6 +184,8 @@ fn Railway.depart(edit self) {
 }
 
 fn Railway.push(edit self, seconds: F32) {
+  proved require @phase == :pushing
+
   match @dispatcher.order() {
     :hump => @push_toward_crest(seconds)
     :collect(siding) => {
@@ -178,6 +200,8 @@ fn Railway.push(edit self, seconds: F32) {
 
 // The engine slows to a walk as the tail nears the crest, where each car is let go.
 fn Railway.push_toward_crest(edit self, seconds: F32) {
+  proved require @phase == :pushing and @dispatcher.order() == :hump
+
   run_up = max(map.crest - @tail(), 0)
   limit = sqrt(humping_speed * humping_speed + engine_power * run_up)
   _ = @engine.drive_to(map.crest + 1, limit, engine_power, seconds)
@@ -189,10 +213,14 @@ fn Railway.push_toward_crest(edit self, seconds: F32) {
 }
 
 fn Railway.begin_fetching(edit self, siding: SidingId) {
+  proved require @dispatcher.order() == :collect(siding)
+
   (@phase, @route) = (:fetching(siding), :siding(siding))
 }
 
 fn Railway.fetch(edit self, siding: SidingId, seconds: F32) {
+  proved require @phase == :fetching(siding)
+
   if @bring_tail_to(@spurs[siding].open_end(), seconds) and @spurs[siding].is_at_rest() {
     @dispatcher.collect(siding)
     @spurs[siding].clear()

@@ -260,6 +260,8 @@ pub fn Dispatcher.set_track(edit self, siding: SidingId, track: Track) {
 // still goes to the siding that it was given, since the sidings have room for just those cars.
 pub fn Dispatcher.move_cars(edit self, moves: [(Size, Size)]) {
   require moves.all(((from, to)) => max(from, to) < @yard.lead.size)
+  claim is_permutation(@yard.lead, old @yard.lead) and identical(@yard.sidings, old @yard.sidings)
+  claim is_permutation(@to_hump, old @to_hump)
   claim if @yard.is_gathered() {
     reweaves_by_hand(old @tapestry.stripes, @tapestry.stripes, @yard.lead)
   }
