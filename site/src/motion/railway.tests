@@ -1,6 +1,7 @@
+import random
 import ../rules/cars { in_delivery_order }
 import ../rules/tracks { siding_count }
-import ./helpers { railway_with }
+import ./helpers { meddle, railway_with }
 import ./vehicles { PlacedCar, cars_in_sidings, cars_leaving, cars_on_lead }
 
 const tick: F32 = 1.0 / 30
@@ -99,6 +100,24 @@ test "cars can be moved by hand at any moment" (moves: [(u8, u8, u8); 10]) {
     railway.settle(3)
   }
 
+  arrived = copy railway.dispatcher.yard.manifest
+  left = railway.run_until_departure()
+  expect in_delivery_order(left.cars) and left.cars.sorted_by(car => car.id) == arrived
+}
+
+test "the longest train is sorted with no collision, while both tracks and cars are changed" (
+  seed: u32,
+) {
+  set_time_limit(2m)
+  var railway = railway_with([0, 0, 11, 16, 13, 9], :jumbled), rng = random.new(seed)
+  expect railway.dispatcher.yard.manifest.size == 36
+  for _ in 0..15 {
+    for _ in 0..rng.below(200) { railway.checked_step() }
+    meddle(edit railway, edit rng)
+    if railway.slides.any(slide => slide.abs() > 0.5) { railway.settle(3) }
+  }
+
+  for siding in 0..siding_count { railway.set_track(siding, Track { length: 22 }) }
   arrived = copy railway.dispatcher.yard.manifest
   left = railway.run_until_departure()
   expect in_delivery_order(left.cars) and left.cars.sorted_by(car => car.id) == arrived
