@@ -159,7 +159,7 @@ pub fn Dispatcher.outlook(self) -> List<Int> {
 // ## The engine's work
 
 pub fn Dispatcher.receive(edit self, train: [Car]) {
-  require @yard.is_empty()
+  proved require @yard.is_empty()
   claim @yard.manifest == train
   claim adds_stripe(old @tapestry.stripes, @tapestry.stripes, :arrival, train)
 
@@ -174,7 +174,7 @@ pub fn Dispatcher.receive(edit self, train: [Car]) {
 
 // Sends the next car down, and returns its siding. A pass begins with its first car.
 pub fn Dispatcher.hump(edit self) -> SidingId {
-  require @order() == :hump
+  proved require @order() == :hump
   claim advances(old self, self)
   claim (old self).switch_list() == [result] + @to_hump
   claim @yard.sidings[result].cars == (old @yard.sidings)[result].cars + [(old @yard.lead)[0]]
@@ -205,7 +205,7 @@ pub fn Dispatcher.hump(edit self) -> SidingId {
 }
 
 pub fn Dispatcher.collect(edit self, siding: SidingId) {
-  require @order() == :collect(siding)
+  proved require @order() == :collect(siding)
   claim advances(old self, self)
   claim outcome(@yard, @to_hump) == outcome(old @yard, old @to_hump)
 
@@ -227,7 +227,7 @@ fn draw_out_all(edit yard: Yard, siding: SidingId) {
 }
 
 pub fn Dispatcher.depart(edit self) -> List<Car> {
-  require @order() == :depart
+  proved require @order() == :depart
   claim is_permutation(result, old @yard.manifest) and in_delivery_order(result)
 
   @yard.depart() else never
