@@ -57,6 +57,22 @@ test "one train after another is sorted, with no collision" {
   }
 }
 
+test "a train is seen to leave in delivery order, and its passes are counted" {
+  var railway = railway_with([6, 6], :backward)
+  expect railway.run_until_departure().passes == 4
+
+  // The engine leads the way to the right, so the tail is at the left.
+  from_tail = cars_leaving(railway).sorted_by(it => it.pose.at.x.to_int_clamped())
+  expect from_tail.size == 12 and in_delivery_order(from_tail.map(it => it.car))
+}
+
+test "the next train is made up to fit the sidings that are open" {
+  var railway = railway_with([9, 8, 22], :sorted)
+  railway.set_track(2, Track { length: 22, is_open: false })
+  _ = railway.run_until_departure()
+  expect railway.dispatcher.yard.manifest.size == 17
+}
+
 test "a sorted train stays on the main line" {
   var railway = railway_with([20, 20], :sorted)
   while railway.departure is none {

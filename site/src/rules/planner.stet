@@ -21,12 +21,16 @@ pub type Shortage = too_few_sidings | too_little_room(missing: Int)
 
 // Whether two sidings are open, and the open ones have room for this many cars between them.
 pub spec fn can_sort(size: Int, tracks: [Track]) -> Bool {
-  tracks.count(track => track.is_open and track.length > 0) >= 2
-    and tracks.sum(track => if track.is_open { track.length } else { 0 }) >= size
+  tracks.count(track => track.is_open and track.length > 0) >= 2 and room_in(tracks) >= size
+}
+
+pub spec fn room_in(tracks: [Track]) -> Int {
+  tracks.sum(track => if track.is_open { track.length } else { 0 })
 }
 
 pub fn shortage(train: [Car], tracks: [Track]) -> Shortage? {
   claim (result is none) == can_sort(train.size, tracks)
+  claim if result is some(:too_little_room(missing)) { room_in(tracks) + missing == train.size }
 
   room = tracks.sum(track => Int(track.room()))
   if open_count(tracks) < 2 { return :too_few_sidings }

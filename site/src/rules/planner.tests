@@ -59,6 +59,17 @@ test "any train is sorted by any yard that has room" (stops: List<Stop>, tracks:
   expect (passes_to_sort(stops, tracks) is not none) == is_sortable
 }
 
+test "every train of five is sorted by every yard of three sidings that only just holds it" {
+  set_time_limit(2m)
+  stops = List<Stop>.filled_by(5, _ => each(1, 2, 3, 4))
+  for first in 0..=4 {
+    for second in max(1 - first, 0)..=min(5 - first, 4) {
+      tracks = tracks_of([first, 0, 0, second, 0, 0, 0, 5 - first - second])
+      expect passes_to_sort(stops, tracks) is not none
+    }
+  }
+}
+
 test "the longest trains are sorted in yards with no room to spare" (seed: u32) {
   var rng = random.new(seed), lengths = List<Length>.filled(2 + rng.below(7), 1)
   while lengths.sum(length => Int(length)) < longest_train {

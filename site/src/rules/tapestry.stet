@@ -41,6 +41,8 @@ pub fn Tapestry.next_number(self) -> Int {
 }
 
 pub fn Tapestry.next_stripe(self, cause: Cause, cars: [Car]) -> Stripe {
+  claim result.stretch_count == find_stretches(cars).size
+
   Stripe { number: @next_number(), cause, cars, stretch_count: find_stretches(cars).size }
 }
 
