@@ -1,7 +1,7 @@
 // The dispatcher takes a train through the planner's passes, and plans again whenever a person
 // changes something.
 import ./cars { Car, in_delivery_order, is_deliverable }
-import ./passes { Pass, cars_for, has_room, is_good_plan, load, pulled_back, rolled_into, sorts }
+import ./passes { Pass, cars_for, is_good_plan, load, pulled_back, rolled_into, sorts }
 import ./planner { can_sort, plan_passes, stretch_counts }
 import ./tapestry { Tapestry, adds_stripe, ends_with, reweaves_by_hand }
 import ./tracks { SidingId, Track, longest_siding, siding_count }
@@ -268,7 +268,6 @@ pub fn Dispatcher.move_cars(edit self, moves: [(Size, Size)]) {
 
   for (from, to) in moves {
     invariant @to_hump.size == old @to_hump.size and @yard.lead.size == old @yard.lead.size
-    invariant identical(@yard.sidings, old @yard.sidings) and is_permutation(@to_hump, old @to_hump)
 
     @yard.move_car(from, to)
     if not @to_hump.is_empty() {

@@ -35,11 +35,6 @@ pub fn cars_for<T: Copy>(siding: Int, train: [T], pass: [SidingId]) -> List<T> {
 
   var cars = List<T>()
   for place, car in train {
-    invariant identical(
-      cars + rolled_into(siding, train[place..], pass[place..]),
-      rolled_into(siding, train, pass),
-    )
-
     if pass[place] == siding { cars.push(car) }
   }
 
@@ -48,7 +43,7 @@ pub fn cars_for<T: Copy>(siding: Int, train: [T], pass: [SidingId]) -> List<T> {
 
 pub fn load(pass: [SidingId], siding: Int) -> Int { pass.count(to => to == siding) }
 
-pub spec fn has_room(pass: [SidingId], tracks: [Track]) -> Bool {
+spec fn has_room(pass: [SidingId], tracks: [Track]) -> Bool {
   every siding, track in tracks {
     pass.count(to => to == siding) <= if track.is_open { track.length } else { 0 }
   }

@@ -52,7 +52,6 @@ pub fn find_stretches(train: [Car]) -> List<Stretch> {
   for stop in 1..stop_count + 1 {
     invariant is_in_order(stretch, train) and every place in stretch { train[place].stop < stop }
     invariant is_delivery_order(joined(found) + stretch, train)
-    invariant every place in joined(found) + stretch { train[place].stop < stop }
     invariant every place in 0..train.size {
       (joined(found) + stretch).count_of(place) == Int(train[place].stop < stop)
     }

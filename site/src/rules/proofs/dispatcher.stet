@@ -4,10 +4,6 @@ part of dispatcher
 proof fn gathered_outcome(yard: Yard, pass: [SidingId]) {
   require yard.is_gathered()
   claim outcome(yard, pass) == if pass.size == 0 { yard.lead } else { pulled_back(yard.lead, pass) }
-
-  prove every id in 0..siding_count {
-    bound_for(id, yard, pass) == rolled_into(id, yard.lead, pass)
-  }
 }
 
 proof fn humping_keeps_outcome(before: Yard, after: Yard, to_hump: [SidingId]) {
