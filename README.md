@@ -16,32 +16,55 @@ stripe for every pass, with a thread for every car.
   for the keys.
 
 ## The rules
-These are proved of the yard (site/src/rules/yard.stet), through which every car is moved, whatever
-the planner or a person does.
+**Proved of the yard** (site/src/rules/yard.stet), through which every car is moved, whatever the
+planner or a person does:
 - A car leaves a siding only from its open end.
 - No siding holds more than its length, and a closed one holds nothing.
 - No car is lost, copied or swapped. A train departs only with exactly the cars that it came with,
   in delivery order.
-- A train that's whole and in order is always free to depart, and can't be humped. One that arrives
-  sorted is given the order to leave, with no pass made.
+- A train that's whole and in order is always free to depart, and can't be humped.
+- Moving a car by hand leaves the others in their order, and changing a siding leaves the others as
+  they were.
 
-It's also proved that the stretches that the planner finds are each in order, take in every car
-once, and are as few as they can be.
+**Proved of the dispatcher** (dispatcher.stet), for a train of any size, with changes at any moment:
+- A train is told to leave just when it's whole and in order. One that arrives sorted is told so
+  with no pass made.
+- A train is told to wait just when it's whole and jumbled, and there aren't two open sidings or
+  there isn't room for it.
+- The rest of a pass always fits the sidings, and the yard never refuses the dispatcher. Between
+  passes, the sidings are just as they were asked for.
+- A pass leaves the train as the planner expected. If a hand moves cars meanwhile, it leaves it as
+  was forecast after the last move.
+- If a train has a plan and is left alone, each order brings it nearer to leaving, and it takes just
+  the passes that were planned.
+- Adding, opening or lengthening a siding never costs the train that's in the yard a pass. A later
+  train is planned afresh, so it may take more passes than it would have with less room.
+- Each pass adds exactly one stripe to the tapestry, when it ends, with the cars in their true
+  order. Between passes, the last stripe shows the train as it stands.
+
+It's also proved that the stretches are each in order, take in every car once, and are as few as
+they can be. And the moving railway only humps, collects or sends off a train when it's told to.
 
 **Checked on every call.** The planner's search isn't proved. It tries out each plan that it makes,
-and panics unless that sorts the train within the sidings' lengths.
+and panics unless that sorts the train within the sidings' lengths. That check is proved right, and
+the dispatcher's proofs take it that the planner returns. The railway also checks each move by hand,
+and panics if it reaches for a car that's down in the fan.
 
 **Only tested:**
-- That any train is sorted in the end, given two open sidings and room for all of its cars, even if
-  the sidings and the cars are changed along the way.
+- That the planner always finds a plan, given two open sidings and room for all of the cars.
 - That if each open siding holds the whole train, a plan has as few passes as the stretches allow.
   A siding holds 22 cars at most, so that's never so for the usual train of 36. There the planner
   keeps the best of several drafts, which may not be the shortest possible. Even with two sidings of
   22, a few such trains in a hundred take a pass more than their stretches allow.
-- That vehicles don't jump, collide or overrun a buffer stop, and that a hand can't reach the cars
-  that are down in the fan.
-- The picture, the tapestry, the text and the controls, on a GPU that's drawn in software. Nobody
-  has listened to the sound, or timed the page on a real GPU.
+- That a car which is moved in the middle of a pass keeps its siding, and that trains are made up to
+  fit the sidings.
+- That the engine gets through its orders, that vehicles don't jump, collide or overrun a buffer
+  stop, and that the pointer can't reach the cars that are down in the fan.
+- The picture, the tapestry as it's drawn, the text and the controls, on a GPU that's drawn in
+  software. Nobody has listened to the sound, or timed the page on a real GPU.
+
+rules/model.tests also follows trains of 36 cars with a plain model of the yard and the tapestry,
+while sidings and cars are changed in and between passes.
 
 ## Where the brief was silent
 - Delivery order runs from the tail to the engine. Cars for the same stop may go in any order.
@@ -58,7 +81,7 @@ It's all in site/src, and each folder uses only those above it here.
 
 | | |
 |-|-|
-| rules/ | The yard, the planner and the dispatcher, with no time or space in them. Start with yard.stet, and then stretches.stet |
+| rules/ | The yard, the planner and the dispatcher, with no time or space in them. Start with yard.stet, and then stretches.stet. The dispatcher's lemmas are in rules/proofs/ |
 | motion/ | The map, and the trains running on it |
 | drawing/ | The shaders, and the shapes that they draw |
 | page/ | The page's state, its pointer and its panels. app.stet puts them together |
