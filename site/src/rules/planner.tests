@@ -144,3 +144,17 @@ test "in a roomy yard, even a long plan's first pass joins up many stretches" {
   plan = plan_passes(train, tracks_of([11, 16, 13, 9])) else panic("no plan")
   expect stretch_counts(plan, train)[0] * 4 <= find_stretches(train).size * 3
 }
+
+// The numbers that the tapestry will have under a train's stripes.
+fn counts_for(stops: [Stop], tracks: [Track]) -> List<Int> {
+  train = train_for(stops)
+  plan = plan_passes(train, tracks) else panic("no plan")
+  [Int(find_stretches(train).size)] + stretch_counts(plan, train)
+}
+
+test "a riffled train in a tight yard isn't broken into more stretches on its way" {
+  stops: List<Stop> = [16, 8, 17, 23, 1, 10, 25, 19, 26, 20, 11, 13, 2, 4, 22, 28, 30, 5, 14, 7]
+  counts = counts_for(stops, tracks_of([3, 4, 2, 1, 2, 7, 1]))
+  expect counts.size == 3 and counts[0] == 4
+  expect counts[1] <= 4
+}
