@@ -1,5 +1,6 @@
 import ./cars { Stop, longest_train, stop_count, train_for }
 import ./helpers { tracks_of }
+import ./timetable { Service, Timetable, shortest_train }
 import ./tracks { Length, SidingId, longest_siding }
 import ./yard { Yard }
 
@@ -157,4 +158,28 @@ test "a riffled train in a tight yard isn't broken into more stretches on its wa
   counts = counts_for(stops, tracks_of([3, 4, 2, 1, 2, 7, 1]))
   expect counts.size == 3 and counts[0] == 4
   expect counts[1] <= 4
+}
+
+// Two or more sidings that hold this many cars between them.
+fn yard_for(room: Int, edit rng: Rng) -> List<Track> {
+  var lengths = List<Length>.filled(rng.between(2, siding_count), 1)
+  while lengths.sum(length => Int(length)) < room {
+    edit length = lengths[rng.below(1 + rng.below(lengths.size))]
+    length = min(length + 1, longest_siding)
+  }
+
+  rng.shuffle(edit lengths)
+  tracks_of(lengths)
+}
+
+test "no pass leaves any kind of train in more stretches, however tight the yard" (seed: u32) {
+  set_time_limit(2m)
+  var rng = random.new(seed), timetable = Timetable(seed)
+  for service in Service.all {
+    timetable.request = service
+    train = timetable.next(rng.between(shortest_train, longest_train)).cars
+    tracks = yard_for(train.size + rng.below(3), edit rng)
+    counts = counts_for(train.map(car => car.stop), tracks)
+    expect counts == counts.sorted().reversed()
+  }
 }
