@@ -7,6 +7,7 @@ import random { Rng }
 import ./cars { Car, in_delivery_order, is_deliverable }
 import ./cutting { Block, Weights, cut_blocks }
 import ./passes { Pass, after_pass, is_good_plan, sorts }
+import ./recutting { recut_setbacks }
 import ./stretches { find_stretches }
 import ./tracks { Track, siding_count }
 
@@ -63,14 +64,32 @@ fn best_draft(train: [Car], tracks: [Track]) -> List<Pass> {
   }
 
   first = draft(stretch_of, tracks, strict, train.size) else panic("a strict draft always ends")
-  var best = by_place(first, train, ranks), rng = random.new(1)
+  var drafts: List<List<Pass>> = [first], best = by_place(first, train, ranks), rng = random.new(1)
   for _ in 1..most_drafts {
     by_rank = draft(stretch_of, tracks, random_weights(edit rng), best.size) else continue
     plan = by_place(by_rank, train, ranks)
-    if demerits(plan, train) < demerits(best, train) { best = plan }
+    is_better = demerits(plan, train) < demerits(best, train)
+    drafts.insert(if is_better { 0 } else { drafts.size }, by_rank)
+    if is_better { best = plan }
+  }
+
+  // The best draft comes first, and nearly always serves. But steady progress isn't worth a pass.
+  for by_rank in drafts {
+    plan = by_place(recut_setbacks(by_rank, copy train, copy ranks, tracks), train, ranks)
+    if plan.size <= best.size and not has_setback(plan, train) { return plan }
   }
 
   best
+}
+
+fn has_setback(plan: [Pass], train: [Car]) -> Bool {
+  var before: Int = find_stretches(train).size
+  for after in stretch_counts(plan, train) {
+    if after > before { return true }
+    before = after
+  }
+
+  false
 }
 
 fn random_weights(edit rng: Rng) -> Weights {

@@ -183,3 +183,23 @@ test "no pass leaves any kind of train in more stretches, however tight the yard
     expect counts == counts.sorted().reversed()
   }
 }
+
+test "nor does one where a single long siding makes the cut hard to find, or cars share stops" {
+  (lengths, stops): (List<Length>, List<Stop>) = each(
+    (
+      [7, 2, 5, 3, 16, 3, 1],
+      [
+        23, 1, 24, 1, 8, 2, 9, 10, 11, 16, 25, 3, 11, 16, 17, 26, 26, 27, 12, 4, 13, 5, 18, 14, 6,
+        19,
+        28, 15, 29, 20, 6, 21, 21, 7, 22, 30,
+      ],
+    ),
+    (
+      [3, 1, 7, 2, 12],
+      [5, 20, 1, 25, 15, 15, 30, 5, 10, 15, 30, 30, 20, 5, 10, 1, 25, 25, 15, 1, 5, 1, 10, 25, 20],
+    ),
+  )
+
+  counts = counts_for(stops, tracks_of(lengths))
+  expect counts == counts.sorted().reversed()
+}
