@@ -1,7 +1,7 @@
 import random
 import ../rules/cars { in_delivery_order }
 import ../rules/tracks { siding_count }
-import ./helpers { meddle, railway_with }
+import ./helpers { meddle, railway_with, run_until }
 import ./vehicles { PlacedCar, cars_in_sidings, cars_leaving, cars_on_lead }
 
 const tick: F32 = 1.0 / 30
@@ -155,4 +155,17 @@ test "a car that's moved by hand slides from its old place to its new one" {
   expect cars_on_lead(railway)[9].pose.at.x == before[2].pose.at.x
   railway.settle(2)
   expect (cars_on_lead(railway)[9].pose.at - before[9].pose.at).length() < 0.01
+}
+
+test "a car that's moved to the crest doesn't jump as it goes over, though it's still sliding" {
+  var railway = railway_with([0, 0, 11, 16, 13, 9], :jumbled)
+  run_until(edit railway, it => it.dispatcher.to_hump.size == 30 and it.tail() > map.crest + 0.3)
+  car = copy railway.dispatcher.yard.lead[29]
+  railway.move_cars([(29, 0)])
+  while railway.dispatcher.yard.lead.has(car) {
+    railway.settle(tick)
+    before = railway.own_cars()[car.id].pose.at
+    railway.run(tick)
+    expect (railway.own_cars()[car.id].pose.at - before).length() < 0.2
+  }
 }
