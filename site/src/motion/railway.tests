@@ -12,18 +12,23 @@ fn Railway.own_cars(self) -> List<PlacedCar> {
 }
 
 // Takes one step, and checks that it would look right: no car jumps, runs into another vehicle, or
-// is past a buffer stop.
+// is past a buffer stop. A car that a hand has moved slides past the others to its place.
 fn Railway.checked_step(edit self) {
-  (name, before) = (copy @train_name, @own_cars())
+  (name, before, slides) = (copy @train_name, @own_cars(), copy @slides)
   @settle(tick)
   @run(tick)
   after = @own_cars()
   if name == @train_name {
-    for id, placed in after { expect (placed.pose.at - before[id].pose.at).length() < 1.7 }
+    for id, placed in after {
+      // A slide is a little longer round the outside of a curve.
+      slid = (slides[id] - @slides[id]).abs() * 1.2
+      expect (placed.pose.at - before[id].pose.at).length() < 1.7 + slid
+    }
   }
 
   engine = engines(self)[0].pose
-  places = (after + cars_leaving(self)).map(it => it.pose.at)
+  in_place = after.filter(it => @slides[it.car.id].abs() < 0.05)
+  places = (in_place + cars_leaving(self)).map(it => it.pose.at)
     + [engine.offset(0.8, 0), engine.offset(-0.8, 0)]
   for later, at in places {
     expect places[..later].all(other => (other - at).length() > 0.85)
@@ -111,9 +116,6 @@ test "cars can be moved by hand at any moment" (moves: [(u8, u8, u8); 10]) {
     (first, count) = (railway.first_in_reach(), railway.cars_in_reach().size)
     if count == 0 { continue }
     railway.move_cars([(first + Int(from) % count, first + Int(to) % count)])
-
-    // A sliding car passes through its neighbors, so it's left to finish.
-    railway.settle(3)
   }
 
   arrived = copy railway.dispatcher.yard.manifest
@@ -130,13 +132,23 @@ test "the longest train is sorted with no collision, while both tracks and cars 
   for _ in 0..15 {
     for _ in 0..rng.below(200) { railway.checked_step() }
     meddle(edit railway, edit rng)
-    if railway.slides.any(slide => slide.abs() > 0.5) { railway.settle(3) }
   }
 
   for siding in 0..siding_count { railway.set_track(siding, Track { length: 22 }) }
   arrived = copy railway.dispatcher.yard.manifest
   left = railway.run_until_departure()
   expect in_delivery_order(left.cars) and left.cars.sorted_by(car => car.id) == arrived
+}
+
+test "the cars in reach can be reversed at any moment of a pass" (ticks: [u8; 6]) {
+  set_time_limit(2m)
+  var railway = railway_with([0, 0, 11, 16, 13, 9], :jumbled)
+  run_until(edit railway, it => it.dispatcher.passes_begun == 1)
+  for wait in ticks {
+    (first, count) = (railway.first_in_reach(), railway.cars_in_reach().size)
+    railway.move_cars(List<(Size, Size)>.filled_by(count, place => (first + place, first)))
+    for _ in 0..=wait { railway.checked_step() }
+  }
 }
 
 test "cars that are coupled to the train, but still down in the fan, are out of reach" {
