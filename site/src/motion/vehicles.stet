@@ -35,25 +35,32 @@ pub fn pose_of_place(railway: Railway, place: Int) -> Pose {
   railway.route.vehicle_pose(car_along(railway.engine, place, railway.dispatcher.yard.lead.size))
 }
 
-// A car with a long way to slide steps off the rails, to pass the others.
+// A car that belongs this far along a route, and may still be sliding there. One with a long way to
+// slide steps off the rails, to pass the others.
+fn placed_car(railway: Railway, car: Car, route: Route, along: F32) -> PlacedCar {
+  slide = railway.slides[car.id]
+  aside = sign(slide) * smoothstep(0.9, 2.5, slide.abs()) * 0.75
+  PlacedCar { car, pose: route.vehicle_pose(along + slide).moved(0, right: aside) }
+}
+
 pub fn cars_on_lead(railway: Railway) -> List<PlacedCar> {
   lead = railway.dispatcher.yard.lead
-  List.filled_by(lead.size, place => {
-    slide = railway.slides[lead[place].id]
-    pose = railway.route.vehicle_pose(car_along(railway.engine, place, lead.size) + slide)
-    aside = sign(slide) * smoothstep(0.9, 2.5, slide.abs()) * 0.75
-    PlacedCar { car: lead[place], pose: pose.moved(0, right: aside) }
-  })
+  List.filled_by(
+    lead.size,
+    place => placed_car(
+      railway,
+      lead[place],
+      railway.route,
+      car_along(railway.engine, place, lead.size),
+    ),
+  )
 }
 
 pub fn cars_in_sidings(railway: Railway) -> List<PlacedCar> {
   var placed = List<PlacedCar>()
   for spur in railway.spurs {
     for place, car in railway.dispatcher.yard.sidings[spur.id].cars {
-      placed.push(PlacedCar {
-        car,
-        pose: Route.siding(spur.id).vehicle_pose(spur.cars[place].along),
-      })
+      placed.push(placed_car(railway, car, :siding(spur.id), spur.cars[place].along))
     }
   }
 
