@@ -129,6 +129,23 @@ test "the yard is zoomed by its buttons, or by the wheel" {
   expect tab.is_enabled("Zoom out")
 }
 
+test "the keys move and zoom the view, once the yard has the focus" {
+  set_time_limit(3m)
+  tab = open_world()
+  tab.click("Pause")
+  tab.press_in("How it works", "tab")
+  tab.press("+")
+  expect tab.is_enabled("Zoom out")
+
+  // Zoomed in about the middle, siding D's knob is out of sight until the view goes to the right.
+  tab.press("0")
+  expect tab.is_disabled("Zoom out")
+  tab.click("Zoom in")
+  for _ in 0..8 { tab.press("right") }
+  point_at(tab, vec2(23.9, 6.05) + (knob(3, 16) - vec2(35.85, 6.05)) * 2)
+  expect tab.is_visible("Siding D holds 16 cars. Drag to change that.")
+}
+
 test "a car is picked up, and put down elsewhere in the train" {
   set_time_limit(3m)
   tab = open_world()
