@@ -8,6 +8,8 @@ main { position: fixed; inset: 0; display: flex; flex-direction: column; backgro
 canvas { display: block; width: 100%; }
 
 .yard { position: relative; flex: 1; min-height: 0; }
+.yard:focus-visible { outline: none; }
+.yard:focus-visible::after { content: ""; position: absolute; inset: 0; border: 2px solid #e6b450; pointer-events: none; }
 #yard { position: absolute; inset: 0; height: 100%; touch-action: none; }
 #tapestry { flex: none; height: clamp(84px, 23vh, 250px); }
 #yard.pointing { cursor: pointer; }

@@ -72,7 +72,13 @@ view Page() {
 view Yard() {
   live scale = hand.viewpoint.zoom.scale
 
-  <div class="yard">
+  <div
+    class="yard"
+    tabindex="0"
+    role="group"
+    aria-label="The yard"
+    on.keydown={hand.press_key(event)}
+  >
     <canvas
       id="yard"
       role="img"

@@ -136,11 +136,12 @@ test "the keys move and zoom the view, once the yard has the focus" {
   tab.press_in("How it works", "tab")
   tab.press("+")
   expect tab.is_enabled("Zoom out")
-
-  // Zoomed in about the middle, siding D's knob is out of sight until the view goes to the right.
   tab.press("0")
   expect tab.is_disabled("Zoom out")
-  tab.click("Zoom in")
+
+  // Zoomed in about the middle, siding D's knob is out of sight until the view goes to the right.
+  tab.press_in("Zoom in", "enter")
+  tab.press("shift+tab")
   for _ in 0..8 { tab.press("right") }
   point_at(tab, vec2(23.9, 6.05) + (knob(3, 16) - vec2(35.85, 6.05)) * 2)
   expect tab.is_visible("Siding D holds 16 cars. Drag to change that.")

@@ -1,5 +1,5 @@
 // What the pointer does on the yard. It works a target if it's on one, and otherwise moves the
-// view.
+// view, as the arrow keys do.
 import shading { Vec2, vec2 }
 import extra/gestures { Motion, Pointers }
 import ../motion/targets { Pointing, Target, length_toward, place_toward, target_near }
@@ -72,6 +72,12 @@ pub fn leave() { @on_canvas = none }
 
 pub fn turn_wheel(event: PointerEvent) {
   @viewpoint.follow(gestures.wheel(event, always_zooms: true))
+}
+
+pub fn press_key(event: KeyEvent) {
+  motion = gestures.key(event, F64(@viewpoint.canvas.x), F64(@viewpoint.canvas.y)) else return
+  event.prevent_default()
+  @viewpoint.follow(motion)
 }
 
 pub fn zoom_by(scale: F64) {
