@@ -295,6 +295,17 @@ test "the page fits a small window, and a phone" {
   expect not tab.bounding_box(css("#hint")).overlaps(tab.bounding_box("Zoom in"))
 }
 
+test "a long last siding can be dragged back in a low window" {
+  set_time_limit(3m)
+  tab = open_world()
+  tab.resize(900, 500)
+  wait(200ms)
+  drag(tab, knob(7, 0), knob(7, 21))
+  drag(tab, knob(7, 21), knob(7, 5))
+  tab.click("Sidings")
+  expect tab.value("Length of siding H") == "5"
+}
+
 test "the keys pause, reverse the train and open the help" {
   tab = open_tab("/")
   tab.press("p")
