@@ -306,6 +306,28 @@ test "a long last siding can be dragged back in a low window" {
   expect tab.value("Length of siding H") == "5"
 }
 
+// `point_at` fails if something else is in the way.
+test "in any window, nothing lies over a place where a car or a siding's control can be" {
+  set_time_limit(3m)
+  tab = open_world()
+  tab.click("Pause")
+  var places = List.filled_by(8, k => standing_car(k * 5))
+  for along in 0..=15 by 3 { places.push(map.Route.siding(0).pose(F32(along)).at) }
+  for siding in [0, 6, 7] {
+    for length in 0..=22 by 4 { places.push(knob(siding, F32(length))) }
+    places.push(lamp(siding, 22))
+  }
+
+  for (width, height) in [
+    (1280, 720), (1024, 520), (900, 500), (844, 390), (700, 460), (390, 700),
+  ] {
+    tab.resize(width, height)
+    for place in places { point_at(tab, place) }
+  }
+
+  expect activity(tab) == "Pass 1 of 3: over the hump."
+}
+
 test "the keys pause, reverse the train and open the help" {
   tab = open_tab("/")
   tab.press("p")
