@@ -15,6 +15,8 @@ canvas { display: block; width: 100%; }
 #yard.pointing { cursor: pointer; }
 #yard.carrying { cursor: grabbing; }
 #hint { position: absolute; bottom: 0.4rem; left: 50%; translate: -50%; width: max-content; max-width: calc(100% - 15rem); margin: 0; padding: 0.15rem 0.9rem; border-radius: 1rem; background: #12141fcc; color: #f6ecd2; font-size: 0.85rem; text-align: center; pointer-events: none; }
+/* In their usual corner, they would cover the controls at the end of the last siding. */
+.yard > div.zoomable-buttons { left: 0.5rem; right: auto; }
 .no-gpu { position: absolute; inset: 40% 0 auto; text-align: center; }
 
 main > header { display: flex; align-items: center; gap: 0.4rem 1.5rem; padding: 0.5rem 1rem; border-bottom: 2px solid #8c2f35; color: #f6ecd2; }
@@ -51,5 +53,8 @@ dialog.train, dialog.help { width: min(44rem, 100vw - 1rem); max-width: none; }
   main > header { gap: 0.4rem 0.8rem; padding-inline: 0.7rem; }
   .news { display: block; font-size: 0.85rem; }
   .controls { order: 3; flex-basis: 100%; justify-content: space-between; gap: 0.2rem; }
+}
+
+@media (max-width: 820px), (max-height: 560px) {
   #hint { top: 0.4rem; bottom: auto; max-width: calc(100% - 1rem); font-size: 0.75rem; }
 }

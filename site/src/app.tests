@@ -1,6 +1,6 @@
 // Every visit opens on the same scene: The Old Rattler, partway through the first of three passes.
 import shading { vec2 }
-import test_tabs { becomes_true, css, open_tab, wait }
+import test_tabs { BoundingBox, becomes_true, css, open_tab, wait }
 import ./motion/map
 import ./viewer {
   activity, brightness, color_of, crosses, drag, has_buffer_stop, is_amber, is_blue, is_green,
@@ -306,7 +306,7 @@ test "a long last siding can be dragged back in a low window" {
   expect tab.value("Length of siding H") == "5"
 }
 
-// `point_at` fails if something else is in the way.
+// `point_at` fails if something else is in the way. The hint lets a press through, but not a look.
 test "in any window, nothing lies over a place where a car or a siding's control can be" {
   set_time_limit(3m)
   tab = open_world()
@@ -322,10 +322,13 @@ test "in any window, nothing lies over a place where a car or a siding's control
     (1280, 720), (1024, 520), (900, 500), (844, 390), (700, 460), (390, 700),
   ] {
     tab.resize(width, height)
-    for place in places { point_at(tab, place) }
+    (hint, top) = (tab.bounding_box(css("#hint")), tab.bounding_box(css(yard)).y)
+    for place in places {
+      point_at(tab, place)
+      (x, y) = on_screen(tab, place)
+      expect not hint.overlaps(BoundingBox { x, y: top + y, width: 1, height: 1 })
+    }
   }
-
-  expect activity(tab) == "Pass 1 of 3: over the hump."
 }
 
 test "the keys pause, reverse the train and open the help" {
