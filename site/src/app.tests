@@ -202,6 +202,18 @@ test "a standing train has arcs for its stretches, and letters for its sidings" 
   expect tab.texts(css("#hint"))[0].contains("stop 23") and is_pale(color_of(tab, rim))
 }
 
+test "the train's dialog says which cars share a stretch" {
+  set_time_limit(3m)
+  tab = open_world()
+  tab.click("5×")
+  wait_for(tab, "9 stretches")
+  tab.press("t")
+
+  // These are the cars that the longest arc joins.
+  stretches = tab.texts(css(".stretch"))
+  expect stretches.size == 36 and stretches[5] == stretches[30]
+}
+
 test "night falls on the meadow, but not under a floodlight" {
   set_time_limit(3m)
   tab = open_world()
