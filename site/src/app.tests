@@ -4,8 +4,8 @@ import test_tabs { BoundingBox, becomes_true, css, open_tab, wait }
 import ./motion/map
 import ./viewer {
   activity, brightness, color_of, crosses, drag, has_buffer_stop, is_amber, is_blue, is_green,
-  is_ink, is_pale, is_pink, is_red, is_vivid, is_water, knob, lamp, look, on_screen, open_world,
-  point_at, press_on, standing_car, thread_color, wait_for, yard,
+  is_ink, is_pale, is_pink, is_red, is_vivid, is_water, knob, lamp, look, numbers_in, on_screen,
+  open_world, point_at, press_on, standing_car, thread_color, wait_for, yard,
 }
 
 with test_tabs
@@ -212,6 +212,26 @@ test "the train's dialog says which cars share a stretch" {
   // These are the cars that the longest arc joins.
   stretches = tab.texts(css(".stretch"))
   expect stretches.size == 36 and stretches[5] == stretches[30]
+}
+
+test "however the train is jumbled, the stretches in its dialog deliver it in turn" {
+  set_time_limit(3m)
+  tab = open_world()
+  tab.click("5×")
+  wait_for(tab, "9 stretches")
+  wait(1s)
+  tab.press("t")
+  for _ in 0..10 {
+    tab.click("Jumble")
+    (stops, stretches) = (numbers_in(tab, ".car"), numbers_in(tab, ".stretch"))
+    expect stretches.size == stops.size
+    in_turn = List
+      .filled_by(stops.size, place => (stretches[place], place))
+      .sorted()
+      .map(((_, place)) => stops[place])
+    expect in_turn == stops.sorted()
+    expect activity(tab).starts_with("The train is in {stretches.max() else 0} stretches.")
+  }
 }
 
 test "night falls on the meadow, but not under a floodlight" {

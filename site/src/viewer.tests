@@ -29,6 +29,10 @@ pub fn look(tab: BrowserTab) {
 
 pub fn activity(tab: BrowserTab) -> Text { tab.texts(css("#activity"))[0] }
 
+pub fn numbers_in(tab: BrowserTab, selector: Str) -> List<Int> {
+  tab.texts(css(selector)).map(text => text.to_int() else panic("{text} isn't a number"))
+}
+
 pub fn wait_for(tab: BrowserTab, news: Str) {
   expect becomes_true(3m, () => activity(tab).contains(news))
 }
