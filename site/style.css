@@ -42,6 +42,7 @@ dialog.help h2 { outline: none; }
 dialog.help dl { columns: 15rem; display: block; }
 dialog.train, dialog.help { width: min(44rem, 100vw - 1rem); max-width: none; }
 .car { display: block; width: 2.2rem; border-radius: 0.3rem; color: #14121c; font-weight: 700; line-height: 1.7rem; text-align: center; }
+.stretch { display: block; width: 2.2rem; line-height: 1.1; text-align: center; }
 
 @media (max-width: 1220px) {
   main > header { flex-wrap: wrap; row-gap: 0.2rem; }

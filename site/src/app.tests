@@ -207,6 +207,7 @@ test "the train's dialog says which cars share a stretch" {
   tab = open_world()
   tab.click("5×")
   wait_for(tab, "9 stretches")
+  wait(1s)
   tab.press("t")
 
   // These are the cars that the longest arc joins.

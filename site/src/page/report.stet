@@ -1,5 +1,6 @@
 // What the page says about the train.
 import ../motion/railway { Railway }
+import ../rules/cars { Car }
 import ../rules/dispatcher { Dispatcher }
 import ../rules/planner { shortage }
 import ../rules/stretches { find_stretches }
@@ -66,6 +67,17 @@ pub fn outlook(dispatcher: Dispatcher) -> Text {
 
   if plan.is_empty() { return "{opening} in delivery order." }
   "{opening} in {count} stretches. Joining them takes {passes(plan.size)}."
+}
+
+// The number of each car's stretch, counted from 1. It's empty while the train is broken up.
+pub fn stretch_numbers(dispatcher: Dispatcher) -> Map<Car, Int> {
+  var numbers = Map<Car, Int>()
+  if not dispatcher.yard.is_gathered() { return numbers }
+  for at, stretch in find_stretches(dispatcher.yard.lead) {
+    for place in stretch { numbers[dispatcher.yard.lead[place]] = at + 1 }
+  }
+
+  numbers
 }
 
 fn passes(count: Int) -> Text { count.with_noun("pass", "passes") }

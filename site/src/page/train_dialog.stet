@@ -9,6 +9,7 @@ import ./report
 
 pub view TrainDialog(on.close) {
   live cars = play.railway.cars_in_reach()
+  live stretches = report.stretch_numbers(play.railway.dispatcher)
 
   <dialog.Dialog class="train" aria-label="The train" on.close={on.close()}>
     <div class="stack">
@@ -16,7 +17,10 @@ pub view TrainDialog(on.close) {
       if @cars.is_empty() {
         <p class="empty">"Every car is over the hump, and out of reach until it's pulled back."</p>
       } else {
-        <p class="muted">"Drag a car to move it. The tail comes first, and the engine last."</p>
+        <p class="muted">
+          "Drag a car to move it. The tail comes first, and the engine last."
+          if not @stretches.is_empty() { " Under each car is the number of its stretch." }
+        </p>
         <Sortable
           class="cars"
           label="Cars"
@@ -29,7 +33,7 @@ pub view TrainDialog(on.close) {
             play.railway.first_in_reach() + value.to.index,
           )}
         >
-          view row(car) { <Chip car={car}/> }
+          view row(car) { <Chip car={car} stretch={@stretches.get(car)}/> }
         </Sortable>
       }
       <p role="status">{report.outlook(play.railway.dispatcher)}</p>
@@ -43,11 +47,14 @@ pub view TrainDialog(on.close) {
   </dialog.Dialog>
 }
 
-view Chip(car: Car) {
+view Chip(car: Car, stretch: Int?) {
   color = color_for(car.stop).to_srgb() * 100
 
-  <span class="car" style.background-color="rgb({F64(color.r)}% {F64(color.g)}% {F64(color.b)}%)">
-    "{car.stop}"
+  <span>
+    <span class="car" style.background-color="rgb({F64(color.r)}% {F64(color.g)}% {F64(color.b)}%)">
+      "{car.stop}"
+    </span>
+    if stretch is some(number) { <small class="stretch">"{number}"</small> }
   </span>
 }
 
