@@ -13,7 +13,10 @@ import ./page/header { Header }
 import ./page/help_dialog { HelpDialog }
 import ./page/hints { hint }
 import ./page/play
+import ./page/sound { Bell, Speakers }
 import ./page/train_dialog { TrainDialog }
+
+with Bell = Speakers {}
 
 var yard_canvas: HTMLCanvasElement? = none
 var tapestry_canvas: HTMLCanvasElement? = none

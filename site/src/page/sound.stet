@@ -9,6 +9,17 @@ const lowest_note = 196.0
 // No two notes of a pentatonic scale clash, in whatever order they come.
 const semitones: List<Int> = [0, 2, 4, 7, 9]
 
+// A test listens by putting a bell of its own in the speakers' place.
+pub port Bell {
+  ring(stop: Stop, delay: F64)
+}
+
+pub data Speakers {}
+
+pub Speakers is Bell {
+  fn ring(self, stop: Stop, delay: F64) { play_note(stop, delay) }
+}
+
 pub var is_on = false
 
 // A browser allows sound only after a press, so this is made when sound is first turned on.
@@ -26,7 +37,7 @@ task ring_each_car {
   run while @is_on
   restart on @last_humped
 
-  if @last_humped is some(car) { ring(car.stop, 0) }
+  if @last_humped is some(car) { Bell.ring(car.stop, 0) }
 }
 
 task ring_departure {
@@ -34,7 +45,7 @@ task ring_departure {
   restart on @leaving
 
   cars = @leaving else return
-  for place, car in cars { ring(car.stop, F64(place) * 0.07) }
+  for place, car in cars { Bell.ring(car.stop, F64(place) * 0.07) }
 }
 
 // Neighboring stops share a note, to keep the whole line within three octaves.
@@ -43,7 +54,7 @@ fn frequency(stop: Stop) -> F64 {
   lowest_note * F64(2).pow(F64(note / semitones.size) + F64(semitones[note % semitones.size]) / 12)
 }
 
-fn ring(stop: Stop, delay: F64) {
+fn play_note(stop: Stop, delay: F64) {
   context = @audio else return
   start = context.current_time + delay
   tone = OscillatorNode(context, frequency: frequency(stop), type: :triangle)
