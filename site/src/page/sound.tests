@@ -1,4 +1,4 @@
-import test_tabs { wait }
+import test_tabs { css, wait }
 import ../viewer { numbers_in, open_world, wait_for }
 
 data Ear {}
@@ -22,4 +22,22 @@ test "each car rings as it goes over the hump, once the sound is on" {
   tab.click("Done")
   wait_for(tab, "collecting")
   expect heard()[so_far..] == to_hump
+}
+
+test "the last car of one pass rings again, if it's the first of the next" {
+  set_time_limit(3m)
+  tab = open_world()
+  tab.click("Sound")
+  wait_for(tab, "9 stretches")
+  wait(5s)
+  tab.click("Train")
+  expect heard().last() == 10 and numbers_in(tab, ".car")[6] == 10
+  tab.focus(css(".cars li:nth-child(7) button"))
+  tab.press("space")
+  for _ in 0..6 { tab.press("left") }
+  tab.press("space")
+  (to_hump, so_far) = (numbers_in(tab, ".car"), heard().size)
+  tab.click("Done")
+  wait_for(tab, "collecting")
+  expect to_hump[0] == 10 and heard()[so_far..] == to_hump
 }
