@@ -41,3 +41,20 @@ test "the last car of one pass rings again, if it's the first of the next" {
   wait_for(tab, "collecting")
   expect to_hump[0] == 10 and heard()[so_far..] == to_hump
 }
+
+test "at any speed and frame rate, every car rings once in a pass, and once as it leaves" {
+  set_time_limit(3m)
+  (speed, frames) = each(("2×", 10), ("5×", 10), ("5×", 4))
+  tab = open_world()
+  tab.set_frame_rate(frames)
+  tab.click(speed)
+  wait_for(tab, "4 stretches")
+  wait(if speed == "5×" { 1s } else { 2500ms })
+  tab.click("Train")
+  train = numbers_in(tab, ".car")
+  expect train.size == 36
+  tab.click("Done")
+  tab.click("Sound")
+  wait_for(tab, "leaves after 3 passes")
+  expect heard() == train + train.sorted()
+}
