@@ -38,7 +38,8 @@ pub type Railway {
   pub readonly route: Route = :main_line,
   pub readonly phase: Phase = :arriving,
   pub readonly departure: Departure? = none,
-  pub readonly last_humped: Car? = none,
+  // The car that went over the hump in the last step, or the cars that left in it.
+  pub readonly just_gone: List<Car> = [],
   pub readonly loom: Loom = Loom {},
   pub readonly steam: Steam = Steam(),
   // How far each car that a hand has displaced still has to slide to its place, by the car's id.
@@ -117,6 +118,7 @@ pub fn Railway.settle(edit self, seconds: F32) {
 // ## Running the trains
 
 pub fn Railway.run(edit self, seconds: F32) {
+  @just_gone.clear()
   for edit spur in @spurs { spur.roll(seconds) }
   if edit @departure is some(leaving) and leaving.engine.drive_to(exit, running_speed, 6, seconds) {
     @departure = none
@@ -173,6 +175,7 @@ fn Railway.depart(edit self) {
   proved require @dispatcher.order() == :depart
 
   cars = @dispatcher.depart()
+  @just_gone = cars
   @departure = Departure {
     name: @train_name,
     cars,
@@ -207,7 +210,7 @@ fn Railway.push_toward_crest(edit self, seconds: F32) {
   _ = @engine.drive_to(map.crest + 1, limit, engine_power, seconds)
   middle = @tail() - 0.5
   if middle >= map.crest {
-    @last_humped = @dispatcher.yard.lead[0]
+    @just_gone = [@dispatcher.yard.lead[0]]
     @spurs[@dispatcher.hump()].receive(Mover { along: middle, speed: @engine.speed })
   }
 }

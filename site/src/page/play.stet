@@ -3,6 +3,7 @@ import ../motion/railway { Railway }
 import ../rules/cars { Car }
 import ../rules/timetable { Service, Timetable }
 import ../rules/tracks { Length, SidingId, Track }
+import ./sound
 
 pub const speeds: List<Int> = [1, 2, 5]
 const new_siding = Track { length: 12 }
@@ -82,6 +83,9 @@ pub fn advance(real_seconds: F32, is_held: Bool) {
   steps = (seconds / longest_step).to_int_clamped() + 1
   for _ in 0..steps {
     @railway.settle(seconds / F32(steps))
-    if is_running { @railway.run(seconds / F32(steps)) }
+    if is_running {
+      @railway.run(seconds / F32(steps))
+      sound.ring_for(@railway.just_gone)
+    }
   }
 }

@@ -1,8 +1,7 @@
 // Each car rings a note for its stop as it goes over the hump, and a departing train plays all of
 // its cars in turn. So the sound climbs from a jumble to a scale, as the colors do to a rainbow.
 import browser
-import ../rules/cars { Stop }
-import ./play
+import ../rules/cars { Car, Stop }
 
 const lowest_note = 196.0
 
@@ -25,26 +24,13 @@ pub var is_on = false
 // A browser allows sound only after a press, so this is made when sound is first turned on.
 var audio: AudioContext? = none
 
-live last_humped = play.railway.last_humped
-live leaving = play.railway.departure?.cars
-
 pub fn toggle() {
   if @audio is none and window.supports("AudioContext") { @audio = AudioContext() }
   @is_on = not @is_on
 }
 
-task ring_each_car {
-  run while @is_on
-  restart on @last_humped
-
-  if @last_humped is some(car) { Bell.ring(car.stop, 0) }
-}
-
-task ring_departure {
-  run while @is_on
-  restart on @leaving
-
-  cars = @leaving else return
+pub fn ring_for(cars: [Car]) {
+  if not @is_on { return }
   for place, car in cars { Bell.ring(car.stop, F64(place) * 0.07) }
 }
 
