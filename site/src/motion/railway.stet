@@ -1,6 +1,6 @@
 // The railway in motion. The dispatcher says what happens next, and this takes the time to do it.
 import shading { exp, sqrt }
-import ../rules/cars { Car }
+import ../rules/cars { Car, is_deliverable }
 import ../rules/dispatcher { Dispatcher }
 import ../rules/timetable { Timetable }
 import ../rules/tracks { SidingId, Track, siding_count }
@@ -53,6 +53,21 @@ pub type Railway {
     @spurs[id].id == id and @spurs[id].cars.size == @dispatcher.yard.sidings[id].cars.size
   }
   claim every car in @dispatcher.yard.manifest { car.id < @slides.size }
+  // Only a person changes the sidings that are wanted.
+  claim every method except [set_track] { @dispatcher.wanted == old @dispatcher.wanted }
+  // The train that's seen to leave is in delivery order, with just the cars that it came with.
+  claim if @departure is some(leaving) { is_deliverable(leaving.cars) }
+  claim every method {
+    if @departure is some(leaving) and (old @departure)?.cars != leaving.cars {
+      is_permutation(leaving.cars, old @dispatcher.yard.manifest)
+    }
+  }
+  // A train is only replaced by the next once it has left.
+  claim every method except [call_next_train] {
+    @dispatcher.yard.manifest == old @dispatcher.yard.manifest
+      or (@departure is some(leaving)
+        and is_permutation(leaving.cars, old @dispatcher.yard.manifest))
+  }
 
 pub fn Railway.new(tracks: [Track], take timetable: Timetable) -> Railway {
   require tracks.size == siding_count
@@ -85,6 +100,8 @@ pub fn Railway.is_working_in(self, siding: SidingId) -> Bool {
 // ## A person's changes
 
 pub fn Railway.set_track(edit self, siding: SidingId, track: Track) {
+  claim @dispatcher.wanted == (old @dispatcher.wanted).with_item_at(siding, track)
+
   @dispatcher.set_track(siding, track)
 }
 

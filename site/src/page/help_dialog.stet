@@ -29,7 +29,9 @@ pub view HelpDialog(on.close) {
         "under a stripe counts its stretches."
       </p>
       <p>"Can you save a train a pass by moving just one car?"</p>
-      <p>"While the yard has the focus, + and − zoom in and out, and the arrow keys move the view."</p>
+      <p>
+        "While the yard has the focus, + and − zoom in and out, and the arrow keys move the view."
+      </p>
       <shortcuts.Sheet commands={commands.all}/>
       <div class="row"><button class="primary end" on.click={on.close()}>"Done"</button></div>
     </div>

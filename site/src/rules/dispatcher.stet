@@ -32,6 +32,18 @@ pub type Dispatcher {
   claim @to_hump.is_empty() or (@to_hump.size == @yard.lead.size and not @yard.is_gathered())
   // Each siding has room for the rest of the pass, and is otherwise as it was asked for.
   claim every id in 0..siding_count { is_laid_for(@yard, id, @wanted[id], @to_hump) }
+  // Only a person changes what's wanted. A siding may be late in shrinking or closing, but it's
+  // never lengthened or opened unasked.
+  claim every method except [set_track] { @wanted == old @wanted }
+  claim every method {
+    every id in 0..siding_count {
+      is_unforced((old @yard.sidings)[id].track, @yard.sidings[id].track, @wanted[id])
+    }
+  }
+  // A train's count of passes goes up by one each time that it's broken up, and at no other time.
+  claim every method except [receive] {
+    @passes_begun == old @passes_begun + Int(old @yard.is_gathered() and not @yard.is_gathered())
+  }
   // The plan takes over where this pass leaves off.
   claim suits(@plan, outcome(@yard, @to_hump), @wanted)
   // Only an arrival or a departure changes which cars the train has.
@@ -55,6 +67,11 @@ spec fn is_laid_for(yard: Yard, id: SidingId, wanted: Track, to_hump: [SidingId]
   track = yard.sidings[id].track
   needed = yard.sidings[id].cars.size + to_hump.count(to => to == id)
   track.length == max(wanted.length, needed) and track.is_open == (wanted.is_open or needed > 0)
+}
+
+spec fn is_unforced(before: Track, after: Track, wanted: Track) -> Bool {
+  after.length <= max(before.length, wanted.length)
+    and if after.is_open { before.is_open or wanted.is_open }
 }
 
 // Whether there's a plan just when the train can be sorted, and it's one that sorts it.
@@ -160,7 +177,7 @@ pub fn Dispatcher.outlook(self) -> List<Int> {
 
 pub fn Dispatcher.receive(edit self, train: [Car]) {
   proved require @yard.is_empty()
-  claim @yard.manifest == train
+  claim @yard.manifest == train and @passes_begun == 0
   claim adds_stripe(old @tapestry.stripes, @tapestry.stripes, :arrival, train)
 
   // A train that arrives sorted is told to leave, with no pass made.
