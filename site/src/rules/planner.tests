@@ -203,3 +203,25 @@ test "nor does one where a single long siding makes the cut hard to find, or car
   counts = counts_for(stops, tracks_of(lengths))
   expect counts == counts.sorted().reversed()
 }
+
+// No claim limits a plan's length, so this stops one that works but dawdles.
+test "in the opening yard, a train takes at most one pass more than its stretches allow" (
+  seed: u32,
+) {
+  set_time_limit(2m)
+  var timetable = Timetable(seed)
+  for service in Service.all {
+    timetable.request = service
+    stops = timetable.next(longest_train).cars.map(car => car.stop)
+    expect passes_to_sort(stops, tracks_of([0, 0, 11, 16, 13, 9])) is some(passes)
+      and passes <= fewest_passes(stops, 4) + 1
+  }
+}
+
+test "of two plans that are equally short, the one that joins stretches sooner is better" {
+  train = train_for([4, 3, 2, 1])
+  brisk: List<Pass> = [[2, 1, 0, 2], [1, 1, 2, 0]]
+  slow: List<Pass> = [[1, 1, 1, 0], [0, 3, 2, 1]]
+  expect stretch_counts(brisk, train) == [2, 1] and stretch_counts(slow, train) == [3, 1]
+  expect demerits(brisk, train) < demerits(slow, train)
+}
