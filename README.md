@@ -11,15 +11,31 @@ stripe for every pass, with a thread for every car.
 - **Change the sidings.** Drag a brass knob to lengthen or shorten one, press its letter to close
   it, and press + to add one. The plan changes as you do.
 - **Shuffle the cars.** Drag any car that hasn't gone over the hump. Point at a car in a standing
-  train to pick out its stretch. **Train** jumbles or reverses them, and chooses the next train.
+  train to pick out its stretch. **Train** lists the cars with their stretches, moves, jumbles or
+  reverses them, and chooses the next train.
 - **Watch.** Pause, speed up, zoom in, or turn on the sound. Night falls after two minutes. Press ?
   for the keys.
+
+## Questions for the owner
+1. **Should closing or shortening a siding take effect in the middle of a pass?** Today the pass is
+   finished first. Cars go on rolling into a siding that's just been closed, even an empty one, and
+   one that's been set to 2 may still take 6. Amber shows that. The alternative is to send them
+   elsewhere, and to pull the train back if there's no room.
+2. **Must a plan be the shortest possible?** Today it's the best of several drafts. In the opening
+   yard, at least one train in 150 could do with a pass fewer, and in random yards one in 50.
+   So closing a siding and opening it again, or moving a car and putting it back, can cost a pass,
+   and a later train can take longer in a larger yard. An exact search could be too slow to follow
+   a drag.
+3. **May a pass hump only part of a train?** Today it humps it all, so a train with only two cars
+   out of order waits until there's room for every car.
+4. **Should a person's sidings outlast a reload?** Today nothing is saved.
 
 ## The rules
 **Proved of the yard** (site/src/rules/yard.stet), through which every car is moved, whatever the
 planner or a person does:
 - A car leaves a siding only from its open end.
-- No siding holds more than its length, and a closed one holds nothing.
+- No siding holds more than its length, and a closed one holds nothing. That's the siding as it's
+  laid, which in the middle of a pass may not yet be as it was asked for.
 - No car is lost, copied or swapped. A train departs only with exactly the cars that it came with,
   in delivery order.
 - A train that's whole and in order is always free to depart, and can't be humped.
@@ -32,11 +48,12 @@ planner or a person does:
 - A train is told to wait just when it's whole and jumbled, and there aren't two open sidings or
   there isn't room for it.
 - The rest of a pass always fits the sidings, and the yard never refuses the dispatcher. Between
-  passes, the sidings are just as they were asked for.
+  passes, the sidings are just as they were asked for. Only a person changes what's asked for, and
+  no siding is lengthened or opened unasked.
 - A pass leaves the train as the planner expected. If a hand moves cars meanwhile, it leaves it as
   was forecast after the last move.
 - If a train has a plan and is left alone, each order brings it nearer to leaving, and it takes just
-  the passes that were planned.
+  the passes that were planned. Its count of passes is the number of times that it was broken up.
 - Adding, opening or lengthening a siding never costs the train that's in the yard a pass. A later
   train is planned afresh, so it may take more passes than it would have with less room.
 - Each pass adds exactly one stripe to the tapestry, when it ends, with the cars in their true
@@ -44,6 +61,7 @@ planner or a person does:
 
 It's also proved that the stretches are each in order, take in every car once, and are as few as
 they can be. And the moving railway only humps, collects or sends off a train when it's told to.
+The train that it sends down the line has just the cars that came, in delivery order.
 
 **Checked on every call.** The planner's search isn't proved. It tries out each plan that it makes,
 and panics unless that sorts the train within the sidings' lengths. That check is proved right, and
@@ -55,13 +73,18 @@ and panics if it reaches for a car that's down in the fan.
 - That if each open siding holds the whole train, a plan has as few passes as the stretches allow.
   A siding holds 22 cars at most, so that's never so for the usual train of 36. There the planner
   keeps the best of several drafts, which may not be the shortest possible. Even with two sidings of
-  22, a few such trains in a hundred take a pass more than their stretches allow.
+  22, a few such trains in a hundred take a pass more than their stretches allow. In the opening
+  yard, none takes two more.
+- That no pass of a fresh plan leaves the train in more stretches than it found. In a tight yard it
+  may leave as many. The search for such a plan is limited, and if it ever failed, the plan would
+  stand as drafted.
 - That a car which is moved in the middle of a pass keeps its siding, and that trains are made up to
   fit the sidings.
 - That the engine gets through its orders, that vehicles don't jump, collide or overrun a buffer
-  stop, and that the pointer can't reach the cars that are down in the fan.
+  stop, and that the pointer can't reach the cars that are down in the fan. A car that's moved by
+  hand does slide past the others, or through them.
 - The picture, the tapestry as it's drawn, the text and the controls, on a GPU that's drawn in
-  software. Nobody has listened to the sound, or timed the page on a real GPU.
+  software, and which cars ring a note. Nobody has heard the notes, or timed the page on a real GPU.
 
 rules/model.tests also follows trains of 36 cars with a plain model of the yard and the tapestry,
 while sidings and cars are changed in and between passes.
