@@ -16,21 +16,32 @@ stripe for every pass, with a thread for every car.
 - **Watch.** Pause, speed up, zoom in, or turn on the sound. Night falls after two minutes. Press ?
   for the keys.
 
-## Questions for the owner
-1. **Should closing or shortening a siding take effect in the middle of a pass?** Today the pass is
-   finished first. Cars go on rolling into a siding that's just been closed, even an empty one, and
-   one that's been set to 2 may still take 6. Amber shows that. The alternative is to send them
-   elsewhere, and to pull the train back if there's no room.
-2. **Must a plan be the shortest possible?** Today it's the best of several drafts. In the opening
-   yard, at least one train in 150 could do with a pass fewer, and in random yards one in 50.
-   So closing a siding and opening it again, or moving a car and putting it back, can cost a pass,
-   and a later train can take longer in a larger yard. An exact search could be too slow to follow
-   a drag.
-3. **May a pass hump only part of a train?** Today it humps it all, so a train with only two cars
-   out of order waits until there's room for every car.
-4. **Should a person's sidings outlast a reload?** Today nothing is saved.
-
 ## The rules
+**Closing, shortening or removing a siding takes effect at once.** No car is sent into a siding
+that's closed, or that already holds the length that was set. Cars that are in it, or rolling to it,
+stay until they're collected, and amber marks that. In the middle of a pass:
+- A change that leaves room for the rest of the pass, as it's routed, doesn't alter the pass.
+- Otherwise, if the open sidings can take all the cars still to be humped, those are given sidings
+  again. If they can be sent so that this pass sorts the train, they are. If not, the cars that have
+  lost their places take the spare room, from siding A on.
+- If the open sidings can't take them all, the pass is cut short, and the header says so. The engine
+  collects the sidings, and the cars that never went over stay next to it, in their order. That
+  counts as a pass, and weaves a stripe.
+- A pass that's disturbed may leave more stretches than it found. The letters under the cars and the
+  header's counts always show what will now happen.
+
+**A change to the sidings that's made and undone while paused costs no pass,** in a pass or between
+passes. That outranks the four points above. Once the trains have moved, a pass that was cut short
+stays so.
+
+**If one pass can sort a train, the plan is one pass.** Otherwise it needn't be the shortest
+possible.
+
+**A planned pass humps the whole train.** Only a change to the sidings cuts one short.
+
+**Nothing is saved.** Every visit opens on the same scene.
+
+## What's proved, and what's tested
 **Proved of the yard** (site/src/rules/yard.stet), through which every car is moved, whatever the
 planner or a person does:
 - A car leaves a siding only from its open end.
@@ -91,13 +102,10 @@ while sidings and cars are changed in and between passes.
 
 ## Where the brief was silent
 - Delivery order runs from the tail to the engine. Cars for the same stop may go in any order.
-- A pass humps the whole train. So a jumbled train waits, and the header says why, until two sidings
-  are open and there's room for it all, or until it's sorted by hand. Later trains are made up to
-  fit the sidings, from 12 cars to 36.
-- A pass that has begun is finished. A siding that it needs is shortened or closed only once its
-  cars have left, and a car that's moved in the middle of it keeps its siding.
+- A jumbled train waits, and the header says why, until two sidings are open and there's room for it
+  all, or until it's sorted by hand. Later trains are made up to fit the sidings, from 12 cars to 36.
+- A car that's moved in the middle of a pass keeps its siding.
 - Shuffling a train between passes weaves a stripe too, but doesn't count as a pass.
-- Every visit opens on the same scene, and nothing is saved.
 
 ## The code
 It's all in site/src, and each folder uses only those above it here.
