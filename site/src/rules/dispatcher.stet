@@ -2,7 +2,7 @@
 // changes something.
 import ./cars { Car, in_delivery_order, is_deliverable }
 import ./passes { Pass, cars_for, is_good_plan, load, pulled_back, rolled_into, sorts }
-import ./planner { can_sort, plan_passes, stretch_counts }
+import ./planner { can_sort, finished_early, plan_passes, stretch_counts }
 import ./tapestry { Tapestry, adds_stripe, ends_with, reweaves_by_hand }
 import ./tracks { SidingId, Track, longest_siding, siding_count }
 import ./yard { Yard }
@@ -320,9 +320,10 @@ fn replan(edit plan: List<Pass>?, train: [Car], tracks: [Track]) {
   }
 
   fresh = plan_passes(train, tracks)
-  if plan is some(kept) and fresh is some(rival) and kept.size < rival.size {
-    if sorts(kept, train, tracks) { return }
+  if plan is some(passes) and fresh is some(rival) and sorts(passes, train, tracks) {
+    kept = finished_early(passes, train, tracks)
+    plan = if kept.size < rival.size { kept } else { rival }
+  } else {
+    plan = fresh
   }
-
-  plan = fresh
 }

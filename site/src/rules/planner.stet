@@ -2,12 +2,13 @@
 //
 // If each open siding holds the whole train, the stretches can simply be dealt out in turn, and no
 // plan is shorter. Otherwise the best plan is hard to find, so the planner drafts several and keeps
-// the best.
+// the best. But it always knows when a single pass will do.
 import random { Rng }
 import ./cars { Car, in_delivery_order, is_deliverable }
 import ./cutting { Block, Weights, cut_blocks }
 import ./passes { Pass, after_pass, is_good_plan, sorts }
 import ./recutting { recut_setbacks }
+import ./routing { sorting_pass }
 import ./stretches { find_stretches }
 import ./tracks { Track, siding_count }
 
@@ -51,7 +52,22 @@ pub fn plan_passes(train: [Car], tracks: [Track]) -> List<Pass>? {
   if not is_sorted and shortage(train, tracks) is not none { return none }
   plan: List<Pass> = if is_sorted { [] } else { best_draft(train, tracks) }
   if not sorts(plan, train, tracks) { panic("the planner drafted a plan that doesn't work") }
-  plan
+  finished_early(plan, train, tracks)
+}
+
+// The plan up to the first time that one pass can sort the train, and then that pass.
+pub fn finished_early(plan: [Pass], train: [Car], tracks: [Track]) -> List<Pass> {
+  proved require tracks.size == siding_count and is_good_plan(plan, train, tracks)
+  claim result.size <= plan.size and is_good_plan(result, train, tracks)
+
+  if plan.size <= 1 { return plan }
+  held = List<List<Car>>.filled(siding_count, [])
+  if sorting_pass(train, held, tracks.map(track => Size(track.room()))) is some(pass) {
+    if not sorts([pass], train, tracks) { panic("the planner's single pass doesn't work") }
+    return [pass]
+  }
+
+  plan[..1] + finished_early(plan[1..], after_pass(train, plan[0]), tracks)
 }
 
 fn best_draft(train: [Car], tracks: [Track]) -> List<Pass> {

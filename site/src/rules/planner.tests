@@ -1,5 +1,5 @@
 import ./cars { Stop, longest_train, stop_count, train_for }
-import ./helpers { tracks_of }
+import ./helpers { tracks_of, unsorted_by }
 import ./timetable { Service, Timetable, shortest_train }
 import ./tracks { Length, SidingId, longest_siding }
 import ./yard { Yard }
@@ -44,6 +44,37 @@ test "a siding for one car sorts a train one car at a time" {
 
 test "a plan ends as soon as the train is in order" {
   expect passes_to_sort([1, 1, 1, 1, 1, 1, 2, 1, 1, 1, 1, 1], tracks_of([6, 6])) == 1
+}
+
+test "cars that share a stop are divided between sidings, if that saves passes" {
+  expect passes_to_sort([1, 1, 1, 1, 1, 1, 1, 1, 1, 2, 1, 2], tracks_of([0, 0, 1, 12])) == 1
+  expect passes_to_sort([1, 2, 1, 2, 1, 2, 1, 2, 1, 2, 1, 2], tracks_of([4, 4, 4])) == 1
+  expect passes_to_sort([3, 2, 1, 3, 2, 1, 3, 2, 1, 3, 2, 1], tracks_of([3, 3, 3, 3])) == 1
+}
+
+test "a train that one pass can sort takes one, however tight the yard" (seed: u32) {
+  set_time_limit(2m)
+  var rng = random.new(seed), pass = List<SidingId>()
+  size = rng.between(shortest_train, longest_train)
+  tracks = yard_for(size + rng.below(3), edit rng)
+  for siding, track in tracks { pass.grow_by(track.length, siding) }
+  rng.shuffle(edit pass)
+  stops = unsorted_by(pass[..size], edit rng)
+  expect passes_to_sort(stops, tracks) == Int(stops != stops.sorted())
+}
+
+test "a longer plan takes one more pass, from the first time that one will do" (seed: u32) {
+  set_time_limit(2m)
+  var rng = random.new(seed)
+  var train = train_for(List<Stop>.filled_by(8, _ => rng.between(1, 3)))
+  short = rng.between(1, 4)
+  tracks = tracks_of([short, 8 - short])
+  all = List.filled_by(256, n => List<SidingId>.filled_by(8, place => (n >> place) & 1))
+  plan = plan_passes(train, tracks) else panic("no plan")
+  for at, pass in plan {
+    expect all.any(single => sorts([single], train, tracks)) == (at == plan.size - 1)
+    train = after_pass(train, pass)
+  }
 }
 
 test "there's no plan without two open sidings and room for the train" {
