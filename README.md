@@ -23,7 +23,7 @@ stay until they're collected, and amber marks that. In the middle of a pass:
 - A change that leaves room for the rest of the pass, as it's routed, doesn't alter the pass.
 - Otherwise, if the open sidings can take all the cars still to be humped, those are given sidings
   again. If they can be sent so that this pass sorts the train, they are. If not, the cars that have
-  lost their places take the spare room, from siding A on.
+  lost their places take whatever room is spare, and the others keep theirs.
 - If the open sidings can't take them all, the pass is cut short, and the header says so. The engine
   collects the sidings, and the cars that never went over stay next to it, in their order. That
   counts as a pass, and weaves a stripe.

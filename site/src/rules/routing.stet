@@ -1,10 +1,62 @@
-// Gives sidings to the cars that have yet to go over the hump, in a single pass.
+// Gives sidings to the cars that have yet to go over the hump, in a single pass. Throughout, `held`
+// has the cars that are in each siding already, and `rooms` says how many more each may take.
 import ./cars { Car, in_delivery_order, stop_count }
-import ./passes { Pass }
+import ./passes { Pass, load }
 import ./tracks { SidingId, siding_count }
 
-// Sidings for the cars on the lead that leave the whole train in order, if there are any. `held`
-// has the cars that are in each siding already, and `rooms` says how many more each may take.
+spec fn is_within(pass: [SidingId], rooms: [Size]) -> Bool {
+  every siding, room in rooms { pass.count(to => to == siding) <= room }
+}
+
+fn has_room_for(pass: [SidingId], rooms: [Size]) -> Bool {
+  claim result == is_within(pass, rooms)
+
+  for siding, room in rooms {
+    if load(pass, siding) > room { return false }
+  }
+
+  true
+}
+
+// The rest of a pass, once the sidings have changed. It's none if they can't take all of its cars.
+pub fn rerouted(pass: [SidingId], lead: [Car], held: [List<Car>], rooms: [Size]) -> Pass? {
+  require held.size == siding_count and rooms.size == siding_count and pass.size == lead.size
+  claim if is_within(pass, rooms) { result is some(kept) and kept == pass }
+  claim (result is none) == (rooms.sum() < lead.size)
+  claim if result is some(routed) { routed.size == lead.size and is_within(routed, rooms) }
+
+  spilled = try spill(pass, rooms)
+  if has_room_for(pass, rooms) { return pass }
+  sorting = sorting_pass(lead, held, rooms) else return spilled
+  if not has_room_for(sorting, rooms) { panic("the sorting pass overfills a siding") }
+  sorting
+}
+
+// Each siding keeps the first of its cars, and the rest take whatever room is spare. The last car
+// takes the last room, so that those come back in their order.
+fn spill(take pass: Pass, rooms: [Size]) -> Pass? {
+  require rooms.size == siding_count
+  claim (result is none) == (rooms.sum() < old pass.size)
+  claim if result is some(routed) { routed.size == old pass.size and is_within(routed, rooms) }
+
+  for place in reverse 0..pass.size {
+    if load(pass, pass[place]) > rooms[pass[place]] { pass[place] = try last_spare(pass, rooms) }
+  }
+
+  pass
+}
+
+fn last_spare(pass: [SidingId], rooms: [Size]) -> SidingId? {
+  require rooms.size == siding_count
+
+  for siding in reverse 0..siding_count {
+    if load(pass, siding) < rooms[siding] { return siding }
+  }
+
+  none
+}
+
+// Sidings for the cars on the lead that leave the whole train in order, if there are any.
 //
 // The sidings come back one after another, so each takes the next cars for delivery, and as many as
 // it can. Of the cars for one stop, it takes those that come last. They're the likeliest to follow

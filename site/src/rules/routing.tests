@@ -1,7 +1,7 @@
 import random
 import ./cars { Stop, longest_train, train_for }
 import ./helpers { unsorted_by }
-import ./passes { cars_for, load }
+import ./passes { cars_for }
 
 // Whether a pass keeps within these lengths, and brings the train back in order.
 fn is_sorting(pass: [SidingId], stops: [Stop], lengths: [Size]) -> Bool {
@@ -49,4 +49,23 @@ test "a pass that sorts a long train is found from any point in it, with no room
     expect completed(pass[..count], stops, lengths) is some(found)
       and is_sorting(found, stops, lengths)
   }
+}
+
+// What becomes of a pass over the first four sidings, which are empty.
+fn rerouted_on(rooms: [Size], pass: [SidingId], stops: [Stop]) -> Pass? {
+  held = List<List<Car>>.filled(siding_count, [])
+  rerouted(pass, train_for(stops), held, rooms + List<Size>.filled(4, 0))
+}
+
+test "a pass that has room is left alone, though another would sort the train" {
+  expect rerouted_on([3, 3, 0, 0], [0, 0, 1], [3, 1, 2]) == [0, 0, 1]
+}
+
+test "a pass that has lost its room sorts the train if it can, and ends if there's too little" {
+  expect rerouted_on([1, 2, 1, 0], [0, 0, 1], [3, 1, 2]) == [2, 0, 1]
+  expect rerouted_on([1, 1, 0, 0], [0, 0, 1], [3, 1, 2]) is none
+}
+
+test "otherwise only the cars that have lost their places move, and they keep their order" {
+  expect rerouted_on([1, 1, 3, 1], [1, 2, 1, 2, 1, 1], [6, 5, 4, 3, 2, 1]) == [1, 2, 0, 2, 2, 3]
 }
