@@ -109,11 +109,29 @@ test "a train waits when too many sidings are closed, and the header says why" {
   expect activity(tab) == "The sidings need room for 3 more cars."
   press_on(tab, lamp(2, 11))
   press_on(tab, lamp(4, 13))
-  expect activity(tab) == "Sorting takes at least two open sidings."
+  expect activity(tab) == "Pass 1 was cut short. Sorting takes at least two open sidings."
   press_on(tab, lamp(1, 14))
   drag(tab, knob(1, 14), knob(1, 22))
   drag(tab, knob(5, 9), knob(5, 22))
-  expect activity(tab) == "Pass 1 of 5: over the hump."
+  expect activity(tab) == "Pass 1 of 6 was cut short: collecting siding F."
+}
+
+test "with every siding closed in mid-pass, no more cars go over, and the whole train waits" {
+  set_time_limit(3m)
+  tab = open_world()
+  tab.click("Train")
+  not_humped = numbers_in(tab, ".car")
+  tab.click("Done")
+  for (siding, length) in [(2, 11), (3, 16), (4, 13), (5, 9)] {
+    press_on(tab, lamp(siding, F32(length)))
+  }
+
+  tab.click("5×")
+  wait(10s)
+  expect activity(tab) == "Pass 1 was cut short. Sorting takes at least two open sidings."
+  expect tab.count(css(".steps li")) == 2 and tab.count(css(".steps .done")) == 2
+  tab.click("Train")
+  expect not_humped.size == 22 and numbers_in(tab, ".car")[14..] == not_humped
 }
 
 test "the yard is zoomed by its buttons, or by the wheel" {
@@ -274,7 +292,7 @@ test "the sidings can be changed from their panel" {
   tab.type("Length of siding D", "2")
   expect tab.is_visible("The open sidings hold 54 cars.") and tab.is_checked("Siding A is open")
   for siding in ["B", "C", "E"] { tab.click("Siding {siding} is open") }
-  expect activity(tab) == "The sidings need room for 20 more cars."
+  expect activity(tab) == "Pass 1 was cut short. The sidings need room for 20 more cars."
 }
 
 test "the train's dialog moves, reverses and jumbles the cars that are in reach" {
@@ -421,20 +439,20 @@ test "a siding that's closed and shortened during a pass shows amber until its c
   set_time_limit(3m)
   tab = open_world()
   press_on(tab, lamp(5, 9))
-  drag(tab, knob(5, 9), knob(5, 3))
+  drag(tab, knob(5, 9), knob(5, 1))
 
-  // This pass sends it six cars.
+  // It has been sent three cars.
   wait(300ms)
-  point_at(tab, knob(5, 6))
-  expect tab.is_visible("Siding F will be cut back to hold 3 cars, once this pass is done with it.")
+  point_at(tab, knob(5, 3))
+  expect tab.is_visible("Siding F will be cut back to hold 1 car, once this pass is done with it.")
   look(tab)
-  expect is_amber(color_of(tab, lamp(5, 6) + vec2(0.28, 0))) and has_buffer_stop(tab, 5, 6)
-  expect is_amber(color_of(tab, map.siding_place(5, 3) + vec2(0, 0.47)))
+  expect is_amber(color_of(tab, lamp(5, 3) + vec2(0.28, 0))) and has_buffer_stop(tab, 5, 3)
+  expect is_amber(color_of(tab, map.siding_place(5, 1) + vec2(0, 0.47)))
 
   tab.click("5×")
   wait_for(tab, "collecting siding D")
   look(tab)
-  expect is_red(color_of(tab, lamp(5, 3) + vec2(0.28, 0))) and has_buffer_stop(tab, 5, 3)
+  expect is_red(color_of(tab, lamp(5, 1) + vec2(0.28, 0))) and has_buffer_stop(tab, 5, 1)
   expect is_red(color_of(tab, map.siding_place(5, 0)))
 }
 

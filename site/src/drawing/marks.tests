@@ -1,4 +1,5 @@
 import ../motion/helpers { railway_with, run_until }
+import ../rules/tracks { Track }
 import ./fittings
 import ./stock
 
@@ -21,6 +22,24 @@ test "the letters beside the cars name the sidings that they then roll into" {
   for place, car in train {
     expect railway.dispatcher.yard.sidings[letters[place] - 'A'].cars.has(car)
   }
+}
+
+test "the letters follow a pass that's routed again, and go if it's cut short" {
+  var railway = railway_with([0, 8, 0, 8, 0, 0, 8], :jumbled)
+  run_until(edit railway, it => it.dispatcher.to_hump.size == 9)
+  expect spelled(switch_list(railway)).has('D')
+  railway.set_track(0, Track { length: 8 })
+  railway.set_track(3, Track {})
+  (train, letters) = (copy railway.dispatcher.yard.lead, spelled(switch_list(railway)))
+  expect letters.size == 9 and not letters.has('D')
+
+  run_until(edit railway, it => it.dispatcher.to_hump.size == 1)
+  for place, car in train[..8] {
+    expect railway.dispatcher.yard.sidings[letters[place] - 'A'].cars.has(car)
+  }
+
+  for siding in [0, 1, 6] { railway.set_track(siding, Track {}) }
+  expect switch_list(railway).is_empty()
 }
 
 test "each siding's controls give its length and its letter" {

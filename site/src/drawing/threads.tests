@@ -29,7 +29,8 @@ test "the stripe on the loom is the train that comes back, after changes in mid-
   var railway = railway_with([0, 0, 11, 16, 13, 9], :jumbled), rng = random.new(seed)
   run_until(edit railway, it => it.dispatcher.passes_begun == 1)
   for left_to_hump in [30, 18, 5, 0] {
-    run_until(edit railway, it => it.dispatcher.to_hump.size == left_to_hump)
+    // A pass that's been cut short has none left.
+    run_until(edit railway, it => it.dispatcher.to_hump.size <= left_to_hump)
     for _ in 0..2 { meddle(edit railway, edit rng) }
   }
 

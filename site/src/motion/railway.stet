@@ -209,7 +209,8 @@ fn Railway.push(edit self, seconds: F32) {
   match @dispatcher.order() {
     :hump => @push_toward_crest(seconds)
     :collect(siding) => {
-      _ = @engine.drive_to(map.crest + 0.3, humping_speed, engine_power, seconds)
+      // If the pass was cut short, the cars that are left wait at the crest with the engine.
+      _ = @engine.drive_to(map.crest + 0.3 - @train_length(), humping_speed, engine_power, seconds)
       if @spurs.all(spur => spur.is_clear_of_switches()) { @begin_fetching(siding) }
     }
 

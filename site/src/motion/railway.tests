@@ -96,6 +96,31 @@ test "a train backs off the hump if the sidings are closed as it approaches" {
   expect railway.phase is :standing(_) and railway.dispatcher.passes_begun == 0
 }
 
+test "a pass can be cut short after any car, and what's left of the train waits at the crest" {
+  set_time_limit(2m)
+  var railway = railway_with([9, 0, 9, 0, 9, 0, 0, 9], :jumbled)
+  left_to_hump = each(1..36)
+  run_until(edit railway, it => it.dispatcher.to_hump.size == left_to_hump)
+  for _ in 0..left_to_hump % 9 { railway.checked_step() }
+  left = copy railway.dispatcher.yard.lead
+  for siding in 0..siding_count { railway.set_track(siding, Track {}) }
+  while railway.phase is not :standing(_) {
+    expect railway.phase != :pushing or railway.tail() < map.crest + 1
+    railway.checked_step()
+  }
+
+  expect railway.dispatcher.yard.lead[36 - left_to_hump..] == left
+}
+
+test "cars that are sent to sidings which are still being laid don't outrun them" {
+  var railway = railway_with([0, 0, 0, 18, 18], :jumbled)
+  run_until(edit railway, it => it.dispatcher.to_hump.size == 30 and it.tail() > map.crest + 0.3)
+  for siding in [0, 7] { railway.set_track(siding, Track { length: 15 }) }
+  for siding in [3, 4] { railway.set_track(siding, Track {}) }
+  expect railway.dispatcher.to_hump.size == 30
+  while railway.phase is not :standing(_) { railway.checked_step() }
+}
+
 test "tracks can be changed at any moment" (changes: [(u8, SidingId, Track); 10]) {
   set_time_limit(2m)
   var railway = railway_with([3, 3, 0, 0, 3, 3], :jumbled)

@@ -39,6 +39,10 @@ pub fn report(railway: Railway) -> Report {
 
 fn activity(railway: Railway) -> Text {
   dispatcher = railway.dispatcher
+  if dispatcher.is_cut_short and dispatcher.plan is none {
+    return "Pass {dispatcher.passes_begun} was cut short. {trouble(dispatcher)}"
+  }
+
   plan = dispatcher.plan else return trouble(dispatcher)
   if railway.phase == :arriving and railway.departure is some(left) {
     how = if left.passes == 0 { "without a pass" } else { "after {passes(left.passes)}" }
@@ -48,6 +52,8 @@ fn activity(railway: Railway) -> Text {
   total = dispatcher.passes_begun + plan.size
   match dispatcher.order() {
     :depart | :wait => "In delivery order, and ready to leave."
+    :collect(siding) if dispatcher.is_cut_short =>
+      "Pass {dispatcher.passes_begun} of {total} was cut short: collecting siding {letter(siding)}."
     :collect(siding) =>
       "Pass {dispatcher.passes_begun} of {total}: collecting siding {letter(siding)}."
     :hump if dispatcher.to_hump.is_empty() => outlook(dispatcher)

@@ -11,7 +11,13 @@ test "after any changes, the header foretells the stretches that each pass leave
   for siding in [3, 4] { railway.set_track(siding, Track { length: 20 }) }
 
   foretold = report(railway)
-  expect foretold.activity == "Pass 1 of {foretold.steps.size - 1}: over the hump."
+  doing: Text = if railway.dispatcher.order() is :collect(siding) {
+    " was cut short: collecting siding {letter(siding)}."
+  } else {
+    ": over the hump."
+  }
+
+  expect foretold.activity == "Pass 1 of {foretold.steps.size - 1}{doing}"
   var counts: List<Int> = [find_stretches(railway.dispatcher.yard.manifest).size]
   while railway.dispatcher.order() != :depart {
     run_until(edit railway, it => not it.dispatcher.yard.is_gathered())

@@ -1,10 +1,11 @@
 // The dispatcher takes a train through the planner's passes, and plans again whenever a person
 // changes something.
 import ./cars { Car, in_delivery_order, is_deliverable }
-import ./passes { Pass, cars_for, is_good_plan, load, pulled_back, rolled_into, sorts }
+import ./passes { Pass, cars_for, is_good_plan, pulled_back, rolled_into, sorts }
 import ./planner { can_sort, finished_early, plan_passes, stretch_counts }
+import ./routing { rerouted }
 import ./tapestry { Tapestry, adds_stripe, ends_with, reweaves_by_hand }
-import ./tracks { SidingId, Track, longest_siding, siding_count }
+import ./tracks { SidingId, Track, siding_count }
 import ./yard { Yard }
 
 part proofs/dispatcher
@@ -18,20 +19,36 @@ pub type Order = hump | collect(SidingId) | depart | wait
 
 pub type Dispatcher {
   pub readonly yard: Yard,
-  // The tracks that were asked for. The yard's own catch up as the pass that's under way frees
-  // them.
+  // The tracks that were asked for. The yard's own catch up as their cars are collected.
   pub readonly wanted: List<Track>,
   // The sidings for the cars that this pass has yet to hump.
   pub readonly to_hump: Pass = [],
+  // Whether the latest pass stopped humping early, since the sidings had too little room left.
+  pub readonly is_cut_short: Bool = false,
   // The passes that haven't begun.
   pub readonly plan: List<Pass>? = some([]),
   pub readonly passes_begun: Int = 0,
   pub readonly tapestry: Tapestry = Tapestry(),
 } where wanted.size == siding_count
-  // A pass that has begun has a siding for every car that's still on the lead.
+  // A pass that's still humping has a siding for every car on the lead.
   claim @to_hump.is_empty() or (@to_hump.size == @yard.lead.size and not @yard.is_gathered())
-  // Each siding has room for the rest of the pass, and is otherwise as it was asked for.
-  claim every id in 0..siding_count { is_laid_for(@yard, id, @wanted[id], @to_hump) }
+  // The rest of the pass fits the sidings as they were asked for.
+  claim leaves_room(@wanted, @yard, @to_hump)
+  // No car is ever sent into a siding that a person has closed, or beyond the length that they set.
+  claim every method {
+    every id in 0..siding_count {
+      if @yard.sidings[id].cars.size > (old @yard.sidings)[id].cars.size {
+        @wanted[id].is_open and @yard.sidings[id].cars.size <= @wanted[id].length
+      }
+    }
+  }
+  // Only a change to the sidings cuts a pass short.
+  claim if @is_cut_short { @to_hump.is_empty() }
+  claim every method except [set_track] {
+    if @is_cut_short { old @is_cut_short }
+  }
+  // Each siding has room for the cars that are in it, and is otherwise as it was asked for.
+  claim every id in 0..siding_count { is_laid_for(@yard, id, @wanted[id]) }
   // Only a person changes what's wanted. A siding may be late in shrinking or closing, but it's
   // never lengthened or opened unasked.
   claim every method except [set_track] { @wanted == old @wanted }
@@ -63,9 +80,26 @@ pub type Dispatcher {
     if old @yard.is_gathered() { @tapestry == old @tapestry }
   }
 
-spec fn is_laid_for(yard: Yard, id: SidingId, wanted: Track, to_hump: [SidingId]) -> Bool {
+// How many more cars a siding may be sent.
+spec fn room_left(wanted: [Track], yard: Yard, id: Int) -> Int {
+  if 0 <= id < min(wanted.size, siding_count) and wanted[id].is_open {
+    max(wanted[id].length - yard.sidings[id].cars.size, 0)
+  } else {
+    0
+  }
+}
+
+spec fn leaves_room(wanted: [Track], yard: Yard, to_hump: [SidingId]) -> Bool {
+  every id in 0..siding_count { to_hump.count(to => to == id) <= room_left(wanted, yard, id) }
+}
+
+spec fn can_take_lead(wanted: [Track], yard: Yard) -> Bool {
+  range_list(0, siding_count).sum(id => room_left(wanted, yard, id)) >= yard.lead.size
+}
+
+spec fn is_laid_for(yard: Yard, id: SidingId, wanted: Track) -> Bool {
   track = yard.sidings[id].track
-  needed = yard.sidings[id].cars.size + to_hump.count(to => to == id)
+  needed = yard.sidings[id].cars.size
   track.length == max(wanted.length, needed) and track.is_open == (wanted.is_open or needed > 0)
 }
 
@@ -184,7 +218,7 @@ pub fn Dispatcher.receive(edit self, train: [Car]) {
   claim if in_delivery_order(train) { @order() == :depart and @passes_begun == 0 }
 
   if not @yard.receive(train) { never }
-  (@to_hump, @passes_begun) = ([], 0)
+  (@to_hump, @is_cut_short, @passes_begun) = ([], false, 0)
   @plan = plan_passes(train, @wanted)
   @tapestry.weave(:arrival, train)
 }
@@ -193,7 +227,7 @@ pub fn Dispatcher.receive(edit self, train: [Car]) {
 pub fn Dispatcher.hump(edit self) -> SidingId {
   proved require @order() == :hump
   claim advances(old self, self)
-  claim (old self).switch_list() == [result] + @to_hump
+  claim (old self).switch_list() == [result] + @to_hump and @to_hump.size == @yard.lead.size
   claim @yard.sidings[result].cars == (old @yard.sidings)[result].cars + [(old @yard.lead)[0]]
 
   // The train will come back as after_pass says, and no later car of the pass changes that.
@@ -207,6 +241,7 @@ pub fn Dispatcher.hump(edit self) -> SidingId {
   if @to_hump.is_empty() and edit @plan is some(plan) {
     @to_hump = plan.remove(0)
     @passes_begun += 1
+    @is_cut_short = false
     proof gathered_outcome(@yard, @to_hump)
     proof pass_keeps_size(@yard.lead, @to_hump)
   }
@@ -227,7 +262,7 @@ pub fn Dispatcher.collect(edit self, siding: SidingId) {
   claim outcome(@yard, @to_hump) == outcome(old @yard, old @to_hump)
 
   draw_out_all(edit @yard, siding)
-  relay(edit @yard, siding, @wanted[siding], @to_hump)
+  relay(edit @yard, siding, @wanted[siding])
   proof collecting_keeps_outcome(old @yard, @yard, siding)
   if @yard.is_gathered() { @tapestry.weave(:pass, @yard.lead) }
 }
@@ -255,8 +290,15 @@ pub fn Dispatcher.depart(edit self) -> List<Car> {
 pub fn Dispatcher.set_track(edit self, siding: SidingId, track: Track) {
   claim @wanted == (old @wanted).with_item_at(siding, track)
 
-  // A pass that has begun goes on just as it would have.
-  claim @to_hump == old @to_hump and outcome(@yard, @to_hump) == outcome(old @yard, old @to_hump)
+  // A pass that still has room goes on just as it would have.
+  claim if leaves_room(@wanted, @yard, old @to_hump) {
+    @to_hump == old @to_hump and outcome(@yard, @to_hump) == outcome(old @yard, old @to_hump)
+  }
+
+  // A pass is cut short just when the open sidings can't take all of the cars that it has left.
+  claim if not old @to_hump.is_empty() {
+    @is_cut_short == @to_hump.is_empty() and @is_cut_short != can_take_lead(@wanted, @yard)
+  }
 
   // More room never costs a pass.
   claim if track.room() >= (old @wanted)[siding].room() and old @plan is some(before) {
@@ -265,7 +307,13 @@ pub fn Dispatcher.set_track(edit self, siding: SidingId, track: Track) {
 
   if @wanted[siding] == track { return }
   @wanted[siding] = track
-  relay(edit @yard, siding, track, @to_hump)
+  relay(edit @yard, siding, track)
+  if not @to_hump.is_empty() {
+    held = @yard.sidings.map(it => it.cars)
+    @to_hump = rerouted(@to_hump, @yard.lead, held, rooms_left(@wanted, @yard)) else []
+    @is_cut_short = @to_hump.is_empty()
+  }
+
   proof if track.room() >= (old @wanted)[siding].room() and @plan is some(plan) {
     more_room_keeps_plan(plan, outcome(old @yard, @to_hump), old @wanted, @wanted)
   }
@@ -297,15 +345,20 @@ pub fn Dispatcher.move_cars(edit self, moves: [(Size, Size)]) {
   replan(edit @plan, forecast_for(@yard, @to_hump), @wanted)
 }
 
-// Brings a siding as near to what's wanted as the cars in it, and those on their way, allow.
-fn relay(edit yard: Yard, siding: SidingId, wanted: Track, to_hump: [SidingId]) {
-  require yard.sidings[siding].cars.size + load(to_hump, siding) <= longest_siding
-  claim is_laid_for(yard, siding, wanted, to_hump)
+fn rooms_left(wanted: [Track], yard: Yard) -> List<Size> {
+  require wanted.size == siding_count
+
+  List.filled_by(siding_count, id => max(wanted[id].room() - yard.sidings[id].cars.size, 0))
+}
+
+// Brings a siding as near to what's wanted as the cars in it allow.
+fn relay(edit yard: Yard, siding: SidingId, wanted: Track) {
+  claim is_laid_for(yard, siding, wanted)
   claim yard.lead == old yard.lead and yard.manifest == old yard.manifest
   claim yard.sidings[siding].cars == (old yard.sidings)[siding].cars
   claim every id in 0..siding_count { id == siding or yard.sidings[id] == (old yard.sidings)[id] }
 
-  needed = yard.sidings[siding].cars.size + load(to_hump, siding)
+  needed = yard.sidings[siding].cars.size
   track = Track { length: max(wanted.length, needed), is_open: wanted.is_open or needed > 0 }
   if not yard.lay(siding, track) { never }
 }

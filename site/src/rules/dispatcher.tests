@@ -1,5 +1,5 @@
 import ./cars { Stop, train_for }
-import ./helpers { tracks_of }
+import ./helpers { riffled_twelve, tracks_of }
 import ./tracks { Length }
 
 fn dispatcher_with(lengths: [Length], stops: [Stop]) -> Dispatcher {
@@ -56,13 +56,64 @@ test "a waiting train that's sorted by hand departs" {
   expect dispatcher.order() == :depart
 }
 
-test "a siding that's closed during a pass stays open until its cars are collected" {
-  var dispatcher = dispatcher_with([6, 6], [3, 1, 4, 2])
-  expect dispatcher.hump() == 1
-  dispatcher.set_track(1, Track { length: 1, is_open: false })
-  expect dispatcher.yard.sidings[1].track == Track { length: 2, is_open: true }
-  expect dispatcher.finish() == [1, 2, 3, 4]
-  expect dispatcher.yard.sidings[1].track == Track { length: 1, is_open: false }
+// The riffled train on sidings C and D of this length, once this many cars have gone over.
+fn partway(length: Length, gone: Int) -> Dispatcher {
+  var dispatcher = dispatcher_with([0, 0, length, length], riffled_twelve)
+  for _ in 0..gone { _ = dispatcher.hump() }
+  dispatcher
+}
+
+fn Dispatcher.toggle(edit self, siding: SidingId) {
+  @set_track(siding, Track { ..@wanted[siding], is_open: not @wanted[siding].is_open })
+}
+
+fn Dispatcher.finish_pass(edit self) -> List<Stop> {
+  while not @yard.is_gathered() { expect @work() }
+  @yard.lead.map(car => car.stop)
+}
+
+test "a siding that's closed during a pass takes no more, and is shut once its cars have left" {
+  var dispatcher = partway(12, 4)
+  dispatcher.toggle(3)
+  expect dispatcher.switch_list() == [2; 8] and dispatcher.yard.sidings[3].track.is_open
+  expect dispatcher.finish_pass() == [1, 2, 9, 3, 10, 4, 11, 5, 12, 6, 7, 8]
+  expect dispatcher.order() == :wait and not dispatcher.is_cut_short
+  expect dispatcher.yard.sidings[3].track == Track { length: 12, is_open: false }
+}
+
+test "a pass with too little room left is cut short, and still counts and weaves a stripe" {
+  var dispatcher = partway(6, 4)
+  dispatcher.toggle(3)
+  expect dispatcher.is_cut_short and dispatcher.order() == :collect(3)
+  expect dispatcher.finish_pass() == [1, 2, 7, 8, 9, 3, 10, 4, 11, 5, 12, 6]
+  expect dispatcher.passes_begun == 1 and dispatcher.order() == :wait
+  expect dispatcher.tapestry.stripes.map(stripe => stripe.cause) == [:arrival, :pass]
+  dispatcher.toggle(3)
+  expect dispatcher.finish() == riffled_twelve.sorted() and not dispatcher.is_cut_short
+}
+
+test "a siding that's shortened under its cars keeps them, and takes no more" {
+  var dispatcher = partway(12, 6)
+  dispatcher.set_track(3, Track { length: 2 })
+  expect dispatcher.yard.sidings[3].cars.map(car => car.stop) == [7, 8, 9]
+  expect dispatcher.yard.sidings[3].track.length == 3
+  expect dispatcher.finish_pass() == [1, 2, 3, 10, 4, 11, 5, 12, 6, 7, 8, 9]
+  expect dispatcher.yard.sidings[3].track.length == 2
+}
+
+test "a change that leaves room for the rest of a pass doesn't alter it" {
+  var dispatcher = partway(12, 6)
+  dispatcher.set_track(3, Track { length: 6 })
+  dispatcher.set_track(0, Track { length: 12 })
+  expect dispatcher.switch_list() == [3, 2, 3, 2, 3, 2]
+}
+
+test "a pass that's routed again still sorts the train, if it can" {
+  var dispatcher = partway(12, 1)
+  dispatcher.set_track(1, Track { length: 12 })
+  dispatcher.toggle(2)
+  expect dispatcher.switch_list() == [1, 3, 1, 3, 1, 3, 1, 3, 1, 3, 1]
+  expect dispatcher.finish() == riffled_twelve.sorted() and dispatcher.passes_begun == 1
 }
 
 test "a car that's moved during a pass keeps its siding" {

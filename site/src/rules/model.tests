@@ -50,7 +50,11 @@ fn Watch.receive(edit self, train: [Car]) {
 fn Watch.work(edit self) -> Bool {
   (was_between_passes, forecast) = (@is_between_passes(), @dispatcher.forecast())
   match @dispatcher.order() {
-    :hump => @sidings[@dispatcher.hump()].push(@lead.remove(0))
+    :hump => {
+      siding = @dispatcher.hump()
+      expect @sidings[siding].size < room_of(@wanted[siding])
+      @sidings[siding].push(@lead.remove(0))
+    }
     :collect(siding) => {
       @dispatcher.collect(siding)
       @lead = replace(edit @sidings[siding], []) + @lead
@@ -69,7 +73,7 @@ fn Watch.work(edit self) -> Bool {
 }
 
 fn Watch.set_track(edit self, siding: SidingId, track: Track) {
-  passes_left = @dispatcher.plan?.size
+  (passes_left, routed) = (@dispatcher.plan?.size, copy @dispatcher.to_hump)
   is_roomier = room_of(track) >= room_of(@wanted[siding])
   @dispatcher.set_track(siding, track)
   @wanted[siding] = track
@@ -77,7 +81,21 @@ fn Watch.set_track(edit self, siding: SidingId, track: Track) {
     expect @dispatcher.plan is some(plan) and plan.size <= before
   }
 
+  @compare_routing(routed)
   @compare()
+}
+
+// A pass goes on as it was routed if it can, or else by other routes, or else not at all.
+fn Watch.compare_routing(self, routed: [SidingId]) {
+  spare = List.filled_by(siding_count, id => max(room_of(@wanted[id]) - @sidings[id].size, 0))
+  if routed.all(id => routed.count(other => other == id) <= spare[id]) {
+    expect @dispatcher.to_hump == routed
+  } else if spare.sum() >= @lead.size {
+    expect @dispatcher.to_hump.size == @lead.size and not @dispatcher.is_cut_short
+  } else {
+    expect @dispatcher.is_cut_short and @dispatcher.order() is :collect(_)
+    expect @dispatcher.forecast() == @sidings.flat_map(cars => cars) + @lead
+  }
 }
 
 // The siding for each car that the pass has yet to hump, in the order of their ids.
