@@ -134,6 +134,28 @@ test "with every siding closed in mid-pass, no more cars go over, and the whole 
   expect not_humped.size == 22 and numbers_in(tab, ".car")[14..] == not_humped
 }
 
+test "sidings that are closed and opened again cost no pass, but only while paused" {
+  set_time_limit(3m)
+  is_paused = each(true, false)
+  tab = open_world()
+  if is_paused { tab.click("Pause") }
+  for _ in 0..2 {
+    for (siding, length) in [(3, 16), (4, 13)] { press_on(tab, lamp(siding, F32(length))) }
+    wait(300ms)
+  }
+
+  tab.click("1×")
+  wait(300ms)
+  if is_paused {
+    expect activity(tab) == "Pass 1 of 3: over the hump."
+
+    // This pass is as it was. The later ones are planned afresh, as after any change.
+    expect tab.texts(css(".steps li")) == ["17", "9", "3", "1"]
+  } else {
+    expect activity(tab) == "Pass 1 of 4 was cut short: collecting siding F."
+  }
+}
+
 test "the yard is zoomed by its buttons, or by the wheel" {
   set_time_limit(3m)
   tab = open_world()

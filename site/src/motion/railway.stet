@@ -135,6 +135,7 @@ pub fn Railway.settle(edit self, seconds: F32) {
 // ## Running the trains
 
 pub fn Railway.run(edit self, seconds: F32) {
+  @dispatcher.confirm_changes()
   @just_gone.clear()
   for edit spur in @spurs { spur.roll(seconds) }
   if edit @departure is some(leaving) and leaving.engine.drive_to(exit, running_speed, 6, seconds) {

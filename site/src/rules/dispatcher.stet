@@ -5,7 +5,7 @@ import ./passes { Pass, cars_for, is_good_plan, pulled_back, rolled_into, sorts 
 import ./planner { can_sort, finished_early, plan_passes, stretch_counts }
 import ./routing { rerouted }
 import ./tapestry { Tapestry, adds_stripe, ends_with, reweaves_by_hand }
-import ./tracks { SidingId, Track, siding_count }
+import ./tracks { Length, SidingId, Track, siding_count }
 import ./yard { Yard }
 
 part proofs/dispatcher
@@ -16,6 +16,10 @@ must only panic explicitly
 
 // What the engine should do next. It waits if the sidings can't sort the train.
 pub type Order = hump | collect(SidingId) | depart | wait
+
+// What was in store for the train, at a time when the sidings had these rooms.
+pub data Course { rooms: List<Length>, to_hump: Pass, is_cut_short: Bool, plan: List<Pass>? }
+  where rooms.size == siding_count
 
 pub type Dispatcher {
   pub readonly yard: Yard,
@@ -29,9 +33,12 @@ pub type Dispatcher {
   pub readonly plan: List<Pass>? = some([]),
   pub readonly passes_begun: Int = 0,
   pub readonly tapestry: Tapestry = Tapestry(),
+  // The course before each change to the sidings since the trains last moved, in case it's undone.
+  pub readonly earlier: List<Course> = [],
 } where wanted.size == siding_count
   // A pass that's still humping has a siding for every car on the lead.
-  claim @to_hump.is_empty() or (@to_hump.size == @yard.lead.size and not @yard.is_gathered())
+  claim covers_lead(@to_hump, @is_cut_short, @yard)
+  claim every course in @earlier { covers_lead(course.to_hump, course.is_cut_short, @yard) }
   // The rest of the pass fits the sidings as they were asked for.
   claim leaves_room(@wanted, @yard, @to_hump)
   // No car is ever sent into a siding that a person has closed, or beyond the length that they set.
@@ -43,7 +50,6 @@ pub type Dispatcher {
     }
   }
   // Only a change to the sidings cuts a pass short.
-  claim if @is_cut_short { @to_hump.is_empty() }
   claim every method except [set_track] {
     if @is_cut_short { old @is_cut_short }
   }
@@ -79,6 +85,11 @@ pub type Dispatcher {
   claim every method except [receive, move_cars] {
     if old @yard.is_gathered() { @tapestry == old @tapestry }
   }
+
+spec fn covers_lead(to_hump: [SidingId], is_cut_short: Bool, yard: Yard) -> Bool {
+  to_hump.size == 0
+    or (to_hump.size == yard.lead.size and not yard.is_gathered() and not is_cut_short)
+}
 
 // How many more cars a siding may be sent.
 spec fn room_left(wanted: [Track], yard: Yard, id: Int) -> Int {
@@ -218,7 +229,7 @@ pub fn Dispatcher.receive(edit self, train: [Car]) {
   claim if in_delivery_order(train) { @order() == :depart and @passes_begun == 0 }
 
   if not @yard.receive(train) { never }
-  (@to_hump, @is_cut_short, @passes_begun) = ([], false, 0)
+  (@to_hump, @is_cut_short, @passes_begun, @earlier) = ([], false, 0, [])
   @plan = plan_passes(train, @wanted)
   @tapestry.weave(:arrival, train)
 }
@@ -238,6 +249,7 @@ pub fn Dispatcher.hump(edit self) -> SidingId {
       outcome(old @yard, old @to_hump)
     }
 
+  @earlier.clear()
   if @to_hump.is_empty() and edit @plan is some(plan) {
     @to_hump = plan.remove(0)
     @passes_begun += 1
@@ -261,6 +273,7 @@ pub fn Dispatcher.collect(edit self, siding: SidingId) {
   claim advances(old self, self)
   claim outcome(@yard, @to_hump) == outcome(old @yard, old @to_hump)
 
+  @earlier.clear()
   draw_out_all(edit @yard, siding)
   relay(edit @yard, siding, @wanted[siding])
   proof collecting_keeps_outcome(old @yard, @yard, siding)
@@ -288,15 +301,17 @@ pub fn Dispatcher.depart(edit self) -> List<Car> {
 // ## A person's changes
 
 pub fn Dispatcher.set_track(edit self, siding: SidingId, track: Track) {
+  spec is_undoing = goes_back(old @earlier, siding, (old @wanted)[siding].room(), track.room())
+
   claim @wanted == (old @wanted).with_item_at(siding, track)
 
   // A pass that still has room goes on just as it would have.
-  claim if leaves_room(@wanted, @yard, old @to_hump) {
+  claim if not is_undoing and leaves_room(@wanted, @yard, old @to_hump) {
     @to_hump == old @to_hump and outcome(@yard, @to_hump) == outcome(old @yard, old @to_hump)
   }
 
   // A pass is cut short just when the open sidings can't take all of the cars that it has left.
-  claim if not old @to_hump.is_empty() {
+  claim if not is_undoing and not old @to_hump.is_empty() {
     @is_cut_short == @to_hump.is_empty() and @is_cut_short != can_take_lead(@wanted, @yard)
   }
 
@@ -306,20 +321,75 @@ pub fn Dispatcher.set_track(edit self, siding: SidingId, track: Track) {
   }
 
   if @wanted[siding] == track { return }
-  @wanted[siding] = track
-  relay(edit @yard, siding, track)
-  if not @to_hump.is_empty() {
-    held = @yard.sidings.map(it => it.cars)
-    @to_hump = rerouted(@to_hump, @yard.lead, held, rooms_left(@wanted, @yard)) else []
-    @is_cut_short = @to_hump.is_empty()
+  current = Course {
+    rooms: rooms_of(@wanted),
+    to_hump: @to_hump,
+    is_cut_short: @is_cut_short,
+    plan: @plan,
   }
 
+  is_undone = goes_back(@earlier, siding, @wanted[siding].room(), track.room())
+  @wanted[siding] = track
+  relay(edit @yard, siding, track)
+  var next = current.adapted(@yard, @wanted)
   proof if track.room() >= (old @wanted)[siding].room() and @plan is some(plan) {
     more_room_keeps_plan(plan, outcome(old @yard, @to_hump), old @wanted, @wanted)
   }
 
-  replan(edit @plan, forecast_for(@yard, @to_hump), @wanted)
+  if is_undone {
+    for course in worth_resuming(@earlier, siding, next.rooms) {
+      resumed = course.adapted(@yard, @wanted)
+      if resumed.demerits() <= next.demerits() { next = resumed }
+    }
+  }
+
+  @earlier.push(current)
+  (@to_hump, @is_cut_short, @plan) = (next.to_hump, next.is_cut_short, next.plan)
 }
+
+// The trains are moving, so the changes that have been made to the sidings can't be undone for
+// free.
+pub fn Dispatcher.confirm_changes(edit self) {
+  claim identical(self, Dispatcher { ..old self, earlier: [] })
+
+  @earlier.clear()
+}
+
+// Whether a change takes a siding's room back toward one that it had earlier. A drag may overshoot.
+fn goes_back(earlier: [Course], siding: SidingId, from: Length, to: Length) -> Bool {
+  earlier.any(course => {
+    room = course.rooms[siding]
+    (to > from and room > from) or (to < from and room < from)
+  })
+}
+
+// The course from when the sidings last had just these rooms. If they never did, other changes
+// still stand, so it's those from before any change, and from when this siding last had its room.
+fn worth_resuming(earlier: [Course], siding: SidingId, rooms: [Length]) -> List<Course> {
+  require rooms.size == siding_count and earlier.size > 0
+
+  if earlier.last_where(course => course.rooms == rooms) is some(same) { return [same] }
+  alike =
+    earlier.last_where(course => course.rooms[siding] == rooms[siding]) else return [earlier[0]]
+  [earlier[0], alike]
+}
+
+// The course that this one becomes, on sidings like these.
+fn Course.adapted(take self, yard: Yard, wanted: [Track]) -> Course {
+  proved require wanted.size == siding_count and covers_lead(@to_hump, @is_cut_short, yard)
+
+  @rooms = rooms_of(wanted)
+  if not @to_hump.is_empty() {
+    held = yard.sidings.map(siding => siding.cars)
+    @to_hump = rerouted(@to_hump, yard.lead, held, rooms_left(wanted, yard)) else []
+    @is_cut_short = @to_hump.is_empty()
+  }
+
+  replan(edit @plan, forecast_for(yard, @to_hump), wanted)
+  self
+}
+
+fn Course.demerits(self) -> (Bool, Int, Bool) { (@plan is none, @plan?.size else 0, @is_cut_short) }
 
 // Moves each car in turn from one place in the train to another. In the middle of a pass, a car
 // still goes to the siding that it was given, since the sidings have room for just those cars.
@@ -335,15 +405,23 @@ pub fn Dispatcher.move_cars(edit self, moves: [(Size, Size)]) {
     invariant @to_hump.size == old @to_hump.size and @yard.lead.size == old @yard.lead.size
 
     @yard.move_car(from, to)
-    if not @to_hump.is_empty() {
-      siding = @to_hump.remove(from)
-      @to_hump.insert(to, siding)
-    }
+    move_route(edit @to_hump, from, to)
+    for edit course in @earlier { move_route(edit course.to_hump, from, to) }
   }
 
   if @yard.is_gathered() { @tapestry.weave(:hand, @yard.lead) }
   replan(edit @plan, forecast_for(@yard, @to_hump), @wanted)
 }
+
+fn move_route(edit to_hump: Pass, from: Size, to: Size) {
+  require to_hump.is_empty() or max(from, to) < to_hump.size
+
+  if to_hump.is_empty() { return }
+  siding = to_hump.remove(from)
+  to_hump.insert(to, siding)
+}
+
+fn rooms_of(wanted: [Track]) -> List<Length> { wanted.map(track => track.room()) }
 
 fn rooms_left(wanted: [Track], yard: Yard) -> List<Size> {
   require wanted.size == siding_count

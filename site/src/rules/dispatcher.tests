@@ -1,6 +1,7 @@
+import random
 import ./cars { Stop, train_for }
 import ./helpers { riffled_twelve, tracks_of }
-import ./tracks { Length }
+import ./tracks { longest_siding }
 
 fn dispatcher_with(lengths: [Length], stops: [Stop]) -> Dispatcher {
   var dispatcher = Dispatcher(tracks_of(lengths))
@@ -116,6 +117,97 @@ test "a pass that's routed again still sorts the train, if it can" {
   expect dispatcher.finish() == riffled_twelve.sorted() and dispatcher.passes_begun == 1
 }
 
+test "a pass goes on if its sidings are closed and opened again while the trains stand still" {
+  var dispatcher = partway(6, 4)
+  for siding in each([2, 3, 2, 3], [2, 3, 3, 2]) { dispatcher.toggle(siding) }
+  expect not dispatcher.is_cut_short
+  expect dispatcher.finish() == riffled_twelve.sorted() and dispatcher.passes_begun == 1
+}
+
+test "so it does if a drag goes back too far, or another change stands, or a car is moved" {
+  var dispatcher = partway(6, 4)
+  dispatcher.set_track(3, Track { length: 3 })
+  dispatcher.set_track(7, Track { length: each(0, 1) })
+  if each(false, true) { dispatcher.move_cars([(0, 1)]) }
+  dispatcher.set_track(3, Track { length: each(6, 8) })
+  expect dispatcher.finish() == riffled_twelve.sorted() and dispatcher.passes_begun == 1
+}
+
+test "a pass stays cut short once the trains have moved, or if nothing is undone" {
+  var dispatcher = partway(6, 4)
+  dispatcher.toggle(3)
+  dispatcher.set_track(4, Track { length: 12 })
+  expect dispatcher.is_cut_short
+  dispatcher.confirm_changes()
+  dispatcher.toggle(3)
+  expect dispatcher.finish_pass() == [1, 2, 7, 8, 9, 3, 10, 4, 11, 5, 12, 6]
+}
+
+// A long train in the opening yard, in a pass or between two. Trying out other lengths has often
+// left it with a better plan than a fresh one.
+fn long_train_at_work(edit rng: random.Rng) -> Dispatcher {
+  stops = List<Stop>.filled_by(36, _ => rng.between(1, 30))
+  var dispatcher = dispatcher_with([0, 0, 8, 16, 13, 9], stops)
+  for length in 9..=11 { dispatcher.set_track(2, Track { length }) }
+  for _ in 0..rng.below(2) * rng.below(60) { _ = dispatcher.work() }
+  dispatcher.confirm_changes()
+  dispatcher
+}
+
+fn random_track(edit rng: random.Rng) -> Track {
+  Track { length: rng.between(0, longest_siding), is_open: rng.below(3) > 0 }
+}
+
+fn Dispatcher.is_as_quick_as(self, other: Dispatcher) -> Bool {
+  plan = other.plan else return true
+  @plan is some(own) and own.size <= plan.size
+}
+
+test "changes that are all undone, in any order, cost no pass" (seed: u32) {
+  set_time_limit(2m)
+  var rng = random.new(seed), dispatcher = long_train_at_work(edit rng)
+  for _ in 0..rng.below(3) {
+    dispatcher.set_track(rng.below(siding_count), random_track(edit rng))
+  }
+
+  before = copy dispatcher
+  var changed = List<SidingId>.filled_by(rng.between(1, 6), _ => rng.between(1, 5))
+  for siding in changed { dispatcher.set_track(siding, random_track(edit rng)) }
+  rng.shuffle(edit changed)
+  for siding in changed { dispatcher.set_track(siding, before.wanted[siding]) }
+  expect dispatcher.is_as_quick_as(before)
+  if before.is_as_quick_as(dispatcher) and not before.is_cut_short {
+    expect dispatcher.to_hump == before.to_hump
+  }
+}
+
+test "nor does one that's undone after another change, or a move by hand, which stands" (
+  seed: u32,
+) {
+  set_time_limit(2m)
+  var rng = random.new(seed), dispatcher = long_train_at_work(edit rng)
+  for _ in 0..rng.below(3) {
+    dispatcher.set_track(rng.below(siding_count), random_track(edit rng))
+  }
+
+  var without = copy dispatcher
+  siding = rng.between(2, 5)
+  dispatcher.set_track(siding, random_track(edit rng))
+  size = dispatcher.yard.lead.size
+  if size > 0 and rng.below(2) == 0 {
+    moves: List<(Size, Size)> = [(rng.below(size), rng.below(size))]
+    dispatcher.move_cars(moves)
+    without.move_cars(moves)
+  } else {
+    (other, track) = ((siding + rng.between(1, 7)) % siding_count, random_track(edit rng))
+    dispatcher.set_track(other, track)
+    without.set_track(other, track)
+  }
+
+  dispatcher.set_track(siding, without.wanted[siding])
+  expect dispatcher.is_as_quick_as(without)
+}
+
 test "a car that's moved during a pass keeps its siding" {
   var dispatcher = dispatcher_with([2, 2], [3, 1, 4, 2])
   _ = dispatcher.hump()
@@ -142,6 +234,13 @@ test "a longer siding doesn't cost a pass, even where a fresh plan would" {
   expect dispatcher.plan?.size == 2
   dispatcher.set_track(2, Track { length: 12 })
   expect plan_passes(train_for(stops), dispatcher.wanted)?.size == 3
+
+  // Nor does closing one and opening it again, before the trains move.
+  if each(false, true) {
+    dispatcher.confirm_changes()
+    for _ in 0..2 { dispatcher.toggle(3) }
+  }
+
   expect dispatcher.finish() == stops.sorted() and dispatcher.passes_begun == 2
 }
 

@@ -1,5 +1,5 @@
 // Follows the dispatcher with a plain model of the yard and the tapestry, on trains of the page's
-// size, while a person changes things at any moment.
+// size, while a person changes things at any moment, without pausing.
 import random { Rng }
 import ./cars { Car, Stop, longest_train, stop_count, train_for }
 import ./dispatcher { Dispatcher }
@@ -76,6 +76,7 @@ fn Watch.set_track(edit self, siding: SidingId, track: Track) {
   (passes_left, routed) = (@dispatcher.plan?.size, copy @dispatcher.to_hump)
   is_roomier = room_of(track) >= room_of(@wanted[siding])
   @dispatcher.set_track(siding, track)
+  @dispatcher.confirm_changes()
   @wanted[siding] = track
   if is_roomier and passes_left is some(before) {
     expect @dispatcher.plan is some(plan) and plan.size <= before
