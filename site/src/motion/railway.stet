@@ -47,7 +47,9 @@ pub type Railway {
   pub timetable: Timetable,
 } where spurs.size == siding_count
   // The engine only fetches what it was told to, whatever a person changes while it's on its way.
-  claim if @phase is :fetching(siding) { @dispatcher.order() == :collect(siding) }
+  claim if @phase is :fetching(siding) {
+    @dispatcher.order() == :collect(siding) and @dispatcher.is_done_humping()
+  }
   // Each car in a siding is shown there, and no other.
   claim every id in 0..siding_count {
     @spurs[id].id == id and @spurs[id].cars.size == @dispatcher.yard.sidings[id].cars.size
@@ -205,7 +207,7 @@ fn Railway.depart(edit self) {
 }
 
 fn Railway.push(edit self, seconds: F32) {
-  proved require @phase == :pushing
+  proved require @phase == :pushing and @dispatcher.earlier.is_empty()
 
   match @dispatcher.order() {
     :hump => @push_toward_crest(seconds)
@@ -235,7 +237,7 @@ fn Railway.push_toward_crest(edit self, seconds: F32) {
 }
 
 fn Railway.begin_fetching(edit self, siding: SidingId) {
-  proved require @dispatcher.order() == :collect(siding)
+  proved require @dispatcher.order() == :collect(siding) and @dispatcher.earlier.is_empty()
 
   (@phase, @route) = (:fetching(siding), :siding(siding))
 }
@@ -252,6 +254,8 @@ fn Railway.fetch(edit self, siding: SidingId, seconds: F32) {
 
 // With more cars to collect, the train only backs out as far as the switch that leads to them.
 fn Railway.haul(edit self, seconds: F32) {
+  proved require @dispatcher.earlier.is_empty()
+
   if @dispatcher.order() is :collect(next) and @route is :siding(current) {
     if @bring_tail_to(map.parting(current, next) - 0.2, seconds) { @begin_fetching(next) }
   } else {

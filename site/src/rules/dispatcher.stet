@@ -125,6 +125,12 @@ spec fn suits(plan: List<Pass>?, train: [Car], tracks: [Track]) -> Bool {
     and if plan is some(passes) { is_good_plan(passes, train, tracks) }
 }
 
+spec fn is_workable(course: Course, yard: Yard, wanted: [Track]) -> Bool {
+  covers_lead(course.to_hump, course.is_cut_short, yard)
+    and leaves_room(wanted, yard, course.to_hump)
+    and suits(course.plan, outcome(yard, course.to_hump), wanted)
+}
+
 // The cars that a siding will have once the rest of the pass has gone over the hump.
 spec fn bound_for(id: Int, yard: Yard, to_hump: [SidingId]) -> [Car] {
   if 0 <= id < siding_count {
@@ -145,6 +151,11 @@ spec fn outcome(yard: Yard, to_hump: [SidingId]) -> [Car] {
 // can't fall for ever, so a train that has a plan and is left alone comes to be told to leave.
 spec fn Dispatcher.work_left(self) -> (Int, Int, Int) {
   (@plan?.size else 0, @to_hump.size, @yard.sidings.count(siding => siding.cars.size > 0))
+}
+
+// Whether this pass will send no more cars over the hump, whatever a person undoes.
+pub spec fn Dispatcher.is_done_humping(self) -> Bool {
+  @to_hump.size == 0 and every course in @earlier { course.to_hump.size == 0 }
 }
 
 // Whether an order has brought the train nearer to leaving, with the same passes planned in all.
@@ -311,9 +322,14 @@ pub fn Dispatcher.set_track(edit self, siding: SidingId, track: Track) {
   }
 
   // A pass is cut short just when the open sidings can't take all of the cars that it has left.
-  claim if not is_undoing and not old @to_hump.is_empty() {
+  claim if not is_undoing and not old @to_hump.is_empty() and @wanted != old @wanted {
     @is_cut_short == @to_hump.is_empty() and @is_cut_short != can_take_lead(@wanted, @yard)
   }
+
+  // A pass that has stopped humping only goes on if it was cut short since the trains last moved.
+  claim if (old self).is_done_humping() { @is_done_humping() }
+  claim @yard.lead == old @yard.lead
+  claim every id in 0..siding_count { @yard.sidings[id].cars == (old @yard.sidings)[id].cars }
 
   // More room never costs a pass.
   claim if track.room() >= (old @wanted)[siding].room() and old @plan is some(before) {
@@ -331,13 +347,18 @@ pub fn Dispatcher.set_track(edit self, siding: SidingId, track: Track) {
   is_undone = goes_back(@earlier, siding, @wanted[siding].room(), track.room())
   @wanted[siding] = track
   relay(edit @yard, siding, track)
+  proof laying_keeps_outcome(old @yard, @yard, @to_hump)
   var next = current.adapted(@yard, @wanted)
   proof if track.room() >= (old @wanted)[siding].room() and @plan is some(plan) {
     more_room_keeps_plan(plan, outcome(old @yard, @to_hump), old @wanted, @wanted)
   }
 
+  spec unresumed = next
   if is_undone {
     for course in worth_resuming(@earlier, siding, next.rooms) {
+      invariant is_workable(next, @yard, @wanted) and next.demerits() <= unresumed.demerits()
+      invariant if (old self).is_done_humping() { next.to_hump.is_empty() }
+
       resumed = course.adapted(@yard, @wanted)
       if resumed.demerits() <= next.demerits() { next = resumed }
     }
@@ -367,6 +388,7 @@ fn goes_back(earlier: [Course], siding: SidingId, from: Length, to: Length) -> B
 // still stand, so it's those from before any change, and from when this siding last had its room.
 fn worth_resuming(earlier: [Course], siding: SidingId, rooms: [Length]) -> List<Course> {
   require rooms.size == siding_count and earlier.size > 0
+  claim every course in result { earlier.has(course) }
 
   if earlier.last_where(course => course.rooms == rooms) is some(same) { return [same] }
   alike =
@@ -376,7 +398,21 @@ fn worth_resuming(earlier: [Course], siding: SidingId, rooms: [Length]) -> List<
 
 // The course that this one becomes, on sidings like these.
 fn Course.adapted(take self, yard: Yard, wanted: [Track]) -> Course {
-  proved require wanted.size == siding_count and covers_lead(@to_hump, @is_cut_short, yard)
+  require wanted.size == siding_count
+  proved require covers_lead(@to_hump, @is_cut_short, yard)
+  claim is_workable(result, yard, wanted)
+  claim if leaves_room(wanted, yard, old @to_hump) { result.to_hump == old @to_hump }
+  claim if not old @to_hump.is_empty() {
+    result.is_cut_short == result.to_hump.is_empty()
+      and result.is_cut_short != can_take_lead(wanted, yard)
+  }
+
+  claim if old @plan is some(before)
+      and is_good_plan(before, outcome(yard, result.to_hump), wanted)
+      and (is_deliverable(outcome(yard, result.to_hump))
+        or can_sort(outcome(yard, result.to_hump).size, wanted)) {
+    result.plan is some(after) and after.size <= before.size
+  }
 
   @rooms = rooms_of(wanted)
   if not @to_hump.is_empty() {
@@ -397,12 +433,17 @@ pub fn Dispatcher.move_cars(edit self, moves: [(Size, Size)]) {
   require moves.all(((from, to)) => max(from, to) < @yard.lead.size)
   claim is_permutation(@yard.lead, old @yard.lead) and identical(@yard.sidings, old @yard.sidings)
   claim is_permutation(@to_hump, old @to_hump)
+  claim if (old self).is_done_humping() { @is_done_humping() }
   claim if @yard.is_gathered() {
     reweaves_by_hand(old @tapestry.stripes, @tapestry.stripes, @yard.lead)
   }
 
   for (from, to) in moves {
     invariant @to_hump.size == old @to_hump.size and @yard.lead.size == old @yard.lead.size
+    invariant @earlier.size == old @earlier.size and every at, course in @earlier {
+      course.to_hump.size == (old @earlier)[at].to_hump.size
+        and course.is_cut_short == (old @earlier)[at].is_cut_short
+    }
 
     @yard.move_car(from, to)
     move_route(edit @to_hump, from, to)

@@ -8,6 +8,24 @@ spec fn is_within(pass: [SidingId], rooms: [Size]) -> Bool {
   every siding, room in rooms { pass.count(to => to == siding) <= room }
 }
 
+spec fn fills(pass: [SidingId], rooms: [Size]) -> Bool {
+  every siding, room in rooms { pass.count(to => to == siding) >= room }
+}
+
+// What holds of each siding's load and room holds of their totals.
+proof fn loads_add_up(pass: [SidingId], rooms: [Size]) {
+  spec total = pass.count(to => to < rooms.size)
+
+  claim if is_within(pass, rooms) { total <= rooms.sum() }
+  claim if fills(pass, rooms) { total >= rooms.sum() + Int(not is_within(pass, rooms)) }
+
+  if rooms.size > 0 {
+    last = rooms.size - 1
+    loads_add_up(pass, rooms[..last])
+    prove total == pass.count(to => to < last) + pass.count(to => to == last)
+  }
+}
+
 fn has_room_for(pass: [SidingId], rooms: [Size]) -> Bool {
   claim result == is_within(pass, rooms)
 
@@ -25,6 +43,7 @@ pub fn rerouted(pass: [SidingId], lead: [Car], held: [List<Car>], rooms: [Size])
   claim (result is none) == (rooms.sum() < lead.size)
   claim if result is some(routed) { routed.size == lead.size and is_within(routed, rooms) }
 
+  proof loads_add_up(pass, rooms)
   spilled = try spill(pass, rooms)
   if has_room_for(pass, rooms) { return pass }
   sorting = sorting_pass(lead, held, rooms) else return spilled
@@ -40,9 +59,15 @@ fn spill(take pass: Pass, rooms: [Size]) -> Pass? {
   claim if result is some(routed) { routed.size == old pass.size and is_within(routed, rooms) }
 
   for place in reverse 0..pass.size {
+    invariant every id in 0..siding_count {
+      pass.count(to => to == id) <= rooms[id] or pass[place..].count(to => to == id) == 0
+    }
+
+    proof loads_add_up(pass, rooms)
     if load(pass, pass[place]) > rooms[pass[place]] { pass[place] = try last_spare(pass, rooms) }
   }
 
+  proof loads_add_up(pass, rooms)
   pass
 }
 

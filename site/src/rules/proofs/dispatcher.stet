@@ -24,6 +24,12 @@ proof fn humping_keeps_outcome(before: Yard, after: Yard, to_hump: [SidingId]) {
   }
 }
 
+proof fn laying_keeps_outcome(before: Yard, after: Yard, to_hump: [SidingId]) {
+  require after.lead == before.lead
+  require every id in 0..siding_count { after.sidings[id].cars == before.sidings[id].cars }
+  claim outcome(after, to_hump) == outcome(before, to_hump)
+}
+
 spec fn sidings_from(from: Int, to: Int, yard: Yard) -> [Car] {
   range_list(from, to).flat_map(id => bound_for(id, yard, []))
 }
