@@ -331,19 +331,22 @@ pub fn Dispatcher.set_track(edit self, siding: SidingId, track: Track) {
   claim @yard.lead == old @yard.lead
   claim every id in 0..siding_count { @yard.sidings[id].cars == (old @yard.sidings)[id].cars }
 
+  // Each change is remembered. Undoing it costs no pass, unless a hand has spoiled the old plan.
+  claim if @wanted != old @wanted { @earlier == old @earlier + [(old self).course()] }
+  claim if is_undoing
+      and course_for(old @earlier, rooms_of(@wanted)) is some(course)
+      and is_workable(course, @yard, @wanted)
+      and course.plan is some(before) {
+    @plan is some(after) and after.size <= before.size
+  }
+
   // More room never costs a pass.
   claim if track.room() >= (old @wanted)[siding].room() and old @plan is some(before) {
     @plan is some(after) and after.size <= before.size
   }
 
   if @wanted[siding] == track { return }
-  current = Course {
-    rooms: rooms_of(@wanted),
-    to_hump: @to_hump,
-    is_cut_short: @is_cut_short,
-    plan: @plan,
-  }
-
+  current = @course()
   is_undone = goes_back(@earlier, siding, @wanted[siding].room(), track.room())
   @wanted[siding] = track
   relay(edit @yard, siding, track)
@@ -355,7 +358,14 @@ pub fn Dispatcher.set_track(edit self, siding: SidingId, track: Track) {
 
   spec unresumed = next
   if is_undone {
-    for course in worth_resuming(@earlier, siding, next.rooms) {
+    courses = worth_resuming(@earlier, siding, rooms_of(@wanted))
+    for at, course in courses {
+      invariant if at > 0
+          and is_workable(courses[0], @yard, @wanted)
+          and courses[0].plan is some(before) {
+        next.plan is some(after) and after.size <= before.size
+      }
+
       invariant is_workable(next, @yard, @wanted) and next.demerits() <= unresumed.demerits()
       invariant if (old self).is_done_humping() { next.to_hump.is_empty() }
 
@@ -376,6 +386,14 @@ pub fn Dispatcher.confirm_changes(edit self) {
   @earlier.clear()
 }
 
+fn Dispatcher.course(self) -> Course {
+  Course { rooms: rooms_of(@wanted), to_hump: @to_hump, is_cut_short: @is_cut_short, plan: @plan }
+}
+
+fn course_for(earlier: [Course], rooms: [Length]) -> Course? {
+  earlier.last_where(course => course.rooms == rooms)
+}
+
 // Whether a change takes a siding's room back toward one that it had earlier. A drag may overshoot.
 fn goes_back(earlier: [Course], siding: SidingId, from: Length, to: Length) -> Bool {
   earlier.any(course => {
@@ -389,8 +407,9 @@ fn goes_back(earlier: [Course], siding: SidingId, from: Length, to: Length) -> B
 fn worth_resuming(earlier: [Course], siding: SidingId, rooms: [Length]) -> List<Course> {
   require rooms.size == siding_count and earlier.size > 0
   claim every course in result { earlier.has(course) }
+  claim if course_for(earlier, rooms) is some(same) { result == [same] }
 
-  if earlier.last_where(course => course.rooms == rooms) is some(same) { return [same] }
+  if course_for(earlier, rooms) is some(same) { return [same] }
   alike =
     earlier.last_where(course => course.rooms[siding] == rooms[siding]) else return [earlier[0]]
   [earlier[0], alike]
