@@ -5,6 +5,7 @@ import graphics { Frame, Texture }
 import shading {
   Camera2d, Rgb, Vec2, abs, black, fract, modulo, noise, sin, smoothstep, srgb, vec2,
 }
+import ../motion/daytime { Daytime }
 import ../motion/map { Pose }
 import ../motion/railway { Railway }
 import ./palette { brass, cream }
@@ -23,7 +24,7 @@ const wood = srgb(0xa8703c)
 
 pub fn draw(canvas: HTMLCanvasElement, railway: Railway, atlas: Texture) {
   frame = Frame(canvas)
-  sky = Sky(0, height / F32(frame.height))
+  sky = Sky(Daytime {}, height / F32(frame.height))
   size = vec2(F32(frame.width) * sky.pixel, height)
   edge = (railway.loom.wound - 1) * stripe_pitch + stripe_width + 3
   camera = Camera2d { top_left: vec2(edge + warp_width - size.x, 0), size }

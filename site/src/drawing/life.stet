@@ -1,5 +1,6 @@
 // What moves besides the trains: steam, and a flock of sheep that takes no interest.
 import shading { direction, random, sin, smoothstep, sqrt, srgb, vec2, white }
+import ../motion/daytime { Daytime }
 import ../motion/map { Pose }
 import ../motion/steam { Steam }
 import ./palette { iron }
@@ -23,10 +24,10 @@ pub fn puffs(steam: Steam, sky: Sky) -> List<Shape> {
 
 // The time alone says where each sheep is. It ambles around its own small circle, and stops to
 // graze.
-pub fn sheep(sky: Sky) -> List<Shape> {
+pub fn sheep(time: Daytime, sky: Sky) -> List<Shape> {
   var drawn = List<Shape>()
   for k in 0..flock_size {
-    pace = sky.time * (0.3 + random(k) * 0.3) + F32(k) * 2
+    pace = time.seconds * (0.3 + random(k) * 0.3) + F32(k) * 2
     around = direction((pace + sin(pace)) * 0.3 + F32(k) * 2.4)
     home = pasture
       + (vec2((F32(k) + random(k + 20) * 0.5) / flock_size, random(k + 40)) - 0.5) * pasture_size

@@ -3,6 +3,7 @@ import browser
 import gpu
 import graphics { Frame, Texture }
 import shading { Camera2d, black }
+import ../motion/daytime { Daytime }
 import ../motion/railway { Railway }
 import ../motion/targets { Pointing }
 import ./buildings
@@ -41,7 +42,7 @@ pub fn Scene.draw(
   camera: Camera2d,
   railway: Railway,
   pointing: Pointing,
-  time: F32,
+  time: Daytime,
 ) {
   ends = railway.spurs.map(spur => spur.end)
   if ends != @ends { (@ends, @rails) = (ends, gpu.Buffer.of(rails.shapes(ends))) }
@@ -52,7 +53,7 @@ pub fn Scene.draw(
     pass.camera = camera
     pass.fill(pixel => ground.color_at(pixel.position_2d(), sky))
     shapes.draw(edit pass, @rails, @atlas, sky)
-    shapes.draw(edit pass, gpu.Buffer.of(life.sheep(sky)), @atlas, sky)
+    shapes.draw(edit pass, gpu.Buffer.of(life.sheep(time, sky)), @atlas, sky)
     scenery.draw(edit pass, @props, sky)
 
     // Night only falls on what's been drawn so far, so that the cars' colors can always be read.

@@ -1,6 +1,7 @@
 // The conditions that every shader draws by.
 import math { tau }
 import shading { Rgb, Vec2, cos, exp, rgb, sin, smoothstep, vec2, white }
+import ../motion/daytime { Daytime }
 
 const day_seconds: F32 = 300
 const moonlight = rgb(0.1, 0.15, 0.36)
@@ -11,7 +12,8 @@ const sunset = rgb(1, 0.74, 0.56)
 pub data Sky { time: F32, shadow: Vec2, light: Rgb, night: F32, pixel: F32 }
 
 // Time begins in the morning. The nights are short, as they are in summer.
-pub fn Sky.new(time: F32, pixel: F32) -> Sky {
+pub fn Sky.new(daytime: Daytime, pixel: F32) -> Sky {
+  time = daytime.seconds
   turn = (time / day_seconds - 0.1) * F32(tau)
   sun_height = cos(turn) + 0.45
   night = smoothstep(0.15, -0.3, sun_height)
@@ -28,4 +30,4 @@ pub fn Sky.coverage(self, distance: F32, blur: F32 = 0) -> F32 {
   smoothstep(edge, -edge, distance)
 }
 
-expect Sky(0, 1).night == 0 and Sky(180, 1).night == 1 and Sky(300, 1).night == 0
+expect [0, 180, 300].map(at => Sky(Daytime { seconds: F32(at) }, 1).night) == [0, 1, 0]

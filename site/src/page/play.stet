@@ -1,4 +1,5 @@
 // The page's railway, and how time passes on it.
+import ../motion/daytime { Daytime }
 import ../motion/railway { Railway }
 import ../rules/cars { Car }
 import ../rules/timetable { Service, Timetable }
@@ -21,7 +22,7 @@ const first_tracks: List<Track> = [
 ]
 
 pub var railway = opening_scene()
-pub var time: F32 = 0
+pub var time = Daytime {}
 pub var is_paused = false
 pub var speed = 1
 
@@ -79,7 +80,7 @@ pub fn request(service: Service?) { @railway.timetable.request = service }
 // The trains also stand still while a person is busy with the cars.
 pub fn advance(real_seconds: F32, is_held: Bool) {
   (seconds, is_running) = (real_seconds * F32(@speed), not @is_paused and not is_held)
-  if is_running { @time += seconds }
+  if is_running { @time.advance(seconds) }
   steps = (seconds / longest_step).to_int_clamped() + 1
   for _ in 0..steps {
     @railway.settle(seconds / F32(steps))
