@@ -26,7 +26,7 @@ pub fn draw(canvas: HTMLCanvasElement, railway: Railway, atlas: Texture) {
   frame = Frame(canvas)
   sky = Sky(Daytime {}, height / F32(frame.height))
   size = vec2(F32(frame.width) * sky.pixel, height)
-  edge = (railway.loom.wound - 1) * stripe_pitch + stripe_width + 3
+  edge = edge_of(railway)
   camera = Camera2d { top_left: vec2(edge + warp_width - size.x, 0), size }
   first_number = (camera.top_left.x / stripe_pitch).to_int_clamped() - 1
 
@@ -47,6 +47,8 @@ pub fn draw(canvas: HTMLCanvasElement, railway: Railway, atlas: Texture) {
     )
   })
 }
+
+fn edge_of(railway: Railway) -> F32 { (railway.loom.wound - 1) * stripe_pitch + stripe_width + 3 }
 
 // Plain cloth with a patterned border, as far as its edge, and then the bare warp.
 fn ground_at(at: Vec2, edge: F32, sky: Sky) -> Rgb {

@@ -34,7 +34,7 @@ pub fn light_map(edit frame: Frame, camera: Camera2d, railway: Railway, sky: Sky
   })
 }
 
-fn cloud_at(at: Vec2, sky: Sky) -> F32 {
+pub fn cloud_at(at: Vec2, sky: Sky) -> F32 {
   drifted = at - vec2(0.45, 0.12) * sky.time
   smoothstep(0.55, 0.75, noise(drifted * 0.09) * 0.75 + noise(drifted * 0.3) * 0.25)
 }

@@ -1,7 +1,8 @@
 import ./ground
+import ./lamps
 import ./life
 
-type Drifter = sun | sheep | stream
+type Drifter = sun | sheep | stream | clouds
 
 // Some numbers that say how it looks at this time.
 fn look_at(drifter: Drifter, time: Daytime) -> List<F32> {
@@ -10,6 +11,7 @@ fn look_at(drifter: Drifter, time: Daytime) -> List<F32> {
     :sun => [sky.shadow.x]
     :sheep => life.sheep(time, sky).flat_map(shape => [shape.pose.at.x, shape.pose.at.y])
     :stream => List.filled_by(60, k => ground.color_at(vec2(F32(10 + k), 16.6), sky).b)
+    :clouds => List.filled_by(100, k => lamps.cloud_at(vec2(F32(k % 10), F32(k / 10)) * 9, sky))
   }
 }
 
@@ -58,4 +60,27 @@ test "after 30 days of frames, a minute moves the sun as far as at first, and th
   }
 
   for drifter in Drifter.all { expect_first_days_motion(drifter, aged, 1 / F32(frame_rate)) }
+}
+
+test "at any age up to ten years, all that drifts has its first day's pace, and no jitter" (
+  age: u32,
+  drifter: Drifter,
+) {
+  set_time_limit(2m)
+  var time = Daytime {}
+  time.advance(F32(age % (3650 * 24 * 3600)))
+  for frame_rate in [F32(60), 144] { expect_first_days_motion(drifter, time, 1 / frame_rate) }
+}
+
+test "nothing that drifts jumps from one frame to the next, in over half an hour" {
+  set_time_limit(2m)
+  drifter = each(Drifter.all)
+  var time = Daytime {}, last = look_at(drifter, time), most = 0.0
+  for frame in 0..20_000 {
+    time.advance(0.1)
+    look = look_at(drifter, time)
+    moved = amount(change(last, look))
+    if frame < 2000 { most = max(most, moved) } else { expect moved < most * 2.5 }
+    last = look
+  }
 }

@@ -51,6 +51,18 @@ fn Railway.run_until_departure(edit self) -> Departure {
   panic("the train never left")
 }
 
+// Sends off a sorted train and this many empty ones at once, and lets the loom catch up.
+pub fn skip_trains(edit railway: Railway, count: Int) {
+  _ = railway.dispatcher.depart()
+  for _ in 0..count {
+    railway.dispatcher.receive([])
+    _ = railway.dispatcher.depart()
+  }
+
+  railway.settle(1e7)
+  railway.call_next_train()
+}
+
 test "one train after another is sorted, with no collision" {
   set_time_limit(2m)
   var railway = railway_with([10, 0, 9, 0, 0, 9, 0, 8], :jumbled)
