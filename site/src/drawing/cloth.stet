@@ -2,16 +2,17 @@
 import browser
 import gpu
 import graphics { Frame, Texture }
-import shading {
-  Camera2d, Rgb, Vec2, abs, black, fract, modulo, noise, sin, smoothstep, srgb, vec2,
-}
+import shading { Camera2d, Rgb, Vec2, abs, black, fract, modulo, sin, smoothstep, srgb, vec2 }
 import ../motion/daytime { Daytime }
 import ../motion/map { Pose }
 import ../motion/railway { Railway }
+import ./looping { looped_noise }
 import ./palette { brass, cream }
 import ./shapes { Shape, number, stroke }
 import ./sky { Sky }
-import ./threads { row_span, stripe_left, stripe_pitch, stripe_width, top_row }
+import ./threads {
+  origin, repeat_stripes, row_span, stripe_left, stripe_pitch, stripe_width, top_row,
+}
 
 const height: F32 = 50
 
@@ -28,7 +29,8 @@ pub fn draw(canvas: HTMLCanvasElement, railway: Railway, atlas: Texture) {
   size = vec2(F32(frame.width) * sky.pixel, height)
   edge = edge_of(railway)
   camera = Camera2d { top_left: vec2(edge + warp_width - size.x, 0), size }
-  first_number = (camera.top_left.x / stripe_pitch).to_int_clamped() - 1
+  first_number =
+    origin(railway.loom) + (camera.top_left.x / stripe_pitch).floor().to_int_clamped() - 1
 
   frame.render_to_screen(black, (edit pass) => {
     pass.camera = camera
@@ -48,7 +50,9 @@ pub fn draw(canvas: HTMLCanvasElement, railway: Railway, atlas: Texture) {
   })
 }
 
-fn edge_of(railway: Railway) -> F32 { (railway.loom.wound - 1) * stripe_pitch + stripe_width + 3 }
+fn edge_of(railway: Railway) -> F32 {
+  F32(railway.loom.wound - F64(origin(railway.loom) + 1)) * stripe_pitch + stripe_width + 3
+}
 
 // Plain cloth with a patterned border, as far as its edge, and then the bare warp.
 fn ground_at(at: Vec2, edge: F32, sky: Sky) -> Rgb {
@@ -59,7 +63,9 @@ fn ground_at(at: Vec2, edge: F32, sky: Sky) -> Rgb {
   from_side = min(at.y, height - at.y)
   zigzag = abs(modulo(at.x, 4.4) - 2.2) * 0.6 + 0.75
   border = madder.mix(brass * 0.7, sky.coverage(abs(from_side - zigzag) - 0.28))
-  weave = 0.85 + 0.15 * sin(at.x * 4.2) * sin(at.y * 4.2) + noise(at * vec2(0.15, 1.7)) * 0.25
+  repeat = repeat_stripes * stripe_pitch
+  slubs = looped_noise(vec2(0, at.y * 1.7), vec2(0.15, 0), modulo(at.x, repeat), repeat)
+  weave = 0.85 + 0.15 * sin(at.x * 4.2) * sin(at.y * 4.2) + slubs * 0.25
   indigo.mix(border, smoothstep(2.9, 2.7, from_side)) * weave
 }
 
@@ -67,8 +73,8 @@ fn ground_at(at: Vec2, edge: F32, sky: Sky) -> Rgb {
 fn embroidery(railway: Railway, first_number: Int) -> List<Shape> {
   var stitched = List<Shape>()
   for stripe in railway.dispatcher.tapestry.stripes {
-    if stripe.number < first_number or F32(stripe.number) + 0.9 > railway.loom.woven { continue }
-    left = stripe_left(stripe.number)
+    if stripe.number < first_number or F64(stripe.number) + 0.9 > railway.loom.woven { continue }
+    left = stripe_left(stripe.number, railway.loom)
     color = if stripe.stretch_count == 1 { brass } else { cream * 0.7 }
     stitched.append(number(stripe.stretch_count, vec2(left + stripe_width / 2, 43.6), 3, color))
     if stripe.cause != :arrival { continue }
@@ -83,7 +89,7 @@ fn embroidery(railway: Railway, first_number: Int) -> List<Shape> {
 
 // The beam that the warp comes from, and the shuttle, which rests below the cloth between stripes.
 fn loom(railway: Railway, edge: F32) -> List<Shape> {
-  (beam_x, share) = (edge + warp_width - 2, fract(railway.loom.woven))
+  (beam_x, share) = (edge + warp_width - 2, F32(railway.loom.woven.floor_mod(1)))
   shuttle = vec2(edge + 1.6, top_row + row_span * (1 - share))
   [
     stroke(vec2(beam_x, -2), vec2(beam_x, height + 2), 5, wood * 0.7, surface: :barrel),

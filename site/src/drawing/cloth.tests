@@ -24,3 +24,12 @@ test "however many stripes came before, a train's are woven and wound on just as
 
   expect aged.dispatcher.tapestry.latest_train().size > 1
 }
+
+test "the plain cloth looks the same a repeat later, so it doesn't jump as its origin moves on" (
+  along: i16,
+  down: u8,
+) {
+  (at, sky) = (vec2(F32(along) / 16, F32(down) / 255 * height), Sky(Daytime {}, 0.3))
+  later = at + vec2(repeat_stripes * stripe_pitch, 0)
+  expect (ground_at(at, 9999, sky).r - ground_at(later, 9999, sky).r).abs() < 0.002
+}

@@ -49,8 +49,8 @@ pub fn distance_to_stream(at: Vec2) -> F32 {
 fn with_stream(land: Rgb, at: Vec2, patches: F32, sky: Sky) -> Rgb {
   shore = distance_to_stream(at) + (patches - 0.5) * 0.7
   if shore > 0.4 { return land }
-  ripples = noise(at * vec2(2.2, 4) - vec2(sky.time * 0.5, sky.time * 0.3))
-    * noise(at * 3.1 + vec2(sky.time * 0.2, -sky.time * 0.4))
+  ripples = sky.drifting_noise(at * vec2(2.2, 4), vec2(0.5, 0.3))
+    * sky.drifting_noise(at * 3.1, vec2(-0.2, 0.4))
   water = shallows.mix(deep_water, smoothstep(0, -0.7, shore))
     * (0.9 + smoothstep(0.4, 0.7, ripples) * 0.6)
   land.mix(sand, smoothstep(0.3, 0, shore) * 0.6).mix(water, sky.coverage(shore, blur: 0.03))

@@ -2,7 +2,7 @@
 // night.
 import gpu
 import graphics { Frame, Texture }
-import shading { Camera2d, Quad, Rgb, Vec2, noise, rgb, saturate, smoothstep, transparent, vec2 }
+import shading { Camera2d, Quad, Rgb, Vec2, rgb, saturate, smoothstep, transparent, vec2 }
 import ../motion/map { Pose }
 import ../motion/railway { Railway }
 import ../motion/vehicles { cars_in_sidings, cars_leaving, cars_on_lead, engines }
@@ -35,8 +35,10 @@ pub fn light_map(edit frame: Frame, camera: Camera2d, railway: Railway, sky: Sky
 }
 
 pub fn cloud_at(at: Vec2, sky: Sky) -> F32 {
-  drifted = at - vec2(0.45, 0.12) * sky.time
-  smoothstep(0.55, 0.75, noise(drifted * 0.09) * 0.75 + noise(drifted * 0.3) * 0.25)
+  wind = vec2(0.45, 0.12)
+  banks = sky.drifting_noise(at * 0.09, wind * 0.09)
+  wisps = sky.drifting_noise(at * 0.3, wind * 0.3)
+  smoothstep(0.55, 0.75, banks * 0.75 + wisps * 0.25)
 }
 
 fn lamps(railway: Railway) -> List<Lamp> {

@@ -1,4 +1,5 @@
 // What moves besides the trains: steam, and a flock of sheep that takes no interest.
+import math { tau }
 import shading { direction, random, sin, smoothstep, sqrt, srgb, vec2, white }
 import ../motion/daytime { Daytime }
 import ../motion/map { Pose }
@@ -27,7 +28,8 @@ pub fn puffs(steam: Steam, sky: Sky) -> List<Shape> {
 pub fn sheep(time: Daytime, sky: Sky) -> List<Shape> {
   var drawn = List<Shape>()
   for k in 0..flock_size {
-    pace = time.seconds * (0.3 + random(k) * 0.3) + F32(k) * 2
+    // Ten stops take it just three times round, so it can start again after those.
+    pace = F32((time.seconds * F64(0.3 + random(k) * 0.3)).floor_mod(10 * tau)) + F32(k) * 2
     around = direction((pace + sin(pace)) * 0.3 + F32(k) * 2.4)
     home = pasture
       + (vec2((F32(k) + random(k + 20) * 0.5) / flock_size, random(k + 40)) - 0.5) * pasture_size

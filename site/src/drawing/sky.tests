@@ -10,8 +10,10 @@ fn look_at(drifter: Drifter, time: Daytime) -> List<F32> {
   match drifter {
     :sun => [sky.shadow.x]
     :sheep => life.sheep(time, sky).flat_map(shape => [shape.pose.at.x, shape.pose.at.y])
-    :stream => List.filled_by(60, k => ground.color_at(vec2(F32(10 + k), 16.6), sky).b)
-    :clouds => List.filled_by(100, k => lamps.cloud_at(vec2(F32(k % 10), F32(k / 10)) * 9, sky))
+    :stream => List.filled_by(300, k => ground.color_at(vec2(F32(10 + k), 16.6), sky).b)
+
+    // These are far apart, so that about as many are under a cloud at any time.
+    :clouds => List.filled_by(100, k => lamps.cloud_at(vec2(F32(k % 10), F32(k / 10)) * 40, sky))
   }
 }
 

@@ -19,7 +19,7 @@ test "a crossing thread joins its own color in one stripe to the same in the nex
 // The colors of one stripe, from the top of the cloth to the bottom.
 fn colors_of(railway: Railway, number: Int) -> List<Rgb> {
   threads(railway, 0)
-    .filter(thread => thread.is_woven and thread.from.x == stripe_left(number))
+    .filter(thread => thread.is_woven and thread.from.x == stripe_left(number, railway.loom))
     .sorted_by(thread => thread.from.y.to_int_clamped())
     .map(thread => thread.color)
 }
