@@ -109,11 +109,11 @@ test "a train waits when too many sidings are closed, and the header says why" {
   expect activity(tab) == "The sidings need room for 3 more cars."
   press_on(tab, lamp(2, 11))
   press_on(tab, lamp(4, 13))
-  expect activity(tab) == "Pass 1 was cut short. Sorting takes at least two open sidings."
+  expect activity(tab) == "Pass 1 cut short. Sorting takes at least two open sidings."
   press_on(tab, lamp(1, 14))
   drag(tab, knob(1, 14), knob(1, 22))
   drag(tab, knob(5, 9), knob(5, 22))
-  expect activity(tab) == "Pass 1 of 6 was cut short: collecting siding F."
+  expect activity(tab) == "Pass 1 of 6 cut short: collecting siding F."
 }
 
 test "with every siding closed in mid-pass, no more cars go over, and the whole train waits" {
@@ -128,7 +128,7 @@ test "with every siding closed in mid-pass, no more cars go over, and the whole 
 
   tab.click("5×")
   wait(10s)
-  expect activity(tab) == "Pass 1 was cut short. Sorting takes at least two open sidings."
+  expect activity(tab) == "Pass 1 cut short. Sorting takes at least two open sidings."
   expect tab.count(css(".steps li")) == 2 and tab.count(css(".steps .done")) == 2
   tab.click("Train")
   expect not_humped.size == 22 and numbers_in(tab, ".car")[14..] == not_humped
@@ -152,7 +152,7 @@ test "sidings that are closed and opened again cost no pass, but only while paus
     // This pass is as it was. The later ones are planned afresh, as after any change.
     expect tab.texts(css(".steps li")) == ["17", "9", "3", "1"]
   } else {
-    expect activity(tab) == "Pass 1 of 4 was cut short: collecting siding F."
+    expect activity(tab) == "Pass 1 of 4 cut short: collecting siding F."
   }
 }
 
@@ -314,7 +314,7 @@ test "the sidings can be changed from their panel" {
   tab.type("Length of siding D", "2")
   expect tab.is_visible("The open sidings hold 54 cars.") and tab.is_checked("Siding A is open")
   for siding in ["B", "C", "E"] { tab.click("Siding {siding} is open") }
-  expect activity(tab) == "Pass 1 was cut short. The sidings need room for 20 more cars."
+  expect activity(tab) == "Pass 1 cut short. The sidings need room for 20 more cars."
 }
 
 test "the train's dialog moves, reverses and jumbles the cars that are in reach" {

@@ -40,7 +40,7 @@ pub fn report(railway: Railway) -> Report {
 fn activity(railway: Railway) -> Text {
   dispatcher = railway.dispatcher
   if dispatcher.is_cut_short and dispatcher.plan is none {
-    return "Pass {dispatcher.passes_begun} was cut short. {trouble(dispatcher)}"
+    return "Pass {dispatcher.passes_begun} cut short. {trouble(dispatcher)}"
   }
 
   plan = dispatcher.plan else return trouble(dispatcher)
@@ -53,7 +53,7 @@ fn activity(railway: Railway) -> Text {
   match dispatcher.order() {
     :depart | :wait => "In delivery order, and ready to leave."
     :collect(siding) if dispatcher.is_cut_short =>
-      "Pass {dispatcher.passes_begun} of {total} was cut short: collecting siding {letter(siding)}."
+      "Pass {dispatcher.passes_begun} of {total} cut short: collecting siding {letter(siding)}."
     :collect(siding) =>
       "Pass {dispatcher.passes_begun} of {total}: collecting siding {letter(siding)}."
     :hump if dispatcher.to_hump.is_empty() => outlook(dispatcher)

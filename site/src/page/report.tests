@@ -12,7 +12,7 @@ test "after any changes, the header foretells the stretches that each pass leave
 
   foretold = report(railway)
   doing: Text = if railway.dispatcher.order() is :collect(siding) {
-    " was cut short: collecting siding {letter(siding)}."
+    " cut short: collecting siding {letter(siding)}."
   } else {
     ": over the hump."
   }
