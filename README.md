@@ -31,8 +31,9 @@ stay until they're collected, and amber marks that. In the middle of a pass:
   header's counts always show what will now happen.
 
 **A change to the sidings that's made and undone while paused costs no pass,** in a pass or between
-passes. That outranks the four points above. Once the trains have moved, a pass that was cut short
-stays so.
+passes. That outranks the four points above. To undo is to take a siding's room back toward what it
+was, so a drag may overshoot. A pass that was cut short stays so once the trains have moved, and
+adding some other siding doesn't resume it.
 
 **If one pass can sort a train, the plan is one pass.** Otherwise it needn't be the shortest
 possible.
@@ -41,12 +42,15 @@ possible.
 
 **Nothing is saved.** Every visit opens on the same scene.
 
+**The day never stops.** The sun, clouds, sheep, stream and loom keep their first day's pace and
+smoothness for as long as the page is open. Clouds and ripples repeat every 15 minutes, with no jump.
+
 ## What's proved, and what's tested
 **Proved of the yard** (site/src/rules/yard.stet), through which every car is moved, whatever the
 planner or a person does:
 - A car leaves a siding only from its open end.
 - No siding holds more than its length, and a closed one holds nothing. That's the siding as it's
-  laid, which in the middle of a pass may not yet be as it was asked for.
+  laid, which isn't shut or cut back under its cars until they're collected.
 - No car is lost, copied or swapped. A train departs only with exactly the cars that it came with,
   in delivery order.
 - A train that's whole and in order is always free to depart, and can't be humped.
@@ -58,11 +62,18 @@ planner or a person does:
   with no pass made.
 - A train is told to wait just when it's whole and jumbled, and there aren't two open sidings or
   there isn't room for it.
-- The rest of a pass always fits the sidings, and the yard never refuses the dispatcher. Between
-  passes, the sidings are just as they were asked for. Only a person changes what's asked for, and
-  no siding is lengthened or opened unasked.
-- A pass leaves the train as the planner expected. If a hand moves cars meanwhile, it leaves it as
-  was forecast after the last move.
+- No car is ever sent into a siding that's been closed, or beyond the length that was set. The
+  engine does back its coupled cars into a closed siding, to collect those that are there.
+- The rest of a pass always fits the sidings, and the yard never refuses the dispatcher. An empty
+  siding is just as it was asked for. Only a person changes what's asked for, and no siding is
+  lengthened or opened unasked.
+- Only a change to the sidings cuts a pass short. Unless it undoes another while paused, it does so
+  just when the open sidings can't take the cars that are left, and it doesn't alter a pass that
+  still has room.
+- If the sidings are put back as they last stood in the same pause, and the plan from then still
+  works, the train takes no more passes than that plan.
+- A pass leaves the train as the planner expected. If a person moves cars or changes sidings
+  meanwhile, it leaves it as was forecast after the last change.
 - If a train has a plan and is left alone, each order brings it nearer to leaving, and it takes just
   the passes that were planned. Its count of passes is the number of times that it was broken up.
 - Adding, opening or lengthening a siding never costs the train that's in the yard a pass. A later
@@ -76,11 +87,18 @@ The train that it sends down the line has just the cars that came, in delivery o
 
 **Checked on every call.** The planner's search isn't proved. It tries out each plan that it makes,
 and panics unless that sorts the train within the sidings' lengths. That check is proved right, and
-the dispatcher's proofs take it that the planner returns. The railway also checks each move by hand,
-and panics if it reaches for a car that's down in the fan.
+the dispatcher's proofs take it that the planner returns. A pass that's rerouted to sort the train is
+checked for room in the same way. The railway also checks each move by hand, and panics if it reaches
+for a car that's down in the fan.
 
 **Only tested:**
 - That the planner always finds a plan, given two open sidings and room for all of the cars.
+- That a pass which sorts the train is found whenever there's one, from its start or from partway.
+  That's compared with every possible pass for short trains, and tried on long ones in tight yards.
+- That an undone change costs no pass though another change, or a move by hand, was made meanwhile,
+  and that it's only free while the trains stand still.
+- That the day keeps its pace through 30 days of frames and at ages up to ten years, and the loom
+  after 150,000 stripes. Those tests run the page's clock and formulas, and not a browser.
 - That if each open siding holds the whole train, a plan has as few passes as the stretches allow.
   A siding holds 22 cars at most, so that's never so for the usual train of 36. There the planner
   keeps the best of several drafts, which may not be the shortest possible. Even with two sidings of
