@@ -25,9 +25,11 @@ const sorted_extra: F32 = 8
 // Only the first `drawn` share of a thread is there yet.
 pub data Thread { from: Vec2, to: Vec2, width: F32, color: Rgb, drawn: F32 = 1, is_woven: Bool }
 
-// The stripe that places are measured from. It follows the loom by whole repeats, to keep them small
-// enough for an F32.
-pub fn origin(loom: Loom) -> Int { loom.wound.to_int_clamped() / repeat_stripes * repeat_stripes }
+// The stripe that places are measured from. It follows the loom by whole repeats, to keep them
+// small enough for an F32.
+pub fn origin(loom: Loom) -> Int {
+  loom.wound.to_int_clamped() / repeat_stripes * repeat_stripes
+}
 
 pub fn stripe_left(number: Int, loom: Loom) -> F32 { F32(number - origin(loom)) * stripe_pitch }
 
@@ -39,7 +41,10 @@ pub fn threads(railway: Railway, first_number: Int) -> List<Thread> {
   var all = List<Thread>()
   for at, stripe in stripes {
     if stripe.number < first_number { continue }
-    if stripe.cause != :arrival and at > 0 { all.append(crossing(stripes[at - 1], stripe, loom, _ => 1)) }
+    if stripe.cause != :arrival and at > 0 {
+      all.append(crossing(stripes[at - 1], stripe, loom, _ => 1))
+    }
+
     is_final = stripes.get(at + 1)?.cause == :arrival
     all.append(band(stripe, loom, if is_final { sorted_extra } else { 0 }))
   }
@@ -113,6 +118,11 @@ pub fn Thread.color_at(self, pixel: Fragment, pixel_size: F32) -> Rgba? {
   roundness = 1 - saturate(across.abs() * 2 / @width).powi(2) * 0.4
 
   // Neighboring threads go under the weft in turn.
-  twill = if @is_woven { 0.86 + 0.16 * sin((at.x / 2 + @from.y / @width / 2) * F32(tau)) } else { 1 }
+  twill = if @is_woven {
+    0.86 + 0.16 * sin((at.x / 2 + @from.y / @width / 2) * F32(tau))
+  } else {
+    1
+  }
+
   (@color * (roundness * twill)).with_alpha(coverage)
 }

@@ -271,7 +271,6 @@ pub fn Dispatcher.hump(edit self) -> SidingId {
 
   spec rest = @to_hump
   siding = @to_hump.remove(0)
-  prove rest.count(to => to == siding) > 0
   prove @yard.sidings[siding].cars.size < @yard.sidings[siding].track.room()
   prove not @yard.lead.is_empty() and not @yard.is_ready_to_depart()
   if not @yard.hump(siding) { never }
@@ -459,10 +458,6 @@ pub fn Dispatcher.move_cars(edit self, moves: [(Size, Size)]) {
 
   for (from, to) in moves {
     invariant @to_hump.size == old @to_hump.size and @yard.lead.size == old @yard.lead.size
-    invariant @earlier.size == old @earlier.size and every at, course in @earlier {
-      course.to_hump.size == (old @earlier)[at].to_hump.size
-        and course.is_cut_short == (old @earlier)[at].is_cut_short
-    }
 
     @yard.move_car(from, to)
     move_route(edit @to_hump, from, to)

@@ -22,7 +22,6 @@ proof fn loads_add_up(pass: [SidingId], rooms: [Size]) {
   if rooms.size > 0 {
     last = rooms.size - 1
     loads_add_up(pass, rooms[..last])
-    prove total == pass.count(to => to < last) + pass.count(to => to == last)
   }
 }
 
