@@ -13,6 +13,8 @@ stripe for every pass, with a thread for every car.
 - **Shuffle the cars.** Drag any car that hasn't gone over the hump. Point at a car in a standing
   train to pick out its stretch. **Train** lists the cars with their stretches, moves, jumbles or
   reverses them, and chooses the next train.
+- **Work the signal box.** Press **Signal box**, or X, to throw the switches yourself, and try to
+  match the planner's par.
 - **Watch.** Pause, speed up, zoom in, or turn on the sound. Night falls after two minutes. Press ?
   for the keys.
 
@@ -44,6 +46,43 @@ possible.
 
 **The day never stops.** The sun, clouds, sheep, stream and loom keep their first day's pace and
 smoothness for as long as the page is open. Clouds and ripples repeat every 15 minutes, with no jump.
+
+## The signal box
+**Signal box** (X) gives you the switches or hands them back, at any moment, and stays set for later
+trains. While you have it, a car goes over only by your choice, and into the siding that you chose.
+
+**Choosing.** Each siding has a lever (A to H), which shows the room left and the last car sent or
+chosen for it. Beside the levers are the next cars to choose for.
+- A choice goes to the first car without one. You may choose ahead, paused or not, while the train is
+  whole or being humped. The letters under the cars show only your choices.
+- The train stands, with its arcs, until your first choice of a pass. After that, a car without a
+  choice waits at the crest.
+- A siding that's absent, closed or full is refused, with the reason, and nothing changes. Waiting
+  choices count toward full.
+- **Take back** (Backspace) clears the latest choice whose car hasn't gone over.
+- The engine collects as usual. Every pass counts and weaves a stripe, which is framed in brass if you
+  sent any of its cars.
+- A sorted train leaves unasked, and one that the sidings can't sort waits. Neither takes choices.
+
+**Hints.** **Hint** (N) lights the lever that the planner would pull next. While you've kept to its
+plan, that's the plan's. Once you've strayed, it's one that lets this pass sort the train, if any
+does. Otherwise cars keep the plan's sidings where there's room. The header's counts still to come
+are what following the hints would give.
+
+**Changes.** The planner never reroutes a car for you, and a pass is cut short by the usual rule.
+- Changing a siding drops the first waiting choice that no longer fits, and all after it. Undoing that
+  while paused brings them back, unless you've since chosen, taken back or moved a car.
+- Moving a car by hand clears all waiting choices.
+- Handing back clears them too, and the planner goes on as its hints would have. Taking the box and
+  handing it back, with no car sent, costs no pass.
+
+**Par** is the total of passes that the planner would have taken for this train, left alone from just
+before the first car that you send. Until then it follows the plan. Following every hint, and
+changing nothing, never takes more.
+- The header shows par beside your pass number. When the train leaves, it says whether you were
+  under, at or over par, and tallies those for the visit. Hints are free.
+- A train is unscored if, after your first car, you move a car, change a siding (unless that's undone
+  while paused) or let the planner send a car. One for which you sent no car has no score.
 
 ## What's proved, and what's tested
 **Proved of the yard** (site/src/rules/yard.stet), through which every car is moved, whatever the
