@@ -1,7 +1,7 @@
 // Gives sidings to the cars that have yet to go over the hump, in a single pass. Throughout, `held`
 // has the cars that are in each siding already, and `rooms` says how many more each may take.
 import ./cars { Car, in_delivery_order, stop_count }
-import ./passes { Pass, load }
+import ./passes { Pass, cars_for, load }
 import ./tracks { SidingId, siding_count }
 
 spec fn is_within(pass: [SidingId], rooms: [Size]) -> Bool {
@@ -48,6 +48,29 @@ pub fn rerouted(pass: [SidingId], lead: [Car], held: [List<Car>], rooms: [Size])
   sorting = sorting_pass(lead, held, rooms) else return spilled
   if not has_room_for(sorting, rooms) { panic("the sorting pass overfills a siding") }
   sorting
+}
+
+// A pass that begins with a person's choices. The other cars go so that it sorts the train, if they
+// can. If not, they keep their planned sidings where there's room.
+pub fn steered(
+  planned: [SidingId],
+  choices: [SidingId],
+  lead: [Car],
+  held: [List<Car>],
+  rooms: [Size],
+) -> Pass {
+  require held.size == siding_count and rooms.size == siding_count
+  require choices.size <= lead.size and planned.size == lead.size
+  proved require is_within(choices, rooms) and rooms.sum() >= lead.size
+  claim result.size == lead.size and choices.is_prefix_of(result) and is_within(result, rooms)
+
+  count = choices.size
+  filled = List.filled_by(siding_count, id => held[id] + cars_for(id, lead[..count], choices))
+  spare = List<Size>.filled_by(siding_count, id => rooms[id] - load(choices, id))
+  spilled = spill(planned[count..], spare) else never
+  sorting = sorting_pass(lead[count..], filled, spare) else return choices + spilled
+  if not has_room_for(sorting, spare) { panic("the sorting pass overfills a siding") }
+  choices + sorting
 }
 
 // Each siding keeps the first of its cars, and the rest take whatever room is spare. The last car

@@ -69,3 +69,19 @@ test "a pass that has lost its room sorts the train if it can, and ends if there
 test "otherwise only the cars that have lost their places move, and they keep their order" {
   expect rerouted_on([1, 1, 3, 1], [1, 2, 1, 2, 1, 1], [6, 5, 4, 3, 2, 1]) == [1, 2, 0, 2, 2, 3]
 }
+
+// What becomes of a planned pass over the first four sidings, after these choices.
+fn steered_on(rooms: [Size], planned: [SidingId], choices: [SidingId], stops: [Stop]) -> Pass {
+  held = List<List<Car>>.filled(siding_count, [])
+  steered(planned, choices, train_for(stops), held, rooms + List<Size>.filled(4, 0))
+}
+
+test "after a person's choices, the other cars go so as to sort the train" {
+  expect steered_on([2, 2, 2, 0], [1, 0, 1, 0], [2, 1], [3, 1, 4, 2]) == [2, 1, 2, 1]
+}
+
+test "if they can't, they keep their planned sidings, but for those that the choices have filled" {
+  expect steered_on([4, 4, 0, 0], [1, 0, 1, 0], [0], [3, 1, 4, 2]) == [0, 0, 1, 0]
+  expect steered_on([2, 2, 0, 0], [1, 0, 1, 0], [0], [3, 1, 4, 2]) == [0, 0, 1, 1]
+  expect steered_on([2, 2, 0, 0], [1, 0, 1, 0], [0, 0, 1, 1], [3, 1, 4, 2]) == [0, 0, 1, 1]
+}
