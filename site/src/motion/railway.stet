@@ -187,7 +187,7 @@ fn Railway.stand(edit self, seconds: F32) {
   match @dispatcher.order() {
     :hump => (@phase, @route) = (:pushing, :siding(0))
     :depart => @depart()
-    :wait | :collect(_) => {}
+    :hold | :wait | :collect(_) => {}
   }
 }
 
@@ -211,15 +211,20 @@ fn Railway.push(edit self, seconds: F32) {
 
   match @dispatcher.order() {
     :hump => @push_toward_crest(seconds)
+    :hold => @wait_at_crest(seconds)
     :collect(siding) => {
       // If the pass was cut short, the cars that are left wait at the crest with the engine.
-      _ = @engine.drive_to(map.crest + 0.3 - @train_length(), humping_speed, engine_power, seconds)
+      @wait_at_crest(seconds)
       if @spurs.all(spur => spur.is_clear_of_switches()) { @begin_fetching(siding) }
     }
 
     // A person has made the pass needless or impossible, before its first car went over.
     :depart | :wait => @phase = :hauling
   }
+}
+
+fn Railway.wait_at_crest(edit self, seconds: F32) {
+  _ = @engine.drive_to(map.crest + 0.3 - @train_length(), humping_speed, engine_power, seconds)
 }
 
 // The engine slows to a walk as the tail nears the crest, where each car is let go.

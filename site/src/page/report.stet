@@ -56,7 +56,8 @@ fn activity(railway: Railway) -> Text {
       "Pass {dispatcher.passes_begun} of {total} cut short: collecting siding {letter(siding)}."
     :collect(siding) =>
       "Pass {dispatcher.passes_begun} of {total}: collecting siding {letter(siding)}."
-    :hump if dispatcher.to_hump.is_empty() => outlook(dispatcher)
+    :hump | :hold if dispatcher.to_hump.is_empty() => outlook(dispatcher)
+    :hold => "Pass {dispatcher.passes_begun} of {total}: waiting at the crest."
     :hump => "Pass {dispatcher.passes_begun} of {total}: over the hump."
   }
 }

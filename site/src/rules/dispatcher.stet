@@ -1,21 +1,23 @@
 // The dispatcher takes a train through the planner's passes, and plans again whenever a person
 // changes something.
 import ./cars { Car, in_delivery_order, is_deliverable }
-import ./passes { Pass, cars_for, is_good_plan, pulled_back, rolled_into, sorts }
+import ./passes { Pass, cars_for, is_good_plan, load, pulled_back, rolled_into, sorts }
 import ./planner { can_sort, finished_early, plan_passes, stretch_counts }
-import ./routing { rerouted }
+import ./routing { rerouted, steered }
 import ./tapestry { Tapestry, adds_stripe, ends_with, reweaves_by_hand }
 import ./tracks { Length, SidingId, Track, siding_count }
 import ./yard { Yard }
 
+part signal_box
 part proofs/dispatcher
 
 // A panic would stop the page. So every guard here is proved, and so is each `never`: the yard
 // refuses nothing that the dispatcher asks of it.
 must only panic explicitly
 
-// What the engine should do next. It waits if the sidings can't sort the train.
-pub type Order = hump | collect(SidingId) | depart | wait
+// What the engine should do next. It holds the next car until a person in the signal box chooses
+// its siding, and it waits if the sidings can't sort the train.
+pub type Order = hump | hold | collect(SidingId) | depart | wait
 
 // What was in store for the train, at a time when the sidings had these rooms.
 pub data Course { rooms: List<Length>, to_hump: Pass, is_cut_short: Bool, plan: List<Pass>? }
@@ -35,6 +37,8 @@ pub type Dispatcher {
   pub readonly tapestry: Tapestry = Tapestry(),
   // The course before each change to the sidings since the trains last moved, in case it's undone.
   pub readonly earlier: List<Course> = [],
+  // It's none while the planner has the switches.
+  pub readonly box: SignalBox? = none,
 } where wanted.size == siding_count
   // A pass that's still humping has a siding for every car on the lead.
   claim covers_lead(@to_hump, @is_cut_short, @yard)
@@ -182,13 +186,14 @@ pub fn Dispatcher.order(self) -> Order {
       and not is_deliverable(@yard.lead)
       and not can_sort(@yard.lead.size, @wanted))
 
-  if not @to_hump.is_empty() { return :hump }
+  humping: Order = if @box is some(box) and box.choices.is_empty() { :hold } else { :hump }
+  if not @to_hump.is_empty() { return humping }
   if @yard.sidings.find_last_where(siding => not siding.cars.is_empty()) is some(siding) {
     return :collect(siding)
   }
 
   plan = @plan else return :wait
-  if plan.is_empty() { :depart } else { :hump }
+  if plan.is_empty() { :depart } else { humping }
 }
 
 // The sidings for the cars on the lead, in the pass that's under way or about to begin.
@@ -271,6 +276,7 @@ pub fn Dispatcher.hump(edit self) -> SidingId {
 
   spec rest = @to_hump
   siding = @to_hump.remove(0)
+  if edit @box is some(box) { box.advance() }
   prove @yard.sidings[siding].cars.size < @yard.sidings[siding].track.room()
   prove not @yard.lead.is_empty() and not @yard.is_ready_to_depart()
   if not @yard.hump(siding) { never }
@@ -284,6 +290,7 @@ pub fn Dispatcher.collect(edit self, siding: SidingId) {
   claim outcome(@yard, @to_hump) == outcome(old @yard, old @to_hump)
 
   @earlier.clear()
+  if @box is not none { @box = SignalBox {} }
   draw_out_all(edit @yard, siding)
   relay(edit @yard, siding, @wanted[siding])
   proof collecting_keeps_outcome(old @yard, @yard, siding)
@@ -345,6 +352,7 @@ pub fn Dispatcher.set_track(edit self, siding: SidingId, track: Track) {
   }
 
   if @wanted[siding] == track { return }
+  if @vacate_box() is not none { @take_box() }
   current = @course()
   is_undone = goes_back(@earlier, siding, @wanted[siding].room(), track.room())
   @wanted[siding] = track
@@ -456,6 +464,7 @@ pub fn Dispatcher.move_cars(edit self, moves: [(Size, Size)]) {
     reweaves_by_hand(old @tapestry.stripes, @tapestry.stripes, @yard.lead)
   }
 
+  if @vacate_box() is not none { @take_box() }
   for (from, to) in moves {
     invariant @to_hump.size == old @to_hump.size and @yard.lead.size == old @yard.lead.size
 

@@ -9,12 +9,12 @@ fn dispatcher_with(lengths: [Length], stops: [Stop]) -> Dispatcher {
   dispatcher
 }
 
-// Carries out one order, unless it's to wait or to depart.
+// Carries out one order, unless it's to hold, to wait or to depart.
 fn Dispatcher.work(edit self) -> Bool {
   match @order() {
     :hump => _ = @hump()
     :collect(siding) => @collect(siding)
-    :depart | :wait => return false
+    :hold | :depart | :wait => return false
   }
 
   true

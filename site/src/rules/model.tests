@@ -59,7 +59,7 @@ fn Watch.work(edit self) -> Bool {
       @dispatcher.collect(siding)
       @lead = replace(edit @sidings[siding], []) + @lead
     }
-    :depart | :wait => return false
+    :hold | :depart | :wait => return false
   }
 
   expect was_between_passes or @dispatcher.forecast() == forecast

@@ -1,0 +1,171 @@
+import random
+import ./cars { Stop, train_for }
+import ./helpers { riffled_twelve, sidings_named, tracks_of }
+import ./stretches { find_stretches }
+
+// A train that has just arrived, with a person in the box.
+fn manned(lengths: [Length], stops: [Stop]) -> Dispatcher {
+  var dispatcher = Dispatcher(tracks_of(lengths))
+  dispatcher.take_box()
+  dispatcher.receive(train_for(stops))
+  dispatcher
+}
+
+fn Dispatcher.pull(edit self, letters: Str) {
+  for siding in sidings_named(letters) {
+    expect @refusal(siding) is none
+    @choose(siding)
+  }
+}
+
+// Carries out orders until one is to hold, to wait or to depart.
+fn Dispatcher.run(edit self) {
+  loop {
+    match @order() {
+      :hump => _ = @hump()
+      :collect(siding) => @collect(siding)
+      :hold | :depart | :wait => return
+    }
+  }
+}
+
+fn Dispatcher.follow_hints(edit self) {
+  @run()
+  while @hint() is some(siding) {
+    @choose(siding)
+    @run()
+  }
+}
+
+fn Dispatcher.stops(self) -> List<Stop> { @yard.lead.map(car => car.stop) }
+
+test "a train is held until it's chosen for, and each car goes where it was chosen to" {
+  var dispatcher = manned([0, 0, 6, 6], riffled_twelve)
+  expect dispatcher.order() == :hold and dispatcher.passes_begun == 0
+  dispatcher.pull("DCDCDCDCDCDC")
+  expect dispatcher.refusal(2) == :all_chosen and dispatcher.hint() is none
+  dispatcher.run()
+  expect dispatcher.order() == :depart and dispatcher.passes_begun == 1
+}
+
+test "a full, absent or closed siding is refused, and a useless pass counts" {
+  var dispatcher = manned([0, 0, 6, 6], riffled_twelve)
+  dispatcher.set_track(1, Track { length: 9, is_open: false })
+  dispatcher.pull("CCCCCC")
+  if each(false, true) { dispatcher.run() }
+  before = copy dispatcher
+  for (siding, reason) in [(2, Refusal.full), (0, :absent), (1, :closed)] {
+    expect dispatcher.refusal(siding) == reason
+    dispatcher.choose(siding)
+    expect dispatcher == before
+  }
+
+  dispatcher.pull("DDDDDD")
+  dispatcher.run()
+  expect dispatcher.stops() == riffled_twelve and dispatcher.passes_begun == 1
+  expect dispatcher.tapestry.stripes.size == 2
+  dispatcher.follow_hints()
+  expect dispatcher.order() == :depart and dispatcher.passes_begun == 2
+}
+
+test "only a choice whose car hasn't gone over is taken back" {
+  var dispatcher = manned([0, 0, 6, 6], riffled_twelve)
+  dispatcher.pull("DCC")
+  expect dispatcher.spare_room(2) == 4 and dispatcher.last_car_for(2)?.stop == 8
+  dispatcher.take_back()
+  dispatcher.run()
+  before = copy dispatcher
+  dispatcher.take_back()
+  expect dispatcher == before and dispatcher.unchosen()[0].stop == 8
+  expect dispatcher.spare_room(2) == 5 and dispatcher.last_car_for(2)?.stop == 1
+  expect dispatcher.spare_room(3) == 5 and dispatcher.last_car_for(3)?.stop == 7
+  expect dispatcher.hint() == 3
+}
+
+test "no choice is taken for a train that's sorted, that can't be, or that's being collected" {
+  expect manned([4, 4], [1, 2, 3]).refusal(0) == :sorted
+  expect manned([4], [2, 1, 3]).refusal(0) == :unsortable
+  var dispatcher = manned([4, 4], [2, 1])
+  dispatcher.pull("AB")
+  for _ in 0..2 { _ = dispatcher.hump() }
+  expect dispatcher.refusal(0) == :collecting and dispatcher.unchosen().is_empty()
+}
+
+test "the planner finishes a pass that a person began in their own way, and sorts the train" {
+  var dispatcher = manned([0, 12, 12, 12], riffled_twelve)
+  dispatcher.pull("CB")
+  dispatcher.run()
+  dispatcher.pull(each("", "BD"))
+  dispatcher.hand_back()
+  expect dispatcher.switch_list() == sidings_named("CBCBCBCBCB")
+  dispatcher.run()
+  expect dispatcher.order() == :depart and dispatcher.passes_begun == 1
+}
+
+test "a car that lost its planned siding gets it back, if a later choice leaves room there" {
+  var dispatcher = manned([4, 4], [8, 7, 6, 5, 4, 3, 2, 1])
+  expect dispatcher.switch_list() == sidings_named("BABABABA")
+  dispatcher.pull("A")
+  expect dispatcher.switch_list() == sidings_named("AABABABB")
+  dispatcher.run()
+  dispatcher.pull("B")
+  expect dispatcher.switch_list() == sidings_named("BBABABA")
+}
+
+// A long train in the opening yard, which the planner may have begun on. Trying out other lengths
+// has often left it with a better plan than a fresh one.
+fn long_train(edit rng: random.Rng) -> Dispatcher {
+  var dispatcher = Dispatcher(tracks_of([0, 0, 8, 16, 13, 9]))
+  dispatcher.receive(train_for(List<Stop>.filled_by(36, _ => rng.between(1, 30))))
+  for length in 9..=11 { dispatcher.set_track(2, Track { length }) }
+  for _ in 0..[0, 0, 40, rng.below(30)][rng.below(4)] {
+    if dispatcher.order() is :collect(siding) {
+      dispatcher.collect(siding)
+    } else {
+      _ = dispatcher.hump()
+    }
+  }
+
+  dispatcher.confirm_changes()
+  dispatcher
+}
+
+// Pulls some levers, which are often the hinted ones, and may be refused.
+fn Dispatcher.dabble(edit self, edit rng: random.Rng) {
+  is_careful = rng.below(3) == 0
+  for _ in 0..rng.below(8) {
+    @choose(if is_careful { @hint() else 0 } else { rng.between(1, 5) })
+  }
+}
+
+test "choices that are taken back, or handed back, leave the plan just as it was" (seed: u32) {
+  set_time_limit(2m)
+  var rng = random.new(seed), dispatcher = long_train(edit rng)
+  before = copy dispatcher
+  dispatcher.take_box()
+  dispatcher.dabble(edit rng)
+  if rng.below(2) == 0 {
+    while not dispatcher.choices().is_empty() { dispatcher.take_back() }
+    expect dispatcher.hint() == before.switch_list().first()
+  }
+
+  dispatcher.hand_back()
+  expect dispatcher == before
+}
+
+test "the hints give what's forecast, and so does the planner if it's handed the box" (seed: u32) {
+  set_time_limit(2m)
+  var rng = random.new(seed), dispatcher = long_train(edit rng)
+  dispatcher.take_box()
+  dispatcher.dabble(edit rng)
+  dispatcher.run()
+  foretold = dispatcher.outlook()
+  var handed = copy dispatcher
+  handed.hand_back()
+  handed.run()
+  dispatcher.follow_hints()
+  counts = dispatcher.tapestry.stripes.map(stripe => stripe.stretch_count)
+  expect counts[counts.size - foretold.size..] == foretold and dispatcher.order() == :depart
+  expect handed.tapestry.stripes.map(stripe => stripe.cars)
+    == dispatcher.tapestry.stripes.map(stripe => stripe.cars)
+}
