@@ -72,7 +72,7 @@ fn move_each(new_place: fn(Size) -> Size) {
     @railway.cars_in_reach().size,
     place => (first + place, first + new_place(place)),
   )
-  @railway.move_cars(moves)
+  if moves.any(((from, to)) => from != to) { @railway.move_cars(moves) }
 }
 
 pub fn request(service: Service?) { @railway.timetable.request = service }

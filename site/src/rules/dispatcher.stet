@@ -2,8 +2,8 @@
 // changes something.
 import ./cars { Car, in_delivery_order, is_deliverable }
 import ./passes { Pass, cars_for, is_good_plan, load, pulled_back, rolled_into, sorts }
-import ./planner { can_sort, finished_early, plan_passes, stretch_counts }
-import ./routing { rerouted, steered }
+import ./planner { can_sort, finished_early, plan_passes, shortage, stretch_counts }
+import ./routing { fitting, has_room_for, is_within, rerouted, steered }
 import ./tapestry { Tapestry, adds_stripe, ends_with, reweaves_by_hand }
 import ./tracks { Length, SidingId, Track, siding_count }
 import ./yard { Yard }
@@ -265,7 +265,7 @@ pub fn Dispatcher.hump(edit self) -> SidingId {
       outcome(old @yard, old @to_hump)
     }
 
-  @earlier.clear()
+  @confirm_changes()
   if @to_hump.is_empty() and edit @plan is some(plan) {
     @to_hump = plan.remove(0)
     @passes_begun += 1
@@ -289,7 +289,7 @@ pub fn Dispatcher.collect(edit self, siding: SidingId) {
   claim advances(old self, self)
   claim outcome(@yard, @to_hump) == outcome(old @yard, old @to_hump)
 
-  @earlier.clear()
+  @confirm_changes()
   if @box is not none { @box = SignalBox {} }
   draw_out_all(edit @yard, siding)
   relay(edit @yard, siding, @wanted[siding])
@@ -352,7 +352,8 @@ pub fn Dispatcher.set_track(edit self, siding: SidingId, track: Track) {
   }
 
   if @wanted[siding] == track { return }
-  if @vacate_box() is not none { @take_box() }
+  attempt = @attempt()
+  vacated = @vacate_box()
   current = @course()
   is_undone = goes_back(@earlier, siding, @wanted[siding].room(), track.room())
   @wanted[siding] = track
@@ -365,6 +366,7 @@ pub fn Dispatcher.set_track(edit self, siding: SidingId, track: Track) {
 
   spec unresumed = next
   if is_undone {
+    is_manned = vacated is not none
     courses = worth_resuming(@earlier, siding, rooms_of(@wanted))
     for at, course in courses {
       invariant if at > 0
@@ -373,24 +375,27 @@ pub fn Dispatcher.set_track(edit self, siding: SidingId, track: Track) {
         next.plan is some(after) and after.size <= before.size
       }
 
-      invariant is_workable(next, @yard, @wanted) and next.demerits() <= unresumed.demerits()
+      invariant is_workable(next, @yard, @wanted)
+        and next.demerits(is_manned) <= unresumed.demerits(is_manned)
       invariant if (old self).is_done_humping() { next.to_hump.is_empty() }
 
       resumed = course.adapted(@yard, @wanted)
-      if resumed.demerits() <= next.demerits() { next = resumed }
+      if resumed.demerits(is_manned) <= next.demerits(is_manned) { next = resumed }
     }
   }
 
   @earlier.push(current)
   (@to_hump, @is_cut_short, @plan) = (next.to_hump, next.is_cut_short, next.plan)
+  if vacated is some(box) { @reenter_box(box, attempt, is_undone) }
 }
 
 // The trains are moving, so the changes that have been made to the sidings can't be undone for
 // free.
 pub fn Dispatcher.confirm_changes(edit self) {
-  claim identical(self, Dispatcher { ..old self, earlier: [] })
+  claim identical(self, Dispatcher { ..old self, earlier: [], box: @box })
 
   @earlier.clear()
+  if edit @box is some(box) { box.earlier.clear() }
 }
 
 fn Dispatcher.course(self) -> Course {
@@ -451,7 +456,10 @@ fn Course.adapted(take self, yard: Yard, wanted: [Track]) -> Course {
   self
 }
 
-fn Course.demerits(self) -> (Bool, Int, Bool) { (@plan is none, @plan?.size else 0, @is_cut_short) }
+// A person in the box gets their pass back, even if cutting it short would have saved one.
+fn Course.demerits(self, is_manned: Bool) -> (Bool, Bool, Int, Bool) {
+  (is_manned and @is_cut_short, @plan is none, @plan?.size else 0, @is_cut_short)
+}
 
 // Moves each car in turn from one place in the train to another. In the middle of a pass, a car
 // still goes to the siding that it was given, since the sidings have room for just those cars.
@@ -464,7 +472,7 @@ pub fn Dispatcher.move_cars(edit self, moves: [(Size, Size)]) {
     reweaves_by_hand(old @tapestry.stripes, @tapestry.stripes, @yard.lead)
   }
 
-  if @vacate_box() is not none { @take_box() }
+  vacated = @vacate_box()
   for (from, to) in moves {
     invariant @to_hump.size == old @to_hump.size and @yard.lead.size == old @yard.lead.size
 
@@ -475,6 +483,7 @@ pub fn Dispatcher.move_cars(edit self, moves: [(Size, Size)]) {
 
   if @yard.is_gathered() { @tapestry.weave(:hand, @yard.lead) }
   replan(edit @plan, forecast_for(@yard, @to_hump), @wanted)
+  if vacated is some(box) { @reenter_box_after(box, moves) }
 }
 
 fn move_route(edit to_hump: Pass, from: Size, to: Size) {

@@ -4,7 +4,7 @@ import ./cars { Car, in_delivery_order, stop_count }
 import ./passes { Pass, cars_for, load }
 import ./tracks { SidingId, siding_count }
 
-spec fn is_within(pass: [SidingId], rooms: [Size]) -> Bool {
+pub spec fn is_within(pass: [SidingId], rooms: [Size]) -> Bool {
   every siding, room in rooms { pass.count(to => to == siding) <= room }
 }
 
@@ -25,7 +25,7 @@ proof fn loads_add_up(pass: [SidingId], rooms: [Size]) {
   }
 }
 
-fn has_room_for(pass: [SidingId], rooms: [Size]) -> Bool {
+pub fn has_room_for(pass: [SidingId], rooms: [Size]) -> Bool {
   claim result == is_within(pass, rooms)
 
   for siding, room in rooms {
@@ -48,6 +48,21 @@ pub fn rerouted(pass: [SidingId], lead: [Car], held: [List<Car>], rooms: [Size])
   sorting = sorting_pass(lead, held, rooms) else return spilled
   if not has_room_for(sorting, rooms) { panic("the sorting pass overfills a siding") }
   sorting
+}
+
+// The choices that come before the first one for which there's no room.
+pub fn fitting(choices: [SidingId], rooms: [Size]) -> Pass {
+  require rooms.size == siding_count
+  claim result.is_prefix_of(choices) and is_within(result, rooms)
+  claim result.size == choices.size or not is_within(choices[..result.size + 1], rooms)
+
+  var kept = Pass()
+  for siding in choices {
+    if load(kept, siding) >= rooms[siding] { break }
+    kept.push(siding)
+  }
+
+  kept
 }
 
 // A pass that begins with a person's choices. The other cars go so that it sorts the train, if they

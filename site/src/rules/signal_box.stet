@@ -1,12 +1,14 @@
 // The signal box, where a person throws the switches in the planner's place.
 //
 // The dispatcher still has a siding for every car, and a plan for after. Those begin with the
-// person's choices, and the rest are the hints. So all that's forecast is what the hints would
-// give.
+// person's choices, and the rest are the hints. So the forecast is what the hints would give.
 part of dispatcher
 
 // The sidings for the cars on the lead, and the passes that would come after theirs.
 pub data Scheme { pass: Pass, later: List<Pass>? }
+
+// The waiting choices, and the scheme that began with them, which may have been the planner's own.
+pub data Attempt { choices: Pass, scheme: Scheme, is_planned: Bool }
 
 pub data SignalBox {
   // The sidings that were chosen for the next cars to go over.
@@ -15,6 +17,9 @@ pub data SignalBox {
   forsaken: Scheme? = none,
   // Whether such a choice's car has gone over, so that it can't be taken back.
   has_strayed: Bool = false,
+  // How things stood before each change to the sidings, since the trains last moved and a person
+  // last chose, took back or moved a car.
+  earlier: List<Attempt> = [],
 }
 
 // Why a choice can't be made. The first four are so for every siding.
@@ -70,6 +75,7 @@ pub fn Dispatcher.choose(edit self, siding: SidingId) {
   is_hinted = @hint() == siding
   var box = @box.take() else return
   box.choices.push(siding)
+  box.earlier.clear()
   if not is_hinted { @steer(edit box) }
   @box = box
 }
@@ -78,6 +84,7 @@ pub fn Dispatcher.take_back(edit self) {
   if @choices().is_empty() { return }
   var box = @box.take() else never
   _ = box.choices.pop()
+  box.earlier.clear()
   @steer(edit box)
   @box = box
 }
@@ -97,6 +104,66 @@ fn Dispatcher.vacate_box(edit self) -> SignalBox? {
   }
 
   box
+}
+
+// ## After a change
+
+fn Dispatcher.attempt(self) -> Attempt {
+  Attempt { choices: @choices(), scheme: @scheme(), is_planned: @box?.forsaken is none }
+}
+
+// Goes back into the box once the sidings have changed, with the choices that still fit.
+fn Dispatcher.reenter_box(edit self, take box: SignalBox, before: Attempt, is_undone: Bool) {
+  box.earlier.push(before)
+  if @switch_list().is_empty() {
+    @box = box
+    return
+  }
+
+  wished = if is_undone { box.earlier[0].choices } else { before.choices }
+  box.choices = fitting(wished, rooms_left(@wanted, @yard))
+
+  // A plan that the choices were following isn't given up for one that's no shorter.
+  for attempt in reverse box.earlier {
+    if attempt.is_planned
+        and not box.choices.is_empty()
+        and @saves(0, attempt.scheme, box.choices) {
+      @follow(attempt.scheme)
+    }
+  }
+
+  // Even a shorter one may suit them worse, and that mustn't cost a pass.
+  @steer(edit box)
+  for attempt in box.earlier {
+    if (box.has_strayed or not box.choices.is_empty()) and @saves(1, attempt.scheme, box.choices) {
+      box.forsaken = box.forsaken else @scheme()
+      @follow(attempt.scheme)
+    }
+  }
+
+  @box = box
+}
+
+// Whether a scheme begins with these choices, still works, and saves at least this many passes.
+fn Dispatcher.saves(self, passes: Int, scheme: Scheme, choices: [SidingId]) -> Bool {
+  (later, present) = (scheme.later else return false, @scheme().later else return false)
+  present.size - later.size >= passes
+    and scheme.pass.size == @yard.lead.size
+    and scheme.pass.starts_with(choices)
+    and has_room_for(scheme.pass, rooms_left(@wanted, @yard))
+    and shortage(forecast_for(@yard, scheme.pass), @wanted) is none
+    and sorts(later, forecast_for(@yard, scheme.pass), @wanted)
+}
+
+// Goes back into the box once cars have been moved. Each car keeps the siding that was planned.
+fn Dispatcher.reenter_box_after(edit self, take box: SignalBox, moves: [(Size, Size)]) {
+  box.earlier.clear()
+  if edit box.forsaken is some(planned) {
+    for (from, to) in moves { move_route(edit planned.pass, from, to) }
+    @steer(edit box)
+  }
+
+  @box = box
 }
 
 // ## Keeping the hints up to date

@@ -1,7 +1,6 @@
 import random
 import ./cars { Stop, train_for }
 import ./helpers { riffled_twelve, sidings_named, tracks_of }
-import ./stretches { find_stretches }
 
 // A train that has just arrived, with a person in the box.
 fn manned(lengths: [Length], stops: [Stop]) -> Dispatcher {
@@ -168,4 +167,113 @@ test "the hints give what's forecast, and so does the planner if it's handed the
   expect counts[counts.size - foretold.size..] == foretold and dispatcher.order() == :depart
   expect handed.tapestry.stripes.map(stripe => stripe.cars)
     == dispatcher.tapestry.stripes.map(stripe => stripe.cars)
+}
+
+test "a shorter siding drops choices, undoing that brings them back, and a move clears them" {
+  var dispatcher = manned([0, 0, 12, 12], riffled_twelve)
+  dispatcher.pull("DCDCDC")
+  for (length, kept) in [(2, "DCDC"), (0, ""), (1, "DC"), (12, "DCDCDC")] {
+    dispatcher.set_track(3, Track { length })
+    expect dispatcher.choices() == sidings_named(kept)
+  }
+
+  dispatcher.move_cars([(11, 10)])
+  expect dispatcher.choices().is_empty() and dispatcher.order() == :hold
+}
+
+test "dropped choices are gone once the trains move, or a person chooses, takes back or moves" {
+  var dispatcher = manned([0, 0, 12, 12], riffled_twelve)
+  dispatcher.pull("DCDCDC")
+  dispatcher.set_track(3, Track { length: 2 })
+  match each(0..6) {
+    0 => dispatcher.confirm_changes()
+    1 => dispatcher.pull("C")
+    2 => dispatcher.take_back()
+    3 => dispatcher.move_cars([(11, 10)])
+    4 => _ = dispatcher.hump()
+    else => {
+      dispatcher.hand_back()
+      dispatcher.take_box()
+    }
+  }
+
+  before = dispatcher.choices()
+  dispatcher.set_track(3, Track { length: 12 })
+  expect dispatcher.choices() == before and before.size < 6
+}
+
+test "a closed siding cuts a person's pass short, and the train waits and takes no choice" {
+  var dispatcher = manned([0, 0, 6, 6], riffled_twelve)
+  dispatcher.pull("DCDC")
+  dispatcher.run()
+  dispatcher.set_track(3, Track { length: 6, is_open: false })
+  expect dispatcher.is_cut_short
+  dispatcher.run()
+  expect dispatcher.stops() == [1, 2, 7, 8, 9, 3, 10, 4, 11, 5, 12, 6]
+  expect dispatcher.refusal(2) == :unsortable
+  dispatcher.set_track(3, Track { length: 6 })
+  dispatcher.follow_hints()
+  expect dispatcher.order() == :depart
+}
+
+test "undoing brings back a pass and its choices, even where cutting it short would save a pass" {
+  var dispatcher = manned([3, 3, 3], [2, 1, 3, 4, 5, 6, 7])
+  dispatcher.pull("BA")
+  dispatcher.run()
+  dispatcher.pull("CA")
+  dispatcher.set_track(2, Track {})
+  expect dispatcher.is_cut_short and dispatcher.plan == some([]) and dispatcher.choices().is_empty()
+  dispatcher.choose(0)
+  dispatcher.take_back()
+  dispatcher.set_track(2, Track { length: 3 })
+  expect not dispatcher.is_cut_short and dispatcher.choices() == sidings_named("CA")
+}
+
+test "once a person has strayed, a new siding may let the hints sort the train" {
+  var dispatcher = manned([0, 0, 12, 12], riffled_twelve)
+  dispatcher.pull("C")
+  dispatcher.run()
+  expect dispatcher.plan?.size == 1
+  if each(false, true) {
+    dispatcher.set_track(1, Track { length: 6 })
+  } else {
+    dispatcher.set_track(0, Track { length: 5 })
+    expect dispatcher.plan?.size == 1
+    dispatcher.set_track(1, Track { length: 1 })
+  }
+
+  dispatcher.follow_hints()
+  expect dispatcher.order() == :depart and dispatcher.passes_begun == 1
+}
+
+test "a change that's undone costs a person no pass, and nor does more room" (seed: u32) {
+  set_time_limit(2m)
+  var rng = random.new(seed), dispatcher = long_train(edit rng)
+  dispatcher.take_box()
+  dispatcher.dabble(edit rng)
+  for _ in 0..rng.below(2) * dispatcher.choices().size / 2 { _ = dispatcher.hump() }
+  for _ in 0..rng.below(2) * rng.below(36) { dispatcher.choose(dispatcher.hint() else 0) }
+  before = copy dispatcher
+  siding = rng.between(2, 5)
+  length = before.wanted[siding].length
+  if rng.below(3) > 0 {
+    dispatcher.set_track(siding, Track { length: rng.between(0, 22) })
+  }
+
+  dispatcher.set_track(siding, Track { length: length + rng.below(2) })
+  expect dispatcher.choices() == before.choices()
+  expect dispatcher.plan is some(plan) and before.plan is some(kept) and plan.size <= kept.size
+}
+
+test "hinted choices are still on the plan after a change that doesn't shorten it" {
+  set_time_limit(2m)
+  var rng = random.new(each(0..20)), dispatcher = long_train(edit rng)
+  dispatcher.take_box()
+  for _ in 0..5 { dispatcher.choose(dispatcher.hint() else 0) }
+  before = copy dispatcher
+  for is_open in [false, true] { dispatcher.set_track(3, Track { length: 16, is_open }) }
+  dispatcher.take_back()
+  dispatcher.hand_back()
+  expect dispatcher.switch_list() == before.switch_list()
+    and dispatcher.plan?.size == before.plan?.size
 }
