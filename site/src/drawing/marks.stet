@@ -6,6 +6,7 @@ import ../motion/railway { Railway }
 import ../motion/targets { Target }
 import ../motion/vehicles { PlacedCar, cars_on_lead, pose_of_place }
 import ../rules/stretches { Stretch, find_stretches }
+import ../rules/tracks { SidingId }
 import ./font
 import ./palette { color_for, cream, ink }
 import ./shapes { Shape, disc, glyph, stroke }
@@ -73,12 +74,18 @@ fn halo(placed: PlacedCar) -> Shape {
 
 // ## Routes
 
-// Beside each car that's waiting for the hump is the letter of its siding.
+// Beside each car that's waiting for the hump is the letter of its siding. A person in the signal
+// box sees only their own choices.
 pub fn switch_list(railway: Railway) -> List<Shape> {
+  if railway.dispatcher.box is some(box) { return letters_for(railway, box.choices, 1) }
   if railway.phase is not :standing(_) | :pushing { return [] }
   opacity = if railway.phase is :standing(seconds) { smoothstep(1, 1.6, seconds) } else { 1 }
+  letters_for(railway, railway.dispatcher.switch_list(), opacity)
+}
+
+fn letters_for(railway: Railway, sidings: [SidingId], opacity: F32) -> List<Shape> {
   var letters = List<Shape>()
-  for place, siding in railway.dispatcher.switch_list() {
+  for place, siding in sidings {
     at = pose_of_place(railway, place).offset(0, -0.82)
     letters.push(glyph(font.first_letter + siding, at, 0.26, cream).faded(opacity * 0.85))
   }

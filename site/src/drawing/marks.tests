@@ -1,4 +1,4 @@
-import ../motion/helpers { railway_with, run_until }
+import ../motion/helpers { pull, railway_with, run_until }
 import ../rules/tracks { Track }
 import ./fittings
 import ./stock
@@ -39,6 +39,21 @@ test "the letters follow a pass that's routed again, and go if it's cut short" {
   }
 
   for siding in [0, 1, 6] { railway.set_track(siding, Track {}) }
+  expect switch_list(railway).is_empty()
+}
+
+test "with the signal box, a train stands under its arcs, and the letters show only the choices" {
+  var railway = railway_with([0, 0, 6, 6], :jumbled)
+  railway.take_box()
+  run_until(edit railway, it => it.phase == :standing(3.5))
+  expect switch_list(railway).is_empty() and not stretches(railway, none).is_empty()
+  pull(edit railway, "DCC")
+  expect spelled(switch_list(railway)) == "DCC"
+  run_until(edit railway, it => it.dispatcher.passes_begun == 1)
+  expect spelled(switch_list(railway)) == "CC"
+  railway.hand_back()
+  expect spelled(switch_list(railway)).size == 11
+  railway.take_box()
   expect switch_list(railway).is_empty()
 }
 

@@ -1,5 +1,5 @@
 import random { Rng }
-import ../rules/helpers { tracks_of }
+import ../rules/helpers { sidings_named, tracks_of }
 import ../rules/timetable { Service, Timetable }
 import ../rules/tracks { Length, Track, longest_siding, siding_count }
 import ./railway { Railway }
@@ -9,6 +9,14 @@ pub fn railway_with(lengths: [Length], service: Service) -> Railway {
   var timetable = Timetable(1)
   timetable.request = service
   Railway(tracks_of(lengths), timetable)
+}
+
+// Pulls the levers with these letters, none of which is refused.
+pub fn pull(edit railway: Railway, letters: Str) {
+  for siding in sidings_named(letters) {
+    expect railway.dispatcher.refusal(siding) is none
+    railway.choose(siding)
+  }
 }
 
 pub fn run_until(edit railway: Railway, is_done: fn(Railway) -> Bool) {

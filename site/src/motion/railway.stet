@@ -125,6 +125,21 @@ pub fn Railway.move_cars(edit self, moves: [(Size, Size)]) {
   if @phase is :standing(so_far) { @phase = :standing(min(so_far, standing_seconds / 2)) }
 }
 
+pub fn Railway.take_box(edit self) {
+  // A train that's only on its way to the hump goes back, to stand until the first choice.
+  if @dispatcher.box is none and @phase == :pushing and @dispatcher.yard.is_gathered() {
+    @phase = :hauling
+  }
+
+  @dispatcher.take_box()
+}
+
+pub fn Railway.hand_back(edit self) { @dispatcher.hand_back() }
+
+pub fn Railway.choose(edit self, siding: SidingId) { @dispatcher.choose(siding) }
+
+pub fn Railway.take_back(edit self) { @dispatcher.take_back() }
+
 // Lets a person's changes show, which they do even while the trains are paused.
 pub fn Railway.settle(edit self, seconds: F32) {
   @loom.follow(@dispatcher, seconds)
@@ -223,21 +238,27 @@ fn Railway.push(edit self, seconds: F32) {
   }
 }
 
-fn Railway.wait_at_crest(edit self, seconds: F32) {
-  _ = @engine.drive_to(map.crest + 0.3 - @train_length(), humping_speed, engine_power, seconds)
+// The engine slows to a walk as the tail nears the crest.
+fn Railway.pushing_speed(self) -> F32 {
+  run_up = max(map.crest - @tail(), 0)
+  sqrt(humping_speed * humping_speed + engine_power * run_up)
 }
 
-// The engine slows to a walk as the tail nears the crest, where each car is let go.
+fn Railway.wait_at_crest(edit self, seconds: F32) {
+  _ = @engine.drive_to(map.crest + 0.3 - @train_length(), @pushing_speed(), engine_power, seconds)
+}
+
+// Each car is let go at the crest. One that has waited there gets a shove, to keep it ahead of the
+// next.
 fn Railway.push_toward_crest(edit self, seconds: F32) {
   proved require @phase == :pushing and @dispatcher.order() == :hump
 
-  run_up = max(map.crest - @tail(), 0)
-  limit = sqrt(humping_speed * humping_speed + engine_power * run_up)
-  _ = @engine.drive_to(map.crest + 1, limit, engine_power, seconds)
+  _ = @engine.drive_to(map.crest + 1, @pushing_speed(), engine_power, seconds)
   middle = @tail() - 0.5
   if middle >= map.crest {
     @just_gone = [@dispatcher.yard.lead[0]]
-    @spurs[@dispatcher.hump()].receive(Mover { along: middle, speed: @engine.speed })
+    speed = max(@engine.speed, humping_speed)
+    @spurs[@dispatcher.hump()].receive(Mover { along: middle, speed })
   }
 }
 

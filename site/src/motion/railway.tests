@@ -1,7 +1,8 @@
 import random
-import ../rules/cars { in_delivery_order }
-import ../rules/tracks { siding_count }
-import ./helpers { meddle, railway_with, run_until }
+import ../rules/cars { Stop, in_delivery_order, train_for }
+import ../rules/helpers as samples { riffled_twelve }
+import ../rules/tracks { Length, siding_count }
+import ./helpers { meddle, pull, railway_with, run_until }
 import ./vehicles { PlacedCar, cars_in_sidings, cars_leaving, cars_on_lead }
 
 const tick: F32 = 1.0 / 30
@@ -61,6 +62,16 @@ pub fn skip_trains(edit railway: Railway, count: Int) {
 
   railway.settle(1e7)
   railway.call_next_train()
+}
+
+// A railway at which this train is arriving, with a person in the signal box.
+pub fn manned_railway(lengths: [Length], stops: [Stop]) -> Railway {
+  var railway = railway_with(lengths, :sorted)
+  _ = railway.dispatcher.depart()
+  railway.dispatcher.receive(train_for(stops))
+  railway.slides = List<F32>.filled(stops.size, 0)
+  railway.take_box()
+  railway
 }
 
 test "one train after another is sorted, with no collision" {
@@ -217,4 +228,86 @@ test "a car that's moved to the crest doesn't jump as it goes over, though it's 
     railway.run(tick)
     expect (railway.own_cars()[car.id].pose.at - before).length() < 0.2
   }
+}
+
+fn Railway.run_for(edit self, seconds: Int) {
+  for _ in 0..seconds * 30 { @checked_step() }
+}
+
+fn Railway.is_waiting_at_crest(self) -> Bool {
+  @phase == :pushing and @engine.speed == 0 and (@tail() - 0.5 - map.crest).abs() < 0.5
+}
+
+test "a train stands until the first choice, and then a car without one waits at the crest" {
+  var railway = manned_railway([0, 0, 6, 6], riffled_twelve)
+  railway.run_for(60)
+  expect railway.phase is :standing(_) and railway.dispatcher.passes_begun == 0
+  pull(edit railway, "DCC")
+  railway.take_back()
+  railway.run_for(60)
+  expect railway.is_waiting_at_crest() and railway.dispatcher.yard.lead[0].stop == 8
+  expect railway.dispatcher.yard.sidings[2..4].map(it => it.cars.map(car => Int(car.stop)))
+    == [[1], [7]]
+  pull(edit railway, "DCDCDCDCDC")
+  expect railway.run_until_departure().passes == 1 and railway.dispatcher.box is not none
+}
+
+test "a train on its way to the hump goes back if the box is taken, but not if a choice is" {
+  var railway = manned_railway([0, 0, 6, 6], riffled_twelve)
+  is_mine = each(false, true)
+  if is_mine { pull(edit railway, "D") } else { railway.hand_back() }
+  tail = each(1, 9, map.crest + 0.3)
+  while railway.phase != :pushing or railway.tail() < tail { railway.checked_step() }
+  if is_mine { railway.take_back() } else { railway.take_box() }
+  railway.run_for(10)
+  expect railway.dispatcher.passes_begun == 0
+  expect if is_mine { railway.is_waiting_at_crest() } else { railway.phase is :standing(_) }
+}
+
+test "a choice can be taken back at the last moment, and made again at any, with no collision" {
+  set_time_limit(2m)
+  var railway = manned_railway([0, 0, 6, 6], riffled_twelve)
+  pull(edit railway, "DC")
+  last_moment = map.crest + each(0.1, 0.39)
+  run_until(edit railway, it => it.dispatcher.yard.lead.size == 11)
+  while railway.tail() < last_moment { railway.checked_step() }
+  railway.take_back()
+  for _ in 0..each(0..20) { railway.checked_step() }
+  pull(edit railway, "CCCD")
+  railway.run_for(3)
+  expect railway.dispatcher.yard.lead.size == 7
+}
+
+// Does one thing that a person could with the signal box.
+fn Railway.fiddle(edit self, edit rng: random.Rng) {
+  match rng.below(10) {
+    0 => @hand_back()
+    1 | 2 | 3 => @take_box()
+    4 | 5 => @take_back()
+    6 => for _ in 0..rng.below(30) { @choose(@dispatcher.hint() else 0) }
+    else => for _ in 0..rng.below(12) { @choose(rng.below(siding_count)) }
+  }
+}
+
+test "whatever is pressed, cars go just where they're chosen to, and handing back sorts them" (
+  seed: u32,
+) {
+  set_time_limit(3m)
+  var rng = random.new(seed), railway = railway_with([0, 3, 4, 0, 5, 0, 0, 4], :jumbled)
+  for _ in 0..120 {
+    if rng.below(8) == 0 { meddle(edit railway, edit rng) } else { railway.fiddle(edit rng) }
+    for _ in 0..rng.below(3) * rng.below(30) {
+      (box, lead) = (copy railway.dispatcher.box, copy railway.dispatcher.yard.lead)
+      railway.checked_step()
+      if box is some(before) and railway.just_gone.size == 1 {
+        expect railway.dispatcher.yard.sidings[before.choices[0]].cars.last() == lead[0]
+      }
+    }
+  }
+
+  railway.hand_back()
+  for siding in 0..siding_count { railway.set_track(siding, Track { length: 9 }) }
+  arrived = copy railway.dispatcher.yard.manifest
+  left = railway.run_until_departure()
+  expect in_delivery_order(left.cars) and left.cars.sorted_by(car => car.id) == arrived
 }
