@@ -7,7 +7,7 @@ import ../motion/daytime { Daytime }
 import ../motion/map { Pose }
 import ../motion/railway { Railway }
 import ./looping { looped_noise }
-import ./palette { brass, cream }
+import ./palette { brass, cream, ink }
 import ./shapes { Shape, number, stroke }
 import ./sky { Sky }
 import ./threads {
@@ -70,6 +70,7 @@ fn ground_at(at: Vec2, edge: F32, sky: Sky) -> Rgb {
 }
 
 // Under each stripe is the number of its stretches, and a row of diamonds divides the trains.
+// A stripe is framed if a person sent any of its cars.
 fn embroidery(railway: Railway, first_number: Int) -> List<Shape> {
   var stitched = List<Shape>()
   for stripe in railway.dispatcher.tapestry.stripes {
@@ -77,6 +78,7 @@ fn embroidery(railway: Railway, first_number: Int) -> List<Shape> {
     left = stripe_left(stripe.number, railway.loom)
     color = if stripe.stretch_count == 1 { brass } else { cream * 0.7 }
     stitched.append(number(stripe.stretch_count, vec2(left + stripe_width / 2, 43.6), 3, color))
+    if stripe.cause == :signaled { stitched.append(frame_at(left)) }
     if stripe.cause != :arrival { continue }
     for k in 0..8 {
       pose = Pose { at: vec2(left - 3, top_row + 2.25 + F32(k) * 4.5), heading: vec2(0.707, 0.707) }
@@ -85,6 +87,15 @@ fn embroidery(railway: Railway, first_number: Int) -> List<Shape> {
   }
 
   stitched
+}
+
+// It goes round a stripe and its number.
+fn frame_at(left: F32) -> List<Shape> {
+  (low, high) = (vec2(left - 0.5, top_row - 0.5), vec2(left + stripe_width + 0.5, 46.5))
+  corners = [low, vec2(high.x, low.y), high, vec2(low.x, high.y)]
+  sides = List.filled_by(4, k => (corners[k], corners[(k + 1) % 4]))
+  sides.map(((from, to)) => stroke(from, to, 1.7, ink))
+    + sides.map(((from, to)) => stroke(from, to, 0.9, brass))
 }
 
 // The beam that the warp comes from, and the shuttle, which rests below the cloth between stripes.

@@ -1,5 +1,5 @@
-import ../motion/helpers { railway_with }
-import ../motion/railway { skip_trains }
+import ../motion/helpers { pull, railway_with, run_until }
+import ../motion/railway { manned_railway, skip_trains }
 
 // How far each thread of the last stripes is from the cloth's edge, and how much of it is there.
 fn on_loom(railway: Railway) -> List<F32> {
@@ -32,4 +32,17 @@ test "the plain cloth looks the same a repeat later, so it doesn't jump as its o
   (at, sky) = (vec2(F32(along) / 16, F32(down) / 255 * height), Sky(Daytime {}, 0.3))
   later = at + vec2(repeat_stripes * stripe_pitch, 0)
   expect (ground_at(at, 9999, sky).r - ground_at(later, 9999, sky).r).abs() < 0.002
+}
+
+test "a stripe is framed just if a person sent a car in its pass" {
+  var railway = manned_railway([2, 2], [4, 3, 2, 1])
+  pull(edit railway, "B")
+  run_until(edit railway, it => it.dispatcher.passes_begun == 1)
+  railway.hand_back()
+  run_until(edit railway, it => it.dispatcher.order() == :depart)
+  railway.settle(10)
+  stitched = embroidery(railway, 0)
+  is_framed = railway.dispatcher.tapestry.latest_train()
+    .map(stripe => stitched.has(frame_at(stripe_left(stripe.number, railway.loom))[0]))
+  expect is_framed == [false, true, false]
 }

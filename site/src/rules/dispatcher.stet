@@ -4,7 +4,7 @@ import ./cars { Car, in_delivery_order, is_deliverable }
 import ./passes { Pass, cars_for, is_good_plan, load, pulled_back, rolled_into, sorts }
 import ./planner { can_sort, finished_early, plan_passes, shortage, stretch_counts }
 import ./routing { fitting, has_room_for, is_within, rerouted, steered }
-import ./tapestry { Tapestry, adds_stripe, ends_with, reweaves_by_hand }
+import ./tapestry { Cause, Tapestry, adds_stripe, ends_with, reweaves_by_hand }
 import ./tracks { Length, SidingId, Track, siding_count }
 import ./yard { Yard }
 
@@ -34,6 +34,8 @@ pub type Dispatcher {
   // The passes that haven't begun.
   pub readonly plan: List<Pass>? = some([]),
   pub readonly passes_begun: Int = 0,
+  // Whether a person sent any car of the latest pass.
+  pub readonly is_signaled: Bool = false,
   pub readonly tapestry: Tapestry = Tapestry(),
   // The course before each change to the sidings since the trains last moved, in case it's undone.
   pub readonly earlier: List<Course> = [],
@@ -82,7 +84,7 @@ pub type Dispatcher {
     if not @yard.is_gathered() {
       @tapestry == old @tapestry
     } else if not old @yard.is_gathered() {
-      adds_stripe(old @tapestry.stripes, @tapestry.stripes, :pass, @yard.lead)
+      adds_stripe(old @tapestry.stripes, @tapestry.stripes, cause_for(old @is_signaled), @yard.lead)
     }
   }
   // Between passes, only a train's arrival or a hand weaves one.
@@ -269,14 +271,18 @@ pub fn Dispatcher.hump(edit self) -> SidingId {
   if @to_hump.is_empty() and edit @plan is some(plan) {
     @to_hump = plan.remove(0)
     @passes_begun += 1
-    @is_cut_short = false
+    (@is_cut_short, @is_signaled) = (false, false)
     proof gathered_outcome(@yard, @to_hump)
     proof pass_keeps_size(@yard.lead, @to_hump)
   }
 
   spec rest = @to_hump
   siding = @to_hump.remove(0)
-  if edit @box is some(box) { box.advance() }
+  if edit @box is some(box) {
+    box.advance()
+    @is_signaled = true
+  }
+
   prove @yard.sidings[siding].cars.size < @yard.sidings[siding].track.room()
   prove not @yard.lead.is_empty() and not @yard.is_ready_to_depart()
   if not @yard.hump(siding) { never }
@@ -294,7 +300,11 @@ pub fn Dispatcher.collect(edit self, siding: SidingId) {
   draw_out_all(edit @yard, siding)
   relay(edit @yard, siding, @wanted[siding])
   proof collecting_keeps_outcome(old @yard, @yard, siding)
-  if @yard.is_gathered() { @tapestry.weave(:pass, @yard.lead) }
+  if @yard.is_gathered() { @tapestry.weave(cause_for(@is_signaled), @yard.lead) }
+}
+
+fn cause_for(is_signaled: Bool) -> Cause {
+  if is_signaled { :signaled } else { :pass }
 }
 
 fn draw_out_all(edit yard: Yard, siding: SidingId) {

@@ -38,6 +38,8 @@ fn Dispatcher.follow_hints(edit self) {
 
 fn Dispatcher.stops(self) -> List<Stop> { @yard.lead.map(car => car.stop) }
 
+fn Dispatcher.causes(self) -> List<Cause> { @tapestry.stripes.map(stripe => stripe.cause) }
+
 test "a train is held until it's chosen for, and each car goes where it was chosen to" {
   var dispatcher = manned([0, 0, 6, 6], riffled_twelve)
   expect dispatcher.order() == :hold and dispatcher.passes_begun == 0
@@ -45,6 +47,7 @@ test "a train is held until it's chosen for, and each car goes where it was chos
   expect dispatcher.refusal(2) == :all_chosen and dispatcher.hint() is none
   dispatcher.run()
   expect dispatcher.order() == :depart and dispatcher.passes_begun == 1
+  expect dispatcher.causes() == [:arrival, :signaled]
 }
 
 test "a full, absent or closed siding is refused, and a useless pass counts" {
@@ -62,7 +65,7 @@ test "a full, absent or closed siding is refused, and a useless pass counts" {
   dispatcher.pull("DDDDDD")
   dispatcher.run()
   expect dispatcher.stops() == riffled_twelve and dispatcher.passes_begun == 1
-  expect dispatcher.tapestry.stripes.size == 2
+  expect dispatcher.causes() == [:arrival, :signaled]
   dispatcher.follow_hints()
   expect dispatcher.order() == :depart and dispatcher.passes_begun == 2
 }
@@ -98,7 +101,7 @@ test "the planner finishes a pass that a person began in their own way, and sort
   dispatcher.hand_back()
   expect dispatcher.switch_list() == sidings_named("CBCBCBCBCB")
   dispatcher.run()
-  expect dispatcher.order() == :depart and dispatcher.passes_begun == 1
+  expect dispatcher.order() == :depart and dispatcher.causes() == [:arrival, :signaled]
 }
 
 test "a car that lost its planned siding gets it back, if a later choice leaves room there" {

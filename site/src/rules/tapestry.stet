@@ -5,7 +5,8 @@ import ./stretches { find_stretches }
 // This is more than the widest window shows.
 const most_stripes = 90
 
-pub type Cause = arrival | pass | hand
+// A pass is `signaled` if a person in the signal box sent any of its cars.
+pub type Cause = arrival | pass | signaled | hand
 
 // Stripes are numbered from the first that was ever woven.
 pub data Stripe { number: Int, cause: Cause, cars: List<Car>, stretch_count: Int }
