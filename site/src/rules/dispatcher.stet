@@ -4,6 +4,7 @@ import ./cars { Car, in_delivery_order, is_deliverable }
 import ./passes { Pass, cars_for, is_good_plan, load, pulled_back, rolled_into, sorts }
 import ./planner { can_sort, finished_early, plan_passes, shortage, stretch_counts }
 import ./routing { fitting, has_room_for, is_within, rerouted, steered }
+import ./scorecard { Scorecard }
 import ./tapestry { Cause, Tapestry, adds_stripe, ends_with, reweaves_by_hand }
 import ./tracks { Length, SidingId, Track, siding_count }
 import ./yard { Yard }
@@ -41,6 +42,7 @@ pub type Dispatcher {
   pub readonly earlier: List<Course> = [],
   // It's none while the planner has the switches.
   pub readonly box: SignalBox? = none,
+  pub readonly scorecard: Scorecard = Scorecard(),
 } where wanted.size == siding_count
   // A pass that's still humping has a siding for every car on the lead.
   claim covers_lead(@to_hump, @is_cut_short, @yard)
@@ -268,6 +270,7 @@ pub fn Dispatcher.hump(edit self) -> SidingId {
     }
 
   @confirm_changes()
+  if @box is none { @scorecard.spoil() } else { @scorecard.play(@planned_passes(), @wanted) }
   if @to_hump.is_empty() and edit @plan is some(plan) {
     @to_hump = plan.remove(0)
     @passes_begun += 1
@@ -322,6 +325,7 @@ pub fn Dispatcher.depart(edit self) -> List<Car> {
   proved require @order() == :depart
   claim is_permutation(result, old @yard.manifest) and in_delivery_order(result)
 
+  @scorecard.finish(@passes_begun, @wanted)
   @yard.depart() else never
 }
 
@@ -402,10 +406,11 @@ pub fn Dispatcher.set_track(edit self, siding: SidingId, track: Track) {
 // The trains are moving, so the changes that have been made to the sidings can't be undone for
 // free.
 pub fn Dispatcher.confirm_changes(edit self) {
-  claim identical(self, Dispatcher { ..old self, earlier: [], box: @box })
+  claim identical(self, Dispatcher { ..old self, earlier: [], box: @box, scorecard: @scorecard })
 
   @earlier.clear()
   if edit @box is some(box) { box.earlier.clear() }
+  @scorecard.confirm(@wanted)
 }
 
 fn Dispatcher.course(self) -> Course {
@@ -482,6 +487,7 @@ pub fn Dispatcher.move_cars(edit self, moves: [(Size, Size)]) {
     reweaves_by_hand(old @tapestry.stripes, @tapestry.stripes, @yard.lead)
   }
 
+  @scorecard.spoil()
   vacated = @vacate_box()
   for (from, to) in moves {
     invariant @to_hump.size == old @to_hump.size and @yard.lead.size == old @yard.lead.size

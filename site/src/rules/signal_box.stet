@@ -61,6 +61,21 @@ fn Dispatcher.siding_refusal(self, siding: SidingId) -> Refusal? {
   if @spare_room(siding) == 0 { :full } else { none }
 }
 
+// It's none if the train is unscored, or if the planner couldn't sort it.
+pub fn Dispatcher.par(self) -> Int? {
+  match @scorecard.round_on(@wanted) {
+    :unplayed => @planned_passes()
+    :playing(par, _) => par
+    :unscored => none
+  }
+}
+
+// The passes that the planner would take in all, whatever choices are waiting.
+fn Dispatcher.planned_passes(self) -> Int? {
+  planned = @box?.forsaken else return @passes_begun + (try @plan).size
+  @passes_begun + Int(@yard.is_gathered()) + (try planned.later).size
+}
+
 // ## Working the box
 
 pub fn Dispatcher.take_box(edit self) {

@@ -1,5 +1,6 @@
 import random
 import ./cars { Stop, train_for }
+import ./scorecard { Score, Tally }
 import ./helpers { riffled_twelve, sidings_named, tracks_of }
 
 // A train that has just arrived, with a person in the box.
@@ -38,6 +39,11 @@ fn Dispatcher.follow_hints(edit self) {
 
 fn Dispatcher.stops(self) -> List<Stop> { @yard.lead.map(car => car.stop) }
 
+fn Dispatcher.see_off(edit self) -> Score? {
+  expect @order() == :depart and in_delivery_order(@depart())
+  @scorecard.last
+}
+
 fn Dispatcher.causes(self) -> List<Cause> { @tapestry.stripes.map(stripe => stripe.cause) }
 
 test "a train is held until it's chosen for, and each car goes where it was chosen to" {
@@ -48,6 +54,8 @@ test "a train is held until it's chosen for, and each car goes where it was chos
   dispatcher.run()
   expect dispatcher.order() == :depart and dispatcher.passes_begun == 1
   expect dispatcher.causes() == [:arrival, :signaled]
+  expect dispatcher.see_off() == Score { passes: 1, par: 1 }
+  expect dispatcher.scorecard.tally == Tally { at: 1 }
 }
 
 test "a full, absent or closed siding is refused, and a useless pass counts" {
@@ -67,7 +75,8 @@ test "a full, absent or closed siding is refused, and a useless pass counts" {
   expect dispatcher.stops() == riffled_twelve and dispatcher.passes_begun == 1
   expect dispatcher.causes() == [:arrival, :signaled]
   dispatcher.follow_hints()
-  expect dispatcher.order() == :depart and dispatcher.passes_begun == 2
+  expect dispatcher.see_off() == Score { passes: 2, par: 1 }
+  expect dispatcher.scorecard.tally == Tally { over: 1 }
 }
 
 test "only a choice whose car hasn't gone over is taken back" {
@@ -102,6 +111,7 @@ test "the planner finishes a pass that a person began in their own way, and sort
   expect dispatcher.switch_list() == sidings_named("CBCBCBCBCB")
   dispatcher.run()
   expect dispatcher.order() == :depart and dispatcher.causes() == [:arrival, :signaled]
+  expect dispatcher.see_off() == Score { passes: 1, par: none }
 }
 
 test "a car that lost its planned siding gets it back, if a later choice leaves room there" {
@@ -216,7 +226,8 @@ test "a closed siding cuts a person's pass short, and the train waits and takes 
   expect dispatcher.refusal(2) == :unsortable
   dispatcher.set_track(3, Track { length: 6 })
   dispatcher.follow_hints()
-  expect dispatcher.order() == :depart
+  expect dispatcher.see_off() is some(Score { par: none, .. })
+  expect dispatcher.scorecard.tally == Tally {}
 }
 
 test "undoing brings back a pass and its choices, even where cutting it short would save a pass" {
@@ -279,4 +290,88 @@ test "hinted choices are still on the plan after a change that doesn't shorten i
   dispatcher.hand_back()
   expect dispatcher.switch_list() == before.switch_list()
     and dispatcher.plan?.size == before.plan?.size
+}
+
+test "a person can beat par, and a train that's already in order has no score" {
+  var dispatcher = manned([0, 0, 6, 8], [4, 2, 2, 1, 4, 4, 3, 2, 3, 1, 3, 1])
+  expect dispatcher.par() == 3
+  dispatcher.pull("DDDCDDCDCCCC")
+  expect dispatcher.par() == 3 and dispatcher.outlook().size == 2
+  dispatcher.run()
+  expect dispatcher.stops() == [1, 3, 3, 1, 3, 1, 4, 2, 2, 4, 4, 2]
+  dispatcher.pull("CDDCDCDCCDDC")
+  dispatcher.run()
+  expect dispatcher.see_off() == Score { passes: 2, par: 3 }
+  dispatcher.receive(train_for([1, 2, 3]))
+  expect dispatcher.see_off() is none and dispatcher.scorecard.tally == Tally { under: 1 }
+}
+
+test "par follows the plan until a person's first car, and counts the passes before it" {
+  var dispatcher = manned([9, 9], [9, 8, 7, 6, 5, 4, 3, 2, 1])
+  dispatcher.pull("AAA")
+  expect dispatcher.par() == 4
+  dispatcher.set_track(2, Track { length: 9 })
+  expect dispatcher.par() == 2
+  dispatcher.hand_back()
+  for _ in 0..9 { _ = dispatcher.hump() }
+  dispatcher.take_box()
+  dispatcher.follow_hints()
+  expect dispatcher.see_off() == Score { passes: 2, par: 2 }
+}
+
+test "a train is unscored by a move, by a change that stands, or by a car that the planner sends" {
+  var dispatcher = manned([0, 0, 6, 6], riffled_twelve)
+  dispatcher.pull("D")
+  dispatcher.run()
+  match each(0..5) {
+    0 => dispatcher.move_cars([(0, 1)])
+    1 => dispatcher.set_track(7, Track { length: 1, is_open: each(false, true) })
+    2 => for length in [5, 7] { dispatcher.set_track(3, Track { length }) }
+    3 => for length in [7, 6] {
+      dispatcher.set_track(3, Track { length })
+      dispatcher.confirm_changes()
+    }
+    else => {
+      dispatcher.hand_back()
+      _ = dispatcher.hump()
+      dispatcher.take_box()
+    }
+  }
+
+  expect dispatcher.par() is none
+  dispatcher.follow_hints()
+  expect dispatcher.see_off() == Score { passes: 1, par: none }
+  expect dispatcher.scorecard.tally == Tally {}
+}
+
+test "but not by a change that's undone while paused, or by handing back for a moment" {
+  var dispatcher = manned([0, 0, 6, 6], riffled_twelve)
+  dispatcher.pull("DCDC")
+  dispatcher.run()
+  for is_open in [false, true] { dispatcher.set_track(3, Track { length: 6, is_open }) }
+  for length in [4, 0] { dispatcher.set_track(7, Track { length, is_open: false }) }
+  dispatcher.hand_back()
+  dispatcher.take_box()
+  dispatcher.follow_hints()
+  expect dispatcher.see_off() == Score { passes: 1, par: 1 }
+}
+
+test "following every hint takes just what the planner would have, which is par" (seed: u32) {
+  set_time_limit(2m)
+  var rng = random.new(seed), dispatcher = long_train(edit rng)
+  var alone = copy dispatcher
+  alone.run()
+  dispatcher.take_box()
+  while dispatcher.order() != :depart {
+    for _ in 0..rng.between(1, 20) { dispatcher.choose(dispatcher.hint() else 0) }
+    if rng.below(3) == 0 {
+      dispatcher.choose(rng.between(2, 5))
+      dispatcher.take_back()
+    }
+
+    dispatcher.run()
+  }
+
+  expect dispatcher.tapestry.stripes.map(it => it.cars) == alone.tapestry.stripes.map(it => it.cars)
+  expect dispatcher.see_off() == Score { passes: alone.passes_begun, par: alone.passes_begun }
 }
