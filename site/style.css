@@ -35,6 +35,27 @@ h1 { margin: 0; font: italic 700 1.4rem/1 Georgia, "Liberation Serif", serif; co
 
 .controls { display: flex; align-items: center; gap: 0.4rem; }
 
+#box-toggle[aria-pressed="true"] { background: #e6b450; color: #14121c; }
+
+.signal-box { flex: none; display: grid; grid-template: "queue levers aids" / minmax(0, 1fr) min(36rem, 55%) auto; align-items: center; gap: 0.35rem 1rem; padding: 0.4rem 1rem; border-top: 2px solid #8c2f35; color: #f6ecd2; }
+/* The levers take most of their room from the tapestry, and not from the yard. */
+.signal-box + #tapestry { height: clamp(48px, 23vh - 60px, 250px); }
+.signal-box button { touch-action: manipulation; }
+.queue { grid-area: queue; min-width: 0; }
+#prompt { margin: 0; line-height: 1.35; }
+.queue ol { display: flex; gap: 0.2rem; height: 2.2rem; margin: 0; padding: 0.25rem; box-sizing: border-box; overflow: auto hidden; scrollbar-width: none; list-style: none; }
+.queue li { flex: none; margin: 0; }
+.queue li:first-child .car { margin-right: 0.25rem; outline: 2px solid #f6ecd2; outline-offset: 1px; }
+.levers { grid-area: levers; display: grid; grid-template-columns: repeat(8, minmax(0, 1fr)); gap: 0.25rem; }
+.lever { display: flex; flex-wrap: wrap; justify-content: center; align-items: center; gap: 0.1rem 0.3rem; min-width: 0; height: auto; padding: 0.3rem 0; border: 1px solid #e6b450; }
+.lever strong { font-size: 1.1rem; line-height: 1.2; }
+.lever small { flex-basis: 100%; color: inherit; font-size: 0.8rem; line-height: 1.2; white-space: nowrap; }
+.lever .car, .vacant { width: 1.8rem; height: 1.4rem; line-height: 1.4rem; }
+.vacant { box-sizing: border-box; border: 1px dashed #8a8a9c; border-radius: 0.3rem; }
+.lever.spent { border-color: transparent; color: #a5a5b5; }
+.lever.lit { background: #e6b450; color: #14121c; box-shadow: 0 0 0.7rem 0.1rem #e6b450; }
+.aids { grid-area: aids; display: flex; gap: 0.4rem; }
+
 .sidings { --gap: 0.35rem; }
 .siding { display: grid; grid-template-columns: 1rem 1fr 1.4rem auto; align-items: center; gap: 0.6rem; }
 
@@ -44,10 +65,19 @@ dialog.train, dialog.help { width: min(44rem, 100vw - 1rem); max-width: none; }
 .car { display: block; width: 2.2rem; border-radius: 0.3rem; color: #14121c; font-weight: 700; line-height: 1.7rem; text-align: center; }
 .stretch { display: block; width: 2.2rem; line-height: 1.1; text-align: center; }
 
-@media (max-width: 1220px) {
+@media (max-width: 1340px) {
   main > header { flex-wrap: wrap; row-gap: 0.2rem; }
   h1 { flex: 1; }
   .news { order: 2; display: flex; flex-basis: 100%; gap: 1rem; }
+}
+
+@media (max-width: 1000px) {
+  #box-toggle span { display: none; }
+  .signal-box { column-gap: 0.5rem; padding-inline: 0.5rem; }
+  #prompt { font-size: 0.85rem; }
+  .lever { column-gap: 0.15rem; }
+  .aids { flex-direction: column; gap: 0.15rem; }
+  .aids button { min-height: 0; height: 1.7rem; }
 }
 
 @media (max-width: 820px) {
@@ -56,6 +86,23 @@ dialog.train, dialog.help { width: min(44rem, 100vw - 1rem); max-width: none; }
   .controls { order: 3; flex-basis: 100%; justify-content: space-between; gap: 0.2rem; }
 }
 
+@media (max-width: 820px) and (min-height: 561px) {
+  .signal-box { grid-template: "queue" "levers" "aids" / minmax(0, 1fr); padding-inline: 0.4rem; }
+  .signal-box + #tapestry { height: clamp(48px, 15vh, 250px); }
+  .levers { gap: 0.15rem; }
+  .lever { flex-flow: column nowrap; }
+  .lever small { flex-basis: auto; font-size: 0.75rem; }
+  .aids { flex-direction: row; gap: 0.4rem; }
+  .aids button { flex: 1; height: 2.5rem; }
+}
+
 @media (max-width: 820px), (max-height: 560px) {
   #hint { top: 0.4rem; bottom: auto; max-width: calc(100% - 1rem); font-size: 0.75rem; }
+  /* Beside the levers, the yard has no room to spare for it. */
+  .yard:has(+ .signal-box) #hint { display: none; }
+}
+
+@media (max-width: 440px) {
+  .controls > button, .controls .segmented button { flex: 1 1 0; min-width: 0; padding-inline: 0; }
+  .controls .segmented { flex: 3 1 0; }
 }

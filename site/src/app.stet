@@ -12,6 +12,7 @@ import ./page/hand
 import ./page/header { Header }
 import ./page/help_dialog { HelpDialog }
 import ./page/hints { hint }
+import ./page/levers { Levers }
 import ./page/play
 import ./page/sound { Bell, Speakers }
 import ./page/train_dialog { TrainDialog }
@@ -60,6 +61,7 @@ view Page() {
   <main class="dark" on.keydown={commands.press(event)}>
     <Header/>
     <Yard/>
+    if levers.is_manned { <Levers/> }
     <canvas
       id="tapestry"
       role="img"

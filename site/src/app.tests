@@ -4,8 +4,8 @@ import test_tabs { BoundingBox, becomes_true, css, open_tab, wait }
 import ./motion/map
 import ./viewer {
   activity, brightness, color_of, crosses, drag, has_buffer_stop, is_amber, is_blue, is_green,
-  is_ink, is_pale, is_pink, is_red, is_vivid, is_water, knob, lamp, look, numbers_in, on_screen,
-  open_world, point_at, press_on, standing_car, thread_color, wait_for, yard,
+  is_ink, is_pale, is_pink, is_red, is_vivid, is_water, knob, lamp, lever_label, prompt, look,
+  numbers_in, on_screen, open_world, point_at, press_on, standing_car, thread_color, wait_for, yard,
 }
 
 with test_tabs
@@ -503,4 +503,70 @@ test "the yard comes back as it was after the GPU is lost" {
   wait(6s)
   look(tab)
   expect has_buffer_stop(tab, 7, 12) and is_red(thread_color(tab, 63, 4.5))
+}
+
+// In the opening scene, C has been sent three cars, and the next are 28, 15 and 26.
+test "the levers show their room and last car, and are worked by a press or a key" {
+  tab = open_tab("/")
+  tab.press("c")
+  expect tab.count(css(".lever")) == 0 and tab.attribute("Signal box", "aria-pressed") == "false"
+  tab.press("x")
+  expect tab.attribute("Signal box", "aria-pressed") == "true"
+  expect tab.texts(css(".lever small"))
+    == ["absent", "closed", "8 free", "11 free", "10 free", "6 free", "absent", "absent"]
+  expect numbers_in(tab, ".lever .car") == [8, 21, 14, 16]
+  expect numbers_in(tab, ".queue .car").size == 22 and prompt(tab) == "Choose a siding for car 28."
+
+  tab.click("Lever C, 8 free, after car 8")
+  tab.press("f")
+  tab.press("c")
+  expect lever_label(tab, "C") == "Lever C, 6 free, after car 26"
+  tab.press("backspace")
+  expect lever_label(tab, "C") == "Lever C, 7 free, after car 28"
+  expect lever_label(tab, "F") == "Lever F, 5 free, after car 15"
+  tab.click("Take back")
+  expect numbers_in(tab, ".queue .car")[..3] == [15, 26, 6]
+  tab.click("Signal box")
+  expect tab.count(css(".lever")) == 0 and activity(tab) == "Pass 1 of 3: over the hump."
+}
+
+test "a lever that's refused says why, and a hint lights one lever for one choice" {
+  tab = open_tab("/")
+  tab.click("Signal box")
+  expect tab.count(css(".lit")) == 0
+  tab.click("Hint")
+  expect tab.texts(css(".lit strong")) == ["D"]
+    and prompt(tab) == "The planner would send car 28 to D."
+  for _ in 0..6 { tab.press("f") }
+  expect tab.count(css(".lit")) == 0
+  for (key, reason) in [("f", "F is full."), ("b", "B is closed."), ("a", "A is absent.")] {
+    tab.press(key)
+    expect prompt(tab) == "Siding {reason}" and tab.count(css(".queue .car")) == 16
+  }
+
+  for _ in 0..16 {
+    tab.press("n")
+    tab.click(css(".lit"))
+  }
+
+  expect prompt(tab) == "Every car has a siding."
+}
+
+test "in any window, the levers can be read and pressed, and hide none of the yard" {
+  set_time_limit(3m)
+  tab = open_world(has_touch_screen: each(false, true))
+  tab.click("Pause")
+  tab.click("Signal box")
+  for (width, height) in [(1280, 720), (900, 500), (844, 390), (390, 800), (360, 640)] {
+    tab.resize(width, height)
+    (scene, box) = (tab.bounding_box(css(yard)), tab.bounding_box(css(".signal-box")))
+    expect not box.overlaps(scene) and box.y + box.height < F64(height) and scene.height > 130
+    for part in ["header", ".signal-box", "#prompt", "#lever-A", "#lever-D", "#lever-H"] {
+      expect not tab.overflows_horizontally(css(part))
+    }
+
+    lever = tab.bounding_box(css("#lever-H"))
+    expect lever.width >= 40 and lever.height >= 40
+    expect tab.bounding_box(css(".queue ol")).width > 200
+  }
 }

@@ -37,6 +37,14 @@ pub fn wait_for(tab: BrowserTab, news: Str) {
   expect becomes_true(3m, () => activity(tab).contains(news))
 }
 
+// ## The signal box
+
+pub fn prompt(tab: BrowserTab) -> Text { tab.texts(css("#prompt"))[0] }
+
+pub fn lever_label(tab: BrowserTab, letter: Str) -> Text? {
+  tab.attribute(css("#lever-{letter}"), "aria-label")
+}
+
 // ## Places
 
 // Where a point of the world is on the yard's canvas.

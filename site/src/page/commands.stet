@@ -1,11 +1,25 @@
 // What the keys and the header's buttons do.
 import widgets/menus
 import widgets/shortcuts { Command, Listener }
+import ../rules/tracks { SidingId }
+import ./levers
 import ./play
 import ./sound
 
 pub type Dialog = train | help
-pub type Action = pause | speed(Int) | jumble | reverse | sidings | sound | open(Dialog)
+
+pub type Action =
+  | pause
+  | speed(Int)
+  | jumble
+  | reverse
+  | sidings
+  | sound
+  | open(Dialog)
+  | signal_box
+  | hint
+  | take_back
+  | lever(SidingId)
 
 pub const all: List<Command<Action>> = [
   Command { id: :pause, label: "Pause or play", keys: "p" },
@@ -16,15 +30,33 @@ pub const all: List<Command<Action>> = [
   Command { id: :reverse, label: "Reverse the train", keys: "r" },
   Command { id: :open(:train), label: "Rearrange the train", keys: "t" },
   Command { id: :sidings, label: "Change the sidings", keys: "s" },
+  Command { id: :signal_box, label: "Take the signal box, or hand it back", keys: "x" },
   Command { id: :sound, label: "Sound on or off", keys: "m" },
   Command { id: :open(:help), label: "How it works", keys: "?" },
+]
+
+// These only apply to a person who has the signal box.
+const in_box: List<Command<Action>> = [
+  Command { id: :hint, label: "Hint", keys: "n" },
+  Command { id: :take_back, label: "Take back", keys: "backspace" },
+  Command { id: :lever(0), label: "Lever A", keys: "a" },
+  Command { id: :lever(1), label: "Lever B", keys: "b" },
+  Command { id: :lever(2), label: "Lever C", keys: "c" },
+  Command { id: :lever(3), label: "Lever D", keys: "d" },
+  Command { id: :lever(4), label: "Lever E", keys: "e" },
+  Command { id: :lever(5), label: "Lever F", keys: "f" },
+  Command { id: :lever(6), label: "Lever G", keys: "g" },
+  Command { id: :lever(7), label: "Lever H", keys: "h" },
 ]
 
 pub var dialog: Dialog? = none
 var listener = Listener()
 
 pub fn press(event: KeyEvent) {
-  if @listener.press(event, all) is some(chosen) { run(chosen) }
+  chosen = @listener.press(event, if levers.is_manned { all + in_box } else { all }) else return
+
+  // A key that's held down a moment too long would send cars that can't be called back.
+  if not (event.repeat and chosen is :lever(_)) { run(chosen) }
 }
 
 pub fn run(chosen: Action) {
@@ -36,6 +68,10 @@ pub fn run(chosen: Action) {
     :sidings => menus.open_menu("sidings")
     :sound => sound.toggle()
     :open(wanted) => @dialog = wanted
+    :signal_box => levers.toggle_box()
+    :hint => levers.show_hint()
+    :take_back => levers.take_back()
+    :lever(siding) => levers.pull(siding)
   }
 }
 

@@ -1,6 +1,7 @@
 // The bar along the top, with news of the train and the controls.
 import icons { Icon }
 import ./commands
+import ./levers
 import ./play
 import ./report { Report }
 import ./sidings_panel { SidingsPanel }
@@ -17,6 +18,14 @@ pub view Header() {
     </div>
     <Steps news={@news}/>
     <div class="controls">
+      <button
+        id="box-toggle"
+        aria-label="Signal box"
+        aria-pressed={levers.is_manned}
+        on.click={levers.toggle_box()}
+      >
+        <Icon name={icons.joystick}/><span>"Signal box"</span>
+      </button>
       <SidingsPanel/>
       <button aria-label="Train" on.click={commands.run(:open(:train))}>
         <Icon name={icons.shuffle}/><span class="wide-only">"Train"</span>

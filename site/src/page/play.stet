@@ -75,6 +75,14 @@ fn move_each(new_place: fn(Size) -> Size) {
   if moves.any(((from, to)) => from != to) { @railway.move_cars(moves) }
 }
 
+pub fn take_box() { @railway.take_box() }
+
+pub fn hand_back() { @railway.hand_back() }
+
+pub fn choose(siding: SidingId) { @railway.choose(siding) }
+
+pub fn take_back() { @railway.take_back() }
+
 pub fn request(service: Service?) { @railway.timetable.request = service }
 
 // The trains also stand still while a person is busy with the cars.

@@ -47,13 +47,17 @@ pub view TrainDialog(on.close) {
   </dialog.Dialog>
 }
 
-view Chip(car: Car, stretch: Int?) {
+pub view CarBadge(car: Car) {
   color = color_for(car.stop).to_srgb() * 100
 
+  <span class="car" style.background-color="rgb({F64(color.r)}% {F64(color.g)}% {F64(color.b)}%)">
+    "{car.stop}"
+  </span>
+}
+
+view Chip(car: Car, stretch: Int?) {
   <span>
-    <span class="car" style.background-color="rgb({F64(color.r)}% {F64(color.g)}% {F64(color.b)}%)">
-      "{car.stop}"
-    </span>
+    <CarBadge car={car}/>
     if stretch is some(number) { <small class="stretch">"{number}"</small> }
   </span>
 }

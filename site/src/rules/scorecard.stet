@@ -3,8 +3,8 @@ import ./tracks { Track }
 
 must only panic explicitly
 
-// The train that's in the yard. Its par is set, for the `tracks` of the time, as a person sends their
-// first car.
+// The train that's in the yard. Its par is set, for the `tracks` of the time, as a person sends
+// their first car.
 pub type Round = unplayed | playing(par: Int, tracks: List<Track>) | unscored
 
 // A train that has left. It has no par if it was unscored.
@@ -63,7 +63,13 @@ pub fn Scorecard.finish(edit self, passes: Int, tracks: [Track]) {
     :unscored => @last = Score { passes, par: none }
     :playing(par, _) => {
       @last = Score { passes, par }
-      if passes < par { @tally.under += 1 } else if passes == par { @tally.at += 1 } else { @tally.over += 1 }
+      if passes < par {
+        @tally.under += 1
+      } else if passes == par {
+        @tally.at += 1
+      } else {
+        @tally.over += 1
+      }
     }
   }
 
