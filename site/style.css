@@ -19,11 +19,15 @@ canvas { display: block; width: 100%; }
 .yard > div.zoomable-buttons { left: 0.5rem; right: auto; }
 .no-gpu { position: absolute; inset: 40% 0 auto; text-align: center; }
 
-main > header { display: flex; align-items: center; gap: 0.4rem 1.5rem; padding: 0.5rem 1rem; border-bottom: 2px solid #8c2f35; color: #f6ecd2; }
+main > header { display: flex; flex-wrap: wrap; align-items: center; gap: 0.4rem 1.5rem; padding: 0.5rem 1rem; border-bottom: 2px solid #8c2f35; color: #f6ecd2; }
 h1 { margin: 0; font: italic 700 1.4rem/1 Georgia, "Liberation Serif", serif; color: #e6b450; white-space: nowrap; }
 
 .news { flex: 1; min-width: 0; line-height: 1.35; }
 .news > * { display: block; margin: 0; overflow: hidden; text-overflow: ellipsis; white-space: nowrap; }
+
+.scores { order: 2; display: flex; flex-basis: 100%; flex-wrap: wrap; gap: 0 1.5rem; line-height: 1.35; }
+#standing { color: #e6b450; }
+#tally { order: 1; margin-left: auto; }
 
 .steps small { display: block; line-height: 1.3; white-space: nowrap; }
 .steps ol { display: flex; gap: 1rem; max-width: min(21rem, 48vw); margin: 0; padding: 0; overflow: auto hidden; scrollbar-width: thin; list-style: none; }
@@ -66,13 +70,13 @@ dialog.train, dialog.help { width: min(44rem, 100vw - 1rem); max-width: none; }
 .stretch { display: block; width: 2.2rem; line-height: 1.1; text-align: center; }
 
 @media (max-width: 1340px) {
-  main > header { flex-wrap: wrap; row-gap: 0.2rem; }
+  main > header { row-gap: 0.2rem; }
   h1 { flex: 1; }
   .news { order: 2; display: flex; flex-basis: 100%; gap: 1rem; }
 }
 
 @media (max-width: 1000px) {
-  #box-toggle span { display: none; }
+  .controls .wide-only { display: none; }
   .signal-box { column-gap: 0.5rem; padding-inline: 0.5rem; }
   #prompt { font-size: 0.85rem; }
   .lever { column-gap: 0.15rem; }
@@ -83,6 +87,8 @@ dialog.train, dialog.help { width: min(44rem, 100vw - 1rem); max-width: none; }
 @media (max-width: 820px) {
   main > header { gap: 0.4rem 0.8rem; padding-inline: 0.7rem; }
   .news { display: block; font-size: 0.85rem; }
+  .scores { order: 4; column-gap: 0.8rem; font-size: 0.85rem; }
+  #tally { order: 0; }
   .controls { order: 3; flex-basis: 100%; justify-content: space-between; gap: 0.2rem; }
 }
 
@@ -105,4 +111,7 @@ dialog.train, dialog.help { width: min(44rem, 100vw - 1rem); max-width: none; }
 @media (max-width: 440px) {
   .controls > button, .controls .segmented button { flex: 1 1 0; min-width: 0; padding-inline: 0; }
   .controls .segmented { flex: 3 1 0; }
+  .steps ol:has(li:nth-child(5)) { gap: 0.7rem; }
+  .steps ol:has(li:nth-child(5)) li { min-width: 1.55rem; }
+  .steps ol:has(li:nth-child(5)) li::before { left: -0.55rem; }
 }

@@ -381,9 +381,11 @@ test "a long last siding can be dragged back in a low window" {
 
 // `point_at` fails if something else is in the way. The hint lets a press through, but not a look.
 test "in any window, nothing lies over a place where a car or a siding's control can be" {
-  set_time_limit(3m)
+  set_time_limit(5m)
   tab = open_world()
   tab.click("Pause")
+  has_box = each(false, true)
+  if has_box { tab.click("Signal box") }
   var places = List.filled_by(8, k => standing_car(k * 5))
   for along in 0..=15 by 3 { places.push(map.Route.siding(0).pose(F32(along)).at) }
   for siding in [0, 6, 7] {
@@ -395,11 +397,15 @@ test "in any window, nothing lies over a place where a car or a siding's control
     (1280, 720), (1024, 520), (900, 500), (844, 390), (700, 460), (390, 700),
   ] {
     tab.resize(width, height)
-    (hint, top) = (tab.bounding_box(css("#hint")), tab.bounding_box(css(yard)).y)
+    hint = if tab.is_visible(css("#hint")) { some(tab.bounding_box(css("#hint"))) } else { none }
+    expect has_box or hint is not none
+    top = tab.bounding_box(css(yard)).y
     for place in places {
       point_at(tab, place)
       (x, y) = on_screen(tab, place)
-      expect not hint.overlaps(BoundingBox { x, y: top + y, width: 1, height: 1 })
+      if hint is some(box) {
+        expect not box.overlaps(BoundingBox { x, y: top + y, width: 1, height: 1 })
+      }
     }
   }
 }
@@ -568,5 +574,54 @@ test "in any window, the levers can be read and pressed, and hide none of the ya
     lever = tab.bounding_box(css("#lever-H"))
     expect lever.width >= 40 and lever.height >= 40
     expect tab.bounding_box(css(".queue ol")).width > 200
+  }
+}
+
+test "on a phone, a finger follows every hint, and The Old Rattler leaves at par" {
+  set_time_limit(5m)
+  tab = open_world(has_touch_screen: true)
+  tab.resize(390, 800)
+  expect tab.count(css(".scores")) == 0
+  tab.tap("Signal box")
+  wait(2s)
+  expect activity(tab) == "Pass 1 of 3: waiting at the crest." and tab.is_visible("Pass 1, par 3")
+  tab.tap("5×")
+  for cars in [tab.count(css(".queue .car")), 36, 36] {
+    expect becomes_true(1m, () => tab.count(css(".queue .car")) == cars)
+    for _ in 0..cars {
+      tab.tap("Hint")
+      tab.tap(css(".lit"))
+    }
+  }
+
+  wait_for(tab, "Arriving, as The Old Rattler leaves after 3 passes.")
+  wait(5s)
+  expect tab.is_visible("Last train: 3 passes, at its par of 3")
+    and tab.is_visible("0 under, 1 at, 0 over par")
+  expect tab.texts(css("#standing"))[0].starts_with("No pass yet, par")
+  expect tab.count(css(".queue .car")) == 36 and tab.is_disabled("Zoom out")
+  expect not tab.overflows_horizontally(css("header"))
+}
+
+test "after many useless passes, a phone's header still shows all that's to come" {
+  set_time_limit(5m)
+  tab = open_world()
+  tab.resize(390, 800)
+  tab.set_frame_rate(4)
+  tab.click("5×")
+  wait_for(tab, "The train is in 4 stretches")
+  tab.press("x")
+  for _ in 0..4 {
+    for (key, count) in [("c", 11), ("d", 16), ("e", 9)] {
+      for _ in 0..count { tab.press(key) }
+    }
+
+    expect becomes_true(1m, () => tab.count(css(".queue .car")) == 36)
+  }
+
+  expect tab.is_visible("After pass 6, par 3")
+  expect tab.texts(css(".steps li")) == ["…", "4", "4", "4", "1"]
+  for part in ["header", ".steps ol", ".scores", "#activity"] {
+    expect not tab.overflows_horizontally(css(part))
   }
 }

@@ -1,5 +1,6 @@
 // The bar along the top, with news of the train and the controls.
 import icons { Icon }
+import ../rules/scorecard { Tally }
 import ./commands
 import ./levers
 import ./play
@@ -16,6 +17,7 @@ pub view Header() {
       <strong>{@news.title}</strong>
       <p id="activity" class.warning={@news.is_stuck}>{@news.activity}</p>
     </div>
+    <Scores/>
     <Steps news={@news}/>
     <div class="controls">
       <button
@@ -24,7 +26,7 @@ pub view Header() {
         aria-pressed={levers.is_manned}
         on.click={levers.toggle_box()}
       >
-        <Icon name={icons.joystick}/><span>"Signal box"</span>
+        <Icon name={icons.joystick}/><span class="wide-only">"Signal box"</span>
       </button>
       <SidingsPanel/>
       <button aria-label="Train" on.click={commands.run(:open(:train))}>
@@ -52,11 +54,27 @@ pub view Header() {
   </header>
 }
 
+view Scores() {
+  live standing = report.standing(play.railway.dispatcher)
+  live card = play.railway.dispatcher.scorecard
+
+  if @standing is none and @card.last is none and @card.tally == Tally {} { return }
+  <div class="scores">
+    if @standing is some(standing) { <strong id="standing">{standing}</strong> }
+    <span id="tally">{report.tallied(@card.tally)}</span>
+    if @card.last is some(score) {
+      <span id="verdict" role="status">{report.verdict(score)}</span>
+    }
+  </div>
+}
+
 view Steps(news: Report) {
   <div class="steps">
     <small id="steps-label">"Stretches, pass by pass"</small>
     <ol aria-labelledby="steps-label">
+      if news.steps_folded > 0 { <li class="done">"…"</li> }
       for at, count in news.steps key at {
+        if at < news.steps_folded { continue }
         <li class.done={at < news.steps_done} class.whole={count == 1}>"{count}"</li>
       }
     </ol>

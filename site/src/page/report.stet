@@ -3,15 +3,21 @@ import ../motion/railway { Railway }
 import ../rules/cars { Car }
 import ../rules/dispatcher { Dispatcher }
 import ../rules/planner { shortage }
+import ../rules/scorecard { Score, Tally }
 import ../rules/stretches { find_stretches }
 import ../rules/tracks { SidingId }
 
+// This many steps fit across a phone.
+const most_steps = 5
+
 // `steps` counts the train's stretches at each stage, and the first `steps_done` are behind it.
+// The first `steps_folded` of those are shown as one, to leave room for the rest.
 pub data Report {
   title: Text,
   activity: Text,
   steps: List<Int> = [],
   steps_done: Int = 0,
+  steps_folded: Int = 0,
   is_stuck: Bool = false,
 }
 
@@ -28,11 +34,16 @@ pub fn report(railway: Railway) -> Report {
 
   steps_done = steps.size
   if not dispatcher.yard.is_gathered() { steps.push(find_stretches(dispatcher.forecast()).size) }
+  steps.append(dispatcher.outlook())
+
+  // A person may make any number of passes.
+  surplus = min(steps.size - most_steps + 1, steps_done - 1)
   Report {
     title: "{railway.train_name}, {dispatcher.yard.manifest.size} cars",
     activity: activity(railway),
-    steps: steps + dispatcher.outlook(),
+    steps,
     steps_done,
+    steps_folded: if dispatcher.scorecard.round != :unplayed and surplus > 1 { surplus } else { 0 },
     is_stuck: dispatcher.plan is none,
   }
 }
@@ -75,6 +86,31 @@ pub fn outlook(dispatcher: Dispatcher) -> Text {
   if plan.is_empty() { return "{opening} in delivery order." }
   "{opening} in {count} stretches. Joining them takes {passes(plan.size)}."
 }
+
+// A person's pass number and par, if they have the signal box or have sent a car of this train.
+pub fn standing(dispatcher: Dispatcher) -> Text? {
+  round = dispatcher.scorecard.round_on(dispatcher.wanted)
+  if dispatcher.box is none and round == :unplayed { return none }
+  if dispatcher.par() == 0 { return "No pass needed" }
+  stage: Text = match dispatcher.passes_begun {
+    0 => "No pass yet"
+    else => "{if dispatcher.yard.is_gathered() { "After pass" } else { "Pass" }} {dispatcher.passes_begun}"
+  }
+
+  par = dispatcher.par() else {
+    return "{stage}, {if round == :unscored { "unscored" } else { "no par" }}"
+  }
+
+  "{stage}, par {par}"
+}
+
+pub fn verdict(score: Score) -> Text {
+  par = score.par else return "Last train: {passes(score.passes)}, unscored"
+  side = if score.passes < par { "under" } else if score.passes == par { "at" } else { "over" }
+  "Last train: {passes(score.passes)}, {side} its par of {par}"
+}
+
+pub fn tallied(tally: Tally) -> Text { "{tally.under} under, {tally.at} at, {tally.over} over par" }
 
 // The number of each car's stretch, counted from 1. It's empty while the train is broken up.
 pub fn stretch_numbers(dispatcher: Dispatcher) -> Map<Car, Int> {
