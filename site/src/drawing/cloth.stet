@@ -11,7 +11,7 @@ import ./palette { brass, cream, ink }
 import ./shapes { Shape, number, stroke }
 import ./sky { Sky }
 import ./threads {
-  origin, repeat_stripes, row_span, stripe_left, stripe_pitch, stripe_width, top_row,
+  origin, repeat_stripes, row_span, stripe_left, stripe_pitch, stripe_width, top_row, width_at,
 }
 
 const height: F32 = 50
@@ -73,12 +73,16 @@ fn ground_at(at: Vec2, edge: F32, sky: Sky) -> Rgb {
 // A stripe is framed if a person sent any of its cars.
 fn embroidery(railway: Railway, first_number: Int) -> List<Shape> {
   var stitched = List<Shape>()
-  for stripe in railway.dispatcher.tapestry.stripes {
+  stripes = railway.dispatcher.tapestry.stripes
+  for at, stripe in stripes {
     if stripe.number < first_number or F64(stripe.number) + 0.9 > railway.loom.woven { continue }
     left = stripe_left(stripe.number, railway.loom)
     color = if stripe.stretch_count == 1 { brass } else { cream * 0.7 }
     stitched.append(number(stripe.stretch_count, vec2(left + stripe_width / 2, 43.6), 3, color))
-    if stripe.cause == :signaled { stitched.append(frame_at(left)) }
+    if stripe.cause == :signaled {
+      stitched.append(frame_at(left, width_at(stripes, at, railway.loom)))
+    }
+
     if stripe.cause != :arrival { continue }
     for k in 0..8 {
       pose = Pose { at: vec2(left - 3, top_row + 2.25 + F32(k) * 4.5), heading: vec2(0.707, 0.707) }
@@ -90,8 +94,8 @@ fn embroidery(railway: Railway, first_number: Int) -> List<Shape> {
 }
 
 // It goes round a stripe and its number.
-fn frame_at(left: F32) -> List<Shape> {
-  (low, high) = (vec2(left - 0.5, top_row - 0.5), vec2(left + stripe_width + 0.5, 46.5))
+fn frame_at(left: F32, width: F32) -> List<Shape> {
+  (low, high) = (vec2(left - 0.5, top_row - 0.5), vec2(left + width + 0.5, 46.5))
   corners = [low, vec2(high.x, low.y), high, vec2(low.x, high.y)]
   sides = List.filled_by(4, k => (corners[k], corners[(k + 1) % 4]))
   sides.map(((from, to)) => stroke(from, to, 1.7, ink))

@@ -42,7 +42,8 @@ test "a stripe is framed just if a person sent a car in its pass" {
   run_until(edit railway, it => it.dispatcher.order() == :depart)
   railway.settle(10)
   stitched = embroidery(railway, 0)
-  is_framed = railway.dispatcher.tapestry.latest_train()
-    .map(stripe => stitched.has(frame_at(stripe_left(stripe.number, railway.loom))[0]))
+  is_framed = railway.dispatcher.tapestry.latest_train().map(
+    stripe => stitched.has(frame_at(stripe_left(stripe.number, railway.loom), stripe_width)[0])
+  )
   expect is_framed == [false, true, false]
 }

@@ -33,6 +33,11 @@ pub fn origin(loom: Loom) -> Int {
 
 pub fn stripe_left(number: Int, loom: Loom) -> F32 { F32(number - origin(loom)) * stripe_pitch }
 
+pub fn width_at(stripes: [Stripe], at: Size, loom: Loom) -> F32 {
+  if stripes.get(at + 1)?.cause != :arrival { return stripe_width }
+  stripe_width + sorted_extra * saturate(F32(loom.woven - F64(stripes[at].number)) - 1)
+}
+
 // The threads of every stripe from this number on, including the one that's on the loom.
 pub fn threads(railway: Railway, first_number: Int) -> List<Thread> {
   dispatcher = railway.dispatcher
@@ -45,14 +50,13 @@ pub fn threads(railway: Railway, first_number: Int) -> List<Thread> {
       all.append(crossing(stripes[at - 1], stripe, loom, _ => 1))
     }
 
-    is_final = stripes.get(at + 1)?.cause == :arrival
-    all.append(band(stripe, loom, if is_final { sorted_extra } else { 0 }))
+    all.append(band(stripe, loom, width_at(stripes, at, loom)))
   }
 
   if not dispatcher.yard.is_gathered() and stripes.last() is some(last) {
     coming = dispatcher.tapestry.next_stripe(:pass, dispatcher.forecast())
     all.append(crossing(last, coming, loom, car => way_down(railway, car)))
-    all.append(band(coming, loom, 0))
+    all.append(band(coming, loom, stripe_width))
   }
 
   all
@@ -87,14 +91,13 @@ fn crossing(before: Stripe, after: Stripe, loom: Loom, drawn: fn(Car) -> F32) ->
 }
 
 // The shuttle starts from the bottom, since the cars that end up by the engine are collected first.
-fn band(stripe: Stripe, loom: Loom, extra_width: F32) -> List<Thread> {
+fn band(stripe: Stripe, loom: Loom, width: F32) -> List<Thread> {
   (size, left) = (stripe.cars.size, stripe_left(stripe.number, loom))
   woven = F32(loom.woven - F64(stripe.number))
   rows_woven = saturate(woven) * F32(size)
-  run_on = extra_width * saturate(woven - 1)
   List.filled_by(size, place => Thread {
     from: vec2(left, row(place, size)),
-    to: vec2(left + stripe_width + run_on, row(place, size)),
+    to: vec2(left + width, row(place, size)),
     width: row_span / F32(size),
     color: color_for(stripe.cars[place].stop),
     drawn: saturate(rows_woven - F32(size - 1 - place)),
