@@ -422,6 +422,7 @@ test "the keys pause, reverse the train and open the help" {
   tab.click("Done")
   tab.press("?")
   expect tab.has_text(css("dialog"), "Jumble the train")
+  expect tab.has_text(css("dialog"), "Take the signal box, or hand it back")
 }
 
 test "no mix of presses upsets the page" {
