@@ -57,6 +57,18 @@ pub type Railway {
   claim every car in @dispatcher.yard.manifest { car.id < @slides.size }
   // Only a person changes the sidings that are wanted.
   claim every method except [set_track] { @dispatcher.wanted == old @dispatcher.wanted }
+  // Only a person takes the signal box or hands it back. Meanwhile a car only goes over by a choice
+  // that was waiting, and into that siding.
+  claim every method except [take_box, hand_back] {
+    (@dispatcher.box is none) == (old @dispatcher.box is none)
+  }
+  claim every method {
+    every id in 0..siding_count {
+      if old @dispatcher.box is some(box) and @spurs[id].cars.size > (old @spurs)[id].cars.size {
+        box.choices == [id] + @dispatcher.choices()
+      }
+    }
+  }
   // The train that's seen to leave is in delivery order, with just the cars that it came with.
   claim if @departure is some(leaving) { is_deliverable(leaving.cars) }
   claim every method {

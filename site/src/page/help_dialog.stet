@@ -31,7 +31,9 @@ pub view HelpDialog(on.close) {
       <p>"Can you save a train a pass by moving just one car?"</p>
       <h3>"The signal box"</h3>
       <p>
-        "Take the " <b>"signal box"</b> " to throw the switches yourself, and hand it back whenever you like. "
+        "Take the "
+        <b>"signal box"</b>
+        " to throw the switches yourself, and hand it back whenever you like. "
         "Press a lever, or a key from A to H, to choose a siding for the next car. You may choose ahead. "
         "The train stands until your first choice, and then a car without one waits at the crest. "
         "The sidings come back in the order of their letters, with A at the tail."
@@ -47,7 +49,8 @@ pub view HelpDialog(on.close) {
         "while paused brings them back. Moving a car, or handing back, clears them all."
       </p>
       <p>
-        <b>"Par"</b> " is how many passes the planner would have taken in all, from just before your first car. "
+        <b>"Par"</b>
+        " is how many passes the planner would have taken in all, from just before your first car. "
         "The header tallies the trains that leave under, at and over it. "
         "A train is unscored if, after your first car, you move a car, change a siding (unless you undo "
         "that while paused), or let the planner send a car."

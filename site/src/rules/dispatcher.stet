@@ -3,8 +3,8 @@
 import ./cars { Car, in_delivery_order, is_deliverable }
 import ./passes { Pass, cars_for, is_good_plan, load, pulled_back, rolled_into, sorts }
 import ./planner { can_sort, finished_early, plan_passes, shortage, stretch_counts }
-import ./routing { fitting, has_room_for, is_within, rerouted, steered }
-import ./scorecard { Scorecard }
+import ./routing { fitting, has_room_for, is_within, loads_add_up, rerouted, steered }
+import ./scorecard { Score, Scorecard }
 import ./tapestry { Cause, Tapestry, adds_stripe, ends_with, reweaves_by_hand }
 import ./tracks { Length, SidingId, Track, siding_count }
 import ./yard { Yard }
@@ -34,7 +34,7 @@ pub type Dispatcher {
   pub readonly is_cut_short: Bool = false,
   // The passes that haven't begun.
   pub readonly plan: List<Pass>? = some([]),
-  pub readonly passes_begun: Int = 0,
+  pub readonly passes_begun: Size = 0,
   // Whether a person sent any car of the latest pass.
   pub readonly is_signaled: Bool = false,
   pub readonly tapestry: Tapestry = Tapestry(),
@@ -56,6 +56,30 @@ pub type Dispatcher {
         @wanted[id].is_open and @yard.sidings[id].cars.size <= @wanted[id].length
       }
     }
+  }
+  // While a person has the signal box, a car goes over only by their choice, and into that siding.
+  claim every method {
+    every id in 0..siding_count {
+      if old @box is some(box) and @yard.sidings[id].cars.size > (old @yard.sidings)[id].cars.size {
+        box.choices == [id] + (@box?.choices else [])
+          and @yard.sidings[id].cars == (old @yard.sidings)[id].cars + (old @yard.lead)[..1]
+      }
+    }
+  }
+  // Nobody else makes a choice for them, and the box is theirs until they hand it back.
+  claim every pub method except [choose, hump, set_track] {
+    (@box?.choices else []).is_prefix_of((old @box)?.choices else [])
+  }
+  claim every pub method except [take_box, hand_back] { (@box is none) == (old @box is none) }
+  claim every pub method except [hump] {
+    if @box?.has_strayed else false { (old @box)?.has_strayed else false }
+  }
+  // The pass begins with their choices, so those fit the sidings too.
+  claim if @box is some(box) {
+    box.choices.is_prefix_of(scheme_of(@yard, @to_hump, @plan).pass)
+      and keeps_plan(box, @yard, @wanted)
+      and (box.forsaken is none or box.has_strayed or box.choices.size > 0)
+      and every attempt in box.earlier { attempt.choices.size <= @yard.lead.size }
   }
   // Only a change to the sidings cuts a pass short.
   claim every method except [set_track] {
@@ -139,6 +163,23 @@ spec fn is_workable(course: Course, yard: Yard, wanted: [Track]) -> Bool {
     and suits(course.plan, outcome(yard, course.to_hump), wanted)
 }
 
+// Whether a scheme has room for every car on the lead, and a plan for the train that comes back.
+spec fn is_sound(scheme: Scheme, yard: Yard, wanted: [Track]) -> Bool {
+  scheme.pass.size == yard.lead.size > 0
+    and leaves_room(wanted, yard, scheme.pass)
+    and suits(scheme.later, outcome(yard, scheme.pass), wanted)
+}
+
+// Until a car has gone astray, the planner's own scheme can still be gone back to.
+spec fn keeps_plan(box: SignalBox, yard: Yard, wanted: [Track]) -> Bool {
+  planned = box.forsaken else return not box.has_strayed
+  if box.has_strayed {
+    planned.pass.size == yard.lead.size and not yard.is_gathered()
+  } else {
+    is_sound(planned, yard, wanted)
+  }
+}
+
 // The cars that a siding will have once the rest of the pass has gone over the hump.
 spec fn bound_for(id: Int, yard: Yard, to_hump: [SidingId]) -> [Car] {
   if 0 <= id < siding_count {
@@ -190,6 +231,9 @@ pub fn Dispatcher.order(self) -> Order {
       and not is_deliverable(@yard.lead)
       and not can_sort(@yard.lead.size, @wanted))
 
+  // It's only held for a person in the box who has no choice waiting.
+  claim if result == :hold { @box is not none and @choices().is_empty() }
+
   humping: Order = if @box is some(box) and box.choices.is_empty() { :hold } else { :hump }
   if not @to_hump.is_empty() { return humping }
   if @yard.sidings.find_last_where(siding => not siding.cars.is_empty()) is some(siding) {
@@ -201,13 +245,7 @@ pub fn Dispatcher.order(self) -> Order {
 }
 
 // The sidings for the cars on the lead, in the pass that's under way or about to begin.
-pub fn Dispatcher.switch_list(self) -> Pass {
-  if @yard.is_gathered() and @plan is some(plan) and plan.first() is some(pass) {
-    pass
-  } else {
-    @to_hump
-  }
-}
+pub fn Dispatcher.switch_list(self) -> Pass { @scheme().pass }
 
 // The train as it will stand once the pass that's under way is over.
 pub fn Dispatcher.forecast(self) -> List<Car> {
@@ -261,6 +299,16 @@ pub fn Dispatcher.hump(edit self) -> SidingId {
   claim (old self).switch_list() == [result] + @to_hump and @to_hump.size == @yard.lead.size
   claim @yard.sidings[result].cars == (old @yard.sidings)[result].cars + [(old @yard.lead)[0]]
 
+  // A person's car marks the pass, and leaves par as it was. The planner's spoils any score.
+  claim @is_signaled == (@box is not none or (old @is_signaled and not old @yard.is_gathered()))
+  claim if @box is none {
+    @scorecard.round is not :playing(_, _)
+  } else {
+    @par() == (old self).par()
+  }
+
+  claim if @box is not none and (old self).is_on_par() { @is_on_par() }
+
   // The train will come back as after_pass says, and no later car of the pass changes that.
   claim outcome(@yard, @to_hump)
     == if old @yard.is_gathered() {
@@ -290,6 +338,10 @@ pub fn Dispatcher.hump(edit self) -> SidingId {
   prove not @yard.lead.is_empty() and not @yard.is_ready_to_depart()
   if not @yard.hump(siding) { never }
   proof humping_keeps_outcome(old @yard, @yard, rest)
+  proof if (old @box)?.forsaken is some(planned) and planned.pass[0] == siding {
+    humping_keeps_outcome(old @yard, @yard, planned.pass)
+  }
+
   siding
 }
 
@@ -297,6 +349,7 @@ pub fn Dispatcher.collect(edit self, siding: SidingId) {
   proved require @order() == :collect(siding)
   claim advances(old self, self)
   claim outcome(@yard, @to_hump) == outcome(old @yard, old @to_hump)
+  claim if (old self).is_on_par() { @is_on_par() }
 
   @confirm_changes()
   if @box is not none { @box = SignalBox {} }
@@ -325,7 +378,16 @@ pub fn Dispatcher.depart(edit self) -> List<Car> {
   proved require @order() == :depart
   claim is_permutation(result, old @yard.manifest) and in_delivery_order(result)
 
-  @scorecard.finish(@passes_begun, @wanted)
+  // A train that a person has played is scored by the passes that it took, and par as it was shown.
+  claim @scorecard.last
+    == if (old @scorecard).round == :unplayed {
+      none
+    } else {
+      Score { passes: @passes_begun, par: (old self).par() }
+    }
+
+  @confirm_changes()
+  @scorecard.finish(@passes_begun)
   @yard.depart() else never
 }
 
@@ -333,11 +395,12 @@ pub fn Dispatcher.depart(edit self) -> List<Car> {
 
 pub fn Dispatcher.set_track(edit self, siding: SidingId, track: Track) {
   spec is_undoing = goes_back(old @earlier, siding, (old @wanted)[siding].room(), track.room())
+  spec is_planners = old @box is none
 
   claim @wanted == (old @wanted).with_item_at(siding, track)
 
   // A pass that still has room goes on just as it would have.
-  claim if not is_undoing and leaves_room(@wanted, @yard, old @to_hump) {
+  claim if is_planners and not is_undoing and leaves_room(@wanted, @yard, old @to_hump) {
     @to_hump == old @to_hump and outcome(@yard, @to_hump) == outcome(old @yard, old @to_hump)
   }
 
@@ -352,8 +415,12 @@ pub fn Dispatcher.set_track(edit self, siding: SidingId, track: Track) {
   claim every id in 0..siding_count { @yard.sidings[id].cars == (old @yard.sidings)[id].cars }
 
   // Each change is remembered. Undoing it costs no pass, unless a hand has spoiled the old plan.
-  claim if @wanted != old @wanted { @earlier == old @earlier + [(old self).course()] }
-  claim if is_undoing
+  claim if is_planners and @wanted != old @wanted {
+    @earlier == old @earlier + [(old self).course()]
+  }
+
+  claim if is_planners
+      and is_undoing
       and course_for(old @earlier, rooms_of(@wanted)) is some(course)
       and is_workable(course, @yard, @wanted)
       and course.plan is some(before) {
@@ -361,8 +428,15 @@ pub fn Dispatcher.set_track(edit self, siding: SidingId, track: Track) {
   }
 
   // More room never costs a pass.
-  claim if track.room() >= (old @wanted)[siding].room() and old @plan is some(before) {
+  claim if is_planners
+      and track.room() >= (old @wanted)[siding].room()
+      and old @plan is some(before) {
     @plan is some(after) and after.size <= before.size
+  }
+
+  // A person keeps their choices up to the first that no longer fits, and undoing may restore more.
+  claim if not is_undoing and @wanted != old @wanted and not @switch_list().is_empty() {
+    @choices() == fitting((old self).choices(), rooms_left(@wanted, @yard))
   }
 
   if @wanted[siding] == track { return }
@@ -374,7 +448,7 @@ pub fn Dispatcher.set_track(edit self, siding: SidingId, track: Track) {
   relay(edit @yard, siding, track)
   proof laying_keeps_outcome(old @yard, @yard, @to_hump)
   var next = current.adapted(@yard, @wanted)
-  proof if track.room() >= (old @wanted)[siding].room() and @plan is some(plan) {
+  proof if is_planners and track.room() >= (old @wanted)[siding].room() and @plan is some(plan) {
     more_room_keeps_plan(plan, outcome(old @yard, @to_hump), old @wanted, @wanted)
   }
 
@@ -383,7 +457,8 @@ pub fn Dispatcher.set_track(edit self, siding: SidingId, track: Track) {
     is_manned = vacated is not none
     courses = worth_resuming(@earlier, siding, rooms_of(@wanted))
     for at, course in courses {
-      invariant if at > 0
+      invariant if is_planners
+          and at > 0
           and is_workable(courses[0], @yard, @wanted)
           and courses[0].plan is some(before) {
         next.plan is some(after) and after.size <= before.size
@@ -407,6 +482,8 @@ pub fn Dispatcher.set_track(edit self, siding: SidingId, track: Track) {
 // free.
 pub fn Dispatcher.confirm_changes(edit self) {
   claim identical(self, Dispatcher { ..old self, earlier: [], box: @box, scorecard: @scorecard })
+  claim @box == (old @box).map(box => SignalBox { ..box, earlier: [] })
+  claim @scorecard.round == (old @scorecard).round_on(@wanted)
 
   @earlier.clear()
   if edit @box is some(box) { box.earlier.clear() }
@@ -481,7 +558,8 @@ fn Course.demerits(self, is_manned: Bool) -> (Bool, Bool, Int, Bool) {
 pub fn Dispatcher.move_cars(edit self, moves: [(Size, Size)]) {
   require moves.all(((from, to)) => max(from, to) < @yard.lead.size)
   claim is_permutation(@yard.lead, old @yard.lead) and identical(@yard.sidings, old @yard.sidings)
-  claim is_permutation(@to_hump, old @to_hump)
+  claim if old @box is none { is_permutation(@to_hump, old @to_hump) }
+  claim @choices().is_empty() and @scorecard.round is not :playing(_, _)
   claim if (old self).is_done_humping() { @is_done_humping() }
   claim if @yard.is_gathered() {
     reweaves_by_hand(old @tapestry.stripes, @tapestry.stripes, @yard.lead)

@@ -13,7 +13,7 @@ spec fn fills(pass: [SidingId], rooms: [Size]) -> Bool {
 }
 
 // What holds of each siding's load and room holds of their totals.
-proof fn loads_add_up(pass: [SidingId], rooms: [Size]) {
+pub proof fn loads_add_up(pass: [SidingId], rooms: [Size]) {
   spec total = pass.count(to => to < rooms.size)
 
   claim if is_within(pass, rooms) { total <= rooms.sum() }

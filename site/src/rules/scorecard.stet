@@ -45,11 +45,11 @@ pub fn Scorecard.confirm(edit self, tracks: [Track]) {
   if @round_on(tracks) == :unscored { @spoil() }
 }
 
-pub fn Scorecard.finish(edit self, passes: Int, tracks: [Track]) {
+pub fn Scorecard.finish(edit self, passes: Int) {
   spec before = old @tally
 
   claim @round == :unplayed
-  claim match (old self).round_on(tracks) {
+  claim match old @round {
     :playing(par, _) => @last == Score { passes, par }
       and @tally.under == before.under + Int(passes < par)
       and @tally.at == before.at + Int(passes == par)
@@ -58,7 +58,7 @@ pub fn Scorecard.finish(edit self, passes: Int, tracks: [Track]) {
     :unplayed => @last is none and @tally == before
   }
 
-  match @round_on(tracks) {
+  match @round {
     :unplayed => @last = none
     :unscored => @last = Score { passes, par: none }
     :playing(par, _) => {

@@ -1,6 +1,6 @@
 import random
 import ./cars { Stop, train_for }
-import ./scorecard { Score, Tally }
+import ./scorecard { Tally }
 import ./helpers { riffled_twelve, sidings_named, tracks_of }
 
 // A train that has just arrived, with a person in the box.

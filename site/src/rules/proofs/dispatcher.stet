@@ -82,3 +82,10 @@ proof fn every_car_rolls(train: [Car], pass: [SidingId]) {
 
   if train.size > 0 { every_car_rolls(train[1..], pass[1..]) }
 }
+
+proof fn first_cars_fit(first: [SidingId], pass: [SidingId], wanted: [Track], yard: Yard) {
+  require first.is_prefix_of(pass) and leaves_room(wanted, yard, pass)
+  claim leaves_room(wanted, yard, first)
+
+  prove pass == first + pass[first.size..]
+}
