@@ -71,6 +71,7 @@ pub type Dispatcher {
     (@box?.choices else []).is_prefix_of((old @box)?.choices else [])
   }
   claim every pub method except [take_box, hand_back] { (@box is none) == (old @box is none) }
+  // A choice can be taken back until its car goes over.
   claim every pub method except [hump] {
     if @box?.has_strayed else false { (old @box)?.has_strayed else false }
   }

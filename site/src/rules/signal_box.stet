@@ -162,8 +162,8 @@ pub fn Dispatcher.take_back(edit self) {
   @box = box
 }
 
-// Whether only choices and hints differ. Until a car has gone astray, the plan is no longer for
-// that.
+// Whether only the choices and hints have changed. Unless a car has gone astray, the planner would
+// still take just as many passes.
 spec fn Dispatcher.spares_par(self, after: Dispatcher) -> Bool {
   @is_steered_to(after)
     and ((@box?.has_strayed else false) or after.planned_passes() == @planned_passes())
@@ -299,7 +299,6 @@ fn Dispatcher.scheme(self) -> Scheme {
   scheme = scheme_of(@yard, @to_hump, @plan)
   proof if @yard.is_gathered() and not scheme.pass.is_empty() {
     gathered_outcome(@yard, [])
-    gathered_outcome(@yard, scheme.pass)
     pass_keeps_size(@yard.lead, scheme.pass)
   }
 

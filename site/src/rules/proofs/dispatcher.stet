@@ -86,6 +86,4 @@ proof fn every_car_rolls(train: [Car], pass: [SidingId]) {
 proof fn first_cars_fit(first: [SidingId], pass: [SidingId], wanted: [Track], yard: Yard) {
   require first.is_prefix_of(pass) and leaves_room(wanted, yard, pass)
   claim leaves_room(wanted, yard, first)
-
-  prove pass == first + pass[first.size..]
 }
