@@ -64,10 +64,10 @@ chosen for it. Beside the levers are the next cars to choose for.
   sent any of its cars.
 - A sorted train leaves unasked, and one that the sidings can't sort waits. Neither takes choices.
 
-**Hints.** **Hint** (N) lights the lever that the planner would pull next. While you've kept to its
-plan, that's the plan's. Once you've strayed, it's one that lets this pass sort the train, if any
-does. Otherwise cars keep the plan's sidings where there's room. The header's counts still to come
-are what following the hints would give.
+**Hints.** **Hint** (N) lights the lever that the planner would pull next, until your next choice.
+While you've kept to its plan, that's the plan's. Once you've strayed, it's one that lets this pass
+sort the train, if any does. Otherwise cars keep the plan's sidings where there's room. The header's
+counts still to come are what following the hints would give.
 
 **Changes.** The planner never reroutes a car for you, and a pass is cut short by the usual rule.
 - Changing a siding drops the first waiting choice that no longer fits, and all after it. Undoing that
@@ -107,18 +107,33 @@ planner or a person does:
   siding is just as it was asked for. Only a person changes what's asked for, and no siding is
   lengthened or opened unasked.
 - Only a change to the sidings cuts a pass short. Unless it undoes another while paused, it does so
-  just when the open sidings can't take the cars that are left, and it doesn't alter a pass that
-  still has room.
-- If the sidings are put back as they last stood in the same pause, and the plan from then still
-  works, the train takes no more passes than that plan.
+  just when the open sidings can't take the cars that are left. While the planner has the switches,
+  it doesn't alter a pass that still has room.
+- While the planner has the switches, if the sidings are put back as they last stood in the same
+  pause, and the plan from then still works, the train takes no more passes than that plan.
 - A pass leaves the train as the planner expected. If a person moves cars or changes sidings
   meanwhile, it leaves it as was forecast after the last change.
-- If a train has a plan and is left alone, each order brings it nearer to leaving, and it takes just
+- If a train has a plan and is left to the planner, each order brings it nearer to leaving, and it takes just
   the passes that were planned. Its count of passes is the number of times that it was broken up.
-- Adding, opening or lengthening a siding never costs the train that's in the yard a pass. A later
-  train is planned afresh, so it may take more passes than it would have with less room.
+- While the planner has the switches, adding, opening or lengthening a siding never costs the train
+  that's in the yard a pass. A later train is planned afresh, so it may take more passes than it would
+  have with less room.
 - Each pass adds exactly one stripe to the tapestry, when it ends, with the cars in their true
   order. Between passes, the last stripe shows the train as it stands.
+
+**Proved of the signal box** (signal_box.stet and scorecard.stet). The rest holds whoever has it.
+- While you have the box, a car goes over only by your first waiting choice, and into that siding.
+  The box stays yours until you hand it back.
+- A choice is taken just when a car needs one and the siding has room, counting those that wait. A
+  refused one changes nothing, and a hint is never refused. Take back clears just the latest.
+- A change to the sidings that undoes none, and leaves a pass to make, keeps just the choices before
+  the first that doesn't fit. Moving a car clears them all.
+- Taking the box, choosing, taking back and handing back, with no car sent, cost the planner no pass.
+- Following a hint changes nothing that was foretold. If you follow every one from taking the box,
+  and change nothing, the train takes just par.
+- Your car marks its pass's stripe. A moved car, or one that the planner sends, ends the scoring of a
+  train that you've played. A train that leaves is tallied by its passes against par, unless it's
+  unscored or unplayed.
 
 It's also proved that the stretches are each in order, take in every car once, and are as few as
 they can be. And the moving railway only humps, collects or sends off a train when it's told to.
@@ -127,7 +142,7 @@ The train that it sends down the line has just the cars that came, in delivery o
 **Checked on every call.** The planner's search isn't proved. It tries out each plan that it makes,
 and panics unless that sorts the train within the sidings' lengths. That check is proved right, and
 the dispatcher's proofs take it that the planner returns. A pass that's rerouted to sort the train is
-checked for room in the same way. The railway also checks each move by hand, and panics if it reaches
+checked for room in the same way, and so is a hinted one. The railway also checks each move by hand, and panics if it reaches
 for a car that's down in the fan.
 
 **Only tested:**
@@ -136,6 +151,9 @@ for a car that's down in the fan.
   That's compared with every possible pass for short trains, and tried on long ones in tight yards.
 - That an undone change costs no pass though another change, or a move by hand, was made meanwhile,
   and that it's only free while the trains stand still.
+- In the signal box: which lever is hinted once you've strayed, the reason for a refusal, that an
+  undo brings your choices back, that neither it nor more room costs you a pass, and which changes to
+  the sidings leave a train unscored.
 - That the day keeps its pace through 30 days of frames and at ages up to ten years, and the loom
   after 150,000 stripes. Those tests run the page's clock and formulas, and not a browser.
 - That if each open siding holds the whole train, a plan has as few passes as the stretches allow.
@@ -155,21 +173,30 @@ for a car that's down in the fan.
   software, and which cars ring a note. Nobody has heard the notes, or timed the page on a real GPU.
 
 rules/model.tests also follows trains of 36 cars with a plain model of the yard and the tapestry,
-while sidings and cars are changed in and between passes.
+while sidings and cars are changed in and between passes. rules/signal_box_model.tests does the same
+for the choices and the score, and compares the hints for short trains with every way to end the pass.
 
 ## Where the brief was silent
 - Delivery order runs from the tail to the engine. Cars for the same stop may go in any order.
 - A jumbled train waits, and the header says why, until two sidings are open and there's room for it
   all, or until it's sorted by hand. Later trains are made up to fit the sidings, from 12 cars to 36.
-- A car that's moved in the middle of a pass keeps its siding.
+- A car that's moved in the middle of the planner's pass keeps its siding.
 - Shuffling a train between passes weaves a stripe too, but doesn't count as a pass.
+- A whole train takes choices even while it's arriving or being hauled back. If you take the box as it
+  runs up to the hump, it goes back to stand. If you take back your only choice, it waits at the crest.
+- A standing train that the sidings can no longer sort loses all its choices, until that's undone.
+- With the box, an undo brings back a pass that was cut short, even if the cut would have saved one.
+- After a change to the sidings, the hints stay as they were if new ones would cost a pass.
+- A train only stays scored if the sidings are put back exactly, so there a drag may not overshoot. It's
+  also unscored if the planner couldn't have sorted it when you sent your first car.
+- The header folds your older passes into "…". Its verdict on a train stays until the next one leaves.
 
 ## The code
 It's all in site/src, and each folder uses only those above it here.
 
 | | |
 |-|-|
-| rules/ | The yard, the planner and the dispatcher, with no time or space in them. Start with yard.stet, and then stretches.stet. The dispatcher's lemmas are in rules/proofs/ |
+| rules/ | The yard, the planner, the dispatcher and its signal box, with no time or space in them. Start with yard.stet, and then stretches.stet. The dispatcher's lemmas are in rules/proofs/ |
 | motion/ | The map, and the trains running on it |
 | drawing/ | The shaders, and the shapes that they draw |
 | page/ | The page's state, its pointer and its panels. app.stet puts them together |
@@ -177,6 +204,6 @@ It's all in site/src, and each folder uses only those above it here.
 The page uses Stet's look, icons, dialog, popover, tooltips and shortcuts, extra/sortable in the
 train's dialog, and extra/gestures with extra/zoomable's rules and buttons. It leaves the `Zoomable`
 frame itself, which enlarges markup: here the GPU redraws at each zoom, and a drag may be moving a
-car. It leaves toasts too, since the header already has a line for news.
+car. It leaves toasts too, since the header and the signal box each have a line for news.
 
     stet prove --thorough && stet test --thorough --scripts
