@@ -111,8 +111,8 @@ planner or a person does:
   it doesn't alter a pass that still has room.
 - While the planner has the switches, if the sidings are put back as they last stood in the same
   pause, and the plan from then still works, the train takes no more passes than that plan.
-- A pass leaves the train as the planner expected. If a person moves cars or changes sidings
-  meanwhile, it leaves it as was forecast after the last change.
+- A pass leaves the train as the planner expected. If a person moves cars, changes sidings or works
+  the signal box meanwhile, it leaves it as was forecast after the last change.
 - If a train has a plan and is left to the planner, each order brings it nearer to leaving, and it takes just
   the passes that were planned. Its count of passes is the number of times that it was broken up.
 - While the planner has the switches, adding, opening or lengthening a siding never costs the train
@@ -121,7 +121,7 @@ planner or a person does:
 - Each pass adds exactly one stripe to the tapestry, when it ends, with the cars in their true
   order. Between passes, the last stripe shows the train as it stands.
 
-**Proved of the signal box** (signal_box.stet and scorecard.stet). The rest holds whoever has it.
+**Proved of the signal box** (signal_box.stet and scorecard.stet), besides what's above:
 - While you have the box, a car goes over only by your first waiting choice, and into that siding.
   The box stays yours until you hand it back.
 - A choice is taken just when a car needs one and the siding has room, counting those that wait. A
@@ -129,7 +129,7 @@ planner or a person does:
 - A change to the sidings that undoes none, and leaves a pass to make, keeps just the choices before
   the first that doesn't fit. Moving a car clears them all.
 - Taking the box, choosing, taking back and handing back, with no car sent, cost the planner no pass.
-- Following a hint changes nothing that was foretold. If you follow every one from taking the box,
+- Following a hint changes nothing that was foretold. If you follow every one from your first car,
   and change nothing, the train takes just par.
 - Your car marks its pass's stripe. A moved car, or one that the planner sends, ends the scoring of a
   train that you've played. A train that leaves is tallied by its passes against par, unless it's

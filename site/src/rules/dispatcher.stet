@@ -82,6 +82,15 @@ pub type Dispatcher {
       and (box.forsaken is none or box.has_strayed or box.choices.size > 0)
       and every attempt in box.earlier { attempt.choices.size <= @yard.lead.size }
   }
+  // Only a car that goes over marks a pass. Until a train leaves, the tally stands, and so does its
+  // par once that's set, unless it becomes unscored.
+  claim every method except [hump] { @is_signaled == old @is_signaled }
+  claim every method except [depart] {
+    @scorecard.tally == old @scorecard.tally
+      and (old @scorecard.round == :unplayed
+        or @scorecard.round == old @scorecard.round
+        or @scorecard.round == :unscored)
+  }
   // Only a change to the sidings cuts a pass short.
   claim every method except [set_track] {
     if @is_cut_short { old @is_cut_short }
@@ -284,6 +293,8 @@ pub fn Dispatcher.receive(edit self, train: [Car]) {
   claim @yard.manifest == train and @passes_begun == 0
   claim adds_stripe(old @tapestry.stripes, @tapestry.stripes, :arrival, train)
 
+  claim if @scorecard.round == :unplayed and @plan is not none { @is_on_par() }
+
   // A train that arrives sorted is told to leave, with no pass made.
   claim if in_delivery_order(train) { @order() == :depart and @passes_begun == 0 }
 
@@ -378,6 +389,8 @@ fn draw_out_all(edit yard: Yard, siding: SidingId) {
 pub fn Dispatcher.depart(edit self) -> List<Car> {
   proved require @order() == :depart
   claim is_permutation(result, old @yard.manifest) and in_delivery_order(result)
+
+  claim @scorecard.round == :unplayed
 
   // A train that a person has played is scored by the passes that it took, and par as it was shown.
   claim @scorecard.last
