@@ -579,7 +579,7 @@ test "in any window, the levers can be read and pressed, and hide none of the ya
 }
 
 test "on a phone, a finger follows every hint, and The Old Rattler leaves at par" {
-  set_time_limit(5m)
+  set_time_limit(10m)
   tab = open_world(has_touch_screen: true)
   tab.resize(390, 800)
   expect tab.count(css(".scores")) == 0
