@@ -15,6 +15,8 @@ stripe for every pass, with a thread for every car.
   reverses them, and chooses the next train.
 - **Work the signal box.** Press **Signal box**, or X, to throw the switches yourself, and try to
   match the planner's par.
+- **Start a train over.** Press **Start over** in **Train**, or O, for another try at it, or to watch
+  how the planner would have done it.
 - **Watch.** Pause, speed up, zoom in, or turn on the sound. Night falls after two minutes. Press ?
   for the keys.
 
@@ -40,7 +42,8 @@ adding some other siding doesn't resume it.
 **If one pass can sort a train, the plan is one pass.** Otherwise it needn't be the shortest
 possible.
 
-**A planned pass humps the whole train.** Only a change to the sidings cuts one short.
+**A planned pass humps the whole train.** Only a change to the sidings cuts one short, and only
+starting over gives one up.
 
 **Nothing is saved.** Every visit opens on the same scene.
 
@@ -83,6 +86,25 @@ changing nothing, never takes more.
   under, at or over par, and tallies those for the visit. Hints are free.
 - A train is unscored if, after your first car, you move a car, change a siding (unless that's undone
   while paused) or let the planner send a car. One for which you sent no car has no score.
+
+## Starting over
+**Start over** (O) puts the train that's in the yard back in the order in which it arrived, and undoes
+your moves by hand too. It works at any moment, paused or not, whoever has the switches, and never
+calls back a train that has left. **The train is then planned, played and scored just as if it had
+newly arrived on these sidings.**
+- It keeps its name. Its count of passes goes back to none, your waiting choices are cleared, and the
+  header's counts of stretches begin again.
+- The sidings stay as you've set them, the signal box stays with whoever has it, and the next train is
+  still the one that was due.
+- The tapestry keeps its stripes, and weaves one more, as for an arrival.
+- The try that you gave up isn't tallied. The new one gets its own par, and can be scored even if the
+  old one was unscored. The tally, and the verdict on the last train, never change.
+- In the middle of a pass, the pass is given up at once, and weaves no stripe of its own. The cars run
+  back out of the sidings' open ends, even while paused, and slide into place once they're on the lead.
+- If the train has made no pass and is still in the order in which it arrived, only your waiting
+  choices are cleared, and no stripe is woven. Its plan is still a new arrival's, so if your changes
+  had left it with a shorter one, that's lost.
+- Undoing a change to the sidings brings back no choices, and no plan, from before you started over.
 
 ## What's proved, and what's tested
 **Proved of the yard** (site/src/rules/yard.stet), through which every car is moved, whatever the
