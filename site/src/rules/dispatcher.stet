@@ -82,14 +82,17 @@ pub type Dispatcher {
       and (box.forsaken is none or box.has_strayed or box.choices.size > 0)
       and every attempt in box.earlier { attempt.choices.size <= @yard.lead.size }
   }
-  // Only a car that goes over marks a pass. Until a train leaves, the tally stands, and so does its
-  // par once that's set, unless it becomes unscored.
+  // Only a car that goes over marks a pass.
   claim every method except [hump] { @is_signaled == old @is_signaled }
+  // Until a train leaves, the tally stands, and so does the verdict on the last one.
   claim every method except [depart] {
-    @scorecard.tally == old @scorecard.tally
-      and (old @scorecard.round == :unplayed
-        or @scorecard.round == old @scorecard.round
-        or @scorecard.round == :unscored)
+    @scorecard.tally == old @scorecard.tally and @scorecard.last == old @scorecard.last
+  }
+  // Once par is set, it stands for the rest of that try, unless the train becomes unscored.
+  claim every method except [depart, start_over] {
+    old @scorecard.round == :unplayed
+      or @scorecard.round == old @scorecard.round
+      or @scorecard.round == :unscored
   }
   // Only a change to the sidings cuts a pass short.
   claim every method except [set_track] {
@@ -106,7 +109,7 @@ pub type Dispatcher {
     }
   }
   // A train's count of passes goes up by one each time that it's broken up, and at no other time.
-  claim every method except [receive] {
+  claim every method except [receive, start_over] {
     @passes_begun == old @passes_begun + Int(old @yard.is_gathered() and not @yard.is_gathered())
   }
   // The plan takes over where this pass leaves off.
@@ -115,16 +118,17 @@ pub type Dispatcher {
   claim every method except [receive, depart] { @yard.manifest == old @yard.manifest }
   // Between passes, the last stripe shows the train just as it stands.
   claim if @yard.is_gathered() and not @yard.is_empty() { ends_with(@tapestry.stripes, @yard.lead) }
-  // Nothing is woven in the middle of a pass, and its end weaves exactly one stripe.
-  claim every method {
+  // Nothing is woven in the middle of a pass, and its end weaves exactly one stripe. A pass that's
+  // given up has no end.
+  claim every method except [start_over] {
     if not @yard.is_gathered() {
       @tapestry == old @tapestry
     } else if not old @yard.is_gathered() {
       adds_stripe(old @tapestry.stripes, @tapestry.stripes, cause_for(old @is_signaled), @yard.lead)
     }
   }
-  // Between passes, only a train's arrival or a hand weaves one.
-  claim every method except [receive, move_cars] {
+  // Between passes, only a train's arrival, a hand or starting over weaves one.
+  claim every method except [receive, move_cars, start_over] {
     if old @yard.is_gathered() { @tapestry == old @tapestry }
   }
 
@@ -600,6 +604,33 @@ fn move_route(edit to_hump: Pass, from: Size, to: Size) {
   if to_hump.is_empty() { return }
   siding = to_hump.remove(from)
   to_hump.insert(to, siding)
+}
+
+// Whether the train has made no pass, and is in the order in which it arrived.
+pub fn Dispatcher.is_untouched(self) -> Bool {
+  @passes_begun == 0 and @yard.is_gathered() and @yard.lead == @yard.manifest
+}
+
+// Gives up this try at the train that's in the yard, and begins again as if it had just arrived.
+pub fn Dispatcher.start_over(edit self) {
+  if @yard.is_empty() { return }
+  is_untouched = @is_untouched()
+  clear_sidings(edit @yard, @wanted)
+  if not @yard.restore_order() { never }
+  (@to_hump, @is_cut_short, @passes_begun, @earlier) = ([], false, 0, [])
+  @plan = plan_passes(@yard.lead, @wanted)
+  if @box is not none { @box = SignalBox {} }
+  @scorecard.give_up()
+  if not is_untouched { @tapestry.weave(:arrival, @yard.lead) }
+}
+
+fn clear_sidings(edit yard: Yard, wanted: [Track]) {
+  require wanted.size == siding_count
+
+  for siding in 0..siding_count {
+    draw_out_all(edit yard, siding)
+    relay(edit yard, siding, wanted[siding])
+  }
 }
 
 fn rooms_of(wanted: [Track]) -> List<Length> { wanted.map(track => track.room()) }

@@ -11,6 +11,8 @@ import ./tracks { SidingId, Track, longest_siding, siding_count }
 type Watch {
   dispatcher: Dispatcher,
   wanted: List<Track>,
+  arrived: List<Car> = [],
+  has_made_pass: Bool = false,
   lead: List<Car> = [],
   sidings: List<List<Car>> = List.filled(siding_count, []),
   stripes: List<(Cause, List<Car>)> = [],
@@ -41,7 +43,7 @@ fn Watch.compare(self) {
 
 fn Watch.receive(edit self, train: [Car]) {
   @dispatcher.receive(train)
-  @lead = train
+  (@arrived, @lead, @has_made_pass) = (train, train, false)
   @stripes.push((:arrival, train))
   @compare()
 }
@@ -54,6 +56,7 @@ fn Watch.work(edit self) -> Bool {
       siding = @dispatcher.hump()
       expect @sidings[siding].size < room_of(@wanted[siding])
       @sidings[siding].push(@lead.remove(0))
+      @has_made_pass = true
     }
     :collect(siding) => {
       @dispatcher.collect(siding)
@@ -122,6 +125,14 @@ fn Watch.move_cars(edit self, moves: [(Size, Size)]) {
   @compare()
 }
 
+fn Watch.start_over(edit self) {
+  @dispatcher.start_over()
+  if @has_made_pass or @lead != @arrived { @stripes.push((:arrival, @arrived)) }
+  (@lead, @sidings, @has_made_pass) = (@arrived, List.filled(siding_count, []), false)
+  expect @dispatcher.passes_begun == 0
+  @compare()
+}
+
 // Left alone, a train takes just the passes that were foretold.
 fn Watch.see_off(edit self, arrived: [Car]) {
   plan = @dispatcher.plan else panic("the sidings have room")
@@ -164,6 +175,7 @@ test "the longest trains agree with the model, whenever a person meddles" (seed:
     for _ in 0..12 {
       watch.work_awhile(edit rng)
       watch.meddle(edit rng)
+      if rng.below(6) == 0 { watch.start_over() }
     }
 
     for siding in [3, 4] { watch.set_track(siding, Track { length: 18 }) }

@@ -45,6 +45,9 @@ pub fn Scorecard.confirm(edit self, tracks: [Track]) {
   if @round_on(tracks) == :unscored { @spoil() }
 }
 
+// The train is started over, and this try at it isn't tallied.
+pub fn Scorecard.give_up(edit self) { @round = :unplayed }
+
 pub fn Scorecard.finish(edit self, passes: Int) {
   spec before = old @tally
 

@@ -136,7 +136,7 @@ fn Watch.set_track(edit self, siding: SidingId, track: Track) {
 
 fn Watch.press(edit self, edit rng: Rng) {
   siding = rng.below(3)
-  match rng.below(24) {
+  match rng.below(25) {
     0 => {
       if @has_box { @dispatcher.hand_back() } else { @dispatcher.take_box() }
       (@has_box, @choices, @before_changes, @has_strayed) = (not @has_box, [], [], false)
@@ -162,6 +162,11 @@ fn Watch.press(edit self, edit rng: Rng) {
       }
 
       @dispatcher.choose(siding)
+    }
+    17 => {
+      @dispatcher.start_over()
+      (@choices, @before_changes, @has_strayed) = ([], [], false)
+      (@scored_tracks, @par) = (none, none)
     }
     else => @run()
   }

@@ -108,6 +108,17 @@ pub fn Yard.move_car(edit self, from: Size, to: Size) {
   @lead.insert(to, car)
 }
 
+// Puts the train back in the order in which it arrived, unless any of it is still in a siding.
+pub fn Yard.restore_order(edit self) -> Bool {
+  claim result == (old self).is_gathered()
+  claim if result { @lead == @manifest } else { identical(self, old self) }
+  claim identical(@sidings, old @sidings) and @manifest == old @manifest
+
+  if not @is_gathered() { return false }
+  @lead = @manifest
+  true
+}
+
 // Changes a siding's track, unless that leaves no room for the cars that are on it.
 pub fn Yard.lay(edit self, at: SidingId, track: Track) -> Bool {
   claim result == (old @sidings[at].cars.size <= track.room())

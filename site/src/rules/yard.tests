@@ -50,6 +50,13 @@ test "a train that arrives sorted isn't humped, and can leave at once" {
   expect yard.depart() == train_for([1, 2, 2, 8])
 }
 
+test "a train is put back as it arrived, but not while a car is in a siding" {
+  var yard = yard_with([2], [3, 1, 2])
+  yard.move_car(0, 1)
+  expect yard.hump(0) and not yard.restore_order() and stops_of(yard.lead) == [3, 2]
+  expect yard.draw_out(0) and yard.restore_order() and stops_of(yard.lead) == [3, 1, 2]
+}
+
 test "a car that's moved by hand leaves the others in their order" {
   var yard = yard_with([], [4, 1, 2, 3, 5])
   yard.move_car(0, 3)
