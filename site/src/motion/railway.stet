@@ -4,9 +4,11 @@ import ../rules/cars { Car, is_deliverable }
 import ../rules/dispatcher { Dispatcher }
 import ../rules/timetable { Timetable }
 import ../rules/tracks { SidingId, Track, siding_count }
+import ../rules/yard { Yard }
 import ./loom { Loom }
 import ./map { Route }
 import ./mover { Mover }
+import ./rewind { Rewind }
 import ./spur { Spur }
 import ./steam { Steam }
 import ./vehicles { chimney_ahead, engines }
@@ -20,6 +22,9 @@ const engine_power: F32 = 13
 
 // A train stands this long before each pass, and before it leaves.
 const standing_seconds: F32 = 3.5
+
+// Its tail is then here, just clear of the junction.
+const standing_place: F32 = -0.8
 
 // Trains come from, and go to, places that are well out of sight.
 const entrance: F32 = 45
@@ -44,6 +49,8 @@ pub type Railway {
   pub readonly steam: Steam = Steam(),
   // How far each car that a hand has displaced still has to slide to its place, by the car's id.
   pub readonly slides: List<F32> = [],
+  // Where a train that's been started over is seen to be, until it's back on the lead.
+  pub readonly rewind: Rewind? = none,
   pub timetable: Timetable,
 } where spurs.size == siding_count
   // The engine only fetches what it was told to, whatever a person changes while it's on its way.
@@ -106,8 +113,9 @@ pub fn Railway.first_in_reach(self) -> Size {
 
 pub fn Railway.cars_in_reach(self) -> List<Car> { @dispatcher.yard.lead[@first_in_reach()..] }
 
-// A siding can't be altered while the engine is working in it.
+// A siding can't be altered while the engine is working in it, or cars are running back out of it.
 pub fn Railway.is_working_in(self, siding: SidingId) -> Bool {
+  if @rewind is some(rewind) { return rewind.is_leaving(siding) }
   @route == :siding(siding) and (@phase is :fetching(_) or @tail() > map.first_switch)
 }
 
@@ -125,16 +133,62 @@ pub fn Railway.move_cars(edit self, moves: [(Size, Size)]) {
 
   before = copy @dispatcher.yard.lead
   @dispatcher.move_cars(moves)
+
+  // Cars that are running back only slide to their places once they're home.
+  if @rewind is not none { return }
   for place, car in @dispatcher.yard.lead {
-    prove @dispatcher.yard.lead.count_of(car) > 0
-    prove @dispatcher.yard.manifest.count_of(car) > 0
-    prove @dispatcher.yard.manifest.has(car)
     old_place = before.find(car) else never
-    @slides[car.id] += F32(place - old_place)
+    slide_to(place, old_place, @dispatcher.yard, edit @slides)
   }
 
   // A standing train waits a little longer, in case there's more to come.
   if @phase is :standing(so_far) { @phase = :standing(min(so_far, standing_seconds / 2)) }
+}
+
+// Shows the car that's now at this place on the lead as sliding there from its old one.
+fn slide_to(place: Size, old_place: Int, yard: Yard, edit slides: [F32]) {
+  proved require place < yard.lead.size and every car in yard.manifest { car.id < slides.size }
+
+  car = yard.lead[place]
+  prove yard.lead.count_of(car) > 0
+  prove yard.manifest.count_of(car) > 0
+  prove yard.manifest.has(car)
+  slides[car.id] += F32(place - old_place)
+}
+
+pub fn Railway.start_over(edit self) {
+  if @dispatcher.is_untouched() {
+    @dispatcher.start_over()
+    return
+  }
+
+  if @rewind is none {
+    @rewind = Rewind(@dispatcher.yard, @spurs, @route, @engine.along)
+  }
+
+  @dispatcher.start_over()
+  for edit spur in @spurs { spur.clear() }
+
+  // A train that's still arriving carries on, since the last one may be where it's to stand.
+  if @phase != :arriving {
+    @phase = :standing(0)
+    @engine = Mover { along: standing_place - @train_length() }
+  }
+
+  // A whole train that's on the lead is home at once.
+  @run_back(0)
+}
+
+fn Railway.run_back(edit self, seconds: F32) {
+  if not (edit @rewind is some(running) and running.run_back(@engine.along, seconds)) { return }
+  rewind = @rewind.take() else never
+  for place, car in @dispatcher.yard.lead {
+    old_place = rewind.runners.size - 1 - rewind.rank_of(car)
+    slide_to(place, old_place, @dispatcher.yard, edit @slides)
+  }
+
+  // It's shown with its arcs, even while the trains are paused.
+  if @phase is :standing(_) { @phase = :standing(standing_seconds / 2) }
 }
 
 pub fn Railway.take_box(edit self) {
@@ -156,6 +210,7 @@ pub fn Railway.take_back(edit self) { @dispatcher.take_back() }
 pub fn Railway.settle(edit self, seconds: F32) {
   @loom.follow(@dispatcher, seconds)
   for edit slide in @slides { slide *= exp(-9 * seconds) }
+  @run_back(seconds)
   for id, siding in @dispatcher.yard.sidings {
     if not @is_working_in(id) { @spurs[id].lay(siding.track.length, seconds) }
   }
@@ -174,7 +229,7 @@ pub fn Railway.run(edit self, seconds: F32) {
   @raise_steam(seconds)
   match @phase {
     :arriving => @draw_up(seconds)
-    :standing(so_far) => @stand(so_far + seconds)
+    :standing(so_far) => if @rewind is none { @stand(so_far + seconds) }
     :pushing => @push(seconds)
     :fetching(siding) => @fetch(siding, seconds)
     :hauling => @haul(seconds)
@@ -203,9 +258,9 @@ fn Railway.bring_tail_to(edit self, along: F32, seconds: F32) -> Bool {
   @engine.drive_to(along - @train_length(), running_speed, engine_power, seconds)
 }
 
-// Stops the train on the lead, just clear of the junction.
+// Stops the train on the lead.
 fn Railway.draw_up(edit self, seconds: F32) {
-  if @bring_tail_to(-0.8, seconds) { @phase = :standing(0) }
+  if @bring_tail_to(standing_place, seconds) { @phase = :standing(0) }
 }
 
 fn Railway.stand(edit self, seconds: F32) {

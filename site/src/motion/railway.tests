@@ -14,10 +14,10 @@ fn Railway.own_cars(self) -> List<PlacedCar> {
 
 // Takes one step, and checks that it would look right: no car jumps, runs into another vehicle, or
 // is past a buffer stop. A car that a hand has moved slides past the others to its place.
-fn Railway.checked_step(edit self) {
+fn Railway.checked_step(edit self, is_paused: Bool = false) {
   (name, before, slides) = (copy @train_name, @own_cars(), copy @slides)
   @settle(tick)
-  @run(tick)
+  if not is_paused { @run(tick) }
   after = @own_cars()
   if name == @train_name {
     for id, placed in after {
@@ -40,6 +40,11 @@ fn Railway.checked_step(edit self) {
   }
 
   if @route is :siding(siding) { expect @tail() <= @spurs[siding].end + 0.001 }
+  for runner in @rewind?.runners else [] {
+    if runner.route is :siding(siding) {
+      expect runner.mover.along + 0.5 <= @spurs[siding].end + 0.001
+    }
+  }
 }
 
 fn Railway.run_until_departure(edit self) -> Departure {
@@ -302,6 +307,129 @@ test "whatever is pressed, cars go just where they're chosen to, and handing bac
       if box is some(before) and railway.just_gone.size == 1 {
         expect railway.dispatcher.yard.sidings[before.choices[0]].cars.last() == lead[0]
       }
+    }
+  }
+
+  railway.hand_back()
+  for siding in 0..siding_count { railway.set_track(siding, Track { length: 9 }) }
+  arrived = copy railway.dispatcher.yard.manifest
+  left = railway.run_until_departure()
+  expect in_delivery_order(left.cars) and left.cars.sorted_by(car => car.id) == arrived
+}
+
+// ## Starting over
+
+// Starts over, and checks that no vehicle has jumped. A car may step aside, to pass the others.
+fn Railway.checked_start_over(edit self) {
+  (cars, engine) = (@own_cars(), engines(self)[0].pose)
+  @start_over()
+  expect engines(self)[0].pose == engine
+  for id, placed in @own_cars() { expect (placed.pose.at - cars[id].pose.at).length() < 1.6 }
+}
+
+test "a train that's started over at any moment of a pass runs back to stand, paused or not" {
+  set_time_limit(3m)
+  var railway = railway_with([9, 0, 0, 12, 9, 0, 0, 22], :jumbled)
+  run_until(edit railway, it => it.dispatcher.passes_begun == 1)
+  for _ in 0..each(0..30) * 33 {
+    railway.settle(0.05)
+    railway.run(0.05)
+  }
+
+  // The sidings are taken up, but not from under their cars.
+  for siding in 0..siding_count { railway.set_track(siding, Track {}) }
+  is_paused = each(false, true)
+  railway.checked_start_over()
+  for _ in 0..120 { railway.checked_step(is_paused: is_paused) }
+  expect railway.rewind is none and railway.phase is :standing(_)
+  expect railway.spurs.all(spur => spur.length() < 0)
+  for place, placed in railway.own_cars() {
+    expect (placed.pose.at.x - 7.3 - F32(place)).abs() < 0.01 and placed.pose.at.y.abs() < 0.01
+  }
+}
+
+test "cars run back out of a siding by its open end, and the last in is the first out" {
+  var railway = manned_railway([0, 0, 6, 6], riffled_twelve)
+  pull(edit railway, "CCCCCCDDDDDD")
+  run_until(edit railway, it => it.phase is :fetching(_) and it.spurs[3].is_at_rest())
+  held = railway.dispatcher.yard.sidings[2..4].map(siding => siding.cars)
+  railway.checked_start_over()
+  var out = List<Car>()
+  while railway.rewind is not none {
+    for placed in railway.own_cars() {
+      if placed.pose.at.x >= map.mouth_x and placed.pose.at.y > 1 {
+        siding = 2 + Int(held[1].has(placed.car))
+        expect (placed.pose.at.y - map.siding_place(siding, 0).y).abs() < 0.01
+      } else if not out.has(placed.car) {
+        out.push(placed.car)
+      }
+    }
+
+    railway.settle(0.01)
+  }
+
+  for cars in held { expect out.filter(car => cars.has(car)) == cars.reversed() }
+}
+
+test "a sorted train that's reversed and started over leaves with no pass, and the next is as asked" {
+  var railway = railway_with([6, 6], :sorted)
+  railway.timetable.request = :backward
+  var untouched = copy railway
+  run_until(edit railway, it => it.phase is :standing(_))
+  railway.move_cars(List<(Size, Size)>.filled_by(12, place => (place, 0)))
+  railway.run_for(1)
+  railway.checked_start_over()
+  left = railway.run_until_departure()
+  expect left.passes == 0 and left.name == untouched.train_name
+  _ = untouched.run_until_departure()
+  expect railway.train_name == untouched.train_name
+  expect railway.dispatcher.yard.manifest == untouched.dispatcher.yard.manifest
+  expect in_delivery_order(railway.dispatcher.yard.manifest.reversed())
+}
+
+test "as one train leaves, starting over is for the one that's arriving" {
+  var railway = railway_with([6, 6], :jumbled)
+  _ = railway.run_until_departure()
+  before = copy railway
+  railway.start_over()
+  expect railway.dispatcher == before.dispatcher
+
+  railway.move_cars([(0, 7)])
+  railway.checked_start_over()
+  expect railway.departure == before.departure and railway.engine == before.engine
+  expect railway.dispatcher.yard == before.dispatcher.yard
+  while railway.phase == :arriving { railway.checked_step() }
+}
+
+test "a train that's started over on its first run up to the hump only loses its choices" {
+  var railway = manned_railway([0, 0, 6, 6], riffled_twelve)
+  pull(edit railway, "D")
+  run_until(edit railway, it => it.phase == :pushing and it.tail() > 9)
+  var taken_back = copy railway
+  taken_back.take_back()
+  railway.start_over()
+  expect railway.dispatcher == taken_back.dispatcher
+  railway.run_for(10)
+  expect railway.is_waiting_at_crest()
+}
+
+test "whatever is pressed while a train runs back, nothing jumps, and it's then sorted" (
+  seed: u32,
+) {
+  set_time_limit(3m)
+  var rng = random.new(seed), railway = railway_with([0, 3, 4, 0, 5, 0, 0, 4], :jumbled)
+  for _ in 0..4 {
+    railway.hand_back()
+    for _ in 0..rng.below(700) { railway.checked_step() }
+    railway.checked_start_over()
+    for _ in 0..8 {
+      match rng.below(5) {
+        0 => railway.checked_start_over()
+        1 => railway.fiddle(edit rng)
+        else => meddle(edit railway, edit rng)
+      }
+
+      for _ in 0..rng.below(12) { railway.checked_step(is_paused: rng.below(2) == 0) }
     }
   }
 

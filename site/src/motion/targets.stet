@@ -67,6 +67,8 @@ fn all_targets(railway: Railway) -> List<(Target, Vec2)> {
     }
   }
 
+  // Cars that are running back may still be down in the fan.
+  if railway.rewind is not none { return targets }
   for placed in cars_on_lead(railway)[railway.first_in_reach()..] {
     targets.push((:car(placed.car), placed.pose.at))
   }

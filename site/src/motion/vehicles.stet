@@ -15,7 +15,7 @@ pub data PlacedEngine { pose: Pose, speed: F32 }
 
 // The working engine, and the one that's leaving.
 pub fn engines(railway: Railway) -> List<PlacedEngine> {
-  working = placed_engine(railway.route, railway.engine)
+  working = placed_engine(railway.route, railway.rewind?.engine else railway.engine)
   leaving = railway.departure else return [working]
   [working, placed_engine(:main_line, leaving.engine)]
 }
@@ -45,6 +45,11 @@ fn placed_car(railway: Railway, car: Car, route: Route, along: F32) -> PlacedCar
 
 pub fn cars_on_lead(railway: Railway) -> List<PlacedCar> {
   lead = railway.dispatcher.yard.lead
+  if railway.rewind is some(rewind) {
+    runners = lead.map(car => rewind.runners[rewind.rank_of(car)])
+    return runners.map(it => placed_car(railway, it.car, it.route, it.mover.along))
+  }
+
   List.filled_by(
     lead.size,
     place => placed_car(
