@@ -13,6 +13,7 @@ pub type Action =
   | speed(Int)
   | jumble
   | reverse
+  | start_over
   | sidings
   | sound
   | open(Dialog)
@@ -28,6 +29,7 @@ pub const all: List<Command<Action>> = [
   Command { id: :speed(5), label: "Five times as fast", keys: "5" },
   Command { id: :jumble, label: "Jumble the train", keys: "j" },
   Command { id: :reverse, label: "Reverse the train", keys: "r" },
+  Command { id: :start_over, label: "Start the train over", keys: "o" },
   Command { id: :open(:train), label: "Rearrange the train", keys: "t" },
   Command { id: :sidings, label: "Change the sidings", keys: "s" },
   Command { id: :signal_box, label: "Take the signal box, or hand it back", keys: "x" },
@@ -59,12 +61,18 @@ pub fn press(event: KeyEvent) {
   if not (event.repeat and chosen is :lever(_)) { run(chosen) }
 }
 
+// No key leaves a dialog, so the train's dialog listens for this one itself.
+pub fn press_in_train_dialog(event: KeyEvent) {
+  run(@listener.press(event, all.filter(command => command.id == :start_over)) else return)
+}
+
 pub fn run(chosen: Action) {
   match chosen {
     :pause => play.toggle_pause()
     :speed(times) => play.set_speed(times)
     :jumble => play.jumble()
     :reverse => play.reverse()
+    :start_over => levers.start_over()
     :sidings => menus.open_menu("sidings")
     :sound => sound.toggle()
     :open(wanted) => @dialog = wanted

@@ -55,6 +55,19 @@ pub view HelpDialog(on.close) {
         "A train is unscored if, after your first car, you move a car, change a siding (unless you undo "
         "that while paused), or let the planner send a car."
       </p>
+      <h3>"Starting over"</h3>
+      <p>
+        <b>"Start over"</b>
+        " (O), in the Train dialog, puts the train that's in the yard back in the order in which it "
+        "arrived, even in the middle of a pass. Have another try, or watch how the planner would have "
+        "done it. Its passes, your moves and your waiting choices are cleared, and it weaves a stripe, as "
+        "if it had just arrived. The sidings, the signal box and the next train stay as they are."
+      </p>
+      <p>
+        "The try that you gave up isn't tallied, and the new one gets its own par, even if the old one "
+        "was unscored. If the train has made no pass and is still as it arrived, only your waiting "
+        "choices are cleared. A train that has left can't be called back."
+      </p>
       <h3>"Keys"</h3>
       <p>
         "While the yard has the focus, + and − zoom in and out, and the arrow keys move the view."

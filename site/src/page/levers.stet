@@ -36,6 +36,13 @@ pub fn take_back() {
   start_afresh()
 }
 
+// A hint or a refusal goes with the try that it was for.
+pub fn start_over() {
+  is_fresh = play.railway.dispatcher.is_untouched() and play.railway.dispatcher.choices().is_empty()
+  play.start_over()
+  if not is_fresh { start_afresh() }
+}
+
 pub fn show_hint() { (@is_hint_shown, @refused) = (true, none) }
 
 fn start_afresh() { (@is_hint_shown, @refused) = (false, none) }

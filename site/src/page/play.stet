@@ -75,6 +75,8 @@ fn move_each(new_place: fn(Size) -> Size) {
   if moves.any(((from, to)) => from != to) { @railway.move_cars(moves) }
 }
 
+pub fn start_over() { @railway.start_over() }
+
 pub fn take_box() { @railway.take_box() }
 
 pub fn hand_back() { @railway.hand_back() }

@@ -86,3 +86,18 @@ test "the header says that a train is unscored, even once the box is handed back
   expect see_off(edit railway) == "Last train: 1 pass, unscored"
   expect standing(railway.dispatcher) is none
 }
+
+test "the header's counts, pass and par begin again when a train is started over" {
+  var railway = manned_railway([0, 0, 6, 6], riffled_twelve)
+  finish_pass(edit railway, "CCCCCCDDDDDD")
+  run_until(edit railway, it => it.phase is :standing(_))
+  before = report(railway)
+  expect before.steps == [2, 2, 1] and standing(railway.dispatcher) == "After pass 1, par 1"
+  railway.start_over()
+  news = report(railway)
+  expect news.title == before.title and news.steps == [2, 1] and news.steps_done == 1
+  expect standing(railway.dispatcher) == "No pass yet, par 1"
+  finish_pass(edit railway, "DCDCDCDCDCDC")
+  expect see_off(edit railway) == "Last train: 1 pass, at its par of 1"
+  expect tallied(railway.dispatcher.scorecard.tally) == "0 under, 1 at, 0 over par"
+}

@@ -1,9 +1,11 @@
-// A dialog in which to rearrange the train, and to choose the next one. The trains wait meanwhile.
+// A dialog in which to rearrange the train or start it over, and to choose the next one. The trains
+// wait meanwhile.
 import extra/sortable { Sortable }
 import widgets/dialog
 import ../drawing/palette { color_for }
 import ../rules/cars { Car }
 import ../rules/timetable { Service }
+import ./commands
 import ./play
 import ./report
 
@@ -11,7 +13,7 @@ pub view TrainDialog(on.close) {
   live cars = play.railway.cars_in_reach()
   live stretches = report.stretch_numbers(play.railway.dispatcher)
 
-  <dialog.Dialog class="train" aria-label="The train" on.close={on.close()}>
+  <dialog.Dialog class="train" aria-label="The train" on.close={on.close()} on.keydown={commands.press_in_train_dialog(event)}>
     <div class="stack">
       <h2>{play.railway.train_name}</h2>
       if @cars.is_empty() {
@@ -41,6 +43,7 @@ pub view TrainDialog(on.close) {
       <div class="row">
         <button disabled={@cars.size < 2} on.click={play.jumble()}>"Jumble"</button>
         <button disabled={@cars.size < 2} on.click={play.reverse()}>"Reverse"</button>
+        <button on.click={commands.run(:start_over)}>"Start over"</button>
         <button class="primary end" on.click={on.close()}>"Done"</button>
       </div>
     </div>
