@@ -146,7 +146,7 @@ pub fn Railway.move_cars(edit self, moves: [(Size, Size)]) {
 }
 
 // Shows the car that's now at this place on the lead as sliding there from its old one.
-fn slide_to(place: Size, old_place: Int, yard: Yard, edit slides: [F32]) {
+fn slide_to(place: Size, old_place: Size, yard: Yard, edit slides: [F32]) {
   proved require place < yard.lead.size and every car in yard.manifest { car.id < slides.size }
 
   car = yard.lead[place]
@@ -157,6 +157,14 @@ fn slide_to(place: Size, old_place: Int, yard: Yard, edit slides: [F32]) {
 }
 
 pub fn Railway.start_over(edit self) {
+  claim @dispatcher.yard.lead == old @dispatcher.yard.manifest
+  claim @dispatcher.scorecard.tally == old @dispatcher.scorecard.tally
+    and @dispatcher.scorecard.last == old @dispatcher.scorecard.last
+
+  // It's the same train, and neither the last one nor the next is disturbed.
+  claim @train_name == old @train_name
+  claim identical(@departure, old @departure) and identical(@timetable, old @timetable)
+
   if @dispatcher.is_untouched() {
     @dispatcher.start_over()
     return

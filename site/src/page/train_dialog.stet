@@ -13,7 +13,12 @@ pub view TrainDialog(on.close) {
   live cars = play.railway.cars_in_reach()
   live stretches = report.stretch_numbers(play.railway.dispatcher)
 
-  <dialog.Dialog class="train" aria-label="The train" on.close={on.close()} on.keydown={commands.press_in_train_dialog(event)}>
+  <dialog.Dialog
+    class="train"
+    aria-label="The train"
+    on.close={on.close()}
+    on.keydown={commands.press_in_train_dialog(event)}
+  >
     <div class="stack">
       <h2>{play.railway.train_name}</h2>
       if @cars.is_empty() {

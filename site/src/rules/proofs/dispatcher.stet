@@ -87,3 +87,15 @@ proof fn first_cars_fit(first: [SidingId], pass: [SidingId], wanted: [Track], ya
   require first.is_prefix_of(pass) and leaves_room(wanted, yard, pass)
   claim leaves_room(wanted, yard, first)
 }
+
+proof fn whole_on_lead(yard: Yard) {
+  claim if yard.is_empty() { yard.manifest.size == 0 }
+  claim if yard.lead == yard.manifest { yard.is_gathered() }
+
+  if yard.manifest.size > 0 { prove yard.manifest.count_of(yard.manifest[0]) > 0 }
+  if yard.sidings.find_where(siding => siding.cars.size > 0) is some(id) {
+    car = yard.sidings[id].cars[0]
+    prove yard.sidings[id].cars.count_of(car) > 0
+    prove yard.sidings.sum(siding => siding.cars.count_of(car)) > 0
+  }
+}
