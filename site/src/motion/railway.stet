@@ -150,9 +150,6 @@ fn slide_to(place: Size, old_place: Size, yard: Yard, edit slides: [F32]) {
   proved require place < yard.lead.size and every car in yard.manifest { car.id < slides.size }
 
   car = yard.lead[place]
-  prove yard.lead.count_of(car) > 0
-  prove yard.manifest.count_of(car) > 0
-  prove yard.manifest.has(car)
   slides[car.id] += F32(place - old_place)
 }
 

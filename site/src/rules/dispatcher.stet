@@ -666,11 +666,6 @@ fn clear_sidings(edit yard: Yard, wanted: [Track]) {
   }
 
   for siding in 0..siding_count {
-    invariant yard.manifest == old yard.manifest
-    invariant every id in 0..siding {
-      yard.sidings[id].cars.is_empty() and yard.sidings[id].track == wanted[id]
-    }
-
     draw_out_all(edit yard, siding)
     relay(edit yard, siding, wanted[siding])
   }

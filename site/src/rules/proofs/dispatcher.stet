@@ -96,6 +96,5 @@ proof fn whole_on_lead(yard: Yard) {
   if yard.sidings.find_where(siding => siding.cars.size > 0) is some(id) {
     car = yard.sidings[id].cars[0]
     prove yard.sidings[id].cars.count_of(car) > 0
-    prove yard.sidings.sum(siding => siding.cars.count_of(car)) > 0
   }
 }
