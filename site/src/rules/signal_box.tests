@@ -485,3 +485,12 @@ test "a long train that's started over at any moment goes on just as a new arriv
     == arrival.tapestry.stripes.map(stripe => (stripe.cause, stripe.cars))
   expect dispatcher.see_off() == arrival.see_off()
 }
+
+test "a train that has made no pass gets a new arrival's par, though its old plan was shorter" {
+  stops: List<Stop> = [1, 9, 1, 3, 10, 10, 10, 7, 9, 2, 9, 10]
+  var dispatcher = manned([0, 0, 5, 7], stops)
+  dispatcher.set_track(2, Track { length: 6 })
+  expect dispatcher.par() == 2 and manned([0, 0, 6, 7], stops).par() == 3
+  dispatcher.start_over()
+  expect dispatcher.par() == 3 and dispatcher.causes() == [:arrival]
+}
