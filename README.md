@@ -63,8 +63,8 @@ chosen for it. Beside the levers are the next cars to choose for.
 - A siding that's absent, closed or full is refused, with the reason, and nothing changes. Waiting
   choices count toward full.
 - **Take back** (Backspace) clears the latest choice whose car hasn't gone over.
-- The engine collects as usual. Every pass counts and weaves a stripe, which is framed in brass if you
-  sent any of its cars.
+- The engine collects as usual. Every pass counts and weaves a stripe, unless you start over in the
+  middle of it. The stripe is framed in brass if you sent any of its cars.
 - A sorted train leaves unasked, and one that the sidings can't sort waits. Neither takes choices.
 
 **Hints.** **Hint** (N) lights the lever that the planner would pull next, until your next choice.
@@ -102,8 +102,8 @@ newly arrived on these sidings.**
 - In the middle of a pass, the pass is given up at once, and weaves no stripe of its own. The cars run
   back out of the sidings' open ends, even while paused, and slide into place once they're on the lead.
 - If the train has made no pass and is still in the order in which it arrived, only your waiting
-  choices are cleared, and no stripe is woven. Its plan is still a new arrival's, so if your changes
-  had left it with a shorter one, that's lost.
+  choices are cleared, and no stripe is woven. It still gets a new arrival's plan and par, even in the
+  rare case that your changes had left it with a shorter plan.
 - Undoing a change to the sidings brings back no choices, and no plan, from before you started over.
 
 ## What's proved, and what's tested
@@ -132,16 +132,18 @@ planner or a person does:
   just when the open sidings can't take the cars that are left. While the planner has the switches,
   it doesn't alter a pass that still has room.
 - While the planner has the switches, if the sidings are put back as they last stood in the same
-  pause, and the plan from then still works, the train takes no more passes than that plan.
+  pause and the same try, and the plan from then still works, the train takes no more passes
+  than that plan.
 - A pass leaves the train as the planner expected. If a person moves cars, changes sidings or works
   the signal box meanwhile, it leaves it as was forecast after the last change.
 - If a train has a plan and is left to the planner, each order brings it nearer to leaving, and it takes just
-  the passes that were planned. Its count of passes is the number of times that it was broken up.
+  the passes that were planned. Its count of passes is the number of times that it was broken up
+  since it arrived or was started over.
 - While the planner has the switches, adding, opening or lengthening a siding never costs the train
   that's in the yard a pass. A later train is planned afresh, so it may take more passes than it would
   have with less room.
-- Each pass adds exactly one stripe to the tapestry, when it ends, with the cars in their true
-  order. Between passes, the last stripe shows the train as it stands.
+- Each pass that isn't given up adds exactly one stripe to the tapestry, when it ends, with the cars in
+  their true order. Between passes, the last stripe shows the train as it stands.
 
 **Proved of the signal box** (signal_box.stet and scorecard.stet), besides what's above:
 - While you have the box, a car goes over only by your first waiting choice, and into that siding.
@@ -157,6 +159,14 @@ planner or a person does:
   train that you've played. A train that leaves is tallied by its passes against par, unless it's
   unscored or unplayed.
 
+**Proved of starting over** (dispatcher.stet and motion/railway.stet), at any moment:
+- The train, the sidings, the plan, the count of passes and the signal box are then just those of a new
+  yard, with the same sidings and the same hand on the switches, at which this train has just arrived.
+  The train is unplayed, and if it can be sorted, its par is that plan's passes.
+- The tally and the last verdict don't change. Nor do the train's name, the timetable, or a train
+  that's leaving.
+- It weaves one arrival's stripe, or none if the train had made no pass and was as it arrived.
+
 It's also proved that the stretches are each in order, take in every car once, and are as few as
 they can be. And the moving railway only humps, collects or sends off a train when it's told to.
 The train that it sends down the line has just the cars that came, in delivery order.
@@ -165,7 +175,7 @@ The train that it sends down the line has just the cars that came, in delivery o
 and panics unless that sorts the train within the sidings' lengths. That check is proved right, and
 the dispatcher's proofs take it that the planner returns. A pass that's rerouted to sort the train is
 checked for room in the same way, and so is a hinted one. The railway also checks each move by hand, and panics if it reaches
-for a car that's down in the fan.
+for a car that's down in the fan, or if a train that's running back has lost one.
 
 **Only tested:**
 - That the planner always finds a plan, given two open sidings and room for all of the cars.
@@ -190,13 +200,17 @@ for a car that's down in the fan.
   fit the sidings.
 - That the engine gets through its orders, that vehicles don't jump, collide or overrun a buffer
   stop, and that the pointer can't reach the cars that are down in the fan. A car that's moved by
-  hand does slide past the others, or through them.
+  hand does slide past the others, or through them, and so do those of a train that's started over,
+  once they're on the lead.
+- That when a train is started over, its cars are seen to run back out by the sidings' open ends, and
+  that the header's counts begin again.
 - The picture, the tapestry as it's drawn, the text and the controls, on a GPU that's drawn in
   software, and which cars ring a note. Nobody has heard the notes, or timed the page on a real GPU.
 
 rules/model.tests also follows trains of 36 cars with a plain model of the yard and the tapestry,
 while sidings and cars are changed in and between passes. rules/signal_box_model.tests does the same
 for the choices and the score, and compares the hints for short trains with every way to end the pass.
+Both start trains over, too.
 
 ## Where the brief was silent
 - Delivery order runs from the tail to the engine. Cars for the same stop may go in any order.
