@@ -125,20 +125,18 @@ planner or a person does:
   there isn't room for it.
 - No car is ever sent into a siding that's been closed, or beyond the length that was set. The
   engine does back its coupled cars into a closed siding, to collect those that are there.
-- The rest of a pass always fits the sidings, and the yard never refuses the dispatcher. An empty
-  siding is just as it was asked for. Only a person changes what's asked for, and no siding is
-  lengthened or opened unasked.
-- Only a change to the sidings cuts a pass short. Unless it undoes another while paused, it does so
-  just when the open sidings can't take the cars that are left. While the planner has the switches,
-  it doesn't alter a pass that still has room.
-- While the planner has the switches, if the sidings are put back as they last stood in the same
-  pause and the same try, and the plan from then still works, the train takes no more passes
-  than that plan.
+- The rest of a pass always fits the sidings, and the yard never refuses the dispatcher.
+- An empty siding is just as its controls set it, and no siding is lengthened or opened unasked. The
+  controls themselves are only tested, and dragging a closed siding to 0 and back does open it.
+- Only a change to the sidings cuts a pass short. Unless it's an undo, it does so just when the open
+  sidings can't take the cars that are left.
+- While the planner has the switches, a change that isn't an undo doesn't alter a pass that still has
+  room. An undo that puts the sidings back exactly costs no pass, if the plan from then still works.
 - A pass leaves the train as the planner expected. If a person moves cars, changes sidings or works
   the signal box meanwhile, it leaves it as was forecast after the last change.
-- If a train has a plan and is left to the planner, each order brings it nearer to leaving, and it takes just
-  the passes that were planned. Its count of passes is the number of times that it was broken up
-  since it arrived or was started over.
+- If a train has a plan and is left to the planner, each step brings it nearer to leaving, and it
+  takes just the passes that were planned. Its count of passes is the number of times that it was
+  broken up since it arrived or was started over.
 - While the planner has the switches, adding, opening or lengthening a siding never costs the train
   that's in the yard a pass. A later train is planned afresh, so it may take more passes than it would
   have with less room.
@@ -150,19 +148,19 @@ planner or a person does:
   The box stays yours until you hand it back.
 - A choice is taken just when a car needs one and the siding has room, counting those that wait. A
   refused one changes nothing, and a hint is never refused. Take back clears just the latest.
-- A change to the sidings that undoes none, and leaves a pass to make, keeps just the choices before
-  the first that doesn't fit. Moving a car clears them all.
+- A change to the sidings keeps just the choices before the first that doesn't fit, unless it's an
+  undo or leaves no pass to make. Moving a car clears them all.
 - Taking the box, choosing, taking back and handing back, with no car sent, cost the planner no pass.
 - Following a hint changes nothing that was foretold. If you follow every one from your first car,
   and change nothing, the train takes just par.
-- Your car marks its pass's stripe. A moved car, or one that the planner sends, ends the scoring of a
-  train that you've played. A train that leaves is tallied by its passes against par, unless it's
-  unscored or unplayed.
+- A pass counts as yours if you sent any of its cars. Framing its stripe is only tested.
+- A train that's being scored is tallied by its passes against par when it leaves, and no other is. A
+  move by hand, or a car that the planner sends, ends the scoring. That your first car begins it is
+  only tested.
 
 **Proved of starting over** (dispatcher.stet and motion/railway.stet), at any moment:
-- The train, the sidings, the plan, the count of passes and the signal box are then just those of a new
-  yard, with the same sidings and the same hand on the switches, at which this train has just arrived.
-  The train is unplayed, and if it can be sorted, its par is that plan's passes.
+- The train, its plan, its count of passes and the signal box are then just as if it had newly arrived
+  on these sidings. It can be scored again, and if it can be sorted, its par is that plan's passes.
 - The tally and the last verdict don't change. Nor do the train's name, the timetable, or a train
   that's leaving.
 - It weaves one arrival's stripe, or none if the train had made no pass and was as it arrived.
@@ -174,13 +172,14 @@ The train that it sends down the line has just the cars that came, in delivery o
 **Checked on every call.** The planner's search isn't proved. It tries out each plan that it makes,
 and panics unless that sorts the train within the sidings' lengths. That check is proved right, and
 the dispatcher's proofs take it that the planner returns. A pass that's rerouted to sort the train is
-checked for room in the same way, and so is a hinted one. The railway also checks each move by hand, and panics if it reaches
+checked for room in the same way, and so is a hinted one. The railway also panics if a hand reaches
 for a car that's down in the fan, or if a train that's running back has lost one.
 
 **Only tested:**
 - That the planner always finds a plan, given two open sidings and room for all of the cars.
 - That a pass which sorts the train is found whenever there's one, from its start or from partway.
   That's compared with every possible pass for short trains, and tried on long ones in tight yards.
+- Which changes to the sidings count as an undo. The proved rules that mention one rely on this.
 - That an undone change costs no pass though another change, or a move by hand, was made meanwhile,
   and that it's only free while the trains stand still.
 - In the signal box: which lever is hinted once you've strayed, the reason for a refusal, that an
