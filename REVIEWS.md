@@ -48,3 +48,45 @@ No real phone or GPU was used, and nobody listened to the notes.
   ticket says both "only my waiting choices are cleared" and "just as if it had newly arrived". Take
   1 9 1 3 10 10 10 7 9 2 9 10 on C of 5 and D of 7, and lengthen C to 6. Par is 2, and after Start
   over it's 3. That case is in rules/signal_box.tests.
+
+## 2027-01-09, at dbe285b
+**Tried** what the review above left out, mostly on the released page, in Chromium. The GPU was in
+software, and its drawing was skipped between pictures.
+- 15 minutes on the real clock, and 5 hours of the yard's time at 5×. Memory stayed about level.
+- 26 sessions of 150 random keys, drags and touches, in the yard and the train's dialog, with frames
+  0 to 900 ms apart. Nothing panicked, and the planner then sent off every train.
+- 720 steps of one drag while paused, with and without the box. The last were no slower than the first.
+- Caps Lock, held keys, a drag that ends outside the yard, and a phone that's turned and turned back.
+- The notes as the browser is given them. A departing train plays a rising scale.
+- Outside the page, 90,000 trains that were shuffled as a hand would, in tight yards. Each got a plan,
+  and no pass left more stretches than it found.
+
+No real phone or GPU was used, and nobody listened. The three bugs above haven't been fixed.
+
+### Bugs, worst first
+**4. On a phone on its side, scrolling the Sidings panel resizes a siding, and that loses the score.**
+- Input: open the page on a touch screen 667 wide and 375 high. Tap Signal box and lever D, and let
+  that car go over. The header says "Pass 1, par 3". Tap Sidings, where H is out of sight. To reach it,
+  put a finger on D's slider, a fifth of the way along and clear of its knob, and swipe straight up.
+- Right: the panel scrolls, and nothing else changes. A train is only unscored if you change a siding,
+  and this was a scroll. The sliders are hard to avoid, since they take up over half the panel's width.
+- Seen: the panel scrolls, and D goes from 16 to 4. The pass is rerouted, the train needs 4 passes,
+  and the header says "Pass 1, unscored". The touch was Chromium's emulation.
+
+**5. A click on the knob of a siding that's being removed lays it again, 12 long and open.**
+- Input: open the page and pause. Close F, and drag its knob to 0. The knob stops behind F's cars and
+  shows 3, and its hint is "Siding F will be cut back to hold 0 cars". Click it, and play.
+- Right: nothing changes, as happens if F was dragged to 1. The knob isn't a +, and README.md says
+  that no siding is "lengthened or opened unasked". Unlike bug 2, this takes no drag back from 0.
+- Seen: F is open and 12 long, where it had been 9, and this pass sends three more cars into it.
+
+### For the owner to decide
+- **Should a car that's moved and put back cost no pass?** README.md promises that only of the sidings,
+  but How it works invites people to try moving a car. Open the page, pause, close E, and play until
+  The Dawn Goods stands after its first pass, in 5 stretches. Pause, and in one drag take its tail car
+  one place along and back, or press R twice. The cars are as they were, but the counts go from
+  6 5 3 1 to 6 5 5 3 1, and it leaves after 4 passes where it would have taken 3. On the dispatcher,
+  reversing twice cost a pass in 36 of 1,571 tries with E closed, and in none of 1,208 with it open.
+- **May the header cut its news short?** At 320 wide, the opening train's news, once it's started over,
+  ends at "Joining them takes…". At 360, the reason for a wait ends at "room for 12 more …". A window
+  1366 wide cuts the news too, once a plan has five passes.
