@@ -1,6 +1,6 @@
 // The page's layout while a person has the signal box, on screens down to the smallest phones.
-import test_tabs { BoundingBox, css }
-import ./viewer { open_world, yard }
+import test_tabs { BoundingBox, BrowserTab, becomes_true, css }
+import ./viewer { activity, open_world, prompt, wait_for, yard }
 
 with test_tabs
 
@@ -41,4 +41,100 @@ test "a short upright phone shows the yard, each lever's room and the next four 
   queue = tab.bounding_box(css(".queue ol"))
   expect tab.bounding_boxes(css(".queue .car"))[..4].all(car => holds(queue, car))
   expect tab.bounding_box(css(yard)).height >= 120
+}
+
+// ## Every screen
+
+// The least sizes, those of some phones, and each side of every size at which the styles change.
+const widths: List<Int> = [320, 375, 440, 441, 567, 568, 667, 820, 821, 1000, 1001, 1340, 1341]
+const heights: List<Int> = [300, 339, 340, 440, 441, 480, 560, 561, 660, 661]
+
+// All that there is to read or press, apart from what's in the yard or the queue of cars.
+const parts = "h1, .news > *, .scores > *, .steps > *, .controls button, #yard, #prompt, .queue ol, .signal-box button, #tapestry"
+
+fn expect_laid_out(outer: BoundingBox, boxes: [BoundingBox]) {
+  for at, box in boxes {
+    expect holds(outer, box)
+    for other in boxes[..at] { expect not box.overlaps(other) }
+  }
+}
+
+fn expect_workable(tab: BrowserTab, width: Int, height: Int) {
+  tab.resize(width, height)
+  scene = tab.bounding_box(css(yard))
+  expect scene.height >= 120
+  expect_laid_out(scene, tab.bounding_boxes(css(".yard button")))
+
+  window = BoundingBox { x: 0, y: 0, width: F64(width), height: F64(height) }
+  expect_laid_out(window, tab.bounding_boxes(css(parts)))
+  expect tab.bounding_boxes(css("main button")).size == 22
+  expect tab.bounding_boxes(css(".news > *, #standing, #tally, #prompt")).size == 5
+  expect not tab.overflows_horizontally(css(".scores > *, #prompt, main button, .lever > *"))
+  expect height < 340 or tab.bounding_box(css("#tapestry")).height >= 30
+
+  labels = tab.bounding_boxes(css(".lever > *")).chunks(3).list()
+  for at, lever in tab.bounding_boxes(css(".lever")) {
+    expect lever.width >= 34 and lever.height >= 40
+    expect_laid_out(lever, labels[at])
+  }
+
+  if tab.count(css(".queue .car")) > 0 {
+    cars = tab.bounding_boxes(css(".queue li:nth-child(-n + 4) .car"))
+    expect_laid_out(tab.bounding_box(css(".queue ol")), cars)
+  }
+}
+
+fn expect_workable_on_every_screen(tab: BrowserTab) {
+  for width in widths {
+    for height in heights {
+      if width >= 568 or height >= 480 { expect_workable(tab, width, height) }
+    }
+  }
+}
+
+test "on every screen, the yard can be seen and the signal box worked at once" {
+  set_time_limit(5m)
+  tab = open_world(has_touch_screen: each(false, true))
+  tab.click("Pause")
+  tab.click("Signal box")
+  expect_workable_on_every_screen(tab)
+}
+
+test "that's still so with a verdict, a long plan, and the longest things that the page says" {
+  set_time_limit(10m)
+  tab = open_world(has_touch_screen: true)
+  tab.set_frame_rate(4)
+  tab.click("Train")
+  tab.type("The next train", "Exactly backward")
+  tab.click("Done")
+  tab.click("5×")
+  wait_for(tab, "The train is in 4 stretches")
+  tab.press("x")
+  for _ in 0..36 {
+    tab.press("n")
+    tab.click(css(".lit"))
+  }
+
+  wait_for(tab, "Arriving")
+  tab.click("Sidings")
+  for siding in ["C", "D"] { tab.type("Length of siding {siding}", "22") }
+  for siding in ["E", "F"] { tab.click("Siding {siding} is open") }
+  tab.press("escape")
+  tab.click("Pause")
+  tab.click("Hint")
+  expect tab.is_visible("Last train: 3 passes, at its par of 3")
+  expect tab.count(css(".steps li")) >= 6 and prompt(tab).starts_with("The planner would send")
+  expect_workable_on_every_screen(tab)
+
+  tab.press("c")
+  tab.click("Play")
+  wait_for(tab, "waiting at the crest")
+  tab.click("Sidings")
+  tab.click("Siding D is open")
+  tab.press("escape")
+  expect becomes_true(1m, () => tab.is_visible("After pass 1, unscored"))
+  tab.click("Pause")
+  expect activity(tab) == "Pass 1 cut short. Sorting takes at least two open sidings."
+  expect prompt(tab) == "The sidings can't sort this train, so it takes no choices."
+  expect_workable_on_every_screen(tab)
 }
