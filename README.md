@@ -87,6 +87,14 @@ changing nothing, never takes more.
 - A train is unscored if, after your first car, you move a car, change a siding (unless that's undone
   while paused) or let the planner send a car. One for which you sent no car has no score.
 
+**On any screen of at least 320 by 480, or 568 by 300, you can see the yard and work the box at once.**
+- The yard is at least 120 pixels high, with its zoom buttons inside it.
+- Each lever is at least 34 pixels wide and 40 high, and holds its letter, its room and its last car.
+- The prompt, the next four cars, your pass number, par, the tally and every button are in sight, and
+  nothing prints over anything else.
+- To make room on a small screen, the captions go and the tapestry shrinks. On a phone on its side the
+  page's title goes too, and under 340 high so does the tapestry. They're back when you hand back.
+
 ## Starting over
 **Start over** (O) puts the train that's in the yard back in the order in which it arrived, and undoes
 your moves by hand too. It works at any moment, paused or not, whoever has the switches, and never
@@ -203,6 +211,8 @@ for a car that's down in the fan, or if a train that's running back has lost one
   once they're on the lead.
 - That when a train is started over, its cars are seen to run back out by the sidings' open ends, and
   that the header's counts begin again.
+- The signal box's layout, in Chromium, on each side of every size at which the styles change. No real
+  phone was used, and a font that's much wider than Arial can overrun a lever on a narrow one.
 - The picture, the tapestry as it's drawn, the text and the controls, on a GPU that's drawn in
   software, and which cars ring a note. Nobody has heard the notes, or timed the page on a real GPU.
 

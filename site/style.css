@@ -42,8 +42,9 @@ h1 { margin: 0; font: italic 700 1.4rem/1 Georgia, "Liberation Serif", serif; co
 #box-toggle[aria-pressed="true"] { background: #e6b450; color: #14121c; }
 
 .signal-box { flex: none; display: grid; grid-template: "queue levers aids" / minmax(0, 1fr) min(36rem, 55%) auto; align-items: center; gap: 0.35rem 1rem; padding: 0.4rem 1rem; border-top: 2px solid #8c2f35; color: #f6ecd2; }
-/* The levers take most of their room from the tapestry, and not from the yard. */
-.signal-box + #tapestry { height: clamp(48px, 23vh - 60px, 250px); }
+/* The levers take most of their room from the tapestry, which shrinks further to spare the yard. */
+.signal-box + #tapestry { flex-shrink: 1; height: clamp(48px, 23vh - 60px, 250px); min-height: 32px; }
+.manned .yard { min-height: 120px; }
 .signal-box button { touch-action: manipulation; }
 .queue { grid-area: queue; min-width: 0; }
 #prompt { margin: 0; line-height: 1.35; }
@@ -92,12 +93,12 @@ dialog.train, dialog.help { width: min(44rem, 100vw - 1rem); max-width: none; }
   .controls { order: 3; flex-basis: 100%; justify-content: space-between; gap: 0.2rem; }
 }
 
-@media (max-width: 820px) and (min-height: 561px) {
+@media (max-width: 820px) and (min-height: 561px), (max-width: 567px) and (min-height: 441px) {
   .signal-box { grid-template: "queue" "levers" "aids" / minmax(0, 1fr); padding-inline: 0.4rem; }
   .signal-box + #tapestry { height: clamp(48px, 15vh, 250px); }
   .levers { gap: 0.15rem; }
   .lever { flex-flow: column nowrap; }
-  .lever small { flex-basis: auto; font-size: 0.75rem; }
+  .lever small { flex-basis: auto; font-size: min(0.75rem, 3.3vw); }
   .aids { flex-direction: row; gap: 0.4rem; }
   .aids button { flex: 1; height: 2.5rem; }
 }
@@ -105,7 +106,7 @@ dialog.train, dialog.help { width: min(44rem, 100vw - 1rem); max-width: none; }
 @media (max-width: 820px), (max-height: 560px) {
   #hint { top: 0.4rem; bottom: auto; max-width: calc(100% - 1rem); font-size: 0.75rem; }
   /* Beside the levers, the yard has no room to spare for it. */
-  .yard:has(+ .signal-box) #hint { display: none; }
+  .manned #hint { display: none; }
 }
 
 @media (max-width: 440px) {
@@ -114,4 +115,52 @@ dialog.train, dialog.help { width: min(44rem, 100vw - 1rem); max-width: none; }
   .steps ol:has(li:nth-child(5)) { gap: 0.7rem; }
   .steps ol:has(li:nth-child(5)) li { min-width: 1.55rem; }
   .steps ol:has(li:nth-child(5)) li::before { left: -0.55rem; }
+}
+
+/* On a small screen, the header and the signal box are packed closer, to leave room for the yard. */
+@media (max-width: 567px) and (max-height: 660px), (max-width: 820px) and (max-height: 560px), (max-height: 440px) {
+  .manned > header { gap: 0.15rem 0.5rem; padding: 0.15rem 0.5rem; }
+  .manned h1 { font-size: 1.1rem; }
+  .manned #steps-label { display: none; }
+  .manned :is(.news, .scores, #prompt) { font-size: 0.85rem; line-height: 1.2; }
+  .manned .steps ol { gap: 0.7rem; scrollbar-width: none; }
+  .manned .steps li { min-width: 1.55rem; }
+  .manned .steps li + li::before { left: -0.55rem; }
+
+  .signal-box { gap: 0.15rem 0.4rem; padding: 0.15rem 0.25rem; }
+  .signal-box + #tapestry { height: 48px; }
+  .queue ol { height: 1.8rem; }
+  .queue .car { width: 1.9rem; line-height: 1.3rem; }
+  .levers { gap: 0.15rem; }
+  .lever { gap: 0 0.15rem; padding: 0.1rem 0; }
+  .lever strong { font-size: 1rem; }
+  .lever .car, .vacant { width: 1.6rem; height: 1.3rem; line-height: 1.3rem; }
+  .aids button { min-height: 2.2rem; height: auto; }
+}
+
+/* If it's on its side, the title goes too, and what's left is put side by side. */
+@media (min-width: 568px) and (max-width: 820px) and (max-height: 560px), (max-height: 440px) {
+  .manned > header { display: grid; grid-template: "name controls" "steps controls" "activity activity" "scores scores" / minmax(0, 1fr) min(27rem, 58%); row-gap: 0; }
+  .manned :is(h1, .controls .wide-only) { display: none; }
+  .manned .news { display: contents; }
+  .manned .news strong { grid-area: name; }
+  .manned .steps { grid-area: steps; }
+  .manned #activity { grid-area: activity; }
+  .manned .scores { grid-area: scores; }
+  .manned .controls { grid-area: controls; gap: 0.2rem; }
+  .manned .controls > button, .manned .segmented button { flex: 1 1 0; min-width: 0; min-height: 0; height: auto; padding-inline: 0; }
+  .manned .controls > button, .manned .segmented { height: 2.4rem; }
+  .manned .segmented { flex: 3 1 0; }
+
+  .signal-box { grid-template: "queue queue" "levers aids" / minmax(0, 1fr) auto; align-items: stretch; }
+  .queue { display: flex; align-items: center; gap: 0.5rem; }
+  /* That's six cars, with no part of a seventh. */
+  .queue ol { order: -1; flex: none; max-width: 13rem; }
+  .lever { min-height: 2.6rem; }
+  .aids { flex-direction: row; gap: 0.15rem; }
+  .aids button { flex-direction: column; gap: 0; min-width: 3rem; padding: 0 0.4rem; font-size: 0.75rem; line-height: 1.2; }
+}
+
+@media (max-height: 339px) {
+  .signal-box + #tapestry { display: none; }
 }

@@ -58,7 +58,7 @@ task animate {
 }
 
 view Page() {
-  <main class="dark" on.keydown={commands.press(event)}>
+  <main class="dark" class.manned={levers.is_manned} on.keydown={commands.press(event)}>
     <Header/>
     <Yard/>
     if levers.is_manned { <Levers/> }

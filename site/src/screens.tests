@@ -1,6 +1,6 @@
 // The page's layout while a person has the signal box, on screens down to the smallest phones.
 import test_tabs { BoundingBox, BrowserTab, becomes_true, css }
-import ./viewer { activity, open_world, prompt, wait_for, yard }
+import ./viewer { activity, is_red, look, open_world, prompt, thread_color, wait_for, yard }
 
 with test_tabs
 
@@ -43,6 +43,18 @@ test "a short upright phone shows the yard, each lever's room and the next four 
   expect tab.bounding_box(css(yard)).height >= 120
 }
 
+test "a tapestry that's hidden on a low screen is back once the box is handed back" {
+  set_time_limit(3m)
+  tab = open_world()
+  tab.resize(740, 339)
+  tab.click("Signal box")
+  look(tab)
+  expect not tab.is_visible(css("#tapestry")) and not tab.is_visible("Over the Hump")
+  tab.click("Signal box")
+  look(tab)
+  expect is_red(thread_color(tab, 63, 4.5)) and tab.is_visible("Over the Hump")
+}
+
 // ## Every screen
 
 // The least sizes, those of some phones, and each side of every size at which the styles change.
@@ -70,6 +82,7 @@ fn expect_workable(tab: BrowserTab, width: Int, height: Int) {
   expect tab.bounding_boxes(css("main button")).size == 22
   expect tab.bounding_boxes(css(".news > *, #standing, #tally, #prompt")).size == 5
   expect not tab.overflows_horizontally(css(".scores > *, #prompt, main button, .lever > *"))
+  if 440 <= width <= 1340 { expect not tab.overflows_horizontally(css(".news > *")) }
   expect height < 340 or tab.bounding_box(css("#tapestry")).height >= 30
 
   labels = tab.bounding_boxes(css(".lever > *")).chunks(3).list()
