@@ -1,0 +1,81 @@
+// No siding is opened, closed, laid or resized unless a person asked for that.
+import test_tabs { BrowserTab, css, wait }
+import ./rules/tracks { Track }
+import ./viewer { drag, knob, open_world, point_at, press_on, wait_for }
+
+with test_tabs
+
+fn slider(letter: Str) -> Text { "Length of siding {letter}" }
+
+// A siding as the panel shows it, in which one that's absent is never open.
+fn shown(tab: BrowserTab, letter: Str) -> Track {
+  tab.click("Sidings")
+  length = tab.value(slider(letter)).to_int() else panic("a slider holds a number")
+  is_open = tab.is_checked("Siding {letter} is open")
+  tab.press("escape")
+  Track { length, is_open }
+}
+
+// Takes the signal box and sends a car to D, after which a change would leave the train unscored.
+fn begin_scoring(tab: BrowserTab) {
+  for key in ["x", "d"] { tab.press(key) }
+  wait_for(tab, "waiting at the crest")
+}
+
+// ## By way of 0
+
+type WayBack = one_drag | two_drags | slider | keys
+
+test "a closed siding that's taken to 0 and back is still closed, and the train is still scored" {
+  set_time_limit(3m)
+  tab = open_world()
+  begin_scoring(tab)
+  tab.click("Pause")
+  match each(WayBack.all) {
+    :one_drag => {
+      point_at(tab, knob(1, 14))
+      tab.pointer_down()
+      for length in [F32(0), 14] { point_at(tab, knob(1, length)) }
+      tab.pointer_up()
+    }
+    :two_drags => {
+      drag(tab, knob(1, 14), knob(1, 0))
+      wait(1s)
+      drag(tab, knob(1, 0), knob(1, 14))
+    }
+    :slider => {
+      tab.click("Sidings")
+      for length in ["0", "14"] { tab.type(slider("B"), length) }
+      tab.press("escape")
+    }
+    :keys => {
+      tab.click("Sidings")
+      tab.press_in(slider("B"), "home")
+      for _ in 0..14 { tab.press("right") }
+      tab.press("escape")
+    }
+  }
+
+  tab.click("Play")
+  wait(1s)
+  expect shown(tab, "B") == Track { length: 14, is_open: false }
+  expect tab.texts(css("#standing")) == ["Pass 1, par 3"]
+}
+
+test "a closed siding that's removed is dragged out closed, and only a press of + lays it open" {
+  set_time_limit(5m)
+  tab = open_world()
+  tab.set_frame_rate(4)
+  drag(tab, knob(1, 14), knob(1, 0))
+  tab.click("5×")
+  wait_for(tab, "Arriving")
+  tab.click("1×")
+  drag(tab, knob(1, 0), knob(1, 10))
+  expect shown(tab, "B") == Track { length: 10, is_open: false }
+  drag(tab, knob(1, 10), knob(1, 0))
+  wait(1s)
+  press_on(tab, knob(1, 0))
+  expect shown(tab, "B") == Track { length: 12, is_open: true }
+  drag(tab, knob(0, 0), knob(0, 5))
+  expect shown(tab, "A") == Track { length: 5, is_open: true }
+}
