@@ -57,7 +57,7 @@ pub fn lift(event: PointerEvent) {
 
 fn tap(target: Target) {
   match target {
-    :knob(siding) => play.lay_if_missing(siding)
+    :knob(siding) => play.press_knob(siding)
     :lamp(siding) => play.toggle_open(siding)
     :car(_) => {}
   }

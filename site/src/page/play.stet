@@ -1,4 +1,5 @@
 // The page's railway, and how time passes on it.
+import ../motion/controls
 import ../motion/daytime { Daytime }
 import ../motion/railway { Railway }
 import ../rules/cars { Car }
@@ -7,7 +8,6 @@ import ../rules/tracks { Length, SidingId, Track }
 import ./sound
 
 pub const speeds: List<Int> = [1, 2, 5]
-const new_siding = Track { length: 12 }
 const longest_step: F32 = 1.0 / 60
 
 const first_tracks: List<Track> = [
@@ -42,18 +42,12 @@ pub fn toggle_pause() { @is_paused = not @is_paused }
 pub fn set_speed(times: Int) { (@speed, @is_paused) = (times, false) }
 
 pub fn set_length(siding: SidingId, length: Length) {
-  old_track = @railway.dispatcher.wanted[siding]
-  @railway.set_track(siding, Track { length, is_open: old_track.is_open or old_track.length == 0 })
+  controls.set_length(edit @railway, siding, length)
 }
 
-pub fn lay_if_missing(siding: SidingId) {
-  if @railway.dispatcher.wanted[siding].length == 0 { @railway.set_track(siding, new_siding) }
-}
+pub fn press_knob(siding: SidingId) { controls.press_knob(edit @railway, siding) }
 
-pub fn toggle_open(siding: SidingId) {
-  track = @railway.dispatcher.wanted[siding]
-  @railway.set_track(siding, Track { length: track.length, is_open: not track.is_open })
-}
+pub fn toggle_open(siding: SidingId) { controls.toggle_open(edit @railway, siding) }
 
 pub fn move_car(car: Car, to: Size) {
   from = @railway.dispatcher.yard.lead.find(car) else return

@@ -1,0 +1,38 @@
+// What each of a siding's controls does. package.stet lets nothing else change a siding, so these
+// claims cover every knob, slider and key.
+import ../rules/tracks { Length, SidingId, Track, siding_count }
+import ./railway { Railway }
+
+const new_siding = Track { length: 12 }
+
+spec fn spares_others(before: Railway, after: Railway, siding: SidingId) -> Bool {
+  every id in 0..siding_count {
+    id == siding or after.dispatcher.wanted[id] == before.dispatcher.wanted[id]
+  }
+}
+
+pub fn set_length(edit railway: Railway, siding: SidingId, length: Length) {
+  claim railway.dispatcher.wanted[siding].length == length
+  claim spares_others(old railway, railway, siding)
+
+  // It never opens or closes a siding, even one that's been removed.
+  claim railway.dispatcher.wanted[siding].is_open == (old railway).dispatcher.wanted[siding].is_open
+
+  track = railway.dispatcher.wanted[siding]
+  railway.set_track(siding, Track { length, is_open: track.is_open or track.length == 0 })
+}
+
+pub fn toggle_open(edit railway: Railway, siding: SidingId) {
+  claim railway.dispatcher.wanted[siding].is_open != (old railway).dispatcher.wanted[siding].is_open
+  claim railway.dispatcher.wanted[siding].length == (old railway).dispatcher.wanted[siding].length
+  claim spares_others(old railway, railway, siding)
+
+  track = railway.dispatcher.wanted[siding]
+  railway.set_track(siding, Track { length: track.length, is_open: not track.is_open })
+}
+
+pub fn press_knob(edit railway: Railway, siding: SidingId) {
+  claim spares_others(old railway, railway, siding)
+
+  if railway.dispatcher.wanted[siding].length == 0 { railway.set_track(siding, new_siding) }
+}
