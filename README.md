@@ -21,6 +21,11 @@ stripe for every pass, with a thread for every car.
   for the keys.
 
 ## The rules
+**No siding is opened, closed, laid or resized unless you ask for that.**
+- Changing a siding's length never opens or closes it, by knob, slider or key, even by way of 0. So a
+  closed siding that you remove, and drag out again later, is still closed.
+- Pressing a + lays a new siding, 12 long and open.
+
 **Closing, shortening or removing a siding takes effect at once.** No car is sent into a siding
 that's closed, or that already holds the length that was set. Cars that are in it, or rolling to it,
 stay until they're collected, and amber marks that. In the middle of a pass:
@@ -134,8 +139,7 @@ planner or a person does:
 - No car is ever sent into a siding that's been closed, or beyond the length that was set. The
   engine does back its coupled cars into a closed siding, to collect those that are there.
 - The rest of a pass always fits the sidings, and the yard never refuses the dispatcher.
-- An empty siding is just as its controls set it, and no siding is lengthened or opened unasked. The
-  controls themselves are only tested, and dragging a closed siding to 0 and back does open it.
+- An empty siding is just as its controls set it, and no siding is lengthened or opened unasked.
 - Only a change to the sidings cuts a pass short. Unless it's an undo, it does so just when the open
   sidings can't take the cars that are left.
 - While the planner has the switches, a change that isn't an undo doesn't alter a pass that still has
@@ -150,6 +154,10 @@ planner or a person does:
   have with less room.
 - Each pass that isn't given up adds exactly one stripe to the tapestry, when it ends, with the cars in
   their true order. Between passes, the last stripe shows the train as it stands.
+
+**Proved of the sidings' controls** (motion/controls.stet), which are the only way to change one:
+- Setting a siding's length never opens or closes it, opening or closing it never changes its length,
+  and no control changes another siding.
 
 **Proved of the signal box** (signal_box.stet and scorecard.stet), besides what's above:
 - While you have the box, a car goes over only by your first waiting choice, and into that siding.

@@ -18,8 +18,7 @@ pub fn set_length(edit railway: Railway, siding: SidingId, length: Length) {
   // It never opens or closes a siding, even one that's been removed.
   claim railway.dispatcher.wanted[siding].is_open == (old railway).dispatcher.wanted[siding].is_open
 
-  track = railway.dispatcher.wanted[siding]
-  railway.set_track(siding, Track { length, is_open: track.is_open or track.length == 0 })
+  railway.set_track(siding, Track { ..railway.dispatcher.wanted[siding], length })
 }
 
 pub fn toggle_open(edit railway: Railway, siding: SidingId) {

@@ -26,7 +26,7 @@ pub fn Scorecard.round_on(self, tracks: [Track]) -> Round {
   if @round is :playing(_, first) and not are_alike(first, tracks) { :unscored } else { @round }
 }
 
-// A siding that hasn't been laid is neither open nor closed.
+// It makes no difference to a train whether a siding that isn't laid is open or closed.
 fn are_alike(a: [Track], b: [Track]) -> Bool {
   a.map(track => (track.length, track.room())) == b.map(track => (track.length, track.room()))
 }

@@ -8,7 +8,7 @@ pub type SidingId = Int where 0 <= it < siding_count
 // A length is a number of cars.
 pub type Length = Int where 0 <= it <= longest_siding
 
-// A track of no length hasn't been laid.
+// A track of no length isn't laid, and `is_open` is then how it would be if it were lengthened.
 pub data Track { length: Length = 0, is_open: Bool = true }
 
 // How many cars may be sent to this track.
