@@ -1,7 +1,7 @@
 // No siding is opened, closed, laid or resized unless a person asked for that.
 import test_tabs { BrowserTab, css, wait }
 import ./rules/tracks { Track }
-import ./viewer { drag, knob, open_world, point_at, press_on, wait_for }
+import ./viewer { drag, knob, numbers_in, open_world, point_at, press_on, wait_for }
 
 with test_tabs
 
@@ -78,4 +78,42 @@ test "a closed siding that's removed is dragged out closed, and only a press of 
   expect shown(tab, "B") == Track { length: 12, is_open: true }
   drag(tab, knob(0, 0), knob(0, 5))
   expect shown(tab, "A") == Track { length: 5, is_open: true }
+}
+
+// ## A finger on the panel
+
+// How far along a slider its knob is at this length. The knob is 16 pixels wide.
+fn knob_x(tab: BrowserTab, letter: Str, length: Int) -> F64 {
+  8 + (tab.bounding_box(slider(letter)).width - 16) * F64(length) / 22
+}
+
+test "a swipe from a slider only scrolls the panel, and a drag of its knob resizes the siding" {
+  set_time_limit(3m)
+  (width, height) = each((667, 375), (568, 300))
+  tab = open_world(has_touch_screen: true)
+  tab.resize(width, height)
+  tab.tap("Signal box")
+  tab.tap(css("#lever-D"))
+  wait_for(tab, "waiting at the crest")
+  tab.tap("Sidings")
+  (before, last_line) = (tab.bounding_box(slider("D")), tab.bounding_box(css("#room")))
+  (x, y) = (before.width / 5, before.height / 2)
+  tab.finger_down(slider("D"), x, y)
+  tab.finger_move(slider("D"), x, y - 80)
+  tab.finger_up()
+  wait(1s)
+  expect tab.value(slider("D")) == "16" and tab.texts(css("#standing")) == ["Pass 1, par 3"]
+  if height == 300 {
+    expect last_line.y > 300 and tab.bounding_box(slider("D")).y < before.y - 30
+  }
+
+  tab.finger_down(slider("D"), knob_x(tab, "D", 16), y)
+  for length in [10, 4] {
+    tab.finger_move(slider("D"), knob_x(tab, "D", length), y)
+    expect numbers_in(tab, ".siding .number")[3] == length
+  }
+
+  tab.finger_up()
+  wait(1s)
+  expect tab.value(slider("D")) == "4" and tab.texts(css("#standing")) == ["Pass 1, unscored"]
 }
