@@ -1,5 +1,5 @@
 // No siding is opened, closed, laid or resized unless a person asked for that.
-import test_tabs { BrowserTab, css, wait }
+import test_tabs { BrowserTab, css, open_blank_tab, wait }
 import ./rules/tracks { Track }
 import ./viewer { drag, knob, numbers_in, open_world, point_at, press_on, wait_for }
 
@@ -116,4 +116,69 @@ test "a swipe from a slider only scrolls the panel, and a drag of its knob resiz
   tab.finger_up()
   wait(1s)
   expect tab.value(slider("D")) == "4" and tab.texts(css("#standing")) == ["Pass 1, unscored"]
+}
+
+// Each slider's value, and each figure that's shown beside one or under them all.
+fn readings(tab: BrowserTab) -> List<Text> {
+  ["B", "D", "F"].map(letter => tab.value(slider(letter)))
+    + tab.texts(css(".siding .number, #room"))
+}
+
+// Swipes straight, at a slant, or with a wobble first, and too short a way to scroll or far enough.
+const swipes: List<List<(F64, F64)>> = [
+  [(0, 8)],
+  [(0, 60)],
+  [(30, 30), (50, 60)],
+  [(-10, 1), (-10, 60)],
+  [(2, 30), (-90, 40)],
+]
+
+test "no swipe up or down changes a siding, even for a moment, wherever in its row it starts" {
+  set_time_limit(5m)
+  tab = open_blank_tab()
+  tab.add_touch_screen()
+  tab.resize(667, each(300, 800))
+  tab.visit("/")
+  tab.tap("Sidings")
+  before = readings(tab)
+  row = css(".siding:nth-child(4)")
+  (box, bar) = (tab.bounding_box(row), tab.bounding_box(slider("D")))
+  knob_at = bar.x - box.x + knob_x(tab, "D", 16)
+  for x in [5, bar.x - box.x + 2, box.width / 3, knob_at, knob_at + 6, box.width - 15] {
+    for swipe in swipes {
+      // A touch that goes nowhere is a press of the switch.
+      if x == box.width - 15 and swipe == swipes[0] { continue }
+      for direction in [-1.0, 1.0] {
+        tab.finger_down(row, x, box.height / 2)
+        top = tab.bounding_box(row).y
+        expect readings(tab) == before
+        for (across, down) in swipe {
+          scrolled = top - tab.bounding_box(row).y
+          tab.finger_move(row, x + across, box.height / 2 + scrolled + down * direction)
+          expect readings(tab) == before
+        }
+
+        tab.finger_up()
+        expect readings(tab) == before
+      }
+    }
+  }
+}
+
+test "a slider still follows the keys and the mouse, once a finger has swiped it" {
+  tab = open_blank_tab()
+  tab.add_touch_screen()
+  tab.visit("/")
+  tab.tap("Sidings")
+  tab.finger_down(slider("D"), 20, 8)
+  tab.finger_move(slider("D"), 20, -40)
+  if each(false, true) { tab.cancel_touch() } else { tab.finger_up() }
+  tab.press_in(slider("D"), "left")
+  expect numbers_in(tab, ".siding .number")[3] == 15
+  tab.point_at(slider("D"), knob_x(tab, "D", 3), 8)
+  tab.pointer_down()
+  expect numbers_in(tab, ".siding .number")[3] == 3
+  tab.point_at(slider("D"), knob_x(tab, "D", 4), 60)
+  tab.pointer_up()
+  expect numbers_in(tab, ".siding .number")[3] == 4
 }
