@@ -25,6 +25,8 @@ stripe for every pass, with a thread for every car.
 - Changing a siding's length never opens or closes it, by knob, slider or key, even by way of 0. So a
   closed siding that you remove, and drag out again later, is still closed.
 - Pressing a + lays a new siding, 12 long and open.
+- In **Sidings**, a swipe up or down only scrolls, wherever it starts. A finger resizes a siding by
+  dragging its slider sideways, and a mere tap on a slider does nothing.
 
 **Closing, shortening or removing a siding takes effect at once.** No car is sent into a siding
 that's closed, or that already holds the length that was set. Cars that are in it, or rolling to it,

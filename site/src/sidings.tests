@@ -87,6 +87,11 @@ fn knob_x(tab: BrowserTab, letter: Str, length: Int) -> F64 {
   8 + (tab.bounding_box(slider(letter)).width - 16) * F64(length) / 22
 }
 
+fn is_last_line_in_sight(tab: BrowserTab, screen_height: Int) -> Bool {
+  line = tab.bounding_box(css("#room"))
+  line.y + line.height < F64(screen_height)
+}
+
 test "a swipe from a slider only scrolls the panel, and a drag of its knob resizes the siding" {
   set_time_limit(3m)
   (width, height) = each((667, 375), (568, 300))
@@ -96,16 +101,15 @@ test "a swipe from a slider only scrolls the panel, and a drag of its knob resiz
   tab.tap(css("#lever-D"))
   wait_for(tab, "waiting at the crest")
   tab.tap("Sidings")
-  (before, last_line) = (tab.bounding_box(slider("D")), tab.bounding_box(css("#room")))
-  (x, y) = (before.width / 5, before.height / 2)
+  expect is_last_line_in_sight(tab, height) == (height == 375)
+  bar = tab.bounding_box(slider("D"))
+  (x, y) = (bar.width / 5, bar.height / 2)
   tab.finger_down(slider("D"), x, y)
   tab.finger_move(slider("D"), x, y - 80)
   tab.finger_up()
   wait(1s)
   expect tab.value(slider("D")) == "16" and tab.texts(css("#standing")) == ["Pass 1, par 3"]
-  if height == 300 {
-    expect last_line.y > 300 and tab.bounding_box(slider("D")).y < before.y - 30
-  }
+  expect is_last_line_in_sight(tab, height)
 
   tab.finger_down(slider("D"), knob_x(tab, "D", 16), y)
   for length in [10, 4] {
@@ -137,7 +141,7 @@ test "no swipe up or down changes a siding, even for a moment, wherever in its r
   set_time_limit(5m)
   tab = open_blank_tab()
   tab.add_touch_screen()
-  tab.resize(667, each(300, 800))
+  tab.resize(667, each(375, 800))
   tab.visit("/")
   tab.tap("Sidings")
   before = readings(tab)
@@ -163,6 +167,20 @@ test "no swipe up or down changes a siding, even for a moment, wherever in its r
       }
     }
   }
+}
+
+test "a pinch on two sliders resizes neither siding" {
+  tab = open_blank_tab()
+  tab.add_touch_screen()
+  tab.visit("/")
+  tab.tap("Sidings")
+  before = readings(tab)
+  tab.finger_down(slider("B"), 70, 8)
+  tab.finger_down(slider("F"), 90, 8, finger: 2)
+  tab.finger_move(slider("F"), 150, 8, finger: 2)
+  tab.finger_move(slider("B"), 20, 8)
+  for finger in [2, 1] { tab.finger_up(finger: finger) }
+  expect readings(tab) == before
 }
 
 test "a slider still follows the keys and the mouse, once a finger has swiped it" {

@@ -2,6 +2,7 @@
 import icons { Icon }
 import widgets/menus
 import ../rules/tracks { SidingId, Track, longest_siding }
+import ./finger { Finger }
 import ./play
 import ./report { letter }
 
@@ -21,6 +22,8 @@ pub view SidingsPanel() {
 }
 
 view SidingRow(siding: SidingId, track: Track) {
+  var finger = Finger.lifted
+
   <div class="siding">
     <strong>{letter(siding)}</strong>
     <input
@@ -29,7 +32,11 @@ view SidingRow(siding: SidingId, track: Track) {
       max="{longest_siding}"
       aria-label="Length of siding {letter(siding)}"
       value={track.length}
-      on.input={play.set_length(siding, value)}
+      on.input={if @finger.may_slide() { play.set_length(siding, value) }}
+      on.touchstart={@finger.follow(event)}
+      on.touchmove={@finger.follow(event)}
+      on.touchend={@finger.follow(event)}
+      on.touchcancel={@finger.follow(event)}
     />
     <span class="number">"{track.length}"</span>
     <input
