@@ -1,7 +1,7 @@
 // No siding is opened, closed, laid or resized unless a person asked for that.
 import test_tabs { BrowserTab, css, open_blank_tab, wait }
 import ./rules/tracks { Track }
-import ./viewer { drag, knob, numbers_in, open_world, point_at, press_on, wait_for }
+import ./viewer { drag, knob, lamp, numbers_in, open_world, point_at, press_on, wait_for }
 
 with test_tabs
 
@@ -199,4 +199,32 @@ test "a slider still follows the keys and the mouse, once a finger has swiped it
   tab.point_at(slider("D"), knob_x(tab, "D", 4), 60)
   tab.pointer_up()
   expect numbers_in(tab, ".siding .number")[3] == 4
+}
+
+// ## Pressing a knob
+
+// In the opening scene, F is 9 long and has been sent three cars.
+fn remove_siding_f(tab: BrowserTab) {
+  tab.click("Pause")
+  press_on(tab, lamp(5, 9))
+  drag(tab, knob(5, 9), knob(5, 0))
+  wait(1s)
+}
+
+test "a click on the knob of a siding that's being removed does nothing, until it's a +" {
+  set_time_limit(3m)
+  tab = open_world()
+  remove_siding_f(tab)
+  press_on(tab, knob(5, 3))
+  expect shown(tab, "F").length == 0
+
+  // Every car has gone over, and the knob is still behind just three.
+  tab.click("5×")
+  wait_for(tab, "collecting siding F")
+  point_at(tab, knob(5, 3))
+  expect tab.is_visible("Siding F will be cut back to hold 0 cars, once this pass is done with it.")
+
+  wait_for(tab, "collecting siding D")
+  press_on(tab, knob(5, 0))
+  expect shown(tab, "F") == Track { length: 12, is_open: true }
 }
