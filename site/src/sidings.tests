@@ -1,5 +1,5 @@
 // No siding is opened, closed, laid or resized unless a person asked for that.
-import test_tabs { BrowserTab, css, open_blank_tab, wait }
+import test_tabs { BrowserTab, becomes_true, css, open_blank_tab, wait }
 import ./rules/tracks { Track }
 import ./viewer { drag, knob, lamp, numbers_in, open_world, point_at, press_on, wait_for }
 
@@ -227,4 +227,17 @@ test "a click on the knob of a siding that's being removed does nothing, until i
   wait_for(tab, "collecting siding D")
   press_on(tab, knob(5, 0))
   expect shown(tab, "F") == Track { length: 12, is_open: true }
+}
+
+test "nor does a press that began before the knob was a +" {
+  set_time_limit(3m)
+  tab = open_world()
+  remove_siding_f(tab)
+  tab.click("5×")
+  point_at(tab, knob(5, 3))
+  tab.pointer_down()
+  expect becomes_true(1m, () => tab.is_visible("Press or drag to lay siding F."))
+  wait_for(tab, "collecting siding D")
+  tab.pointer_up()
+  expect shown(tab, "F").length == 0
 }

@@ -2,7 +2,7 @@
 import shading { Rgb, Vec2, srgb, vec2 }
 import ../motion/map { Route }
 import ../motion/railway { Railway }
-import ../motion/targets { Target, knob_place, lamp_place, shown_length }
+import ../motion/targets { Target, knob_place, lamp_place, shown_length, shows_plus }
 import ../rules/tracks { SidingId, longest_siding, siding_count }
 import ./font
 import ./palette { brass, cream, ink, iron, signal_red }
@@ -65,7 +65,7 @@ pub fn controls(railway: Railway, pointed_at: Target?) -> List<Shape> {
   for siding in 0..siding_count {
     (knob, lamp) = (knob_place(railway, siding), lamp_place(railway, siding))
     (length, is_knob_lit) = (shown_length(railway, siding), pointed_at == :knob(siding))
-    if length == 0 {
+    if shows_plus(railway, siding) {
       drawn.append(button(knob, iron * 3, is_knob_lit) + plus_sign(knob))
       continue
     }

@@ -2,6 +2,7 @@
 // claims cover every knob, slider and key.
 import ../rules/tracks { Length, SidingId, Track, siding_count }
 import ./railway { Railway }
+import ./targets { shows_plus }
 
 const new_siding = Track { length: 12 }
 
@@ -31,7 +32,16 @@ pub fn toggle_open(edit railway: Railway, siding: SidingId) {
 }
 
 pub fn press_knob(edit railway: Railway, siding: SidingId) {
+  claim if shows_plus(old railway, siding) {
+    railway.dispatcher.wanted[siding] == Track { length: 12, is_open: true }
+  } else {
+    identical(railway, old railway)
+  }
+
   claim spares_others(old railway, railway, siding)
+
+  // Whatever is shown, a press never replaces a siding that a person has kept.
+  claim if (old railway).dispatcher.wanted[siding].length > 0 { identical(railway, old railway) }
 
   if railway.dispatcher.wanted[siding].length == 0 { railway.set_track(siding, new_siding) }
 }

@@ -23,6 +23,11 @@ pub fn shown_length(railway: Railway, siding: SidingId) -> F32 {
   max(F32(railway.dispatcher.wanted[siding].length), railway.spurs[siding].length())
 }
 
+// A knob is only a + once its siding has gone, which may be long after it was set to 0.
+pub fn shows_plus(railway: Railway, siding: SidingId) -> Bool {
+  railway.dispatcher.wanted[siding].length == 0 and railway.spurs[siding].length() <= 0
+}
+
 pub fn knob_place(railway: Railway, siding: SidingId) -> Vec2 {
   map.siding_place(siding, shown_length(railway, siding) + knob_gap)
 }
@@ -62,7 +67,7 @@ fn all_targets(railway: Railway) -> List<(Target, Vec2)> {
   var targets = List<(Target, Vec2)>()
   for siding in 0..siding_count {
     targets.push((:knob(siding), knob_place(railway, siding)))
-    if shown_length(railway, siding) > 0 {
+    if not shows_plus(railway, siding) {
       targets.push((:lamp(siding), lamp_place(railway, siding)))
     }
   }
