@@ -24,7 +24,8 @@ stripe for every pass, with a thread for every car.
 **No siding is opened, closed, laid or resized unless you ask for that.**
 - Changing a siding's length never opens or closes it, by knob, slider or key, even by way of 0. So a
   closed siding that you remove, and drag out again later, is still closed.
-- Pressing a + lays a new siding, 12 long and open.
+- Pressing a + lays a new siding, 12 long and open. Pressing a knob that isn't showing + changes
+  nothing, as when it has stopped behind the cars of a siding that you're removing.
 - In **Sidings**, a swipe up or down only scrolls, wherever it starts. A finger resizes a siding by
   dragging its slider sideways, and a mere tap on a slider does nothing.
 
@@ -160,6 +161,9 @@ planner or a person does:
 **Proved of the sidings' controls** (motion/controls.stet), which are the only way to change one:
 - Setting a siding's length never opens or closes it, opening or closing it never changes its length,
   and no control changes another siding.
+- Pressing a knob lays an open siding of 12 if the siding is set to 0 and its track has gone, and
+  otherwise changes nothing. That a + is drawn just then is only tested, and so is which control a
+  pointer or a key works, and telling a swipe from a drag.
 
 **Proved of the signal box** (signal_box.stet and scorecard.stet), besides what's above:
 - While you have the box, a car goes over only by your first waiting choice, and into that siding.

@@ -43,5 +43,5 @@ pub fn press_knob(edit railway: Railway, siding: SidingId) {
   // Whatever is shown, a press never replaces a siding that a person has kept.
   claim if (old railway).dispatcher.wanted[siding].length > 0 { identical(railway, old railway) }
 
-  if railway.dispatcher.wanted[siding].length == 0 { railway.set_track(siding, new_siding) }
+  if shows_plus(railway, siding) { railway.set_track(siding, new_siding) }
 }

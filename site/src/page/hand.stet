@@ -2,7 +2,7 @@
 // view, as the arrow keys do.
 import shading { Vec2, vec2 }
 import extra/gestures { Motion, Pointers }
-import ../motion/targets { Pointing, Target, length_toward, place_toward, target_near }
+import ../motion/targets { Pointing, Target, length_toward, place_toward, shows_plus, target_near }
 import ./camera { Viewpoint }
 import ./play
 
@@ -10,6 +10,9 @@ pub var viewpoint = Viewpoint {}
 var held: Target? = none
 var pointers = Pointers()
 var on_canvas: Vec2? = none
+
+// A knob may turn into a + while it's held down, and letting go of it is then no press of that.
+var was_plus_pressed = false
 
 // A small target can be missed by a finger's width.
 live pointed_at = if @held is none and @on_canvas is some(at) {
@@ -34,6 +37,7 @@ pub fn press(event: PointerEvent) {
 
   // A second finger turns a drag into a pinch.
   if @pointers.count() == 1 { @held = @pointed_at }
+  @was_plus_pressed = @held is some(:knob(siding)) and shows_plus(play.railway, siding)
 }
 
 pub fn move(event: PointerEvent) {
@@ -57,7 +61,7 @@ pub fn lift(event: PointerEvent) {
 
 fn tap(target: Target) {
   match target {
-    :knob(siding) => play.press_knob(siding)
+    :knob(siding) => if @was_plus_pressed { play.press_knob(siding) }
     :lamp(siding) => play.toggle_open(siding)
     :car(_) => {}
   }

@@ -1,6 +1,6 @@
 // A line that says what can be done with whatever the pointer is on.
 import ../motion/railway { Railway }
-import ../motion/targets { Target }
+import ../motion/targets { Target, shows_plus }
 import ../rules/tracks { SidingId }
 import ./report { letter }
 
@@ -22,7 +22,7 @@ fn knob_hint(railway: Railway, siding: SidingId) -> Text {
     return "Siding {name} will be cut back to hold {cars}, once this pass is done with it."
   }
 
-  if length == 0 {
+  if shows_plus(railway, siding) {
     "Press or drag to lay siding {name}."
   } else {
     "Siding {name} holds {cars}. Drag to change that."
