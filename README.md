@@ -46,12 +46,19 @@ stay until they're collected, and amber marks that. In the middle of a pass:
 passes. That outranks the four points above. To undo is to take a siding's room back toward what it
 was, so a drag may overshoot. A pass that was cut short stays so once the trains have moved, and
 adding some other siding doesn't resume it.
+- With the planner, an undo may leave a pass cut short if that saves one. If you then take the signal
+  box again, the train is scored by the passes that it really took.
+- Only undoing a change to the sidings is free. Moving a car and putting it back, or reversing the
+  train twice, may cost a pass.
 
 **If one pass can sort a train, the plan is one pass.** Otherwise it needn't be the shortest
 possible.
 
 **A planned pass humps the whole train.** Only a change to the sidings cuts one short, and only
 starting over gives one up.
+
+**The header may cut its news short** where it doesn't fit. Making room for the signal box on a small
+screen takes none from the news.
 
 **Nothing is saved.** Every visit opens on the same scene.
 
@@ -110,6 +117,7 @@ calls back a train that has left. **The train is then planned, played and scored
 newly arrived on these sidings.**
 - It keeps its name. Its count of passes goes back to none, your waiting choices are cleared, and the
   header's counts of stretches begin again.
+- It gets a new arrival's plan and par, even if the old plan was shorter.
 - The sidings stay as you've set them, the signal box stays with whoever has it, and the next train is
   still the one that was due.
 - The tapestry keeps its stripes, and weaves one more, as for an arrival.
@@ -118,8 +126,7 @@ newly arrived on these sidings.**
 - In the middle of a pass, the pass is given up at once, and weaves no stripe of its own. The cars run
   back out of the sidings' open ends, even while paused, and slide into place once they're on the lead.
 - If the train has made no pass and is still in the order in which it arrived, only your waiting
-  choices are cleared, and no stripe is woven. It still gets a new arrival's plan and par, even in the
-  rare case that your changes had left it with a shorter plan.
+  choices are cleared, and no stripe is woven. It still gets a new arrival's plan and par.
 - Undoing a change to the sidings brings back no choices, and no plan, from before you started over.
 
 ## What's proved, and what's tested
@@ -256,13 +263,15 @@ It's all in site/src, and each folder uses only those above it here.
 | | |
 |-|-|
 | rules/ | The yard, the planner, the dispatcher and its signal box, with no time or space in them. Start with yard.stet, and then stretches.stet. The dispatcher's lemmas are in rules/proofs/ |
-| motion/ | The map, and the trains running on it |
+| motion/ | The map, the trains running on it, and what the sidings' controls do |
 | drawing/ | The shaders, and the shapes that they draw |
 | page/ | The page's state, its pointer and its panels. app.stet puts them together |
 
 The page uses Stet's look, icons, dialog, popover, tooltips and shortcuts, extra/sortable in the
 train's dialog, and extra/gestures with extra/zoomable's rules and buttons. It leaves the `Zoomable`
 frame itself, which enlarges markup: here the GPU redraws at each zoom, and a drag may be moving a
-car. It leaves toasts too, since the header and the signal box each have a line for news.
+car. It leaves toasts too, since the header and the signal box each have a line for news. The sidings'
+sliders are the browser's own, since widgets/range_slider has two thumbs. They leave extra/gestures,
+since its pointer events stop once the panel scrolls, and a slider goes on hearing the finger.
 
     stet prove --thorough && stet test --thorough --scripts
