@@ -57,8 +57,8 @@ possible.
 **A planned pass humps the whole train.** Only a change to the sidings cuts one short, and only
 starting over gives one up.
 
-**The header may cut its news short** where it doesn't fit. Making room for the signal box on a small
-screen takes none from the news.
+**The header may cut its news short** where it doesn't fit. News that fits without the signal box
+still fits with it.
 
 **Nothing is saved.** Every visit opens on the same scene.
 
@@ -271,7 +271,8 @@ The page uses Stet's look, icons, dialog, popover, tooltips and shortcuts, extra
 train's dialog, and extra/gestures with extra/zoomable's rules and buttons. It leaves the `Zoomable`
 frame itself, which enlarges markup: here the GPU redraws at each zoom, and a drag may be moving a
 car. It leaves toasts too, since the header and the signal box each have a line for news. The sidings'
-sliders are the browser's own, since widgets/range_slider has two thumbs. They leave extra/gestures,
-since its pointer events stop once the panel scrolls, and a slider goes on hearing the finger.
+sliders are the browser's own, since widgets/range_slider has two thumbs. A finger on one isn't
+followed by extra/gestures, whose pointer events stop once the panel scrolls, while the slider still
+hears the finger.
 
     stet prove --thorough && stet test --thorough --scripts

@@ -1,4 +1,6 @@
 # Reviews
+Bugs 1 to 5 below have since been fixed. The owner kept the four things that were left to decide, and
+README.md has them as rules.
 
 ## 2027-01-09, at d9e1107
 **Tried.** In Chromium, with the GPU drawn in software: windows down to 320 by 200, touch, and keys
