@@ -102,6 +102,16 @@ test "a siding is added, shortened and opened by its controls" {
     and not is_red(color_of(tab, map.siding_place(1, 0)))
 }
 
+test "pointing at a siding's letter says whether a press will open it or close it" {
+  set_time_limit(3m)
+  tab = open_world()
+  tab.click("Pause")
+  point_at(tab, lamp(1, 14))
+  expect tab.is_visible("Press to open siding B.")
+  point_at(tab, lamp(2, 11))
+  expect tab.is_visible("Press to close siding C.")
+}
+
 test "a train waits when too many sidings are closed, and the header says why" {
   set_time_limit(3m)
   tab = open_world()
@@ -425,6 +435,19 @@ test "the keys pause, reverse the train and open the help" {
   expect tab.has_text(css("dialog"), "Take the signal box, or hand it back")
 }
 
+test "the keys turn on the sound, play at twice the speed and open the sidings' panel" {
+  set_time_limit(3m)
+  tab = open_world()
+  tab.click("Pause")
+  tab.press("m")
+  expect tab.attribute("Sound", "aria-pressed") == "true" and tab.is_visible("Play")
+  tab.press("2")
+  expect tab.attribute("2×", "aria-pressed") == "true" and tab.is_visible("Pause")
+  expect not tab.is_visible("The open sidings hold 49 cars.")
+  tab.press("s")
+  expect tab.is_visible("The open sidings hold 49 cars.")
+}
+
 test "no mix of presses upsets the page" {
   set_time_limit(3m)
   tab = open_tab("/")
@@ -557,6 +580,73 @@ test "a lever that's refused says why, and a hint lights one lever for one choic
   }
 
   expect prompt(tab) == "Every car has a siding."
+}
+
+test "a lever's key that's held down makes one choice, but Backspace goes on taking them back" {
+  set_time_limit(3m)
+  tab = open_world()
+  tab.click("Pause")
+  tab.press("x")
+  tab.key_down("d")
+  for _ in 0..3 { tab.key_repeat("d") }
+  tab.key_up("d")
+  expect lever_label(tab, "D") == "Lever D, 10 free, after car 28"
+  expect prompt(tab) == "Choose a siding for car 15."
+
+  for key in ["c", "f"] { tab.press(key) }
+  expect prompt(tab) == "Choose a siding for car 6."
+  tab.key_down("backspace")
+  tab.key_repeat("backspace")
+  tab.key_up("backspace")
+  expect prompt(tab) == "Choose a siding for car 15."
+}
+
+test "while the sidings are collected, no car can be chosen for or moved" {
+  set_time_limit(3m)
+  tab = open_world()
+  wait_for(tab, "collecting siding F")
+  tab.click("Pause")
+  for key in ["x", "c"] { tab.press(key) }
+  expect prompt(tab) == "No choices until the engine has collected the cars."
+  expect tab.count(css(".queue .car")) == 0
+  tab.press("t")
+  expect tab.is_visible("Every car is over the hump, and out of reach until it's pulled back.")
+  expect tab.is_disabled("Jumble") and tab.is_disabled("Reverse") and tab.is_enabled("Start over")
+}
+
+test "there's no par while the sidings can't sort the train, though its pass goes on" {
+  set_time_limit(3m)
+  tab = open_world()
+  tab.click("Pause")
+  tab.press("x")
+  press_on(tab, lamp(3, 16))
+  expect tab.is_visible("Pass 1, no par")
+  expect activity(tab) == "The sidings need room for 3 more cars."
+  expect prompt(tab) == "Choose a siding for car 28."
+  press_on(tab, lamp(3, 16))
+  expect tab.is_visible("Pass 1, par 3")
+}
+
+test "a train that's sent for already in order takes no choices, and is only sent once" {
+  set_time_limit(3m)
+  tab = open_world()
+  tab.click("Train")
+  tab.type("The next train", "Already in order")
+  expect tab.texts(css("option:checked")) == ["Already in order"]
+  tab.click("Done")
+  tab.click("5×")
+  wait_for(tab, "Pass 3 of 3")
+  tab.click("Train")
+  expect tab.is_visible("This pass will leave the train in delivery order.")
+  tab.click("Done")
+
+  wait_for(tab, "Arriving")
+  tab.click("Pause")
+  for key in ["x", "c"] { tab.press(key) }
+  expect prompt(tab) == "This train is in order, and takes no choices."
+  expect tab.is_visible("No pass needed")
+  tab.click("Train")
+  expect tab.texts(css("option:checked")) == ["Whatever the timetable brings"]
 }
 
 test "in any window, the levers can be read and pressed, and hide none of the yard" {
