@@ -26,14 +26,14 @@ test "the letters beside the cars name the sidings that they then roll into" {
 
 test "the letters follow a pass that's routed again, and go if it's cut short" {
   var railway = railway_with([0, 8, 0, 8, 0, 0, 8], :jumbled)
-  run_until(edit railway, it => it.dispatcher.to_hump.size == 9)
+  run_until(edit railway, it => it.dispatcher.course.to_hump.size == 9)
   expect spelled(switch_list(railway)).has('D')
   railway.set_track(0, Track { length: 8 })
   railway.set_track(3, Track {})
   (train, letters) = (copy railway.dispatcher.yard.lead, spelled(switch_list(railway)))
   expect letters.size == 9 and not letters.has('D')
 
-  run_until(edit railway, it => it.dispatcher.to_hump.size == 1)
+  run_until(edit railway, it => it.dispatcher.course.to_hump.size == 1)
   for place, car in train[..8] {
     expect railway.dispatcher.yard.sidings[letters[place] - 'A'].cars.has(car)
   }

@@ -69,7 +69,7 @@ fn way_down(railway: Railway, car: Car) -> F32 {
     return saturate((railway.spurs[id].cars[place].along - map.crest) / (map.mouth(id) - map.crest))
   }
 
-  if railway.dispatcher.to_hump.is_empty() { 1 } else { 0 }
+  if railway.dispatcher.course.to_hump.is_empty() { 1 } else { 0 }
 }
 
 fn row(place: Int, size: Int) -> F32 { top_row + (F32(place) + 0.5) * row_span / F32(size) }

@@ -30,7 +30,7 @@ test "the stripe on the loom is the train that comes back, after changes in mid-
   run_until(edit railway, it => it.dispatcher.passes_begun == 1)
   for left_to_hump in [30, 18, 5, 0] {
     // A pass that's been cut short has none left.
-    run_until(edit railway, it => it.dispatcher.to_hump.size <= left_to_hump)
+    run_until(edit railway, it => it.dispatcher.course.to_hump.size <= left_to_hump)
     for _ in 0..2 { meddle(edit railway, edit rng) }
   }
 

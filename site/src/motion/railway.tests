@@ -128,7 +128,7 @@ test "a pass can be cut short after any car, and what's left of the train waits 
   set_time_limit(2m)
   var railway = railway_with([9, 0, 9, 0, 9, 0, 0, 9], :jumbled)
   left_to_hump = each(1..36)
-  run_until(edit railway, it => it.dispatcher.to_hump.size == left_to_hump)
+  run_until(edit railway, it => it.dispatcher.course.to_hump.size == left_to_hump)
   for _ in 0..left_to_hump % 9 { railway.checked_step() }
   left = copy railway.dispatcher.yard.lead
   for siding in 0..siding_count { railway.set_track(siding, Track {}) }
@@ -142,10 +142,13 @@ test "a pass can be cut short after any car, and what's left of the train waits 
 
 test "cars that are sent to sidings which are still being laid don't outrun them" {
   var railway = railway_with([0, 0, 0, 18, 18], :jumbled)
-  run_until(edit railway, it => it.dispatcher.to_hump.size == 30 and it.tail() > map.crest + 0.3)
+  run_until(
+    edit railway,
+    it => it.dispatcher.course.to_hump.size == 30 and it.tail() > map.crest + 0.3,
+  )
   for siding in [0, 7] { railway.set_track(siding, Track { length: 15 }) }
   for siding in [3, 4] { railway.set_track(siding, Track {}) }
-  expect railway.dispatcher.to_hump.size == 30
+  expect railway.dispatcher.course.to_hump.size == 30
   while railway.phase is not :standing(_) { railway.checked_step() }
 }
 
@@ -224,7 +227,10 @@ test "a car that's moved by hand slides from its old place to its new one" {
 
 test "a car that's moved to the crest doesn't jump as it goes over, though it's still sliding" {
   var railway = railway_with([0, 0, 11, 16, 13, 9], :jumbled)
-  run_until(edit railway, it => it.dispatcher.to_hump.size == 30 and it.tail() > map.crest + 0.3)
+  run_until(
+    edit railway,
+    it => it.dispatcher.course.to_hump.size == 30 and it.tail() > map.crest + 0.3,
+  )
   car = copy railway.dispatcher.yard.lead[29]
   railway.move_cars([(29, 0)])
   while railway.dispatcher.yard.lead.has(car) {

@@ -5,7 +5,7 @@ import ../motion/helpers { railway_with, run_until }
 
 test "at each moment of a siding's removal, a press lays it, and is offered, just if a + is drawn" {
   var railway = railway_with([0, 8, 8, 8], :jumbled)
-  run_until(edit railway, it => it.dispatcher.to_hump.size == 2)
+  run_until(edit railway, it => it.dispatcher.course.to_hump.size == 2)
   siding = each(1, 2, 3)
   controls.set_length(edit railway, siding, 0)
   var seen = Set<Bool>()

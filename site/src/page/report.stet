@@ -44,17 +44,17 @@ pub fn report(railway: Railway) -> Report {
     steps,
     steps_done,
     steps_folded: if dispatcher.scorecard.round != :unplayed and surplus > 1 { surplus } else { 0 },
-    is_stuck: dispatcher.plan is none,
+    is_stuck: dispatcher.course.plan is none,
   }
 }
 
 fn activity(railway: Railway) -> Text {
   dispatcher = railway.dispatcher
-  if dispatcher.is_cut_short and dispatcher.plan is none {
+  if dispatcher.is_cut_short and dispatcher.course.plan is none {
     return "Pass {dispatcher.passes_begun} cut short. {trouble(dispatcher)}"
   }
 
-  plan = dispatcher.plan else return trouble(dispatcher)
+  plan = dispatcher.course.plan else return trouble(dispatcher)
   if railway.phase == :arriving and railway.departure is some(left) {
     how = if left.passes == 0 { "without a pass" } else { "after {passes(left.passes)}" }
     return "Arriving, as {left.name} leaves {how}."
@@ -67,7 +67,7 @@ fn activity(railway: Railway) -> Text {
       "Pass {dispatcher.passes_begun} of {total} cut short: collecting siding {letter(siding)}."
     :collect(siding) =>
       "Pass {dispatcher.passes_begun} of {total}: collecting siding {letter(siding)}."
-    :hump | :hold if dispatcher.to_hump.is_empty() => outlook(dispatcher)
+    :hump | :hold if dispatcher.course.to_hump.is_empty() => outlook(dispatcher)
     :hold => "Pass {dispatcher.passes_begun} of {total}: waiting at the crest."
     :hump => "Pass {dispatcher.passes_begun} of {total}: over the hump."
   }
@@ -75,7 +75,7 @@ fn activity(railway: Railway) -> Text {
 
 // What the train still needs, once any pass that's under way is over.
 pub fn outlook(dispatcher: Dispatcher) -> Text {
-  plan = dispatcher.plan else return trouble(dispatcher)
+  plan = dispatcher.course.plan else return trouble(dispatcher)
   count = find_stretches(dispatcher.forecast()).size
   opening = if dispatcher.yard.is_gathered() {
     "The train is"

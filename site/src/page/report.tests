@@ -8,7 +8,7 @@ test "after any changes, the header foretells the stretches that each pass leave
   set_time_limit(2m)
   var railway = railway_with([0, 0, 11, 16, 13, 9], :jumbled), rng = random.new(seed)
   left_to_hump = rng.between(1, 35)
-  run_until(edit railway, it => it.dispatcher.to_hump.size == left_to_hump)
+  run_until(edit railway, it => it.dispatcher.course.to_hump.size == left_to_hump)
   for _ in 0..4 { meddle(edit railway, edit rng) }
   for siding in [3, 4] { railway.set_track(siding, Track { length: 20 }) }
 
@@ -81,7 +81,7 @@ test "the header says that a train is unscored, even once the box is handed back
   expect report(railway).activity == "Pass 1 of 1: waiting at the crest."
   railway.hand_back()
   expect standing(railway.dispatcher) == "Pass 1, par 1"
-  run_until(edit railway, it => it.dispatcher.to_hump.size == 9)
+  run_until(edit railway, it => it.dispatcher.course.to_hump.size == 9)
   expect standing(railway.dispatcher) == "Pass 1, unscored"
   expect see_off(edit railway) == "Last train: 1 pass, unscored"
   expect standing(railway.dispatcher) is none

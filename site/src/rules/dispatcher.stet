@@ -9,6 +9,7 @@ import ./tapestry { Cause, Tapestry, adds_stripe, ends_with, reweaves_by_hand }
 import ./tracks { Length, SidingId, Track, siding_count }
 import ./yard { Yard }
 
+part course
 part signal_box
 part proofs/dispatcher
 
@@ -21,34 +22,30 @@ must only panic explicitly
 pub type Order = hump | hold | collect(SidingId) | depart | wait
 
 // What was in store for the train, at a time when the sidings had these rooms.
-pub data Course { rooms: List<Length>, to_hump: Pass, is_cut_short: Bool, plan: List<Pass>? }
-  where rooms.size == siding_count
+pub data Snapshot { rooms: List<Length>, course: Course } where rooms.size == siding_count
 
 pub type Dispatcher {
   pub readonly yard: Yard,
   // The tracks that were asked for. The yard's own catch up as their cars are collected.
   pub readonly wanted: List<Track>,
-  // The sidings for the cars that this pass has yet to hump.
-  pub readonly to_hump: Pass = [],
+  pub readonly course: Course = Course {},
   // Whether the latest pass stopped humping early, since the sidings had too little room left.
   pub readonly is_cut_short: Bool = false,
-  // The passes that haven't begun.
-  pub readonly plan: List<Pass>? = some([]),
   pub readonly passes_begun: Size = 0,
   // Whether a person sent any car of the latest pass.
   pub readonly is_signaled: Bool = false,
   pub readonly tapestry: Tapestry = Tapestry(),
   // The course before each change to the sidings since the trains last moved, in case it's undone.
-  pub readonly earlier: List<Course> = [],
+  pub readonly earlier: List<Snapshot> = [],
   // It's none while the planner has the switches.
   pub readonly box: SignalBox? = none,
   pub readonly scorecard: Scorecard = Scorecard(),
 } where wanted.size == siding_count
   // A pass that's still humping has a siding for every car on the lead.
-  claim covers_lead(@to_hump, @is_cut_short, @yard)
-  claim every course in @earlier { covers_lead(course.to_hump, course.is_cut_short, @yard) }
+  claim covers_lead(@course.to_hump, @yard) and (@course.to_hump.is_empty() or not @is_cut_short)
+  claim every snapshot in @earlier { covers_lead(snapshot.course.to_hump, @yard) }
   // The rest of the pass fits the sidings as they were asked for.
-  claim leaves_room(@wanted, @yard, @to_hump)
+  claim leaves_room(@wanted, @yard, @course.to_hump)
   // No car is ever sent into a siding that a person has closed, or beyond the length that they set.
   claim every method {
     every id in 0..siding_count {
@@ -77,9 +74,7 @@ pub type Dispatcher {
   }
   // The pass begins with their choices, so those fit the sidings too.
   claim if @box is some(box) {
-    box.choices.is_prefix_of(scheme_of(@yard, @to_hump, @plan).pass)
-      and keeps_plan(box, @yard, @wanted)
-      and (box.forsaken is none or box.has_strayed or box.choices.size > 0)
+    is_in_step(box, @course, @yard, @wanted)
       and every attempt in box.earlier { attempt.choices.size <= @yard.lead.size }
   }
   // Only a car that goes over marks a pass.
@@ -113,7 +108,7 @@ pub type Dispatcher {
     @passes_begun == old @passes_begun + Int(old @yard.is_gathered() and not @yard.is_gathered())
   }
   // The plan takes over where this pass leaves off.
-  claim suits(@plan, outcome(@yard, @to_hump), @wanted)
+  claim suits(@course.plan, outcome(@yard, @course.to_hump), @wanted)
   // Only an arrival or a departure changes which cars the train has.
   claim every method except [receive, depart] { @yard.manifest == old @yard.manifest }
   // Between passes, the last stripe shows the train just as it stands.
@@ -132,28 +127,6 @@ pub type Dispatcher {
     if old @yard.is_gathered() { @tapestry == old @tapestry }
   }
 
-spec fn covers_lead(to_hump: [SidingId], is_cut_short: Bool, yard: Yard) -> Bool {
-  to_hump.size == 0
-    or (to_hump.size == yard.lead.size and not yard.is_gathered() and not is_cut_short)
-}
-
-// How many more cars a siding may be sent.
-spec fn room_left(wanted: [Track], yard: Yard, id: Int) -> Int {
-  if 0 <= id < min(wanted.size, siding_count) and wanted[id].is_open {
-    max(wanted[id].length - yard.sidings[id].cars.size, 0)
-  } else {
-    0
-  }
-}
-
-spec fn leaves_room(wanted: [Track], yard: Yard, to_hump: [SidingId]) -> Bool {
-  every id in 0..siding_count { to_hump.count(to => to == id) <= room_left(wanted, yard, id) }
-}
-
-spec fn can_take_lead(wanted: [Track], yard: Yard) -> Bool {
-  range_list(0, siding_count).sum(id => room_left(wanted, yard, id)) >= yard.lead.size
-}
-
 spec fn is_laid_for(yard: Yard, id: SidingId, wanted: Track) -> Bool {
   track = yard.sidings[id].track
   needed = yard.sidings[id].cars.size
@@ -165,66 +138,25 @@ spec fn is_unforced(before: Track, after: Track, wanted: Track) -> Bool {
     and if after.is_open { before.is_open or wanted.is_open }
 }
 
-// Whether there's a plan just when the train can be sorted, and it's one that sorts it.
-spec fn suits(plan: List<Pass>?, train: [Car], tracks: [Track]) -> Bool {
-  (plan is not none) == (is_deliverable(train) or can_sort(train.size, tracks))
-    and if plan is some(passes) { is_good_plan(passes, train, tracks) }
-}
-
-spec fn is_workable(course: Course, yard: Yard, wanted: [Track]) -> Bool {
-  covers_lead(course.to_hump, course.is_cut_short, yard)
-    and leaves_room(wanted, yard, course.to_hump)
-    and suits(course.plan, outcome(yard, course.to_hump), wanted)
-}
-
-// Whether a scheme has room for every car on the lead, and a plan for the train that comes back.
-spec fn is_sound(scheme: Scheme, yard: Yard, wanted: [Track]) -> Bool {
-  scheme.pass.size == yard.lead.size > 0
-    and leaves_room(wanted, yard, scheme.pass)
-    and suits(scheme.later, outcome(yard, scheme.pass), wanted)
-}
-
-// Until a car has gone astray, the planner's own scheme can still be gone back to.
-spec fn keeps_plan(box: SignalBox, yard: Yard, wanted: [Track]) -> Bool {
-  planned = box.forsaken else return not box.has_strayed
-  if box.has_strayed {
-    planned.pass.size == yard.lead.size and not yard.is_gathered()
-  } else {
-    is_sound(planned, yard, wanted)
-  }
-}
-
-// The cars that a siding will have once the rest of the pass has gone over the hump.
-spec fn bound_for(id: Int, yard: Yard, to_hump: [SidingId]) -> [Car] {
-  if 0 <= id < siding_count {
-    yard.sidings[id].cars + rolled_into(id, yard.lead, to_hump)
-  } else {
-    []
-  }
-}
-
-// The train as it will stand once the pass that's under way is over. Any car on the lead that isn't
-// waiting for the hump has been collected already.
-spec fn outcome(yard: Yard, to_hump: [SidingId]) -> [Car] {
-  collected: [Car] = if to_hump.size == 0 { yard.lead } else { [] }
-  range_list(0, siding_count).flat_map(id => bound_for(id, yard, to_hump)) + collected
-}
-
 // The passes that haven't begun, the cars left to hump in this one, and the sidings to collect. It
 // can't fall for ever, so a train that has a plan and is left alone comes to be told to leave.
 spec fn Dispatcher.work_left(self) -> (Int, Int, Int) {
-  (@plan?.size else 0, @to_hump.size, @yard.sidings.count(siding => siding.cars.size > 0))
+  (
+    @course.plan?.size else 0,
+    @course.to_hump.size,
+    @yard.sidings.count(siding => siding.cars.size > 0),
+  )
 }
 
 // Whether this pass will send no more cars over the hump, whatever a person undoes.
 pub spec fn Dispatcher.is_done_humping(self) -> Bool {
-  @to_hump.size == 0 and every course in @earlier { course.to_hump.size == 0 }
+  @course.to_hump.size == 0 and every snapshot in @earlier { snapshot.course.to_hump.size == 0 }
 }
 
 // Whether an order has brought the train nearer to leaving, with the same passes planned in all.
 spec fn advances(before: Dispatcher, after: Dispatcher) -> Bool {
   after.work_left() < before.work_left()
-    and (after.plan is none) == (before.plan is none)
+    and (after.course.plan is none) == (before.course.plan is none)
     and after.passes_begun + after.work_left().0 == before.passes_begun + before.work_left().0
 }
 
@@ -259,44 +191,29 @@ pub fn Dispatcher.order(self) -> Order {
   claim if result == :hold { @box is not none and @choices().is_empty() }
 
   humping: Order = if @box is some(box) and box.choices.is_empty() { :hold } else { :hump }
-  if not @to_hump.is_empty() { return humping }
+  if not @course.to_hump.is_empty() { return humping }
   if @yard.sidings.find_last_where(siding => not siding.cars.is_empty()) is some(siding) {
     return :collect(siding)
   }
 
-  plan = @plan else return :wait
+  plan = @course.plan else return :wait
   if plan.is_empty() { :depart } else { humping }
 }
 
 // The sidings for the cars on the lead, in the pass that's under way or about to begin.
-pub fn Dispatcher.switch_list(self) -> Pass { @scheme().pass }
+pub fn Dispatcher.switch_list(self) -> Pass { @course.switch_list(@yard) }
 
 // The train as it will stand once the pass that's under way is over.
 pub fn Dispatcher.forecast(self) -> List<Car> {
-  claim result == outcome(@yard, @to_hump)
+  claim result == outcome(@yard, @course.to_hump)
   claim if @yard.is_gathered() { result == @yard.lead }
 
-  forecast_for(@yard, @to_hump)
-}
-
-fn forecast_for(yard: Yard, to_hump: [SidingId]) -> List<Car> {
-  proved require to_hump.is_empty() or to_hump.size == yard.lead.size
-  claim result == outcome(yard, to_hump)
-
-  var train = List<Car>()
-  for id in 0..siding_count {
-    invariant train == range_list(0, id).flat_map(done => bound_for(done, yard, to_hump))
-
-    train.extend(yard.sidings[id].cars)
-    train.append(cars_for(id, yard.lead[..to_hump.size], to_hump))
-  }
-
-  train + yard.lead[to_hump.size..]
+  forecast_for(@yard, @course.to_hump)
 }
 
 // How many stretches will be left after each pass that hasn't begun.
 pub fn Dispatcher.outlook(self) -> List<Int> {
-  plan = @plan else return []
+  plan = @course.plan else return []
   stretch_counts(plan, @forecast())
 }
 
@@ -307,14 +224,14 @@ pub fn Dispatcher.receive(edit self, train: [Car]) {
   claim @yard.manifest == train and @passes_begun == 0
   claim adds_stripe(old @tapestry.stripes, @tapestry.stripes, :arrival, train)
 
-  claim if @scorecard.round == :unplayed and @plan is not none { @is_on_par() }
+  claim if @scorecard.round == :unplayed and @course.plan is not none { @is_on_par() }
 
   // A train that arrives sorted is told to leave, with no pass made.
   claim if in_delivery_order(train) { @order() == :depart and @passes_begun == 0 }
 
   if not @yard.receive(train) { never }
-  (@to_hump, @is_cut_short, @passes_begun, @earlier) = ([], false, 0, [])
-  @plan = plan_passes(train, @wanted)
+  (@is_cut_short, @passes_begun, @earlier) = (false, 0, [])
+  @course = Course { plan: plan_passes(train, @wanted) }
   @tapestry.weave(:arrival, train)
 }
 
@@ -322,7 +239,8 @@ pub fn Dispatcher.receive(edit self, train: [Car]) {
 pub fn Dispatcher.hump(edit self) -> SidingId {
   proved require @order() == :hump
   claim advances(old self, self)
-  claim (old self).switch_list() == [result] + @to_hump and @to_hump.size == @yard.lead.size
+  claim (old self).switch_list() == [result] + @course.to_hump
+    and @course.to_hump.size == @yard.lead.size
   claim @yard.sidings[result].cars == (old @yard.sidings)[result].cars + [(old @yard.lead)[0]]
 
   // A person's car marks the pass, and leaves par as it was. The planner's spoils any score.
@@ -336,25 +254,22 @@ pub fn Dispatcher.hump(edit self) -> SidingId {
   claim if @box is not none and (old self).is_on_par() { @is_on_par() }
 
   // The train will come back as after_pass says, and no later car of the pass changes that.
-  claim outcome(@yard, @to_hump)
+  claim outcome(@yard, @course.to_hump)
     == if old @yard.is_gathered() {
       pulled_back(old @yard.lead, (old self).switch_list())
     } else {
-      outcome(old @yard, old @to_hump)
+      outcome(old @yard, old @course.to_hump)
     }
 
   @confirm_changes()
   if @box is none { @scorecard.spoil() } else { @scorecard.play(@planned_passes(), @wanted) }
-  if @to_hump.is_empty() and edit @plan is some(plan) {
-    @to_hump = plan.remove(0)
+  if @course.to_hump.is_empty() {
     @passes_begun += 1
     (@is_cut_short, @is_signaled) = (false, false)
-    proof gathered_outcome(@yard, @to_hump)
-    proof pass_keeps_size(@yard.lead, @to_hump)
   }
 
-  spec rest = @to_hump
-  siding = @to_hump.remove(0)
+  proof switch_list_fits(@course, @yard, @wanted)
+  siding = @course.advance()
   if edit @box is some(box) {
     box.advance()
     @is_signaled = true
@@ -363,9 +278,11 @@ pub fn Dispatcher.hump(edit self) -> SidingId {
   prove @yard.sidings[siding].cars.size < @yard.sidings[siding].track.room()
   prove not @yard.lead.is_empty() and not @yard.is_ready_to_depart()
   if not @yard.hump(siding) { never }
-  proof humping_keeps_outcome(old @yard, @yard, rest)
-  proof if (old @box)?.forsaken is some(planned) and planned.pass[0] == siding {
-    humping_keeps_outcome(old @yard, @yard, planned.pass)
+  proof humping_keeps_course(old @course, @course, old @yard, @yard, @wanted)
+  proof if (old @box)?.forsaken is some(planned) and @box is some(box) and not box.has_strayed {
+    if box.forsaken is some(rest) {
+      humping_keeps_course(planned, rest, old @yard, @yard, @wanted)
+    }
   }
 
   siding
@@ -374,7 +291,7 @@ pub fn Dispatcher.hump(edit self) -> SidingId {
 pub fn Dispatcher.collect(edit self, siding: SidingId) {
   proved require @order() == :collect(siding)
   claim advances(old self, self)
-  claim outcome(@yard, @to_hump) == outcome(old @yard, old @to_hump)
+  claim outcome(@yard, @course.to_hump) == outcome(old @yard, old @course.to_hump)
   claim if (old self).is_on_par() { @is_on_par() }
 
   @confirm_changes()
@@ -428,13 +345,14 @@ pub fn Dispatcher.set_track(edit self, siding: SidingId, track: Track) {
   claim @wanted == (old @wanted).with_item_at(siding, track)
 
   // A pass that still has room goes on just as it would have.
-  claim if is_planners and not is_undoing and leaves_room(@wanted, @yard, old @to_hump) {
-    @to_hump == old @to_hump and outcome(@yard, @to_hump) == outcome(old @yard, old @to_hump)
+  claim if is_planners and not is_undoing and leaves_room(@wanted, @yard, old @course.to_hump) {
+    @course.to_hump == old @course.to_hump
+      and outcome(@yard, @course.to_hump) == outcome(old @yard, old @course.to_hump)
   }
 
   // A pass is cut short just when the open sidings can't take all of the cars that it has left.
-  claim if not is_undoing and not old @to_hump.is_empty() and @wanted != old @wanted {
-    @is_cut_short == @to_hump.is_empty() and @is_cut_short != can_take_lead(@wanted, @yard)
+  claim if not is_undoing and not old @course.to_hump.is_empty() and @wanted != old @wanted {
+    @is_cut_short == @course.to_hump.is_empty() and @is_cut_short != can_take_lead(@wanted, @yard)
   }
 
   // A pass that has stopped humping only goes on if it was cut short since the trains last moved.
@@ -444,7 +362,7 @@ pub fn Dispatcher.set_track(edit self, siding: SidingId, track: Track) {
 
   // Each change is remembered. Undoing it costs no pass, unless a hand has spoiled the old plan.
   claim if is_planners and @wanted != old @wanted {
-    @earlier == old @earlier + [(old self).course()]
+    @earlier == old @earlier + [Snapshot { rooms: rooms_of(old @wanted), course: old @course }]
   }
 
   claim if is_planners
@@ -452,14 +370,14 @@ pub fn Dispatcher.set_track(edit self, siding: SidingId, track: Track) {
       and course_for(old @earlier, rooms_of(@wanted)) is some(course)
       and is_workable(course, @yard, @wanted)
       and course.plan is some(before) {
-    @plan is some(after) and after.size <= before.size
+    @course.plan is some(after) and after.size <= before.size
   }
 
   // More room never costs a pass.
   claim if is_planners
       and track.room() >= (old @wanted)[siding].room()
-      and old @plan is some(before) {
-    @plan is some(after) and after.size <= before.size
+      and old @course.plan is some(before) {
+    @course.plan is some(after) and after.size <= before.size
   }
 
   // A person keeps their choices up to the first that no longer fits, and undoing may restore more.
@@ -469,20 +387,22 @@ pub fn Dispatcher.set_track(edit self, siding: SidingId, track: Track) {
 
   if @wanted[siding] == track { return }
   attempt = @attempt()
-  vacated = @vacate_box()
-  current = @course()
+  if edit @box is some(box) { box.clear_choices(edit @course, @yard, @wanted) }
+  current = Snapshot { rooms: rooms_of(@wanted), course: @course }
   is_undone = goes_back(@earlier, siding, @wanted[siding].room(), track.room())
   @wanted[siding] = track
   relay(edit @yard, siding, track)
-  proof laying_keeps_outcome(old @yard, @yard, @to_hump)
-  var next = current.adapted(@yard, @wanted)
-  proof if is_planners and track.room() >= (old @wanted)[siding].room() and @plan is some(plan) {
-    more_room_keeps_plan(plan, outcome(old @yard, @to_hump), old @wanted, @wanted)
+  proof laying_keeps_outcome(old @yard, @yard, @course.to_hump)
+  var next = @course.adapted(@yard, @wanted)
+  proof if is_planners
+      and track.room() >= (old @wanted)[siding].room()
+      and @course.plan is some(plan) {
+    more_room_keeps_plan(plan, outcome(old @yard, @course.to_hump), old @wanted, @wanted)
   }
 
   spec unresumed = next
   if is_undone {
-    is_manned = vacated is not none
+    is_manned = @box is not none
     courses = worth_resuming(@earlier, siding, rooms_of(@wanted))
     for at, course in courses {
       invariant if is_planners
@@ -502,8 +422,11 @@ pub fn Dispatcher.set_track(edit self, siding: SidingId, track: Track) {
   }
 
   @earlier.push(current)
-  (@to_hump, @is_cut_short, @plan) = (next.to_hump, next.is_cut_short, next.plan)
-  if vacated is some(box) { @reenter_box(box, attempt, is_undone) }
+  if next.to_hump.size != @course.to_hump.size { @is_cut_short = next.to_hump.is_empty() }
+  @course = next
+  if edit @box is some(box) {
+    box.reenter(attempt, is_undone, edit @course, @yard, @wanted)
+  }
 }
 
 // The trains are moving, so the changes that have been made to the sidings can't be undone for
@@ -518,67 +441,34 @@ pub fn Dispatcher.confirm_changes(edit self) {
   @scorecard.confirm(@wanted)
 }
 
-fn Dispatcher.course(self) -> Course {
-  Course { rooms: rooms_of(@wanted), to_hump: @to_hump, is_cut_short: @is_cut_short, plan: @plan }
-}
-
-fn course_for(earlier: [Course], rooms: [Length]) -> Course? {
-  earlier.last_where(course => course.rooms == rooms)
+fn course_for(earlier: [Snapshot], rooms: [Length]) -> Course? {
+  earlier.last_where(snapshot => snapshot.rooms == rooms)?.course
 }
 
 // Whether a change takes a siding's room back toward one that it had earlier. A drag may overshoot.
-fn goes_back(earlier: [Course], siding: SidingId, from: Length, to: Length) -> Bool {
-  earlier.any(course => {
-    room = course.rooms[siding]
+fn goes_back(earlier: [Snapshot], siding: SidingId, from: Length, to: Length) -> Bool {
+  earlier.any(snapshot => {
+    room = snapshot.rooms[siding]
     (to > from and room > from) or (to < from and room < from)
   })
 }
 
 // The course from when the sidings last had just these rooms. If they never did, other changes
 // still stand, so it's those from before any change, and from when this siding last had its room.
-fn worth_resuming(earlier: [Course], siding: SidingId, rooms: [Length]) -> List<Course> {
+fn worth_resuming(earlier: [Snapshot], siding: SidingId, rooms: [Length]) -> List<Course> {
   require rooms.size == siding_count and earlier.size > 0
-  claim every course in result { earlier.has(course) }
+  claim every course in result { earlier.any(snapshot => snapshot.course == course) }
   claim if course_for(earlier, rooms) is some(same) { result == [same] }
 
   if course_for(earlier, rooms) is some(same) { return [same] }
-  alike =
-    earlier.last_where(course => course.rooms[siding] == rooms[siding]) else return [earlier[0]]
-  [earlier[0], alike]
-}
-
-// The course that this one becomes, on sidings like these.
-fn Course.adapted(take self, yard: Yard, wanted: [Track]) -> Course {
-  require wanted.size == siding_count
-  proved require covers_lead(@to_hump, @is_cut_short, yard)
-  claim is_workable(result, yard, wanted)
-  claim if leaves_room(wanted, yard, old @to_hump) { result.to_hump == old @to_hump }
-  claim if not old @to_hump.is_empty() {
-    result.is_cut_short == result.to_hump.is_empty()
-      and result.is_cut_short != can_take_lead(wanted, yard)
-  }
-
-  claim if old @plan is some(before)
-      and is_good_plan(before, outcome(yard, result.to_hump), wanted)
-      and (is_deliverable(outcome(yard, result.to_hump))
-        or can_sort(outcome(yard, result.to_hump).size, wanted)) {
-    result.plan is some(after) and after.size <= before.size
-  }
-
-  @rooms = rooms_of(wanted)
-  if not @to_hump.is_empty() {
-    held = yard.sidings.map(siding => siding.cars)
-    @to_hump = rerouted(@to_hump, yard.lead, held, rooms_left(wanted, yard)) else []
-    @is_cut_short = @to_hump.is_empty()
-  }
-
-  replan(edit @plan, forecast_for(yard, @to_hump), wanted)
-  self
+  alike = earlier.last_where(snapshot => snapshot.rooms[siding] == rooms[siding])
+    else return [earlier[0].course]
+  [earlier[0].course, alike.course]
 }
 
 // A person in the box gets their pass back, even if cutting it short would have saved one.
 fn Course.demerits(self, is_manned: Bool) -> (Bool, Bool, Int, Bool) {
-  (is_manned and @is_cut_short, @plan is none, @plan?.size else 0, @is_cut_short)
+  (is_manned and @to_hump.is_empty(), @plan is none, @plan?.size else 0, @to_hump.is_empty())
 }
 
 // Moves each car in turn from one place in the train to another. In the middle of a pass, a car
@@ -586,7 +476,7 @@ fn Course.demerits(self, is_manned: Bool) -> (Bool, Bool, Int, Bool) {
 pub fn Dispatcher.move_cars(edit self, moves: [(Size, Size)]) {
   require moves.all(((from, to)) => max(from, to) < @yard.lead.size)
   claim is_permutation(@yard.lead, old @yard.lead) and identical(@yard.sidings, old @yard.sidings)
-  claim if old @box is none { is_permutation(@to_hump, old @to_hump) }
+  claim if old @box is none { is_permutation(@course.to_hump, old @course.to_hump) }
   claim @choices().is_empty() and @scorecard.round is not :playing(_, _)
   claim if (old self).is_done_humping() { @is_done_humping() }
   claim if @yard.is_gathered() {
@@ -594,26 +484,19 @@ pub fn Dispatcher.move_cars(edit self, moves: [(Size, Size)]) {
   }
 
   @scorecard.spoil()
-  vacated = @vacate_box()
+  if edit @box is some(box) { box.clear_choices(edit @course, @yard, @wanted) }
   for (from, to) in moves {
-    invariant @to_hump.size == old @to_hump.size and @yard.lead.size == old @yard.lead.size
+    invariant @course.to_hump.size == old @course.to_hump.size
+      and @yard.lead.size == old @yard.lead.size
 
     @yard.move_car(from, to)
-    move_route(edit @to_hump, from, to)
-    for edit course in @earlier { move_route(edit course.to_hump, from, to) }
+    @course.move_car(from, to)
+    for edit snapshot in @earlier { snapshot.course.move_car(from, to) }
   }
 
   if @yard.is_gathered() { @tapestry.weave(:hand, @yard.lead) }
-  replan(edit @plan, forecast_for(@yard, @to_hump), @wanted)
-  if vacated is some(box) { @reenter_box_after(box, moves) }
-}
-
-fn move_route(edit to_hump: Pass, from: Size, to: Size) {
-  require to_hump.is_empty() or max(from, to) < to_hump.size
-
-  if to_hump.is_empty() { return }
-  siding = to_hump.remove(from)
-  to_hump.insert(to, siding)
+  replan(edit @course.plan, forecast_for(@yard, @course.to_hump), @wanted)
+  if edit @box is some(box) { box.follow_moves(moves, edit @course, @yard, @wanted) }
 }
 
 // Whether the train has made no pass, and is in the order in which it arrived.
@@ -644,15 +527,15 @@ pub fn Dispatcher.start_over(edit self) {
   }
 
   // The new try can be played at par, whatever became of the old one.
-  claim if not old @yard.is_empty() and @plan is not none { @is_on_par() }
+  claim if not old @yard.is_empty() and @course.plan is not none { @is_on_par() }
 
   proof whole_on_lead(@yard)
   if @yard.is_empty() { return }
   is_untouched = @is_untouched()
   clear_sidings(edit @yard, @wanted)
   if not @yard.restore_order() { never }
-  (@to_hump, @is_cut_short, @passes_begun, @earlier) = ([], false, 0, [])
-  @plan = plan_passes(@yard.lead, @wanted)
+  (@is_cut_short, @passes_begun, @earlier) = (false, 0, [])
+  @course = Course { plan: plan_passes(@yard.lead, @wanted) }
   if @box is not none { @box = SignalBox {} }
   @scorecard.give_up()
   if not is_untouched { @tapestry.weave(:arrival, @yard.lead) }
@@ -673,12 +556,6 @@ fn clear_sidings(edit yard: Yard, wanted: [Track]) {
 
 fn rooms_of(wanted: [Track]) -> List<Length> { wanted.map(track => track.room()) }
 
-fn rooms_left(wanted: [Track], yard: Yard) -> List<Size> {
-  require wanted.size == siding_count
-
-  List.filled_by(siding_count, id => max(wanted[id].room() - yard.sidings[id].cars.size, 0))
-}
-
 // Brings a siding as near to what's wanted as the cars in it allow.
 fn relay(edit yard: Yard, siding: SidingId, wanted: Track) {
   claim is_laid_for(yard, siding, wanted)
@@ -689,22 +566,4 @@ fn relay(edit yard: Yard, siding: SidingId, wanted: Track) {
   needed = yard.sidings[siding].cars.size
   track = Track { length: max(wanted.length, needed), is_open: wanted.is_open or needed > 0 }
   if not yard.lay(siding, track) { never }
-}
-
-// The planner doesn't always find the shortest plan, so the old one stays if it still works and is
-// shorter.
-fn replan(edit plan: List<Pass>?, train: [Car], tracks: [Track]) {
-  require tracks.size == siding_count
-  claim suits(plan, train, tracks)
-  claim if old plan is some(kept) and plan is some(now) and is_good_plan(kept, train, tracks) {
-    now.size <= kept.size
-  }
-
-  fresh = plan_passes(train, tracks)
-  if plan is some(passes) and fresh is some(rival) and sorts(passes, train, tracks) {
-    kept = finished_early(passes, train, tracks)
-    plan = if kept.size < rival.size { kept } else { rival }
-  } else {
-    plan = fresh
-  }
 }

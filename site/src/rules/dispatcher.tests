@@ -159,8 +159,8 @@ fn random_track(edit rng: random.Rng) -> Track {
 }
 
 fn Dispatcher.is_as_quick_as(self, other: Dispatcher) -> Bool {
-  plan = other.plan else return true
-  @plan is some(own) and own.size <= plan.size
+  plan = other.course.plan else return true
+  @course.plan is some(own) and own.size <= plan.size
 }
 
 test "changes that are all undone, in any order, cost no pass" (seed: u32) {
@@ -177,7 +177,7 @@ test "changes that are all undone, in any order, cost no pass" (seed: u32) {
   for siding in changed { dispatcher.set_track(siding, before.wanted[siding]) }
   expect dispatcher.is_as_quick_as(before)
   if before.is_as_quick_as(dispatcher) and not before.is_cut_short {
-    expect dispatcher.to_hump == before.to_hump
+    expect dispatcher.course.to_hump == before.course.to_hump
   }
 }
 
@@ -231,7 +231,7 @@ test "a longer siding doesn't cost a pass, even where a fresh plan would" {
   ]
 
   var dispatcher = dispatcher_with([0, 0, 11, 16, 13, 9], stops)
-  expect dispatcher.plan?.size == 2
+  expect dispatcher.course.plan?.size == 2
   dispatcher.set_track(2, Track { length: 12 })
   expect plan_passes(train_for(stops), dispatcher.wanted)?.size == 3
 
@@ -246,11 +246,11 @@ test "a longer siding doesn't cost a pass, even where a fresh plan would" {
 
 test "another siding saves a pass where it can, and the old plan goes if it no longer fits" {
   var dispatcher = dispatcher_with([9, 9], [9, 8, 7, 6, 5, 4, 3, 2, 1])
-  expect dispatcher.plan?.size == 4
+  expect dispatcher.course.plan?.size == 4
   dispatcher.set_track(2, Track { length: 9 })
-  expect dispatcher.plan?.size == 2
+  expect dispatcher.course.plan?.size == 2
   dispatcher.set_track(2, Track { length: 9, is_open: false })
-  expect dispatcher.plan?.size == 4
+  expect dispatcher.course.plan?.size == 4
 }
 
 test "the tapestry gets a stripe for the arrival, and one for each pass" {

@@ -76,13 +76,13 @@ fn Watch.work(edit self) -> Bool {
 }
 
 fn Watch.set_track(edit self, siding: SidingId, track: Track) {
-  (passes_left, routed) = (@dispatcher.plan?.size, copy @dispatcher.to_hump)
+  (passes_left, routed) = (@dispatcher.course.plan?.size, copy @dispatcher.course.to_hump)
   is_roomier = room_of(track) >= room_of(@wanted[siding])
   @dispatcher.set_track(siding, track)
   @dispatcher.confirm_changes()
   @wanted[siding] = track
   if is_roomier and passes_left is some(before) {
-    expect @dispatcher.plan is some(plan) and plan.size <= before
+    expect @dispatcher.course.plan is some(plan) and plan.size <= before
   }
 
   @compare_routing(routed)
@@ -93,9 +93,9 @@ fn Watch.set_track(edit self, siding: SidingId, track: Track) {
 fn Watch.compare_routing(self, routed: [SidingId]) {
   spare = List.filled_by(siding_count, id => max(room_of(@wanted[id]) - @sidings[id].size, 0))
   if routed.all(id => routed.count(other => other == id) <= spare[id]) {
-    expect @dispatcher.to_hump == routed
+    expect @dispatcher.course.to_hump == routed
   } else if spare.sum() >= @lead.size {
-    expect @dispatcher.to_hump.size == @lead.size and not @dispatcher.is_cut_short
+    expect @dispatcher.course.to_hump.size == @lead.size and not @dispatcher.is_cut_short
   } else {
     expect @dispatcher.is_cut_short and @dispatcher.order() is :collect(_)
     expect @dispatcher.forecast() == @sidings.flat_map(cars => cars) + @lead
@@ -104,7 +104,7 @@ fn Watch.compare_routing(self, routed: [SidingId]) {
 
 // The siding for each car that the pass has yet to hump, in the order of their ids.
 fn Watch.routes(self) -> List<(Size, SidingId)> {
-  to_hump = @dispatcher.to_hump
+  to_hump = @dispatcher.course.to_hump
   List.filled_by(to_hump.size, place => (@lead[place].id, to_hump[place])).sorted()
 }
 
@@ -135,7 +135,7 @@ fn Watch.start_over(edit self) {
 
 // Left alone, a train takes just the passes that were foretold.
 fn Watch.see_off(edit self, arrived: [Car]) {
-  plan = @dispatcher.plan else panic("the sidings have room")
+  plan = @dispatcher.course.plan else panic("the sidings have room")
   passes = @dispatcher.passes_begun + plan.size
   while @work() {}
   expect @dispatcher.passes_begun == passes and @dispatcher.depart() == @lead
@@ -161,7 +161,7 @@ fn Watch.meddle(edit self, edit rng: Rng) {
 fn Watch.work_awhile(edit self, edit rng: Rng) {
   match rng.below(4) {
     0 => while not @is_between_passes() { _ = @work() }
-    1 => while @work() and not @dispatcher.to_hump.is_empty() {}
+    1 => while @work() and not @dispatcher.course.to_hump.is_empty() {}
     else => for _ in 0..rng.below(4) { _ = @work() }
   }
 }

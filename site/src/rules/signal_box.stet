@@ -4,17 +4,14 @@
 // person's choices, and the rest are the hints. So the forecast is what the hints would give.
 part of dispatcher
 
-// The sidings for the cars on the lead, and the passes that would come after theirs.
-pub data Scheme { pass: Pass, later: List<Pass>? }
-
-// The waiting choices, and the scheme that began with them, which may have been the planner's own.
-pub data Attempt { choices: Pass, scheme: Scheme, is_planned: Bool }
+// The waiting choices, and the course that began with them, which may have been the planner's own.
+pub data Attempt { choices: Pass, course: Course, is_planned: Bool }
 
 pub data SignalBox {
   // The sidings that were chosen for the next cars to go over.
   choices: Pass = [],
-  // The planner's own scheme, if a choice in this pass has differed from it.
-  forsaken: Scheme? = none,
+  // The planner's own course, if a choice in this pass has differed from it.
+  forsaken: Course? = none,
   // Whether such a choice's car has gone over, so that it can't be taken back.
   has_strayed: Bool = false,
   // How things stood before each change to the sidings, since the trains last moved and a person
@@ -24,6 +21,23 @@ pub data SignalBox {
 
 // Why a choice can't be made. The first four are so for every siding.
 pub type Refusal = sorted | unsortable | collecting | all_chosen | absent | closed | full
+
+// Whether the course begins with the choices, and the planner's own is only put by for a reason.
+spec fn is_in_step(box: SignalBox, course: Course, yard: Yard, wanted: [Track]) -> Bool {
+  box.choices.is_prefix_of(course.switch_list(yard))
+    and keeps_plan(box, yard, wanted)
+    and (box.forsaken is none or box.has_strayed or box.choices.size > 0)
+}
+
+// Until a car has gone astray, the planner's own course can still be gone back to.
+spec fn keeps_plan(box: SignalBox, yard: Yard, wanted: [Track]) -> Bool {
+  planned = box.forsaken else return not box.has_strayed
+  if box.has_strayed {
+    planned.to_hump.size == yard.lead.size and not yard.is_gathered()
+  } else {
+    is_workable(planned, yard, wanted) and planned.switch_list(yard).size > 0
+  }
+}
 
 // ## What the box shows
 
@@ -39,6 +53,7 @@ pub fn Dispatcher.hint(self) -> SidingId? { @switch_list().get(@choices().size) 
 pub proof fn hints_are_taken(dispatcher: Dispatcher) {
   claim if dispatcher.hint() is some(siding) { dispatcher.refusal(siding) is none }
 
+  switch_list_fits(dispatcher.course, dispatcher.yard, dispatcher.wanted)
   if dispatcher.hint() is some(siding) {
     pass = dispatcher.switch_list()
     first_cars_fit(dispatcher.choices() + [siding], pass, dispatcher.wanted, dispatcher.yard)
@@ -62,6 +77,7 @@ pub fn Dispatcher.refusal(self, siding: SidingId) -> Refusal? {
     == (@choices().size < @switch_list().size
       and load(@choices(), siding) < room_left(@wanted, @yard, siding))
 
+  proof switch_list_fits(@course, @yard, @wanted)
   proof first_cars_fit(@choices(), @switch_list(), @wanted, @yard)
   match @order() {
     :depart => :sorted
@@ -88,14 +104,14 @@ pub fn Dispatcher.par(self) -> Int? {
 
 // The passes that the planner would take in all, whatever choices are waiting.
 fn Dispatcher.planned_passes(self) -> Int? {
-  planned = @box?.forsaken else return @passes_begun + (try @plan).size
-  @passes_begun + Int(@yard.is_gathered()) + (try planned.later).size
+  planned = @box?.forsaken else return @passes_begun + (try @course.plan).size
+  @passes_begun + (try planned.plan).size
 }
 
 // Whether a person has kept to the plan, and that will take just par.
 spec fn Dispatcher.is_on_par(self) -> Bool {
   @box?.forsaken is none
-    and @plan is some(plan)
+    and @course.plan is some(plan)
     and @par() is some(par)
     and par == @passes_begun + plan.size
 }
@@ -105,7 +121,9 @@ spec fn Dispatcher.is_on_par(self) -> Bool {
 pub fn Dispatcher.take_box(edit self) {
   claim @box is not none and identical(self, Dispatcher { ..old self, box: @box })
   claim @planned_passes() == (old self).planned_passes()
-  claim if old @box is none and @scorecard.round == :unplayed and @plan is not none { @is_on_par() }
+  claim if old @box is none and @scorecard.round == :unplayed and @course.plan is not none {
+    @is_on_par()
+  }
 
   if @box is none { @box = SignalBox {} }
 }
@@ -114,7 +132,8 @@ pub fn Dispatcher.hand_back(edit self) {
   claim @box is none and (old self).spares_par(self)
   claim if (old self).choices().is_empty() { identical(self, Dispatcher { ..old self, box: none }) }
 
-  _ = @vacate_box()
+  if edit @box is some(box) { box.clear_choices(edit @course, @yard, @wanted) }
+  @box = none
 }
 
 // Gives a siding to the first car that has none, unless that's refused.
@@ -128,19 +147,18 @@ pub fn Dispatcher.choose(edit self, siding: SidingId) {
 
   // Following a hint changes nothing that was foretold.
   claim if (old self).hint() == siding {
-    @to_hump == old @to_hump
-      and @plan == old @plan
+    @course == old @course
       and @box?.forsaken == (old @box)?.forsaken
       and if (old self).is_on_par() { @is_on_par() }
   }
 
   if @refusal(siding) is not none { return }
   is_hinted = @hint() == siding
-  var box = @box.take() else return
-  box.choices.push(siding)
-  box.earlier.clear()
-  if not is_hinted { @steer(edit box) }
-  @box = box
+  if edit @box is some(box) {
+    box.choices.push(siding)
+    box.earlier.clear()
+    if not is_hinted { box.steer(edit @course, @yard, @wanted) }
+  }
 }
 
 pub fn Dispatcher.take_back(edit self) {
@@ -153,211 +171,180 @@ pub fn Dispatcher.take_back(edit self) {
     @choices() == before[..before.size - 1]
   }
 
-  if @choices().is_empty() { return }
-  var box = @box.take() else never
-  _ = box.choices.pop()
-  proof first_cars_fit(box.choices, @switch_list(), @wanted, @yard)
-  box.earlier.clear()
-  @steer(edit box)
-  @box = box
+  proof switch_list_fits(@course, @yard, @wanted)
+  if edit @box is some(box) and not box.choices.is_empty() {
+    _ = box.choices.pop()
+    proof first_cars_fit(box.choices, @course.switch_list(@yard), @wanted, @yard)
+    box.earlier.clear()
+    box.steer(edit @course, @yard, @wanted)
+  }
 }
 
 // Whether only the choices and hints have changed. Unless a car has gone astray, the planner would
 // still take just as many passes.
 spec fn Dispatcher.spares_par(self, after: Dispatcher) -> Bool {
-  @is_steered_to(after)
+  identical(after, Dispatcher { ..self, course: after.course, box: after.box })
+    and is_alternative(after.course, @course, @yard, @wanted)
     and ((@box?.has_strayed else false) or after.planned_passes() == @planned_passes())
 }
 
-spec fn Dispatcher.is_steered_to(self, after: Dispatcher) -> Bool {
-  identical(after, Dispatcher { ..self, to_hump: after.to_hump, plan: after.plan, box: after.box })
-    and after.to_hump.size == @to_hump.size
-    and after.switch_list().size == @switch_list().size
+// ## Keeping the hints up to date
+
+// Whether a course works, and has as many cars to send in this pass as another.
+spec fn is_alternative(course: Course, other: Course, yard: Yard, wanted: [Track]) -> Bool {
+  is_workable(course, yard, wanted)
+    and course.to_hump.size == other.to_hump.size
+    and course.switch_list(yard).size == other.switch_list(yard).size
+}
+
+// Makes the pass begin with the choices, and go on as the planner would after those.
+fn SignalBox.steer(edit self, edit course: Course, yard: Yard, wanted: [Track]) {
+  require wanted.size == siding_count
+  proved require is_workable(course, yard, wanted) and keeps_plan(self, yard, wanted)
+  proved require @choices.size <= course.switch_list(yard).size
+    and leaves_room(wanted, yard, @choices)
+  proved require @has_strayed or @forsaken is none or not course.switch_list(yard).is_empty()
+  claim is_alternative(course, old course, yard, wanted) and is_in_step(self, course, yard, wanted)
+  claim identical(self, SignalBox { ..old self, forsaken: @forsaken })
+
+  // The planner's own course is either followed or put by.
+  claim (@forsaken else course) == (old @forsaken else old course)
+
+  current = course.switch_list(yard)
+  if current.is_empty() { return }
+  proof switch_list_fits(course, yard, wanted)
+  planned = @forsaken.take() else course
+  proof if not @has_strayed { switch_list_fits(planned, yard, wanted) }
+  planned_pass = planned.switch_list(yard)
+  if not @has_strayed and planned_pass.starts_with(@choices) {
+    course = planned
+    return
+  }
+
+  @forsaken = planned
+  held = yard.sidings.map(siding => siding.cars)
+  proof loads_add_up(current, rooms_left(wanted, yard))
+  pass = steered(planned_pass, @choices, yard.lead, held, rooms_left(wanted, yard))
+  if pass != current { course = planned.diverted(pass, yard, wanted) }
 }
 
 // The first choice has been carried out.
 fn SignalBox.advance(edit self) {
-  proved require @choices.size > 0 and if @forsaken is some(planned) { planned.pass.size > 0 }
+  proved require @choices.size > 0 and if @forsaken is some(planned) { has_next_car(planned) }
 
   siding = @choices.remove(0)
-  if edit @forsaken is some(planned) and planned.pass.remove(0) != siding { @has_strayed = true }
+  if edit @forsaken is some(planned) and planned.advance() != siding { @has_strayed = true }
 
-  // The choices kept to the plan after all, so the scheme that began with them is the plan now.
+  // The choices kept to the plan after all, so the course that began with them is the plan now.
   if @choices.is_empty() and not @has_strayed { @forsaken = none }
 }
 
-// Leaves the planner in charge, as if no choice were waiting, and returns the box without them.
-fn Dispatcher.vacate_box(edit self) -> SignalBox? {
-  claim @box is none and (result is none) == (old @box is none) and (old self).spares_par(self)
-  claim if (old self).choices().is_empty() { identical(self, Dispatcher { ..old self, box: none }) }
-  claim if result is some(box) { is_vacant(box, @yard) and box.earlier == (old @box)?.earlier }
+// Leaves the course as it would be if no choice had been waiting.
+fn SignalBox.clear_choices(edit self, edit course: Course, yard: Yard, wanted: [Track]) {
+  require wanted.size == siding_count
+  proved require is_workable(course, yard, wanted) and is_in_step(self, course, yard, wanted)
+  claim is_alternative(course, old course, yard, wanted) and is_vacant(self, yard)
+  claim identical(self, SignalBox { ..old self, choices: [], forsaken: @forsaken })
+  claim (@forsaken else course) == (old @forsaken else old course)
+  claim if old @choices.is_empty() { identical(course, old course) }
 
-  var box = try @box.take()
-  if not box.choices.is_empty() {
-    box.choices.clear()
-    @steer(edit box)
-  }
-
-  box
+  if @choices.is_empty() { return }
+  @choices.clear()
+  @steer(edit course, yard, wanted)
 }
 
+// Whether the box has no choices, and so nothing that a change to the sidings could spoil.
 spec fn is_vacant(box: SignalBox, yard: Yard) -> Bool {
   box.choices.size == 0
     and box.has_strayed == (box.forsaken is not none)
     and if box.forsaken is some(planned) {
-      planned.pass.size == yard.lead.size and not yard.is_gathered()
+      planned.to_hump.size == yard.lead.size and not yard.is_gathered()
     }
+}
+
+// Brings the hints up to date once cars have been moved. Each keeps the siding that was planned.
+fn SignalBox.follow_moves(
+  edit self,
+  moves: [(Size, Size)],
+  edit course: Course,
+  yard: Yard,
+  wanted: [Track],
+) {
+  require wanted.size == siding_count and moves.all(((from, to)) => max(from, to) < yard.lead.size)
+  proved require is_workable(course, yard, wanted) and is_vacant(self, yard)
+  claim is_alternative(course, old course, yard, wanted) and is_in_step(self, course, yard, wanted)
+  claim identical(self, SignalBox { ..old self, forsaken: @forsaken, earlier: [] })
+
+  @earlier.clear()
+  if edit @forsaken is some(planned) {
+    for (from, to) in moves { planned.move_car(from, to) }
+    @steer(edit course, yard, wanted)
+  }
 }
 
 // ## After a change
 
 fn Dispatcher.attempt(self) -> Attempt {
-  Attempt { choices: @choices(), scheme: @scheme(), is_planned: @box?.forsaken is none }
+  Attempt { choices: @choices(), course: @course, is_planned: @box?.forsaken is none }
 }
 
-// Goes back into the box once the sidings have changed, with the choices that still fit.
-fn Dispatcher.reenter_box(edit self, take box: SignalBox, before: Attempt, is_undone: Bool) {
-  proved require @box is none and is_vacant(box, @yard)
-  proved require every attempt in box.earlier + [before] { attempt.choices.size <= @yard.lead.size }
-  claim @box is not none and (old self).is_steered_to(self)
-  claim if not is_undone and not @switch_list().is_empty() {
-    @choices() == fitting(before.choices, rooms_left(@wanted, @yard))
+// Puts back the choices that still fit, once the sidings have changed.
+fn SignalBox.reenter(
+  edit self,
+  before: Attempt,
+  is_undone: Bool,
+  edit course: Course,
+  yard: Yard,
+  wanted: [Track],
+) {
+  require wanted.size == siding_count
+  proved require is_workable(course, yard, wanted) and is_vacant(self, yard)
+  proved require every attempt in @earlier + [before] { attempt.choices.size <= yard.lead.size }
+  claim is_alternative(course, old course, yard, wanted) and is_in_step(self, course, yard, wanted)
+  claim if not is_undone and not course.switch_list(yard).is_empty() {
+    @choices == fitting(before.choices, rooms_left(wanted, yard))
   }
 
-  box.earlier.push(before)
-  if @switch_list().is_empty() {
-    @box = box
-    return
-  }
-
-  wished = if is_undone { box.earlier[0].choices } else { before.choices }
-  box.choices = fitting(wished, rooms_left(@wanted, @yard))
+  @earlier.push(before)
+  if course.switch_list(yard).is_empty() { return }
+  wished = if is_undone { @earlier[0].choices } else { before.choices }
+  @choices = fitting(wished, rooms_left(wanted, yard))
 
   // A plan that the choices were following isn't given up for one that's no shorter.
-  for attempt in reverse box.earlier {
-    invariant @box is none and (old self).is_steered_to(self)
-
+  for attempt in reverse @earlier {
     if attempt.is_planned
-        and not box.choices.is_empty()
-        and @saves(0, attempt.scheme, box.choices) {
-      @follow(attempt.scheme)
+        and not @choices.is_empty()
+        and attempt.course.saves(0, course, @choices, yard, wanted) {
+      course = copy attempt.course
     }
   }
 
   // Even a shorter one may suit them worse, and that mustn't cost a pass.
-  @steer(edit box)
-  for attempt in box.earlier {
-    invariant @box is none and (old self).is_steered_to(self)
-    invariant box.choices.is_prefix_of(@switch_list()) and keeps_plan(box, @yard, @wanted)
-    invariant box.forsaken is none or box.has_strayed or box.choices.size > 0
-
-    if (box.has_strayed or not box.choices.is_empty()) and @saves(1, attempt.scheme, box.choices) {
-      box.forsaken = box.forsaken else @scheme()
-      @follow(attempt.scheme)
+  @steer(edit course, yard, wanted)
+  for attempt in @earlier {
+    if (@has_strayed or not @choices.is_empty())
+        and attempt.course.saves(1, course, @choices, yard, wanted) {
+      @forsaken = @forsaken else course
+      course = copy attempt.course
     }
   }
-
-  @box = box
 }
 
-// Whether a scheme begins with these choices, still works, and saves at least this many passes.
-fn Dispatcher.saves(self, passes: Int, scheme: Scheme, choices: [SidingId]) -> Bool {
-  claim if result and not @switch_list().is_empty() {
-    is_sound(scheme, @yard, @wanted) and choices.is_prefix_of(scheme.pass)
-  }
-
-  (later, present) = (scheme.later else return false, @scheme().later else return false)
-  present.size - later.size >= passes
-    and scheme.pass.size == @yard.lead.size
-    and scheme.pass.starts_with(choices)
-    and has_room_for(scheme.pass, rooms_left(@wanted, @yard))
-    and shortage(forecast_for(@yard, scheme.pass), @wanted) is none
-    and sorts(later, forecast_for(@yard, scheme.pass), @wanted)
-}
-
-// Goes back into the box once cars have been moved. Each car keeps the siding that was planned.
-fn Dispatcher.reenter_box_after(edit self, take box: SignalBox, moves: [(Size, Size)]) {
-  require moves.all(((from, to)) => max(from, to) < @yard.lead.size)
-  proved require @box is none and is_vacant(box, @yard)
-  claim @box is not none and @choices().is_empty() and (old self).is_steered_to(self)
-
-  box.earlier.clear()
-  if edit box.forsaken is some(planned) {
-    for (from, to) in moves { move_route(edit planned.pass, from, to) }
-    @steer(edit box)
-  }
-
-  @box = box
-}
-
-// ## Keeping the hints up to date
-
-fn Dispatcher.scheme(self) -> Scheme {
-  claim result == scheme_of(@yard, @to_hump, @plan)
-  claim result.pass.is_empty() or is_sound(result, @yard, @wanted)
-
-  scheme = scheme_of(@yard, @to_hump, @plan)
-  proof if @yard.is_gathered() and not scheme.pass.is_empty() {
-    gathered_outcome(@yard, [])
-    pass_keeps_size(@yard.lead, scheme.pass)
-  }
-
-  scheme
-}
-
-fn scheme_of(yard: Yard, to_hump: Pass, plan: List<Pass>?) -> Scheme {
-  if yard.is_gathered() and plan is some(passes) and passes.first() is some(pass) {
-    Scheme { pass, later: passes[1..] }
-  } else {
-    Scheme { pass: to_hump, later: plan }
-  }
-}
-
-fn Dispatcher.follow(edit self, scheme: Scheme) {
-  proved require @box is none and not @switch_list().is_empty() and is_sound(scheme, @yard, @wanted)
-  claim @box is none and @scheme() == scheme and (old self).is_steered_to(self)
-
-  proof if @yard.is_gathered() {
-    gathered_outcome(@yard, [])
-    gathered_outcome(@yard, scheme.pass)
-    pass_keeps_size(@yard.lead, scheme.pass)
-  }
-
-  if @yard.is_gathered() {
-    @plan = [scheme.pass] + (scheme.later else never)
-  } else {
-    (@to_hump, @plan) = (scheme.pass, scheme.later)
-  }
-}
-
-// Makes the pass begin with the box's choices, and go on as the planner would after those.
-fn Dispatcher.steer(edit self, edit box: SignalBox) {
-  proved require @box is none and keeps_plan(box, @yard, @wanted)
-  proved require box.choices.size <= @switch_list().size
-    and leaves_room(@wanted, @yard, box.choices)
-  proved require box.has_strayed or box.forsaken is none or not @switch_list().is_empty()
-  claim @box is none and (old self).is_steered_to(self)
-  claim identical(box, SignalBox { ..old box, forsaken: box.forsaken })
-  claim box.choices.is_prefix_of(@switch_list()) and keeps_plan(box, @yard, @wanted)
-  claim box.forsaken is none or box.has_strayed or box.choices.size > 0
-
-  // The planner's own scheme is either followed or put by.
-  claim (box.forsaken else @scheme()) == (old box.forsaken else (old self).scheme())
-
-  current = @scheme()
-  if current.pass.is_empty() { return }
-  planned = box.forsaken.take() else current
-  if not box.has_strayed and planned.pass.starts_with(box.choices) {
-    @follow(planned)
-    return
-  }
-
-  box.forsaken = planned
-  held = @yard.sidings.map(siding => siding.cars)
-  proof loads_add_up(current.pass, rooms_left(@wanted, @yard))
-  pass = steered(planned.pass, box.choices, @yard.lead, held, rooms_left(@wanted, @yard))
-  if pass == current.pass { return }
-  var next = Scheme { pass, later: planned.later }
-  replan(edit next.later, forecast_for(@yard, pass), @wanted)
-  @follow(next)
+// Whether a course begins with these choices, still works, and saves at least this many passes.
+fn Course.saves(
+  self,
+  passes: Int,
+  other: Course,
+  choices: [SidingId],
+  yard: Yard,
+  wanted: [Track],
+) -> Bool {
+  (plan, present) = (@plan else return false, other.plan else return false)
+  pass = @switch_list(yard)
+  present.size - plan.size >= passes
+    and pass.size == yard.lead.size
+    and pass.starts_with(choices)
+    and has_room_for(@to_hump, rooms_left(wanted, yard))
+    and shortage(forecast_for(yard, @to_hump), wanted) is none
+    and sorts(plan, forecast_for(yard, @to_hump), wanted)
 }

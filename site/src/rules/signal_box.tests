@@ -236,7 +236,9 @@ test "undoing brings back a pass and its choices, even where cutting it short wo
   dispatcher.run()
   dispatcher.pull("CA")
   dispatcher.set_track(2, Track {})
-  expect dispatcher.is_cut_short and dispatcher.plan == some([]) and dispatcher.choices().is_empty()
+  expect dispatcher.is_cut_short
+    and dispatcher.course.plan == some([])
+    and dispatcher.choices().is_empty()
   dispatcher.choose(0)
   dispatcher.take_back()
   dispatcher.set_track(2, Track { length: 3 })
@@ -247,12 +249,12 @@ test "once a person has strayed, a new siding may let the hints sort the train" 
   var dispatcher = manned([0, 0, 12, 12], riffled_twelve)
   dispatcher.pull("C")
   dispatcher.run()
-  expect dispatcher.plan?.size == 1
+  expect dispatcher.course.plan?.size == 1
   if each(false, true) {
     dispatcher.set_track(1, Track { length: 6 })
   } else {
     dispatcher.set_track(0, Track { length: 5 })
-    expect dispatcher.plan?.size == 1
+    expect dispatcher.course.plan?.size == 1
     dispatcher.set_track(1, Track { length: 1 })
   }
 
@@ -276,7 +278,9 @@ test "a change that's undone costs a person no pass, and nor does more room" (se
 
   dispatcher.set_track(siding, Track { length: length + rng.below(2) })
   expect dispatcher.choices() == before.choices()
-  expect dispatcher.plan is some(plan) and before.plan is some(kept) and plan.size <= kept.size
+  expect dispatcher.course.plan is some(plan)
+    and before.course.plan is some(kept)
+    and plan.size <= kept.size
 }
 
 test "hinted choices are still on the plan after a change that doesn't shorten it" {
@@ -289,7 +293,7 @@ test "hinted choices are still on the plan after a change that doesn't shorten i
   dispatcher.take_back()
   dispatcher.hand_back()
   expect dispatcher.switch_list() == before.switch_list()
-    and dispatcher.plan?.size == before.plan?.size
+    and dispatcher.course.plan?.size == before.course.plan?.size
 }
 
 test "a person can beat par, and a train that's already in order has no score" {
@@ -442,7 +446,7 @@ test "undoing a change brings back no choice, and no pass, from before starting 
   dispatcher.start_over()
   dispatcher.set_track(3, Track { length: 6 })
   expect dispatcher.choices().is_empty() and dispatcher.yard.is_gathered()
-  expect dispatcher.to_hump.is_empty() and dispatcher.par() == 1
+  expect dispatcher.course.to_hump.is_empty() and dispatcher.par() == 1
 }
 
 test "starting over keeps the last train's verdict, and never calls that train back" {
@@ -475,7 +479,7 @@ test "a long train that's started over at any moment goes on just as a new arriv
   var arrival = Dispatcher(dispatcher.wanted)
   if dispatcher.box is not none { arrival.take_box() }
   arrival.receive(dispatcher.yard.manifest)
-  expect dispatcher.yard == arrival.yard and dispatcher.plan == arrival.plan
+  expect dispatcher.yard == arrival.yard and dispatcher.course.plan == arrival.course.plan
   var twin = copy rng
   dispatcher.dabble(edit rng)
   arrival.dabble(edit twin)

@@ -182,13 +182,13 @@ test "the choices, the hints and the score agree with the model, whatever is pre
     watch.dispatcher.take_box()
     watch.dispatcher.receive(train_for(List<Stop>.filled_by(size, _ => rng.between(1, 5))))
     for _ in 0..rng.below(80) { watch.press(edit rng) }
-    if watch.dispatcher.plan is none {
+    if watch.dispatcher.course.plan is none {
       for siding in 0..2 { watch.set_track(siding, Track { length: size }) }
     }
 
     // From here the hints are followed, and give the passes that were foretold.
     foretold =
-      watch.dispatcher.passes_begun + (watch.dispatcher.plan else panic("there's room")).size
+      watch.dispatcher.passes_begun + (watch.dispatcher.course.plan else panic("there's room")).size
     while watch.dispatcher.order() != :depart {
       if watch.has_box and watch.dispatcher.hint() is some(siding) {
         watch.dispatcher.choose(siding)

@@ -24,6 +24,55 @@ proof fn humping_keeps_outcome(before: Yard, after: Yard, to_hump: [SidingId]) {
   }
 }
 
+// A switch list that isn't empty has a siding for every car on the lead, and room for it there.
+proof fn switch_list_fits(course: Course, yard: Yard, wanted: [Track]) {
+  spec pass = course.switch_list(yard)
+
+  require wanted.size == siding_count and is_workable(course, yard, wanted)
+
+  claim leaves_room(wanted, yard, pass)
+  claim if pass.size > 0 { pass.size == yard.lead.size and has_next_car(course) }
+  claim if yard.is_gathered() { outcome(yard, course.to_hump) == yard.lead }
+
+  if yard.is_gathered() { gathered_outcome(yard, []) }
+}
+
+// A course still works once its next car has gone over, and the pass will leave the same train.
+proof fn humping_keeps_course(
+  course: Course,
+  rest: Course,
+  before: Yard,
+  after: Yard,
+  wanted: [Track],
+) {
+  spec pass = course.switch_list(before)
+
+  require wanted.size == siding_count and is_workable(course, before, wanted) and pass.size > 0
+  require rest.to_hump == pass[1..]
+  require rest.plan
+    == if before.is_gathered() { course.plan.map(plan => plan[1..]) } else { course.plan }
+  require before.lead.size > 0 and after.lead == before.lead[1..]
+  require every id in 0..siding_count {
+    after.sidings[id].cars
+      == if id == pass[0] {
+        before.sidings[id].cars + [before.lead[0]]
+      } else {
+        before.sidings[id].cars
+      }
+  }
+
+  claim is_workable(rest, after, wanted)
+  claim outcome(after, rest.to_hump)
+    == if before.is_gathered() { pulled_back(before.lead, pass) } else { outcome(before, pass) }
+
+  switch_list_fits(course, before, wanted)
+  humping_keeps_outcome(before, after, pass)
+  if before.is_gathered() {
+    gathered_outcome(before, pass)
+    pass_keeps_size(before.lead, pass)
+  }
+}
+
 proof fn laying_keeps_outcome(before: Yard, after: Yard, to_hump: [SidingId]) {
   require after.lead == before.lead
   require every id in 0..siding_count { after.sidings[id].cars == before.sidings[id].cars }
