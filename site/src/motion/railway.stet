@@ -294,7 +294,7 @@ fn Railway.depart(edit self) {
 }
 
 fn Railway.push(edit self, seconds: F32) {
-  proved require @phase == :pushing and @dispatcher.earlier.is_empty()
+  proved require @phase == :pushing and @dispatcher.history.is_empty()
 
   match @dispatcher.order() {
     :hump => @push_toward_crest(seconds)
@@ -335,7 +335,7 @@ fn Railway.push_toward_crest(edit self, seconds: F32) {
 }
 
 fn Railway.begin_fetching(edit self, siding: SidingId) {
-  proved require @dispatcher.order() == :collect(siding) and @dispatcher.earlier.is_empty()
+  proved require @dispatcher.order() == :collect(siding) and @dispatcher.history.is_empty()
 
   (@phase, @route) = (:fetching(siding), :siding(siding))
 }
@@ -352,7 +352,7 @@ fn Railway.fetch(edit self, siding: SidingId, seconds: F32) {
 
 // With more cars to collect, the train only backs out as far as the switch that leads to them.
 fn Railway.haul(edit self, seconds: F32) {
-  proved require @dispatcher.earlier.is_empty()
+  proved require @dispatcher.history.is_empty()
 
   if @dispatcher.order() is :collect(next) and @route is :siding(current) {
     if @bring_tail_to(map.parting(current, next) - 0.2, seconds) { @begin_fetching(next) }

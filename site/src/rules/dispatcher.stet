@@ -1,5 +1,6 @@
 // The dispatcher takes a train through the planner's passes, and plans again whenever a person
-// changes something.
+// changes something. This file has its state, the rules that always hold of that, and the engine's
+// work. Each of its parts begins by saying what it's for.
 import ./cars { Car, in_delivery_order, is_deliverable }
 import ./passes { Pass, cars_for, is_good_plan, load, pulled_back, rolled_into, sorts }
 import ./planner { can_sort, finished_early, plan_passes, shortage, stretch_counts }
@@ -11,6 +12,7 @@ import ./yard { Yard }
 
 part course
 part signal_box
+part undoing
 part proofs/dispatcher
 
 // A panic would stop the page. So every guard here is proved, and so is each `never`: the yard
@@ -20,9 +22,6 @@ must only panic explicitly
 // What the engine should do next. It holds the next car until a person in the signal box chooses
 // its siding, and it waits if the sidings can't sort the train.
 pub type Order = hump | hold | collect(SidingId) | depart | wait
-
-// What was in store for the train, at a time when the sidings had these rooms.
-pub data Snapshot { rooms: List<Length>, course: Course } where rooms.size == siding_count
 
 pub type Dispatcher {
   pub readonly yard: Yard,
@@ -35,15 +34,16 @@ pub type Dispatcher {
   // Whether a person sent any car of the latest pass.
   pub readonly is_signaled: Bool = false,
   pub readonly tapestry: Tapestry = Tapestry(),
-  // The course before each change to the sidings since the trains last moved, in case it's undone.
-  pub readonly earlier: List<Snapshot> = [],
+  // How things stood before each change to the sidings since the trains last moved.
+  pub readonly history: List<Snapshot> = [],
   // It's none while the planner has the switches.
   pub readonly box: SignalBox? = none,
   pub readonly scorecard: Scorecard = Scorecard(),
 } where wanted.size == siding_count
   // A pass that's still humping has a siding for every car on the lead.
   claim covers_lead(@course.to_hump, @yard) and (@course.to_hump.is_empty() or not @is_cut_short)
-  claim every snapshot in @earlier { covers_lead(snapshot.course.to_hump, @yard) }
+  // So has any that an undo could bring back.
+  claim every snapshot in @history { is_resumable(snapshot, @yard) }
   // The rest of the pass fits the sidings as they were asked for.
   claim leaves_room(@wanted, @yard, @course.to_hump)
   // No car is ever sent into a siding that a person has closed, or beyond the length that they set.
@@ -74,8 +74,7 @@ pub type Dispatcher {
   }
   // The pass begins with their choices, so those fit the sidings too.
   claim if @box is some(box) {
-    is_in_step(box, @course, @yard, @wanted)
-      and every attempt in box.earlier { attempt.choices.size <= @yard.lead.size }
+    is_in_step(box, @course, @yard, @wanted) and box.recent_changes <= @history.size
   }
   // Only a car that goes over marks a pass.
   claim every method except [hump] { @is_signaled == old @is_signaled }
@@ -150,7 +149,7 @@ spec fn Dispatcher.work_left(self) -> (Int, Int, Int) {
 
 // Whether this pass will send no more cars over the hump, whatever a person undoes.
 pub spec fn Dispatcher.is_done_humping(self) -> Bool {
-  @course.to_hump.size == 0 and every snapshot in @earlier { snapshot.course.to_hump.size == 0 }
+  @course.to_hump.size == 0 and every snapshot in @history { snapshot.course.to_hump.size == 0 }
 }
 
 // Whether an order has brought the train nearer to leaving, with the same passes planned in all.
@@ -229,8 +228,9 @@ pub fn Dispatcher.receive(edit self, train: [Car]) {
   // A train that arrives sorted is told to leave, with no pass made.
   claim if in_delivery_order(train) { @order() == :depart and @passes_begun == 0 }
 
+  @clear_history()
   if not @yard.receive(train) { never }
-  (@is_cut_short, @passes_begun, @earlier) = (false, 0, [])
+  (@is_cut_short, @passes_begun) = (false, 0)
   @course = Course { plan: plan_passes(train, @wanted) }
   @tapestry.weave(:arrival, train)
 }
@@ -338,8 +338,9 @@ pub fn Dispatcher.depart(edit self) -> List<Car> {
 
 // ## A person's changes
 
+// Lays the track, and adapts the course to it. undoing.stet has the steps that make an undo free.
 pub fn Dispatcher.set_track(edit self, siding: SidingId, track: Track) {
-  spec is_undoing = goes_back(old @earlier, siding, (old @wanted)[siding].room(), track.room())
+  spec is_undoing = goes_back(old @history, siding, (old @wanted)[siding].room(), track.room())
   spec is_planners = old @box is none
 
   claim @wanted == (old @wanted).with_item_at(siding, track)
@@ -362,12 +363,12 @@ pub fn Dispatcher.set_track(edit self, siding: SidingId, track: Track) {
 
   // Each change is remembered. Undoing it costs no pass, unless a hand has spoiled the old plan.
   claim if is_planners and @wanted != old @wanted {
-    @earlier == old @earlier + [Snapshot { rooms: rooms_of(old @wanted), course: old @course }]
+    @history == old @history + [Snapshot { rooms: rooms_of(old @wanted), course: old @course }]
   }
 
   claim if is_planners
       and is_undoing
-      and course_for(old @earlier, rooms_of(@wanted)) is some(course)
+      and course_for(old @history, rooms_of(@wanted)) is some(course)
       and is_workable(course, @yard, @wanted)
       and course.plan is some(before) {
     @course.plan is some(after) and after.size <= before.size
@@ -386,89 +387,34 @@ pub fn Dispatcher.set_track(edit self, siding: SidingId, track: Track) {
   }
 
   if @wanted[siding] == track { return }
-  attempt = @attempt()
-  if edit @box is some(box) { box.clear_choices(edit @course, @yard, @wanted) }
-  current = Snapshot { rooms: rooms_of(@wanted), course: @course }
-  is_undone = goes_back(@earlier, siding, @wanted[siding].room(), track.room())
+  is_undo = goes_back(@history, siding, @wanted[siding].room(), track.room())
+  before = @set_choices_aside()
   @wanted[siding] = track
   relay(edit @yard, siding, track)
   proof laying_keeps_outcome(old @yard, @yard, @course.to_hump)
-  var next = @course.adapted(@yard, @wanted)
   proof if is_planners
       and track.room() >= (old @wanted)[siding].room()
       and @course.plan is some(plan) {
     more_room_keeps_plan(plan, outcome(old @yard, @course.to_hump), old @wanted, @wanted)
   }
 
-  spec unresumed = next
-  if is_undone {
-    is_manned = @box is not none
-    courses = worth_resuming(@earlier, siding, rooms_of(@wanted))
-    for at, course in courses {
-      invariant if is_planners
-          and at > 0
-          and is_workable(courses[0], @yard, @wanted)
-          and courses[0].plan is some(before) {
-        next.plan is some(after) and after.size <= before.size
-      }
-
-      invariant is_workable(next, @yard, @wanted)
-        and next.demerits(is_manned) <= unresumed.demerits(is_manned)
-      invariant if (old self).is_done_humping() { next.to_hump.is_empty() }
-
-      resumed = course.adapted(@yard, @wanted)
-      if resumed.demerits(is_manned) <= next.demerits(is_manned) { next = resumed }
-    }
+  var next = @course.adapted(@yard, @wanted)
+  if is_undo {
+    next.resume_best(
+      worth_resuming(@history, siding, rooms_of(@wanted)),
+      @box is not none,
+      @yard,
+      @wanted,
+    )
   }
 
-  @earlier.push(current)
+  // The humping has either been stopped, or been resumed by an undo.
   if next.to_hump.size != @course.to_hump.size { @is_cut_short = next.to_hump.is_empty() }
   @course = next
+  @history.push(before)
   if edit @box is some(box) {
-    box.reenter(attempt, is_undone, edit @course, @yard, @wanted)
+    box.restore_choices(@history, is_undo, edit @course, @yard, @wanted)
   }
-}
-
-// The trains are moving, so the changes that have been made to the sidings can't be undone for
-// free.
-pub fn Dispatcher.confirm_changes(edit self) {
-  claim identical(self, Dispatcher { ..old self, earlier: [], box: @box, scorecard: @scorecard })
-  claim @box == (old @box).map(box => SignalBox { ..box, earlier: [] })
-  claim @scorecard.round == (old @scorecard).round_on(@wanted)
-
-  @earlier.clear()
-  if edit @box is some(box) { box.earlier.clear() }
-  @scorecard.confirm(@wanted)
-}
-
-fn course_for(earlier: [Snapshot], rooms: [Length]) -> Course? {
-  earlier.last_where(snapshot => snapshot.rooms == rooms)?.course
-}
-
-// Whether a change takes a siding's room back toward one that it had earlier. A drag may overshoot.
-fn goes_back(earlier: [Snapshot], siding: SidingId, from: Length, to: Length) -> Bool {
-  earlier.any(snapshot => {
-    room = snapshot.rooms[siding]
-    (to > from and room > from) or (to < from and room < from)
-  })
-}
-
-// The course from when the sidings last had just these rooms. If they never did, other changes
-// still stand, so it's those from before any change, and from when this siding last had its room.
-fn worth_resuming(earlier: [Snapshot], siding: SidingId, rooms: [Length]) -> List<Course> {
-  require rooms.size == siding_count and earlier.size > 0
-  claim every course in result { earlier.any(snapshot => snapshot.course == course) }
-  claim if course_for(earlier, rooms) is some(same) { result == [same] }
-
-  if course_for(earlier, rooms) is some(same) { return [same] }
-  alike = earlier.last_where(snapshot => snapshot.rooms[siding] == rooms[siding])
-    else return [earlier[0].course]
-  [earlier[0].course, alike.course]
-}
-
-// A person in the box gets their pass back, even if cutting it short would have saved one.
-fn Course.demerits(self, is_manned: Bool) -> (Bool, Bool, Int, Bool) {
-  (is_manned and @to_hump.is_empty(), @plan is none, @plan?.size else 0, @to_hump.is_empty())
 }
 
 // Moves each car in turn from one place in the train to another. In the middle of a pass, a car
@@ -491,7 +437,7 @@ pub fn Dispatcher.move_cars(edit self, moves: [(Size, Size)]) {
 
     @yard.move_car(from, to)
     @course.move_car(from, to)
-    for edit snapshot in @earlier { snapshot.course.move_car(from, to) }
+    for edit snapshot in @history { snapshot.course.move_car(from, to) }
   }
 
   if @yard.is_gathered() { @tapestry.weave(:hand, @yard.lead) }
@@ -534,7 +480,7 @@ pub fn Dispatcher.start_over(edit self) {
   is_untouched = @is_untouched()
   clear_sidings(edit @yard, @wanted)
   if not @yard.restore_order() { never }
-  (@is_cut_short, @passes_begun, @earlier) = (false, 0, [])
+  (@is_cut_short, @passes_begun, @history) = (false, 0, [])
   @course = Course { plan: plan_passes(@yard.lead, @wanted) }
   if @box is not none { @box = SignalBox {} }
   @scorecard.give_up()

@@ -4,9 +4,6 @@
 // person's choices, and the rest are the hints. So the forecast is what the hints would give.
 part of dispatcher
 
-// The waiting choices, and the course that began with them, which may have been the planner's own.
-pub data Attempt { choices: Pass, course: Course, is_planned: Bool }
-
 pub data SignalBox {
   // The sidings that were chosen for the next cars to go over.
   choices: Pass = [],
@@ -14,9 +11,9 @@ pub data SignalBox {
   forsaken: Course? = none,
   // Whether such a choice's car has gone over, so that it can't be taken back.
   has_strayed: Bool = false,
-  // How things stood before each change to the sidings, since the trains last moved and a person
-  // last chose, took back or moved a car.
-  earlier: List<Attempt> = [],
+  // How many of the history's snapshots were taken since a person last chose, took back or moved a
+  // car. Only those have choices that an undo may bring back.
+  recent_changes: Size = 0,
 }
 
 // Why a choice can't be made. The first four are so for every siding.
@@ -156,7 +153,7 @@ pub fn Dispatcher.choose(edit self, siding: SidingId) {
   is_hinted = @hint() == siding
   if edit @box is some(box) {
     box.choices.push(siding)
-    box.earlier.clear()
+    box.recent_changes = 0
     if not is_hinted { box.steer(edit @course, @yard, @wanted) }
   }
 }
@@ -175,7 +172,7 @@ pub fn Dispatcher.take_back(edit self) {
   if edit @box is some(box) and not box.choices.is_empty() {
     _ = box.choices.pop()
     proof first_cars_fit(box.choices, @course.switch_list(@yard), @wanted, @yard)
-    box.earlier.clear()
+    box.recent_changes = 0
     box.steer(edit @course, @yard, @wanted)
   }
 }
@@ -273,78 +270,11 @@ fn SignalBox.follow_moves(
   require wanted.size == siding_count and moves.all(((from, to)) => max(from, to) < yard.lead.size)
   proved require is_workable(course, yard, wanted) and is_vacant(self, yard)
   claim is_alternative(course, old course, yard, wanted) and is_in_step(self, course, yard, wanted)
-  claim identical(self, SignalBox { ..old self, forsaken: @forsaken, earlier: [] })
+  claim identical(self, SignalBox { ..old self, forsaken: @forsaken, recent_changes: 0 })
 
-  @earlier.clear()
+  @recent_changes = 0
   if edit @forsaken is some(planned) {
     for (from, to) in moves { planned.move_car(from, to) }
     @steer(edit course, yard, wanted)
   }
-}
-
-// ## After a change
-
-fn Dispatcher.attempt(self) -> Attempt {
-  Attempt { choices: @choices(), course: @course, is_planned: @box?.forsaken is none }
-}
-
-// Puts back the choices that still fit, once the sidings have changed.
-fn SignalBox.reenter(
-  edit self,
-  before: Attempt,
-  is_undone: Bool,
-  edit course: Course,
-  yard: Yard,
-  wanted: [Track],
-) {
-  require wanted.size == siding_count
-  proved require is_workable(course, yard, wanted) and is_vacant(self, yard)
-  proved require every attempt in @earlier + [before] { attempt.choices.size <= yard.lead.size }
-  claim is_alternative(course, old course, yard, wanted) and is_in_step(self, course, yard, wanted)
-  claim if not is_undone and not course.switch_list(yard).is_empty() {
-    @choices == fitting(before.choices, rooms_left(wanted, yard))
-  }
-
-  @earlier.push(before)
-  if course.switch_list(yard).is_empty() { return }
-  wished = if is_undone { @earlier[0].choices } else { before.choices }
-  @choices = fitting(wished, rooms_left(wanted, yard))
-
-  // A plan that the choices were following isn't given up for one that's no shorter.
-  for attempt in reverse @earlier {
-    if attempt.is_planned
-        and not @choices.is_empty()
-        and attempt.course.saves(0, course, @choices, yard, wanted) {
-      course = copy attempt.course
-    }
-  }
-
-  // Even a shorter one may suit them worse, and that mustn't cost a pass.
-  @steer(edit course, yard, wanted)
-  for attempt in @earlier {
-    if (@has_strayed or not @choices.is_empty())
-        and attempt.course.saves(1, course, @choices, yard, wanted) {
-      @forsaken = @forsaken else course
-      course = copy attempt.course
-    }
-  }
-}
-
-// Whether a course begins with these choices, still works, and saves at least this many passes.
-fn Course.saves(
-  self,
-  passes: Int,
-  other: Course,
-  choices: [SidingId],
-  yard: Yard,
-  wanted: [Track],
-) -> Bool {
-  (plan, present) = (@plan else return false, other.plan else return false)
-  pass = @switch_list(yard)
-  present.size - plan.size >= passes
-    and pass.size == yard.lead.size
-    and pass.starts_with(choices)
-    and has_room_for(@to_hump, rooms_left(wanted, yard))
-    and shortage(forecast_for(yard, @to_hump), wanted) is none
-    and sorts(plan, forecast_for(yard, @to_hump), wanted)
 }

@@ -116,7 +116,7 @@ fn Watch.run(edit self) {
 fn Watch.set_track(edit self, siding: SidingId, track: Track) {
   if @dispatcher.wanted[siding] == track { return }
   @before_changes.push((@dispatcher.wanted, @choices))
-  could_undo = not @dispatcher.earlier.is_empty()
+  could_undo = not @dispatcher.history.is_empty()
   @dispatcher.set_track(siding, track)
   (first_tracks, first_choices) = copy @before_changes[0]
   wished = if could_undo and @dispatcher.choices().size > @choices.size {
