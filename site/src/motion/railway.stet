@@ -3,7 +3,7 @@ import shading { exp, sqrt }
 import ../rules/cars { Car, is_deliverable }
 import ../rules/dispatcher { Dispatcher }
 import ../rules/timetable { Timetable }
-import ../rules/tracks { SidingId, Track, siding_count }
+import ../rules/tracks { SidingId, Track, siding_count, total_room }
 import ../rules/yard { Yard }
 import ./loom { Loom }
 import ./map { Route }
@@ -251,7 +251,7 @@ fn Railway.raise_steam(edit self, seconds: F32) {
 fn Railway.call_next_train(edit self) {
   proved require @dispatcher.yard.is_empty()
 
-  train = @timetable.next(@dispatcher.wanted.sum(track => Int(track.room())))
+  train = @timetable.next(total_room(@dispatcher.wanted))
   @dispatcher.receive(train.cars)
   @slides = List<F32>.filled(train.cars.size, 0)
   (@train_name, @route, @phase) = (train.name, :main_line, :arriving)

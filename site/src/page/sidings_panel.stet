@@ -1,14 +1,14 @@
 // The sidings' controls again, for a keyboard or a small screen.
 import icons { Icon }
 import widgets/menus
-import ../rules/tracks { SidingId, Track, longest_siding }
+import ../rules/tracks { SidingId, Track, longest_siding, total_room }
 import ./finger { Finger }
 import ./play
 import ./report { letter }
 
 pub view SidingsPanel() {
   live tracks = play.railway.dispatcher.wanted
-  live room = @tracks.sum(track => Int(track.room()))
+  live room = total_room(@tracks)
 
   <menus.Popover id="sidings" popup_label="Sidings" aria-label="Sidings">
     view label() {

@@ -5,7 +5,14 @@
 // on successive sidings sees to that, so long as each piece is in order before the pass. So the
 // pieces are the blocks of the pass before. One that lies within a single stretch is in order when
 // the train arrives, and needs no earlier pass.
-import ./tracks { SidingId, Track, siding_count }
+import ./passes { Pass }
+import ./tracks { SidingId, siding_count }
+
+// The siding for each car, by its rank. A Pass goes by the cars' places in the train instead.
+pub data RankedPass { sidings: List<SidingId> }
+
+// `ranks` has the rank of each car, from the train's tail to its engine.
+pub fn RankedPass.by_place(self, ranks: [Size]) -> Pass { ranks.map(rank => @sidings[rank]) }
 
 pub data Block { from: Size, to: Size }
 
@@ -18,15 +25,13 @@ pub fn Block.stretch_count(self, stretch_of: [Int]) -> Int {
   if @from == @to { 0 } else { stretch_of[@to - 1] - stretch_of[@from] + 1 }
 }
 
-// Returns the siding for each rank, and the pieces that the blocks were cut into. The tracks must
-// have room for every car.
+// Returns the pass, and the pieces that the blocks were cut into. There must be room for every car.
 pub fn cut_blocks(
   blocks: [Block],
   stretch_of: [Int],
-  tracks: [Track],
+  take rooms: List<Size>,
   weights: Weights,
-) -> (List<SidingId>, List<Block>) {
-  var rooms = tracks.map(track => Int(track.room()))
+) -> (RankedPass, List<Block>) {
   var sidings = List<SidingId>.filled(stretch_of.size, 0), pieces = List<Block>()
 
   // The most jumbled blocks choose first. Those that are in order can be cut anywhere, and so fill
@@ -40,14 +45,14 @@ pub fn cut_blocks(
     }
   }
 
-  (sidings, pieces)
+  (RankedPass { sidings }, pieces)
 }
 
 // The best way found to place a block's first few cars, with a piece for each siding so far.
 data Cut { cost: F64, pieces: List<Block> }
 
 // One piece for each siding, which may be empty.
-fn cheapest_cut(block: Block, stretch_of: [Int], rooms: [Int], weights: Weights) -> List<Block> {
+fn cheapest_cut(block: Block, stretch_of: [Int], rooms: [Size], weights: Weights) -> List<Block> {
   size = block.to - block.from
 
   // The cut at index n places n cars.

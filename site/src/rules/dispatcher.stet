@@ -2,12 +2,14 @@
 // changes something. This file has its state, the rules that always hold of that, and the engine's
 // work. Each of its parts begins by saying what it's for.
 import ./cars { Car, in_delivery_order, is_deliverable }
-import ./passes { Pass, cars_for, is_good_plan, load, pulled_back, rolled_into, sorts }
+import ./passes {
+  Pass, cars_for, fits, is_good_plan, is_within, load, pulled_back, rolled_into, sorts,
+}
 import ./planner { can_sort, finished_early, plan_passes, shortage, stretch_counts }
-import ./routing { fitting, has_room_for, is_within, loads_add_up, rerouted, steered }
+import ./routing { fitting, loads_add_up, rerouted, steered }
 import ./scorecard { Score, Scorecard }
 import ./tapestry { Cause, Tapestry, adds_stripe, ends_with, reweaves_by_hand }
-import ./tracks { Length, SidingId, Track, siding_count }
+import ./tracks { Length, SidingId, Track, rooms_of, siding_count }
 import ./yard { Yard }
 
 part course
@@ -499,8 +501,6 @@ fn clear_sidings(edit yard: Yard, wanted: [Track]) {
     relay(edit yard, siding, wanted[siding])
   }
 }
-
-fn rooms_of(wanted: [Track]) -> List<Length> { wanted.map(track => track.room()) }
 
 // Brings a siding as near to what's wanted as the cars in it allow.
 fn relay(edit yard: Yard, siding: SidingId, wanted: Track) {

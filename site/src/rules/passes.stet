@@ -1,6 +1,6 @@
 // What a pass over the hump does to a train, and what makes a plan of passes a good one.
 import ./cars { Car, in_delivery_order, is_deliverable }
-import ./tracks { SidingId, Track, siding_count }
+import ./tracks { SidingId, Track, rooms_of, siding_count }
 
 must only panic explicitly
 
@@ -49,11 +49,15 @@ spec fn has_room(pass: [SidingId], tracks: [Track]) -> Bool {
   }
 }
 
-pub fn fits(pass: [SidingId], tracks: [Track]) -> Bool {
-  claim result == has_room(pass, tracks)
+pub spec fn is_within(pass: [SidingId], rooms: [Size]) -> Bool {
+  every siding, room in rooms { pass.count(to => to == siding) <= room }
+}
 
-  for siding, track in tracks {
-    if load(pass, siding) > track.room() { return false }
+pub fn fits(pass: [SidingId], rooms: [Size]) -> Bool {
+  claim result == is_within(pass, rooms)
+
+  for siding, room in rooms {
+    if load(pass, siding) > room { return false }
   }
 
   true
@@ -75,7 +79,7 @@ pub fn sorts(plan: [Pass], train: [Car], tracks: [Track]) -> Bool {
   pass = plan.first() else return in_delivery_order(train)
   pass.size == train.size
     and not in_delivery_order(train)
-    and fits(pass, tracks)
+    and fits(pass, rooms_of(tracks))
     and sorts(plan[1..], after_pass(train, pass), tracks)
 }
 

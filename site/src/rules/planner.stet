@@ -5,12 +5,12 @@
 // the best. But it always knows when a single pass will do.
 import random { Rng }
 import ./cars { Car, in_delivery_order, is_deliverable }
-import ./cutting { Block, Weights, cut_blocks }
+import ./cutting { Block, RankedPass, Weights, cut_blocks }
 import ./passes { Pass, after_pass, is_good_plan, sorts }
 import ./recutting { recut_setbacks }
 import ./routing { sorting_pass }
 import ./stretches { find_stretches }
-import ./tracks { Track, siding_count }
+import ./tracks { Track, rooms_of, siding_count, total_room }
 
 const most_drafts = 24
 
@@ -34,7 +34,7 @@ pub fn shortage(train: [Car], tracks: [Track]) -> Shortage? {
   claim (result is none) == can_sort(train.size, tracks)
   claim if result is some(:too_little_room(missing)) { room_in(tracks) + missing == train.size }
 
-  room = tracks.sum(track => Int(track.room()))
+  room = total_room(tracks)
   if open_count(tracks) < 2 { return :too_few_sidings }
   if room < train.size { return :too_little_room(train.size - room) }
   none
@@ -50,7 +50,7 @@ pub fn plan_passes(train: [Car], tracks: [Track]) -> List<Pass>? {
 
   is_sorted = in_delivery_order(train)
   if not is_sorted and shortage(train, tracks) is not none { return none }
-  plan: List<Pass> = if is_sorted { [] } else { best_draft(train, tracks) }
+  plan: List<Pass> = if is_sorted { [] } else { best_draft(train, rooms_of(tracks)) }
   if not sorts(plan, train, tracks) { panic("the planner drafted a plan that doesn't work") }
   finished_early(plan, train, tracks)
 }
@@ -62,7 +62,7 @@ pub fn finished_early(plan: [Pass], train: [Car], tracks: [Track]) -> List<Pass>
 
   if plan.size <= 1 { return plan }
   held = List<List<Car>>.filled(siding_count, [])
-  if sorting_pass(train, held, tracks.map(track => Size(track.room()))) is some(pass) {
+  if sorting_pass(train, held, rooms_of(tracks)) is some(pass) {
     if not sorts([pass], train, tracks) { panic("the planner's single pass doesn't work") }
     return [pass]
   }
@@ -70,7 +70,7 @@ pub fn finished_early(plan: [Pass], train: [Car], tracks: [Track]) -> List<Pass>
   plan[..1] + finished_early(plan[1..], after_pass(train, plan[0]), tracks)
 }
 
-fn best_draft(train: [Car], tracks: [Track]) -> List<Pass> {
+fn best_draft(train: [Car], rooms: [Size]) -> List<Pass> {
   var stretch_of = List<Int>(), ranks = List<Size>.filled(train.size, 0)
   for number, stretch in find_stretches(train) {
     for place in stretch {
@@ -79,10 +79,12 @@ fn best_draft(train: [Car], tracks: [Track]) -> List<Pass> {
     }
   }
 
-  first = draft(stretch_of, tracks, strict, train.size) else panic("a strict draft always ends")
-  var drafts: List<List<Pass>> = [first], best = by_place(first, train, ranks), rng = random.new(1)
+  first = draft(stretch_of, rooms, strict, train.size) else panic("a strict draft always ends")
+  var drafts: List<List<RankedPass>> = [first]
+  var best = by_place(first, train, ranks)
+  var rng = random.new(1)
   for _ in 1..most_drafts {
-    by_rank = draft(stretch_of, tracks, random_weights(edit rng), best.size) else continue
+    by_rank = draft(stretch_of, rooms, random_weights(edit rng), best.size) else continue
     plan = by_place(by_rank, train, ranks)
     is_better = demerits(plan, train) < demerits(best, train)
     drafts.insert(if is_better { 0 } else { drafts.size }, by_rank)
@@ -91,7 +93,7 @@ fn best_draft(train: [Car], tracks: [Track]) -> List<Pass> {
 
   // The best draft comes first, and nearly always serves. But steady progress isn't worth a pass.
   for by_rank in drafts {
-    plan = by_place(recut_setbacks(by_rank, copy train, copy ranks, tracks), train, ranks)
+    plan = by_place(recut_setbacks(by_rank, copy train, copy ranks, rooms), train, ranks)
     if plan.size <= best.size and not has_setback(plan, train) { return plan }
   }
 
@@ -133,13 +135,18 @@ pub fn stretch_counts(plan: [Pass], take train: List<Car>) -> List<Int> {
   counts
 }
 
-// Passes that give the siding for each rank, or none if it takes more than `most_passes`.
-fn draft(stretch_of: [Int], tracks: [Track], weights: Weights, most_passes: Int) -> List<Pass>? {
-  var plan = List<Pass>(), blocks: List<Block> = [Block { from: 0, to: stretch_of.size }]
+// Passes that sort the train, or none if it takes more than `most_passes`.
+fn draft(
+  stretch_of: [Int],
+  rooms: [Size],
+  weights: Weights,
+  most_passes: Int,
+) -> List<RankedPass>? {
+  var plan = List<RankedPass>(), blocks: List<Block> = [Block { from: 0, to: stretch_of.size }]
   while blocks.any(block => block.stretch_count(stretch_of) > 1) {
     if plan.size == most_passes { return none }
-    (sidings, pieces) = cut_blocks(blocks, stretch_of, tracks, weights)
-    plan.insert(0, sidings)
+    (pass, pieces) = cut_blocks(blocks, stretch_of, copy rooms, weights)
+    plan.insert(0, pass)
     blocks = pieces
   }
 
@@ -148,11 +155,11 @@ fn draft(stretch_of: [Int], tracks: [Track], weights: Weights, most_passes: Int)
 
 // Lists each pass in the order that the cars will come to the hump. A draft ranks even the cars for
 // one stop, so the train may be in delivery order before the draft is over.
-fn by_place(by_rank: [Pass], take train: List<Car>, take ranks: List<Size>) -> List<Pass> {
+fn by_place(by_rank: [RankedPass], take train: List<Car>, take ranks: List<Size>) -> List<Pass> {
   var plan = List<Pass>()
-  for sidings in by_rank {
+  for ranked in by_rank {
     if in_delivery_order(train) { break }
-    pass = ranks.map(rank => sidings[rank])
+    pass = ranked.by_place(ranks)
     (train, ranks) = (after_pass(train, pass), after_pass(ranks, pass))
     plan.push(pass)
   }

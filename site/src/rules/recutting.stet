@@ -4,9 +4,10 @@
 // for the order between blocks. So the same blocks can usually be cut in a way that keeps more of
 // it. Cars are counted by their rank here, as they are in cutting.stet.
 import ./cars { Car }
-import ./passes { Pass, after_pass }
+import ./cutting { RankedPass }
+import ./passes { after_pass }
 import ./stretches { find_stretches }
-import ./tracks { SidingId, Track, longest_siding, siding_count }
+import ./tracks { SidingId, longest_siding, siding_count }
 
 // A search usually tries under a hundred states, but one that starts badly can try millions. So
 // it's given up early, and made again with the sidings in another order, and then with more
@@ -25,28 +26,28 @@ type Search {
   step_cost: Int,
   most_states: Int,
   sidings: List<SidingId> = [],
-  rooms: List<Int>,
-  tried: Set<(SidingId, Int, List<Int>)> = Set(),
+  rooms: List<Size>,
+  tried: Set<(SidingId, Int, List<Size>)> = Set(),
 }
 
 // The draft, with each pass that would lose order cut again, unless no better cut is found. `ranks`
 // has the rank of each car in the train.
 pub fn recut_setbacks(
-  take draft: List<Pass>,
+  take draft: List<RankedPass>,
   take train: List<Car>,
   take ranks: List<Size>,
-  tracks: [Track],
-) -> List<Pass> {
+  rooms: [Size],
+) -> List<RankedPass> {
   for at in 0..draft.size {
     stretch_count = find_stretches(train).size
     if stretch_count == 1 { break }
-    after = after_pass(train, ranks.map(rank => draft[at][rank]))
+    after = after_pass(train, draft[at].by_place(ranks))
     if find_stretches(after).size > stretch_count
-        and recut(ranked_cars(ranks, draft[at + 1..]), tracks, stretch_count) is some(sidings) {
-      draft[at] = sidings
+        and recut(ranked_cars(ranks, draft[at + 1..]), rooms, stretch_count) is some(better) {
+      draft[at] = better
     }
 
-    pass = ranks.map(rank => draft[at][rank])
+    pass = draft[at].by_place(ranks)
     (train, ranks) = (after_pass(train, pass), after_pass(ranks, pass))
   }
 
@@ -54,21 +55,19 @@ pub fn recut_setbacks(
 }
 
 // A block's cars stay together through all of the later passes.
-fn ranked_cars(ranks: [Size], later: [Pass]) -> List<RankedCar> {
+fn ranked_cars(ranks: [Size], later: [RankedPass]) -> List<RankedCar> {
   List.filled_by(ranks.size, rank => RankedCar {
     place: ranks.find(rank) else panic("every rank has a car"),
-    begins_block: rank > 0 and later.any(pass => pass[rank] != pass[rank - 1]),
+    begins_block: rank > 0 and later.any(pass => pass.sidings[rank] != pass.sidings[rank - 1]),
   })
 }
 
-// A siding for each rank, which leaves every block in order and the train in no more than this many
-// stretches.
-fn recut(cars: [RankedCar], tracks: [Track], most_stretches: Int) -> List<SidingId>? {
-  rooms = tracks.map(track => Int(track.room()))
+// A pass that leaves every block in order, and the train in no more than this many stretches.
+fn recut(cars: [RankedCar], rooms: [Size], most_stretches: Int) -> RankedPass? {
   for most_states in state_limits {
     for step_cost in step_costs {
       var search = Search { step_cost, most_states, rooms }
-      if search.finish(cars, most_stretches - 1) { return search.sidings }
+      if search.finish(cars, most_stretches - 1) { return RankedPass { sidings: search.sidings } }
     }
   }
 
@@ -108,10 +107,10 @@ fn Search.cost_of(self, last: SidingId, siding: SidingId) -> Int {
 
 test "a break is only made where a block begins, and only if one more stretch is allowed" {
   // The middle two cars are out of order, and the first two can't have a siding to themselves.
-  tracks = List.filled_by(siding_count, id => Track { length: [1, 3].get(id) else 0 })
+  rooms: List<Size> = [1, 3, 0, 0, 0, 0, 0, 0]
   places: List<Size> = [2, 3, 0, 1]
   one_block = places.map(place => RankedCar { place, begins_block: false })
   two_blocks = places.map(place => RankedCar { place, begins_block: place == 0 })
-  expect recut(one_block, tracks, 2) is none and recut(two_blocks, tracks, 1) is none
-  expect recut(two_blocks, tracks, 2) == [0, 1, 1, 1]
+  expect recut(one_block, rooms, 2) is none and recut(two_blocks, rooms, 1) is none
+  expect recut(two_blocks, rooms, 2) == RankedPass { sidings: [0, 1, 1, 1] }
 }

@@ -1,12 +1,8 @@
 // Gives sidings to the cars that have yet to go over the hump, in a single pass. Throughout, `held`
 // has the cars that are in each siding already, and `rooms` says how many more each may take.
 import ./cars { Car, in_delivery_order, stop_count }
-import ./passes { Pass, cars_for, load }
+import ./passes { Pass, cars_for, fits, is_within, load }
 import ./tracks { SidingId, siding_count }
-
-pub spec fn is_within(pass: [SidingId], rooms: [Size]) -> Bool {
-  every siding, room in rooms { pass.count(to => to == siding) <= room }
-}
 
 spec fn fills(pass: [SidingId], rooms: [Size]) -> Bool {
   every siding, room in rooms { pass.count(to => to == siding) >= room }
@@ -25,16 +21,6 @@ pub proof fn loads_add_up(pass: [SidingId], rooms: [Size]) {
   }
 }
 
-pub fn has_room_for(pass: [SidingId], rooms: [Size]) -> Bool {
-  claim result == is_within(pass, rooms)
-
-  for siding, room in rooms {
-    if load(pass, siding) > room { return false }
-  }
-
-  true
-}
-
 // The rest of a pass, once the sidings have changed. It's none if they can't take all of its cars.
 pub fn rerouted(pass: [SidingId], lead: [Car], held: [List<Car>], rooms: [Size]) -> Pass? {
   require held.size == siding_count and rooms.size == siding_count and pass.size == lead.size
@@ -43,11 +29,7 @@ pub fn rerouted(pass: [SidingId], lead: [Car], held: [List<Car>], rooms: [Size])
   claim if result is some(routed) { routed.size == lead.size and is_within(routed, rooms) }
 
   proof loads_add_up(pass, rooms)
-  spilled = try spill(pass, rooms)
-  if has_room_for(pass, rooms) { return pass }
-  sorting = sorting_pass(lead, held, rooms) else return spilled
-  if not has_room_for(sorting, rooms) { panic("the sorting pass overfills a siding") }
-  sorting
+  if fits(pass, rooms) { pass } else { best_fit(pass, lead, held, rooms) }
 }
 
 // The choices that come before the first one for which there's no room.
@@ -82,10 +64,20 @@ pub fn steered(
   count = choices.size
   filled = List.filled_by(siding_count, id => held[id] + cars_for(id, lead[..count], choices))
   spare = List<Size>.filled_by(siding_count, id => rooms[id] - load(choices, id))
-  spilled = spill(planned[count..], spare) else never
-  sorting = sorting_pass(lead[count..], filled, spare) else return choices + spilled
-  if not has_room_for(sorting, spare) { panic("the sorting pass overfills a siding") }
-  choices + sorting
+  choices + (best_fit(planned[count..], lead[count..], filled, spare) else never)
+}
+
+// Sidings that sort the train, if there are any, and otherwise as much of this pass as has room.
+// It's none if the sidings can't take all of the cars.
+fn best_fit(pass: [SidingId], lead: [Car], held: [List<Car>], rooms: [Size]) -> Pass? {
+  require held.size == siding_count and rooms.size == siding_count and pass.size == lead.size
+  claim (result is none) == (rooms.sum() < lead.size)
+  claim if result is some(routed) { routed.size == lead.size and is_within(routed, rooms) }
+
+  spilled = try spill(pass, rooms)
+  sorting = sorting_pass(lead, held, rooms) else return spilled
+  if not fits(sorting, rooms) { panic("the sorting pass overfills a siding") }
+  sorting
 }
 
 // Each siding keeps the first of its cars, and the rest take whatever room is spare. The last car

@@ -1,7 +1,6 @@
 import random
 import ./cars { Stop, longest_train, train_for }
 import ./helpers { unsorted_by }
-import ./passes { cars_for }
 
 // Whether a pass keeps within these lengths, and brings the train back in order.
 fn is_sorting(pass: [SidingId], stops: [Stop], lengths: [Size]) -> Bool {

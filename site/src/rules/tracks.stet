@@ -15,3 +15,8 @@ pub data Track { length: Length = 0, is_open: Bool = true }
 pub fn Track.room(self) -> Length {
   if @is_open { @length } else { 0 }
 }
+
+// Each track's room, which is all that planning and routing need to know of it.
+pub fn rooms_of(tracks: [Track]) -> List<Size> { tracks.map(track => Size(track.room())) }
+
+pub fn total_room(tracks: [Track]) -> Int { tracks.sum(track => Int(track.room())) }

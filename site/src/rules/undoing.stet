@@ -7,7 +7,7 @@ part of dispatcher
 
 // How things stood just before a change.
 pub data Snapshot {
-  rooms: List<Length>,
+  rooms: List<Size>,
   // The course, leaving aside any choices that were waiting in the signal box.
   course: Course,
   choices: Pass = [],
@@ -47,13 +47,13 @@ fn Dispatcher.set_choices_aside(edit self) -> Snapshot {
 
 // ## 3. Resuming a course, after an undo
 
-fn course_for(history: [Snapshot], rooms: [Length]) -> Course? {
+fn course_for(history: [Snapshot], rooms: [Size]) -> Course? {
   history.last_where(snapshot => snapshot.rooms == rooms)?.course
 }
 
 // The course from when the sidings last had just these rooms. If they never did, other changes
 // still stand, so it's those from before any change, and from when this siding last had its room.
-fn worth_resuming(history: [Snapshot], siding: SidingId, rooms: [Length]) -> List<Course> {
+fn worth_resuming(history: [Snapshot], siding: SidingId, rooms: [Size]) -> List<Course> {
   require rooms.size == siding_count and history.size > 0
   claim every course in result { history.any(snapshot => snapshot.course == course) }
   claim if course_for(history, rooms) is some(same) { result == [same] }
@@ -218,7 +218,7 @@ fn Course.can_replace(
   if present.plan is none or @to_hump.size != present.to_hump.size { return false }
   if pass.size != yard.lead.size or not pass.starts_with(choices) { return false }
   train = forecast_for(yard, @to_hump)
-  has_room_for(@to_hump, rooms_left(wanted, yard))
+  fits(@to_hump, rooms_left(wanted, yard))
     and shortage(train, wanted) is none
     and sorts(plan, train, wanted)
 }
