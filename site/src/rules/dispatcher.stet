@@ -230,10 +230,11 @@ pub fn Dispatcher.receive(edit self, train: [Car]) {
   // A train that arrives sorted is told to leave, with no pass made.
   claim if in_delivery_order(train) { @order() == :depart and @passes_begun == 0 }
 
-  @clear_history()
   if not @yard.receive(train) { never }
-  (@is_cut_short, @passes_begun) = (false, 0)
+  (@is_cut_short, @passes_begun, @history) = (false, 0, [])
   @course = Course { plan: plan_passes(train, @wanted) }
+  proof gathered_outcome(@yard, [])
+  if @box is not none { @box = SignalBox {} }
   @tapestry.weave(:arrival, train)
 }
 
@@ -413,6 +414,8 @@ pub fn Dispatcher.set_track(edit self, siding: SidingId, track: Track) {
   // The humping has either been stopped, or been resumed by an undo.
   if next.to_hump.size != @course.to_hump.size { @is_cut_short = next.to_hump.is_empty() }
   @course = next
+  prove every snapshot in @history { is_resumable(snapshot, @yard) }
+  prove is_resumable(before, @yard)
   @history.push(before)
   if edit @box is some(box) {
     box.restore_choices(@history, is_undo, edit @course, @yard, @wanted)

@@ -34,11 +34,13 @@ fn goes_back(history: [Snapshot], siding: SidingId, from: Length, to: Length) ->
 // The waiting choices go into the snapshot, so that it's the planner's course that's adapted.
 fn Dispatcher.set_choices_aside(edit self) -> Snapshot {
   claim (old self).spares_par(self) and if @box is some(box) { is_vacant(box, @yard) }
+  claim is_resumable(result, @yard)
   claim result.course == @course and result.choices == (old self).choices()
   claim if old @box is none {
     identical(self, old self) and result == Snapshot { rooms: rooms_of(@wanted), course: @course }
   }
 
+  proof switch_list_fits(@course, @yard, @wanted)
   choices = @choices()
   detour: Course? = if @box?.forsaken is none { none } else { copy @course }
   if edit @box is some(box) { box.clear_choices(edit @course, @yard, @wanted) }
@@ -135,8 +137,8 @@ fn SignalBox.restore_choices(
   if course.switch_list(yard).is_empty() { return }
   proof switch_list_fits(course, yard, wanted)
   recent = history[history.size - @recent_changes..]
-  wished = recent[if is_undo { 0 } else { recent.size - 1 }].choices
-  @choices = fitting(wished, rooms_left(wanted, yard))
+  wished = recent[if is_undo { 0 } else { recent.size - 1 }]
+  @choices = fitting(wished.choices, rooms_left(wanted, yard))
 
   if not @choices.is_empty() { course.keep_followed_plan(recent, @choices, yard, wanted) }
   @steer(edit course, yard, wanted)
@@ -232,14 +234,7 @@ pub fn Dispatcher.confirm_changes(edit self) {
   claim @box == (old @box).map(box => SignalBox { ..box, recent_changes: 0 })
   claim @scorecard.round == (old @scorecard).round_on(@wanted)
 
-  @clear_history()
-  @scorecard.confirm(@wanted)
-}
-
-fn Dispatcher.clear_history(edit self) {
-  claim identical(self, Dispatcher { ..old self, history: [], box: @box })
-  claim @box == (old @box).map(box => SignalBox { ..box, recent_changes: 0 })
-
   @history.clear()
   if edit @box is some(box) { box.recent_changes = 0 }
+  @scorecard.confirm(@wanted)
 }
