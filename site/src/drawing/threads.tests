@@ -1,5 +1,6 @@
 import random
 import ../motion/helpers { meddle, railway_with, run_until }
+import ../rules/helpers as samples { opening_yard }
 
 fn meet(a: Vec2, b: Vec2) -> Bool { (a - b).length() < 0.001 }
 
@@ -26,7 +27,7 @@ fn colors_of(railway: Railway, number: Int) -> List<Rgb> {
 
 test "the stripe on the loom is the train that comes back, after changes in mid-pass" (seed: u32) {
   set_time_limit(2m)
-  var railway = railway_with([0, 0, 11, 16, 13, 9], :jumbled), rng = random.new(seed)
+  var railway = railway_with(opening_yard, :jumbled), rng = random.new(seed)
   run_until(edit railway, it => it.dispatcher.passes_begun == 1)
   for left_to_hump in [30, 18, 5, 0] {
     // A pass that's been cut short has none left.

@@ -1,3 +1,5 @@
+// What the tests of several modules share. `manned_railway` and `skip_trains` are in railway.tests,
+// since they write fields that are readonly here.
 import random { Rng }
 import ../rules/helpers { sidings_named, tracks_of }
 import ../rules/timetable { Service, Timetable }

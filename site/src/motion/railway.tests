@@ -1,11 +1,40 @@
 import random
 import ../rules/cars { Stop, in_delivery_order, train_for }
-import ../rules/helpers as samples { riffled_twelve }
+import ../rules/helpers as samples { opening_yard, riffled_twelve }
 import ../rules/tracks { Length, siding_count }
 import ./helpers { meddle, pull, railway_with, run_until }
 import ./vehicles { PlacedCar, cars_in_sidings, cars_leaving, cars_on_lead }
 
 const tick: F32 = 1.0 / 30
+
+// ## Helpers for other modules' tests
+//
+// These two write a Railway's readonly fields, which only railway.stet and this file may do. So
+// they can't be with the others in helpers.tests.
+
+// Sends off a sorted train and this many empty ones at once, and lets the loom catch up.
+pub fn skip_trains(edit railway: Railway, count: Int) {
+  _ = railway.dispatcher.depart()
+  for _ in 0..count {
+    railway.dispatcher.receive([])
+    _ = railway.dispatcher.depart()
+  }
+
+  railway.settle(1e7)
+  railway.call_next_train()
+}
+
+// A railway at which this train is arriving, with a person in the signal box.
+pub fn manned_railway(lengths: [Length], stops: [Stop]) -> Railway {
+  var railway = railway_with(lengths, :sorted)
+  _ = railway.dispatcher.depart()
+  railway.dispatcher.receive(train_for(stops))
+  railway.slides = List<F32>.filled(stops.size, 0)
+  railway.take_box()
+  railway
+}
+
+// ## Watching a railway
 
 // The cars of the train that's being worked, in the order of their ids.
 fn Railway.own_cars(self) -> List<PlacedCar> {
@@ -57,37 +86,20 @@ fn Railway.run_until_departure(edit self) -> Departure {
   panic("the train never left")
 }
 
-// Sends off a sorted train and this many empty ones at once, and lets the loom catch up.
-pub fn skip_trains(edit railway: Railway, count: Int) {
-  _ = railway.dispatcher.depart()
-  for _ in 0..count {
-    railway.dispatcher.receive([])
-    _ = railway.dispatcher.depart()
-  }
-
-  railway.settle(1e7)
-  railway.call_next_train()
+// Sees the train off, and checks that it left in order, with just the cars that it came with.
+fn Railway.checked_departure(edit self) -> Departure {
+  arrived = copy @dispatcher.yard.manifest
+  left = @run_until_departure()
+  expect in_delivery_order(left.cars) and left.cars.sorted_by(car => car.id) == arrived
+  left
 }
 
-// A railway at which this train is arriving, with a person in the signal box.
-pub fn manned_railway(lengths: [Length], stops: [Stop]) -> Railway {
-  var railway = railway_with(lengths, :sorted)
-  _ = railway.dispatcher.depart()
-  railway.dispatcher.receive(train_for(stops))
-  railway.slides = List<F32>.filled(stops.size, 0)
-  railway.take_box()
-  railway
-}
+// ## Sorting trains
 
 test "one train after another is sorted, with no collision" {
   set_time_limit(2m)
   var railway = railway_with([10, 0, 9, 0, 0, 9, 0, 8], :jumbled)
-  for _ in 0..2 {
-    arrived = copy railway.dispatcher.yard.manifest
-    left = railway.run_until_departure()
-    expect in_delivery_order(left.cars) and left.cars.sorted_by(car => car.id) == arrived
-    expect left.passes >= 2
-  }
+  for _ in 0..2 { expect railway.checked_departure().passes >= 2 }
 }
 
 test "a train is seen to leave in delivery order, and its passes are counted" {
@@ -115,6 +127,8 @@ test "a sorted train stays on the main line" {
 
   expect railway.departure?.passes == 0
 }
+
+// ## Changing the sidings, and moving cars
 
 test "a train backs off the hump if the sidings are closed as it approaches" {
   var railway = railway_with([6, 6], :jumbled)
@@ -174,16 +188,14 @@ test "cars can be moved by hand at any moment" (moves: [(u8, u8, u8); 10]) {
     railway.move_cars([(first + Int(from) % count, first + Int(to) % count)])
   }
 
-  arrived = copy railway.dispatcher.yard.manifest
-  left = railway.run_until_departure()
-  expect in_delivery_order(left.cars) and left.cars.sorted_by(car => car.id) == arrived
+  _ = railway.checked_departure()
 }
 
 test "the longest train is sorted with no collision, while both tracks and cars are changed" (
   seed: u32,
 ) {
   set_time_limit(2m)
-  var railway = railway_with([0, 0, 11, 16, 13, 9], :jumbled), rng = random.new(seed)
+  var railway = railway_with(opening_yard, :jumbled), rng = random.new(seed)
   expect railway.dispatcher.yard.manifest.size == 36
   for _ in 0..15 {
     for _ in 0..rng.below(200) { railway.checked_step() }
@@ -191,14 +203,12 @@ test "the longest train is sorted with no collision, while both tracks and cars 
   }
 
   for siding in 0..siding_count { railway.set_track(siding, Track { length: 22 }) }
-  arrived = copy railway.dispatcher.yard.manifest
-  left = railway.run_until_departure()
-  expect in_delivery_order(left.cars) and left.cars.sorted_by(car => car.id) == arrived
+  _ = railway.checked_departure()
 }
 
 test "the cars in reach can be reversed at any moment of a pass" (ticks: [u8; 6]) {
   set_time_limit(2m)
-  var railway = railway_with([0, 0, 11, 16, 13, 9], :jumbled)
+  var railway = railway_with(opening_yard, :jumbled)
   run_until(edit railway, it => it.dispatcher.passes_begun == 1)
   for wait in ticks {
     (first, count) = (railway.first_in_reach(), railway.cars_in_reach().size)
@@ -226,7 +236,7 @@ test "a car that's moved by hand slides from its old place to its new one" {
 }
 
 test "a car that's moved to the crest doesn't jump as it goes over, though it's still sliding" {
-  var railway = railway_with([0, 0, 11, 16, 13, 9], :jumbled)
+  var railway = railway_with(opening_yard, :jumbled)
   run_until(
     edit railway,
     it => it.dispatcher.course.to_hump.size == 30 and it.tail() > map.crest + 0.3,
@@ -240,6 +250,8 @@ test "a car that's moved to the crest doesn't jump as it goes over, though it's 
     expect (railway.own_cars()[car.id].pose.at - before).length() < 0.2
   }
 }
+
+// ## The signal box
 
 fn Railway.run_for(edit self, seconds: Int) {
   for _ in 0..seconds * 30 { @checked_step() }
@@ -318,9 +330,7 @@ test "whatever is pressed, cars go just where they're chosen to, and handing bac
 
   railway.hand_back()
   for siding in 0..siding_count { railway.set_track(siding, Track { length: 9 }) }
-  arrived = copy railway.dispatcher.yard.manifest
-  left = railway.run_until_departure()
-  expect in_delivery_order(left.cars) and left.cars.sorted_by(car => car.id) == arrived
+  _ = railway.checked_departure()
 }
 
 // ## Starting over
@@ -441,7 +451,5 @@ test "whatever is pressed while a train runs back, nothing jumps, and it's then 
 
   railway.hand_back()
   for siding in 0..siding_count { railway.set_track(siding, Track { length: 9 }) }
-  arrived = copy railway.dispatcher.yard.manifest
-  left = railway.run_until_departure()
-  expect in_delivery_order(left.cars) and left.cars.sorted_by(car => car.id) == arrived
+  _ = railway.checked_departure()
 }

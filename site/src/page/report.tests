@@ -1,12 +1,12 @@
 import random
 import ../motion/helpers { meddle, pull, railway_with, run_until }
 import ../motion/railway { manned_railway }
-import ../rules/helpers as samples { riffled_twelve }
+import ../rules/helpers as samples { opening_yard, riffled_twelve }
 import ../rules/tracks { Track }
 
 test "after any changes, the header foretells the stretches that each pass leaves" (seed: u32) {
   set_time_limit(2m)
-  var railway = railway_with([0, 0, 11, 16, 13, 9], :jumbled), rng = random.new(seed)
+  var railway = railway_with(opening_yard, :jumbled), rng = random.new(seed)
   left_to_hump = rng.between(1, 35)
   run_until(edit railway, it => it.dispatcher.course.to_hump.size == left_to_hump)
   for _ in 0..4 { meddle(edit railway, edit rng) }

@@ -1,27 +1,10 @@
 import random
 import ./cars { Stop, train_for }
-import ./helpers { riffled_twelve, tracks_of }
+import ./helpers { dispatcher_with, long_train, opening_yard, riffled_twelve, run, work }
 import ./tracks { longest_siding }
 
-fn dispatcher_with(lengths: [Length], stops: [Stop]) -> Dispatcher {
-  var dispatcher = Dispatcher(tracks_of(lengths))
-  dispatcher.receive(train_for(stops))
-  dispatcher
-}
-
-// Carries out one order, unless it's to hold, to wait or to depart.
-fn Dispatcher.work(edit self) -> Bool {
-  match @order() {
-    :hump => _ = @hump()
-    :collect(siding) => @collect(siding)
-    :hold | :depart | :wait => return false
-  }
-
-  true
-}
-
 fn Dispatcher.finish(edit self) -> List<Stop> {
-  while @work() {}
+  run(edit self)
   @depart().map(car => car.stop)
 }
 
@@ -69,7 +52,7 @@ fn Dispatcher.toggle(edit self, siding: SidingId) {
 }
 
 fn Dispatcher.finish_pass(edit self) -> List<Stop> {
-  while not @yard.is_gathered() { expect @work() }
+  while not @yard.is_gathered() { expect work(edit self) }
   @yard.lead.map(car => car.stop)
 }
 
@@ -143,17 +126,6 @@ test "a pass stays cut short once the trains have moved, or if nothing is undone
   expect dispatcher.finish_pass() == [1, 2, 7, 8, 9, 3, 10, 4, 11, 5, 12, 6]
 }
 
-// A long train in the opening yard, in a pass or between two. Trying out other lengths has often
-// left it with a better plan than a fresh one.
-fn long_train_at_work(edit rng: random.Rng) -> Dispatcher {
-  stops = List<Stop>.filled_by(36, _ => rng.between(1, 30))
-  var dispatcher = dispatcher_with([0, 0, 8, 16, 13, 9], stops)
-  for length in 9..=11 { dispatcher.set_track(2, Track { length }) }
-  for _ in 0..rng.below(2) * rng.below(60) { _ = dispatcher.work() }
-  dispatcher.confirm_changes()
-  dispatcher
-}
-
 fn random_track(edit rng: random.Rng) -> Track {
   Track { length: rng.between(0, longest_siding), is_open: rng.below(3) > 0 }
 }
@@ -165,7 +137,7 @@ fn Dispatcher.is_as_quick_as(self, other: Dispatcher) -> Bool {
 
 test "changes that are all undone, in any order, cost no pass" (seed: u32) {
   set_time_limit(2m)
-  var rng = random.new(seed), dispatcher = long_train_at_work(edit rng)
+  var rng = random.new(seed), dispatcher = long_train(:anywhere, edit rng)
   for _ in 0..rng.below(3) {
     dispatcher.set_track(rng.below(siding_count), random_track(edit rng))
   }
@@ -185,7 +157,7 @@ test "nor does one that's undone after another change, or a move by hand, which 
   seed: u32,
 ) {
   set_time_limit(2m)
-  var rng = random.new(seed), dispatcher = long_train_at_work(edit rng)
+  var rng = random.new(seed), dispatcher = long_train(:anywhere, edit rng)
   for _ in 0..rng.below(3) {
     dispatcher.set_track(rng.below(siding_count), random_track(edit rng))
   }
@@ -230,7 +202,7 @@ test "a longer siding doesn't cost a pass, even where a fresh plan would" {
     20, 1, 10, 15, 9, 11, 11, 30, 24, 3,
   ]
 
-  var dispatcher = dispatcher_with([0, 0, 11, 16, 13, 9], stops)
+  var dispatcher = dispatcher_with(opening_yard, stops)
   expect dispatcher.course.plan?.size == 2
   dispatcher.set_track(2, Track { length: 12 })
   expect plan_passes(train_for(stops), dispatcher.wanted)?.size == 3
@@ -282,7 +254,7 @@ test "whatever a person does meanwhile, the train leaves in order" (
   for event in events {
     size = dispatcher.yard.lead.size
     match event {
-      :work(times) => for _ in 0..times % 16 { _ = dispatcher.work() }
+      :work(times) => for _ in 0..times % 16 { _ = work(edit dispatcher) }
       :lay(siding, track) => dispatcher.set_track(siding, track)
       :move(from, to) => if size > 0 { dispatcher.move_cars([(Int(from) % size, Int(to) % size)]) }
     }

@@ -3,7 +3,7 @@
 import random { Rng }
 import ./cars { Car, Stop, longest_train, stop_count, train_for }
 import ./dispatcher { Dispatcher }
-import ./helpers { tracks_of }
+import ./helpers { opening_yard, tracks_of }
 import ./tapestry { Cause }
 import ./tracks { SidingId, Track, longest_siding, siding_count }
 
@@ -168,7 +168,7 @@ fn Watch.work_awhile(edit self, edit rng: Rng) {
 
 test "the longest trains agree with the model, whenever a person meddles" (seed: u32) {
   set_time_limit(2m)
-  var rng = random.new(seed), watch = Watch(tracks_of([0, 0, 11, 16, 13, 9]))
+  var rng = random.new(seed), watch = Watch(tracks_of(opening_yard))
   for last_stop in [stop_count, 7] {
     train = train_for(List<Stop>.filled_by(longest_train, _ => rng.between(1, last_stop)))
     watch.receive(train)
@@ -185,7 +185,7 @@ test "the longest trains agree with the model, whenever a person meddles" (seed:
 
 test "a pass weaves one stripe, though its cars are reversed and its sidings closed partway" {
   train = train_for(List<Stop>.filled_by(longest_train, place => 1 + place * 7 % stop_count))
-  var watch = Watch(tracks_of([0, 0, 11, 16, 13, 9]))
+  var watch = Watch(tracks_of(opening_yard))
   watch.receive(train)
 
   // A pass is 36 cars over the hump, and then four sidings to collect.

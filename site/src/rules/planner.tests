@@ -1,5 +1,5 @@
 import ./cars { Stop, longest_train, stop_count, train_for }
-import ./helpers { tracks_of, unsorted_by }
+import ./helpers { opening_yard, tracks_of, unsorted_by }
 import ./timetable { Service, Timetable, shortest_train }
 import ./tracks { Length, SidingId, longest_siding }
 import ./yard { Yard }
@@ -21,6 +21,18 @@ fn passes_to_sort(stops: [Stop], tracks: [Track]) -> Int? {
 }
 
 fn backward(size: Stop) -> List<Stop> { List.filled_by(size, place => size - place) }
+
+// Two or more sidings that hold this many cars between them.
+fn yard_for(room: Int, edit rng: Rng) -> List<Track> {
+  var lengths = List<Length>.filled(rng.between(2, siding_count), 1)
+  while lengths.sum(length => Int(length)) < room {
+    edit length = lengths[rng.below(1 + rng.below(lengths.size))]
+    length = min(length + 1, longest_siding)
+  }
+
+  rng.shuffle(edit lengths)
+  tracks_of(lengths)
+}
 
 test "a sorted train needs no pass, even with no sidings" {
   expect passes_to_sort([1, 2, 2, 7], tracks_of([])) == 0
@@ -103,14 +115,10 @@ test "every train of five is sorted by every yard of three sidings that only jus
 }
 
 test "the longest trains are sorted in yards with no room to spare" (seed: u32) {
-  var rng = random.new(seed), lengths = List<Length>.filled(2 + rng.below(7), 1)
-  while lengths.sum(length => Int(length)) < longest_train {
-    edit length = lengths[rng.below(1 + rng.below(lengths.size))]
-    length = min(length + 1, 22)
-  }
-
+  var rng = random.new(seed)
+  tracks = yard_for(longest_train, edit rng)
   stops = List<Stop>.filled_by(longest_train, _ => rng.between(1, stop_count))
-  expect passes_to_sort(stops, tracks_of(lengths)) is not none
+  expect passes_to_sort(stops, tracks) is not none
 }
 
 // The fewest passes that could join a train's stretches, with this many sidings open.
@@ -191,18 +199,6 @@ test "a riffled train in a tight yard isn't broken into more stretches on its wa
   expect counts[1] <= 4
 }
 
-// Two or more sidings that hold this many cars between them.
-fn yard_for(room: Int, edit rng: Rng) -> List<Track> {
-  var lengths = List<Length>.filled(rng.between(2, siding_count), 1)
-  while lengths.sum(length => Int(length)) < room {
-    edit length = lengths[rng.below(1 + rng.below(lengths.size))]
-    length = min(length + 1, longest_siding)
-  }
-
-  rng.shuffle(edit lengths)
-  tracks_of(lengths)
-}
-
 test "no pass leaves any kind of train in more stretches, however tight the yard" (seed: u32) {
   set_time_limit(2m)
   var rng = random.new(seed), timetable = Timetable(seed)
@@ -244,7 +240,7 @@ test "in the opening yard, a train takes at most one pass more than its stretche
   for service in Service.all {
     timetable.request = service
     stops = timetable.next(longest_train).cars.map(car => car.stop)
-    expect passes_to_sort(stops, tracks_of([0, 0, 11, 16, 13, 9])) is some(passes)
+    expect passes_to_sort(stops, tracks_of(opening_yard)) is some(passes)
       and passes <= fewest_passes(stops, 4) + 1
   }
 }

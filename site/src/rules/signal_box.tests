@@ -1,14 +1,11 @@
 import random
 import ./cars { Stop, train_for }
+import ./helpers { dispatcher_with, long_train, riffled_twelve, run, sidings_named }
 import ./scorecard { Tally }
-import ./helpers { riffled_twelve, sidings_named, tracks_of }
 
 // A train that has just arrived, with a person in the box.
 fn manned(lengths: [Length], stops: [Stop]) -> Dispatcher {
-  var dispatcher = Dispatcher(tracks_of(lengths))
-  dispatcher.take_box()
-  dispatcher.receive(train_for(stops))
-  dispatcher
+  dispatcher_with(lengths, stops, has_box: true)
 }
 
 fn Dispatcher.pull(edit self, letters: Str) {
@@ -18,22 +15,11 @@ fn Dispatcher.pull(edit self, letters: Str) {
   }
 }
 
-// Carries out orders until one is to hold, to wait or to depart.
-fn Dispatcher.run(edit self) {
-  loop {
-    match @order() {
-      :hump => _ = @hump()
-      :collect(siding) => @collect(siding)
-      :hold | :depart | :wait => return
-    }
-  }
-}
-
 fn Dispatcher.follow_hints(edit self) {
-  @run()
+  run(edit self)
   while @hint() is some(siding) {
     @choose(siding)
-    @run()
+    run(edit self)
   }
 }
 
@@ -51,7 +37,7 @@ test "a train is held until it's chosen for, and each car goes where it was chos
   expect dispatcher.order() == :hold and dispatcher.passes_begun == 0
   dispatcher.pull("DCDCDCDCDCDC")
   expect dispatcher.refusal(2) == :all_chosen and dispatcher.hint() is none
-  dispatcher.run()
+  run(edit dispatcher)
   expect dispatcher.order() == :depart and dispatcher.passes_begun == 1
   expect dispatcher.causes() == [:arrival, :signaled]
   expect dispatcher.see_off() == Score { passes: 1, par: 1 }
@@ -62,7 +48,7 @@ test "a full, absent or closed siding is refused, and a useless pass counts" {
   var dispatcher = manned([0, 0, 6, 6], riffled_twelve)
   dispatcher.set_track(1, Track { length: 9, is_open: false })
   dispatcher.pull("CCCCCC")
-  if each(false, true) { dispatcher.run() }
+  if each(false, true) { run(edit dispatcher) }
   before = copy dispatcher
   for (siding, reason) in [(2, Refusal.full), (0, :absent), (1, :closed)] {
     expect dispatcher.refusal(siding) == reason
@@ -71,7 +57,7 @@ test "a full, absent or closed siding is refused, and a useless pass counts" {
   }
 
   dispatcher.pull("DDDDDD")
-  dispatcher.run()
+  run(edit dispatcher)
   expect dispatcher.stops() == riffled_twelve and dispatcher.passes_begun == 1
   expect dispatcher.causes() == [:arrival, :signaled]
   dispatcher.follow_hints()
@@ -84,7 +70,7 @@ test "only a choice whose car hasn't gone over is taken back" {
   dispatcher.pull("DCC")
   expect dispatcher.spare_room(2) == 4 and dispatcher.last_car_for(2)?.stop == 8
   dispatcher.take_back()
-  dispatcher.run()
+  run(edit dispatcher)
   before = copy dispatcher
   dispatcher.take_back()
   expect dispatcher == before and dispatcher.unchosen()[0].stop == 8
@@ -105,11 +91,11 @@ test "no choice is taken for a train that's sorted, that can't be, or that's bei
 test "the planner finishes a pass that a person began in their own way, and sorts the train" {
   var dispatcher = manned([0, 12, 12, 12], riffled_twelve)
   dispatcher.pull("CB")
-  dispatcher.run()
+  run(edit dispatcher)
   dispatcher.pull(each("", "BD"))
   dispatcher.hand_back()
   expect dispatcher.switch_list() == sidings_named("CBCBCBCBCB")
-  dispatcher.run()
+  run(edit dispatcher)
   expect dispatcher.order() == :depart and dispatcher.causes() == [:arrival, :signaled]
   expect dispatcher.see_off() == Score { passes: 1, par: none }
 }
@@ -119,27 +105,9 @@ test "a car that lost its planned siding gets it back, if a later choice leaves 
   expect dispatcher.switch_list() == sidings_named("BABABABA")
   dispatcher.pull("A")
   expect dispatcher.switch_list() == sidings_named("AABABABB")
-  dispatcher.run()
+  run(edit dispatcher)
   dispatcher.pull("B")
   expect dispatcher.switch_list() == sidings_named("BBABABA")
-}
-
-// A long train in the opening yard, which the planner may have begun on. Trying out other lengths
-// has often left it with a better plan than a fresh one.
-fn long_train(edit rng: random.Rng) -> Dispatcher {
-  var dispatcher = Dispatcher(tracks_of([0, 0, 8, 16, 13, 9]))
-  dispatcher.receive(train_for(List<Stop>.filled_by(36, _ => rng.between(1, 30))))
-  for length in 9..=11 { dispatcher.set_track(2, Track { length }) }
-  for _ in 0..[0, 0, 40, rng.below(30)][rng.below(4)] {
-    if dispatcher.order() is :collect(siding) {
-      dispatcher.collect(siding)
-    } else {
-      _ = dispatcher.hump()
-    }
-  }
-
-  dispatcher.confirm_changes()
-  dispatcher
 }
 
 // Pulls some levers, which are often the hinted ones, and may be refused.
@@ -152,7 +120,7 @@ fn Dispatcher.dabble(edit self, edit rng: random.Rng) {
 
 test "choices that are taken back, or handed back, leave the plan just as it was" (seed: u32) {
   set_time_limit(2m)
-  var rng = random.new(seed), dispatcher = long_train(edit rng)
+  var rng = random.new(seed), dispatcher = long_train(:with_car_to_hump, edit rng)
   before = copy dispatcher
   dispatcher.take_box()
   dispatcher.dabble(edit rng)
@@ -167,14 +135,14 @@ test "choices that are taken back, or handed back, leave the plan just as it was
 
 test "the hints give what's forecast, and so does the planner if it's handed the box" (seed: u32) {
   set_time_limit(2m)
-  var rng = random.new(seed), dispatcher = long_train(edit rng)
+  var rng = random.new(seed), dispatcher = long_train(:with_car_to_hump, edit rng)
   dispatcher.take_box()
   dispatcher.dabble(edit rng)
-  dispatcher.run()
+  run(edit dispatcher)
   foretold = dispatcher.outlook()
   var handed = copy dispatcher
   handed.hand_back()
-  handed.run()
+  run(edit handed)
   dispatcher.follow_hints()
   counts = dispatcher.tapestry.stripes.map(stripe => stripe.stretch_count)
   expect counts[counts.size - foretold.size..] == foretold and dispatcher.order() == :depart
@@ -218,10 +186,10 @@ test "dropped choices are gone once the trains move, or a person chooses, takes 
 test "a closed siding cuts a person's pass short, and the train waits and takes no choice" {
   var dispatcher = manned([0, 0, 6, 6], riffled_twelve)
   dispatcher.pull("DCDC")
-  dispatcher.run()
+  run(edit dispatcher)
   dispatcher.set_track(3, Track { length: 6, is_open: false })
   expect dispatcher.is_cut_short
-  dispatcher.run()
+  run(edit dispatcher)
   expect dispatcher.stops() == [1, 2, 7, 8, 9, 3, 10, 4, 11, 5, 12, 6]
   expect dispatcher.refusal(2) == :unsortable
   dispatcher.set_track(3, Track { length: 6 })
@@ -233,7 +201,7 @@ test "a closed siding cuts a person's pass short, and the train waits and takes 
 test "undoing brings back a pass and its choices, even where cutting it short would save a pass" {
   var dispatcher = manned([3, 3, 3], [2, 1, 3, 4, 5, 6, 7])
   dispatcher.pull("BA")
-  dispatcher.run()
+  run(edit dispatcher)
   dispatcher.pull("CA")
   dispatcher.set_track(2, Track {})
   expect dispatcher.is_cut_short
@@ -248,7 +216,7 @@ test "undoing brings back a pass and its choices, even where cutting it short wo
 test "once a person has strayed, a new siding may let the hints sort the train" {
   var dispatcher = manned([0, 0, 12, 12], riffled_twelve)
   dispatcher.pull("C")
-  dispatcher.run()
+  run(edit dispatcher)
   expect dispatcher.course.plan?.size == 1
   if each(false, true) {
     dispatcher.set_track(1, Track { length: 6 })
@@ -264,7 +232,7 @@ test "once a person has strayed, a new siding may let the hints sort the train" 
 
 test "a change that's undone costs a person no pass, and nor does more room" (seed: u32) {
   set_time_limit(2m)
-  var rng = random.new(seed), dispatcher = long_train(edit rng)
+  var rng = random.new(seed), dispatcher = long_train(:with_car_to_hump, edit rng)
   dispatcher.take_box()
   dispatcher.dabble(edit rng)
   for _ in 0..rng.below(2) * dispatcher.choices().size / 2 { _ = dispatcher.hump() }
@@ -285,7 +253,7 @@ test "a change that's undone costs a person no pass, and nor does more room" (se
 
 test "hinted choices are still on the plan after a change that doesn't shorten it" {
   set_time_limit(2m)
-  var rng = random.new(each(0..20)), dispatcher = long_train(edit rng)
+  var rng = random.new(each(0..20)), dispatcher = long_train(:with_car_to_hump, edit rng)
   dispatcher.take_box()
   for _ in 0..5 { dispatcher.choose(dispatcher.hint() else 0) }
   before = copy dispatcher
@@ -301,10 +269,10 @@ test "a person can beat par, and a train that's already in order has no score" {
   expect dispatcher.par() == 3
   dispatcher.pull("DDDCDDCDCCCC")
   expect dispatcher.par() == 3 and dispatcher.outlook().size == 2
-  dispatcher.run()
+  run(edit dispatcher)
   expect dispatcher.stops() == [1, 3, 3, 1, 3, 1, 4, 2, 2, 4, 4, 2]
   dispatcher.pull("CDDCDCDCCDDC")
-  dispatcher.run()
+  run(edit dispatcher)
   expect dispatcher.see_off() == Score { passes: 2, par: 3 }
   dispatcher.receive(train_for([1, 2, 3]))
   expect dispatcher.see_off() is none and dispatcher.scorecard.tally == Tally { under: 1 }
@@ -326,7 +294,7 @@ test "par follows the plan until a person's first car, and counts the passes bef
 test "a train is unscored by a move, by a change that stands, or by a car that the planner sends" {
   var dispatcher = manned([0, 0, 6, 6], riffled_twelve)
   dispatcher.pull("D")
-  dispatcher.run()
+  run(edit dispatcher)
   match each(0..5) {
     0 => dispatcher.move_cars([(0, 1)])
     1 => dispatcher.set_track(7, Track { length: 1, is_open: each(false, true) })
@@ -351,7 +319,7 @@ test "a train is unscored by a move, by a change that stands, or by a car that t
 test "but not by a change that's undone while paused, or by handing back for a moment" {
   var dispatcher = manned([0, 0, 6, 6], riffled_twelve)
   dispatcher.pull("DCDC")
-  dispatcher.run()
+  run(edit dispatcher)
   for is_open in [false, true] { dispatcher.set_track(3, Track { length: 6, is_open }) }
   for length in [4, 0] { dispatcher.set_track(7, Track { length, is_open: false }) }
   dispatcher.hand_back()
@@ -362,9 +330,9 @@ test "but not by a change that's undone while paused, or by handing back for a m
 
 test "following every hint takes just what the planner would have, which is par" (seed: u32) {
   set_time_limit(2m)
-  var rng = random.new(seed), dispatcher = long_train(edit rng)
+  var rng = random.new(seed), dispatcher = long_train(:with_car_to_hump, edit rng)
   var alone = copy dispatcher
-  alone.run()
+  run(edit alone)
   dispatcher.take_box()
   while dispatcher.order() != :depart {
     for _ in 0..rng.between(1, 20) { dispatcher.choose(dispatcher.hint() else 0) }
@@ -373,7 +341,7 @@ test "following every hint takes just what the planner would have, which is par"
       dispatcher.take_back()
     }
 
-    dispatcher.run()
+    run(edit dispatcher)
   }
 
   expect dispatcher.tapestry.stripes.map(it => it.cars) == alone.tapestry.stripes.map(it => it.cars)
@@ -385,12 +353,12 @@ test "following every hint takes just what the planner would have, which is par"
 test "a train that's started over after a useless pass leaves at par, with four stripes" {
   var dispatcher = manned([0, 0, 6, 6], riffled_twelve)
   dispatcher.pull("CCCCCCDDDDDD")
-  dispatcher.run()
+  run(edit dispatcher)
   expect dispatcher.stops() == riffled_twelve and dispatcher.passes_begun == 1
   dispatcher.start_over()
   expect dispatcher.passes_begun == 0 and dispatcher.par() == 1 and dispatcher.order() == :hold
   dispatcher.pull("DCDCDCDCDCDC")
-  dispatcher.run()
+  run(edit dispatcher)
   expect dispatcher.see_off() == Score { passes: 1, par: 1 }
   expect dispatcher.scorecard.tally == Tally { at: 1 }
   expect dispatcher.causes() == [:arrival, :signaled, :arrival, :signaled]
@@ -400,12 +368,12 @@ test "a train that's started over and handed back takes the planner's passes, an
   arrived: List<Stop> = [4, 2, 2, 1, 4, 4, 3, 2, 3, 1, 3, 1]
   var dispatcher = manned([0, 0, 6, 8], arrived)
   dispatcher.pull("DDDCDDCDCCCC")
-  dispatcher.run()
+  run(edit dispatcher)
   expect dispatcher.stops() == [1, 3, 3, 1, 3, 1, 4, 2, 2, 4, 4, 2]
   dispatcher.start_over()
   expect dispatcher.stops() == arrived and dispatcher.par() == 3
   dispatcher.hand_back()
-  dispatcher.run()
+  run(edit dispatcher)
   expect dispatcher.see_off() is none and dispatcher.passes_begun == 3
   expect dispatcher.scorecard.tally == Tally {}
 }
@@ -426,7 +394,7 @@ test "starting over before the first pass only clears the choices, and again cha
 test "an unscored train that's started over waits for its closed siding, and is then scored" {
   var dispatcher = manned([0, 0, 6, 6], riffled_twelve)
   dispatcher.pull("CCCCCCDDDDDD")
-  dispatcher.run()
+  run(edit dispatcher)
   dispatcher.set_track(3, Track { length: 6, is_open: false })
   if each(false, true) { dispatcher.confirm_changes() }
   expect dispatcher.scorecard.round_on(dispatcher.wanted) == :unscored
@@ -459,7 +427,7 @@ test "starting over keeps the last train's verdict, and never calls that train b
 
   dispatcher.receive(train_for([3, 2, 1]))
   dispatcher.pull("CC")
-  dispatcher.run()
+  run(edit dispatcher)
   dispatcher.start_over()
   expect dispatcher.stops() == [3, 2, 1] and dispatcher.scorecard == before.scorecard
   expect dispatcher.causes() == [:arrival, :signaled, :arrival, :arrival]
@@ -469,7 +437,7 @@ test "a long train that's started over at any moment goes on just as a new arriv
   seed: u32,
 ) {
   set_time_limit(2m)
-  var rng = random.new(seed), dispatcher = long_train(edit rng)
+  var rng = random.new(seed), dispatcher = long_train(:with_car_to_hump, edit rng)
   if rng.below(2) == 0 { dispatcher.take_box() }
   dispatcher.dabble(edit rng)
   while not dispatcher.choices().is_empty() and rng.below(4) > 0 { _ = dispatcher.hump() }

@@ -1,9 +1,9 @@
 // Follows the signal box with a plain model of the choices and the score, through any mix of
 // presses. The trains are short, so that each hint can be compared with every way to end the pass.
 import random { Rng }
-import ./cars { Stop, train_for }
+import ./cars { Stop }
 import ./dispatcher { Dispatcher }
-import ./helpers { tracks_of }
+import ./helpers { dispatcher_with, run, work }
 import ./passes { load }
 import ./scorecard { Score }
 import ./tracks { SidingId, Track }
@@ -67,21 +67,10 @@ fn Watch.compare(self) {
   if @has_strayed and @can_sort_after(@choices) { expect @can_sort_after(@choices + [hint]) }
 }
 
-// Carries out one order, and returns whether there was any work to do.
-fn work(edit dispatcher: Dispatcher) -> Bool {
-  match dispatcher.order() {
-    :hump => _ = dispatcher.hump()
-    :collect(siding) => dispatcher.collect(siding)
-    :hold | :depart | :wait => return false
-  }
-
-  true
-}
-
 // The passes that the planner takes in all, if it's given the box and left alone.
 fn passes_alone(take dispatcher: Dispatcher) -> Int? {
   dispatcher.hand_back()
-  while work(edit dispatcher) {}
+  run(edit dispatcher)
   if dispatcher.order() == :depart { dispatcher.passes_begun } else { none }
 }
 
@@ -178,9 +167,12 @@ test "the choices, the hints and the score agree with the model, whatever is pre
   set_time_limit(3m)
   var rng = random.new(seed)
   for _ in 0..10 {
-    var watch = Watch { dispatcher: Dispatcher(tracks_of([3, 3, 2])), has_box: true }
-    watch.dispatcher.take_box()
-    watch.dispatcher.receive(train_for(List<Stop>.filled_by(size, _ => rng.between(1, 5))))
+    stops = List<Stop>.filled_by(size, _ => rng.between(1, 5))
+    var watch = Watch {
+      dispatcher: dispatcher_with([3, 3, 2], stops, has_box: true),
+      has_box: true,
+    }
+
     for _ in 0..rng.below(80) { watch.press(edit rng) }
     if watch.dispatcher.course.plan is none {
       for siding in 0..2 { watch.set_track(siding, Track { length: size }) }
