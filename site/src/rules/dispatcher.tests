@@ -1,12 +1,69 @@
+// The tests of the dispatcher's parts can also use the helpers that are declared here.
 import random
 import ./cars { Stop, train_for }
-import ./helpers { dispatcher_with, long_train, opening_yard, riffled_twelve, run, work }
-import ./tracks { longest_siding }
+import ./helpers { dispatcher_with, opening_yard, riffled_twelve, run, sidings_named, work }
+
+// ## Helpers
+
+// The riffled train on sidings C and D of this length, once this many cars have gone over.
+fn partway(length: Length, gone: Int) -> Dispatcher {
+  var dispatcher = dispatcher_with([0, 0, length, length], riffled_twelve)
+  for _ in 0..gone { _ = dispatcher.hump() }
+  dispatcher
+}
+
+fn Dispatcher.toggle(edit self, siding: SidingId) {
+  @set_track(siding, Track { ..@wanted[siding], is_open: not @wanted[siding].is_open })
+}
+
+fn Dispatcher.finish_pass(edit self) -> List<Stop> {
+  while not @yard.is_gathered() { expect work(edit self) }
+  @yard.lead.map(car => car.stop)
+}
 
 fn Dispatcher.finish(edit self) -> List<Stop> {
   run(edit self)
   @depart().map(car => car.stop)
 }
+
+fn Dispatcher.stops(self) -> List<Stop> { @yard.lead.map(car => car.stop) }
+
+fn Dispatcher.causes(self) -> List<Cause> { @tapestry.stripes.map(stripe => stripe.cause) }
+
+// A train that has just arrived, with a person in the box.
+fn manned(lengths: [Length], stops: [Stop]) -> Dispatcher {
+  dispatcher_with(lengths, stops, has_box: true)
+}
+
+fn Dispatcher.pull(edit self, letters: Str) {
+  for siding in sidings_named(letters) {
+    expect @refusal(siding) is none
+    @choose(siding)
+  }
+}
+
+fn Dispatcher.follow_hints(edit self) {
+  run(edit self)
+  while @hint() is some(siding) {
+    @choose(siding)
+    run(edit self)
+  }
+}
+
+// Pulls some levers, which are often the hinted ones, and may be refused.
+fn Dispatcher.dabble(edit self, edit rng: random.Rng) {
+  is_careful = rng.below(3) == 0
+  for _ in 0..rng.below(8) {
+    @choose(if is_careful { @hint() else 0 } else { rng.between(1, 5) })
+  }
+}
+
+fn Dispatcher.see_off(edit self) -> Score? {
+  expect @order() == :depart and in_delivery_order(@depart())
+  @scorecard.last
+}
+
+// ## The engine's work
 
 test "a train goes through the passes that were foretold" {
   var dispatcher = dispatcher_with([4, 4], [8, 7, 6, 5, 4, 3, 2, 1])
@@ -27,33 +84,22 @@ test "a sorted train departs without a pass" {
   expect dispatcher.order() == :depart and dispatcher.passes_begun == 0
 }
 
+test "the tapestry gets a stripe for the arrival, and one for each pass" {
+  var dispatcher = dispatcher_with([2, 2], [4, 3, 2, 1])
+  _ = dispatcher.finish()
+  stripes = dispatcher.tapestry.stripes
+  expect stripes.map(stripe => stripe.cars.map(car => Int(car.stop)))
+    == [[4, 3, 2, 1], [3, 1, 4, 2], [1, 2, 3, 4]]
+  expect stripes.map(stripe => stripe.stretch_count) == [4, 2, 1]
+}
+
+// ## Changing the sidings
+
 test "a train waits for room, and goes on once it has some" {
   var dispatcher = dispatcher_with([2, 1], [4, 3, 2, 1])
   expect dispatcher.order() == :wait
   dispatcher.set_track(1, Track { length: 2 })
   expect dispatcher.finish() == [1, 2, 3, 4]
-}
-
-test "a waiting train that's sorted by hand departs" {
-  var dispatcher = dispatcher_with([], [3, 1, 2])
-  dispatcher.move_cars([(0, 2)])
-  expect dispatcher.order() == :depart
-}
-
-// The riffled train on sidings C and D of this length, once this many cars have gone over.
-fn partway(length: Length, gone: Int) -> Dispatcher {
-  var dispatcher = dispatcher_with([0, 0, length, length], riffled_twelve)
-  for _ in 0..gone { _ = dispatcher.hump() }
-  dispatcher
-}
-
-fn Dispatcher.toggle(edit self, siding: SidingId) {
-  @set_track(siding, Track { ..@wanted[siding], is_open: not @wanted[siding].is_open })
-}
-
-fn Dispatcher.finish_pass(edit self) -> List<Stop> {
-  while not @yard.is_gathered() { expect work(edit self) }
-  @yard.lead.map(car => car.stop)
 }
 
 test "a siding that's closed during a pass takes no more, and is shut once its cars have left" {
@@ -100,94 +146,6 @@ test "a pass that's routed again still sorts the train, if it can" {
   expect dispatcher.finish() == riffled_twelve.sorted() and dispatcher.passes_begun == 1
 }
 
-test "a pass goes on if its sidings are closed and opened again while the trains stand still" {
-  var dispatcher = partway(6, 4)
-  for siding in each([2, 3, 2, 3], [2, 3, 3, 2]) { dispatcher.toggle(siding) }
-  expect not dispatcher.is_cut_short
-  expect dispatcher.finish() == riffled_twelve.sorted() and dispatcher.passes_begun == 1
-}
-
-test "so it does if a drag goes back too far, or another change stands, or a car is moved" {
-  var dispatcher = partway(6, 4)
-  dispatcher.set_track(3, Track { length: 3 })
-  dispatcher.set_track(7, Track { length: each(0, 1) })
-  if each(false, true) { dispatcher.move_cars([(0, 1)]) }
-  dispatcher.set_track(3, Track { length: each(6, 8) })
-  expect dispatcher.finish() == riffled_twelve.sorted() and dispatcher.passes_begun == 1
-}
-
-test "a pass stays cut short once the trains have moved, or if nothing is undone" {
-  var dispatcher = partway(6, 4)
-  dispatcher.toggle(3)
-  dispatcher.set_track(4, Track { length: 12 })
-  expect dispatcher.is_cut_short
-  dispatcher.confirm_changes()
-  dispatcher.toggle(3)
-  expect dispatcher.finish_pass() == [1, 2, 7, 8, 9, 3, 10, 4, 11, 5, 12, 6]
-}
-
-fn random_track(edit rng: random.Rng) -> Track {
-  Track { length: rng.between(0, longest_siding), is_open: rng.below(3) > 0 }
-}
-
-fn Dispatcher.is_as_quick_as(self, other: Dispatcher) -> Bool {
-  plan = other.course.plan else return true
-  @course.plan is some(own) and own.size <= plan.size
-}
-
-test "changes that are all undone, in any order, cost no pass" (seed: u32) {
-  set_time_limit(2m)
-  var rng = random.new(seed), dispatcher = long_train(:anywhere, edit rng)
-  for _ in 0..rng.below(3) {
-    dispatcher.set_track(rng.below(siding_count), random_track(edit rng))
-  }
-
-  before = copy dispatcher
-  var changed = List<SidingId>.filled_by(rng.between(1, 6), _ => rng.between(1, 5))
-  for siding in changed { dispatcher.set_track(siding, random_track(edit rng)) }
-  rng.shuffle(edit changed)
-  for siding in changed { dispatcher.set_track(siding, before.wanted[siding]) }
-  expect dispatcher.is_as_quick_as(before)
-  if before.is_as_quick_as(dispatcher) and not before.is_cut_short {
-    expect dispatcher.course.to_hump == before.course.to_hump
-  }
-}
-
-test "nor does one that's undone after another change, or a move by hand, which stands" (
-  seed: u32,
-) {
-  set_time_limit(2m)
-  var rng = random.new(seed), dispatcher = long_train(:anywhere, edit rng)
-  for _ in 0..rng.below(3) {
-    dispatcher.set_track(rng.below(siding_count), random_track(edit rng))
-  }
-
-  var without = copy dispatcher
-  siding = rng.between(2, 5)
-  dispatcher.set_track(siding, random_track(edit rng))
-  size = dispatcher.yard.lead.size
-  if size > 0 and rng.below(2) == 0 {
-    moves: List<(Size, Size)> = [(rng.below(size), rng.below(size))]
-    dispatcher.move_cars(moves)
-    without.move_cars(moves)
-  } else {
-    (other, track) = ((siding + rng.between(1, 7)) % siding_count, random_track(edit rng))
-    dispatcher.set_track(other, track)
-    without.set_track(other, track)
-  }
-
-  dispatcher.set_track(siding, without.wanted[siding])
-  expect dispatcher.is_as_quick_as(without)
-}
-
-test "a car that's moved during a pass keeps its siding" {
-  var dispatcher = dispatcher_with([2, 2], [3, 1, 4, 2])
-  _ = dispatcher.hump()
-  dispatcher.move_cars([(0, 1)])
-  expect dispatcher.forecast().map(car => car.stop) == [1, 2, 3, 4]
-  expect dispatcher.outlook().is_empty()
-}
-
 test "a new plan that sorts the train early isn't carried on with" {
   var dispatcher = dispatcher_with([4, 5, 4], [1, 1, 1, 1, 1, 2, 1, 1, 1, 1, 1, 1])
   _ = dispatcher.hump()
@@ -225,13 +183,20 @@ test "another siding saves a pass where it can, and the old plan goes if it no l
   expect dispatcher.course.plan?.size == 4
 }
 
-test "the tapestry gets a stripe for the arrival, and one for each pass" {
-  var dispatcher = dispatcher_with([2, 2], [4, 3, 2, 1])
-  _ = dispatcher.finish()
-  stripes = dispatcher.tapestry.stripes
-  expect stripes.map(stripe => stripe.cars.map(car => Int(car.stop)))
-    == [[4, 3, 2, 1], [3, 1, 4, 2], [1, 2, 3, 4]]
-  expect stripes.map(stripe => stripe.stretch_count) == [4, 2, 1]
+// ## Moving cars by hand
+
+test "a waiting train that's sorted by hand departs" {
+  var dispatcher = dispatcher_with([], [3, 1, 2])
+  dispatcher.move_cars([(0, 2)])
+  expect dispatcher.order() == :depart
+}
+
+test "a car that's moved during a pass keeps its siding" {
+  var dispatcher = dispatcher_with([2, 2], [3, 1, 4, 2])
+  _ = dispatcher.hump()
+  dispatcher.move_cars([(0, 1)])
+  expect dispatcher.forecast().map(car => car.stop) == [1, 2, 3, 4]
+  expect dispatcher.outlook().is_empty()
 }
 
 test "moves by hand share one stripe, which goes if they're undone" {
@@ -243,6 +208,8 @@ test "moves by hand share one stripe, which goes if they're undone" {
   dispatcher.move_cars([(3, 0)])
   expect dispatcher.tapestry.stripes.size == 1
 }
+
+// ## Any mix of changes
 
 type Event = work(u8) | lay(SidingId, Track) | move(u8, u8)
 
