@@ -1,6 +1,10 @@
-// The page's layout while a person has the signal box, on screens down to the smallest phones.
-import test_tabs { BoundingBox, BrowserTab, becomes_true, css }
-import ./viewer { activity, is_red, look, open_world, prompt, thread_color, wait_for, yard }
+// The page's layout, with the signal box and without, on screens down to the smallest phones.
+import test_tabs { BoundingBox, BrowserTab, becomes_true, css, wait }
+import ./motion/map
+import ./viewer {
+  activity, drag, is_red, knob, lamp, look, on_screen, open_world, point_at, prompt, standing_car,
+  thread_color, wait_for, yard,
+}
 
 with test_tabs
 
@@ -11,6 +15,106 @@ fn holds(outer: BoundingBox, inner: BoundingBox) -> Bool {
     and outer.y - slack <= inner.y
     and inner.x + inner.width <= outer.x + outer.width + slack
     and inner.y + inner.height <= outer.y + outer.height + slack
+}
+
+// ## The header and the yard
+
+test "the page fits a small window, and a phone" {
+  set_time_limit(3m)
+  tab = open_world()
+  expect tab.bounding_box(css(".news")).width > 600
+  tab.resize(390, 800)
+  wait(200ms)
+  controls = tab.bounding_box(css(".controls"))
+  expect controls.x + controls.width <= 390 and not tab.overflows_horizontally(css("header"))
+  expect not tab.bounding_box(css("#hint")).overlaps(tab.bounding_box("Zoom in"))
+}
+
+test "after many useless passes, a phone's header still shows all that's to come" {
+  set_time_limit(5m)
+  tab = open_world()
+  tab.resize(390, 800)
+  tab.set_frame_rate(4)
+  tab.click("5×")
+  wait_for(tab, "The train is in 4 stretches")
+  tab.press("x")
+  for _ in 0..4 {
+    for (key, count) in [("c", 11), ("d", 16), ("e", 9)] {
+      for _ in 0..count { tab.press(key) }
+    }
+
+    expect becomes_true(1m, () => tab.count(css(".queue .car")) == 36)
+  }
+
+  expect tab.is_visible("After pass 6, par 3")
+  expect tab.texts(css(".steps li")) == ["…", "4", "4", "4", "1"]
+  for part in ["header", ".steps ol", ".scores", "#activity"] {
+    expect not tab.overflows_horizontally(css(part))
+  }
+}
+
+test "a long last siding can be dragged back in a low window" {
+  set_time_limit(3m)
+  tab = open_world()
+  tab.resize(900, 500)
+  wait(200ms)
+  drag(tab, knob(7, 0), knob(7, 21))
+  drag(tab, knob(7, 21), knob(7, 5))
+  tab.click("Sidings")
+  expect tab.value("Length of siding H") == "5"
+}
+
+// `point_at` fails if something else is in the way. The hint lets a press through, but not a look.
+test "in any window, nothing lies over a place where a car or a siding's control can be" {
+  set_time_limit(5m)
+  tab = open_world()
+  tab.click("Pause")
+  has_box = each(false, true)
+  if has_box { tab.click("Signal box") }
+  var places = List.filled_by(8, k => standing_car(k * 5))
+  for along in 0..=15 by 3 { places.push(map.Route.siding(0).pose(F32(along)).at) }
+  for siding in [0, 6, 7] {
+    for length in 0..=22 by 4 { places.push(knob(siding, F32(length))) }
+    places.push(lamp(siding, 22))
+  }
+
+  for (width, height) in [
+    (1280, 720), (1024, 520), (900, 500), (844, 390), (700, 460), (390, 700),
+  ] {
+    tab.resize(width, height)
+    hint = if tab.is_visible(css("#hint")) { some(tab.bounding_box(css("#hint"))) } else { none }
+    expect has_box or hint is not none
+    top = tab.bounding_box(css(yard)).y
+    for place in places {
+      point_at(tab, place)
+      (x, y) = on_screen(tab, place)
+      if hint is some(box) {
+        expect not box.overlaps(BoundingBox { x, y: top + y, width: 1, height: 1 })
+      }
+    }
+  }
+}
+
+// ## The signal box on some usual screens
+
+// This asks more at its five sizes than `expect_workable` does at every size.
+test "in any window, the levers can be read and pressed, and hide none of the yard" {
+  set_time_limit(3m)
+  tab = open_world(has_touch_screen: each(false, true))
+  tab.click("Pause")
+  tab.click("Signal box")
+  for (width, height) in [(1280, 720), (900, 500), (844, 390), (390, 800), (360, 640)] {
+    tab.resize(width, height)
+    (scene, box) = (tab.bounding_box(css(yard)), tab.bounding_box(css(".signal-box")))
+    expect not box.overlaps(scene) and box.y + box.height < F64(height) and scene.height > 130
+    for part in ["header", ".signal-box", "#prompt", "#lever-A", "#lever-D", "#lever-H"] {
+      expect not tab.overflows_horizontally(css(part))
+    }
+
+    lever = tab.bounding_box(css("#lever-H"))
+    expect lever.width >= 40 and lever.height >= 40
+    expect tab.bounding_box(css(".queue ol")).width > 200
+  }
 }
 
 test "a phone on its side shows the yard and the pass, and a hint lights lever D" {
@@ -55,7 +159,7 @@ test "a tapestry that's hidden on a low screen is back once the box is handed ba
   expect is_red(thread_color(tab, 63, 4.5)) and tab.is_visible("Over the Hump")
 }
 
-// ## Every screen
+// ## The signal box on every screen
 
 // The least sizes, those of some phones, and each side of every size at which the styles change.
 const widths: List<Int> = [320, 375, 440, 441, 567, 568, 667, 820, 821, 1000, 1001, 1340, 1341]

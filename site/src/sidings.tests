@@ -1,7 +1,13 @@
-// No siding is opened, closed, laid or resized unless a person asked for that.
-import test_tabs { BrowserTab, becomes_true, css, open_blank_tab, wait }
+// The sidings' controls, in the yard and in their panel. No siding is opened, closed, laid or
+// resized unless a person asked for that.
+import shading { vec2 }
+import test_tabs { BrowserTab, becomes_true, css, open_blank_tab, open_tab, wait }
+import ./motion/map
 import ./rules/tracks { Track }
-import ./viewer { drag, knob, lamp, numbers_in, open_world, point_at, press_on, wait_for }
+import ./viewer {
+  activity, color_of, drag, has_buffer_stop, is_amber, is_green, is_red, knob, lamp, look,
+  numbers_in, on_screen, open_world, point_at, press_on, wait_for, yard,
+}
 
 with test_tabs
 
@@ -20,6 +26,148 @@ fn shown(tab: BrowserTab, letter: Str) -> Track {
 fn begin_scoring(tab: BrowserTab) {
   for key in ["x", "d"] { tab.press(key) }
   wait_for(tab, "waiting at the crest")
+}
+
+// ## The controls
+
+test "a siding is added, shortened and opened by its controls" {
+  set_time_limit(3m)
+  tab = open_world()
+  tab.click("Pause")
+  look(tab)
+  expect not has_buffer_stop(tab, 7, 12) and has_buffer_stop(tab, 1, 14)
+  expect is_red(color_of(tab, lamp(1, 14) + vec2(0.28, 0)))
+    and is_red(color_of(tab, map.siding_place(1, 0)))
+
+  press_on(tab, knob(7, 0))
+  press_on(tab, lamp(1, 14))
+  drag(tab, knob(1, 14), knob(1, 6))
+  wait(1500ms)
+  expect tab.texts(css("#hint")) == ["Siding B holds 6 cars. Drag to change that."]
+  look(tab)
+  expect has_buffer_stop(tab, 7, 12)
+    and has_buffer_stop(tab, 1, 6)
+    and not has_buffer_stop(tab, 1, 14)
+  expect is_green(color_of(tab, lamp(1, 6) + vec2(0.28, 0)))
+    and not is_red(color_of(tab, map.siding_place(1, 0)))
+}
+
+test "pointing at a siding's letter says whether a press will open it or close it" {
+  set_time_limit(3m)
+  tab = open_world()
+  tab.click("Pause")
+  point_at(tab, lamp(1, 14))
+  expect tab.is_visible("Press to open siding B.")
+  point_at(tab, lamp(2, 11))
+  expect tab.is_visible("Press to close siding C.")
+}
+
+test "a finger drags a knob, and two fingers zoom" {
+  set_time_limit(3m)
+  tab = open_world(has_touch_screen: true)
+  ((x, y), (shorter, _)) = (on_screen(tab, knob(1, 14)), on_screen(tab, knob(1, 4)))
+  tab.finger_down(css(yard), x, y)
+  tab.finger_move(css(yard), shorter, y)
+  tab.finger_up()
+  tab.click("Sidings")
+  expect tab.value("Length of siding B") == "4" and tab.is_disabled("Zoom out")
+  tab.press("escape")
+
+  tab.finger_down(css(yard), 400, 30)
+  tab.finger_down(css(yard), 450, 30, finger: 2)
+  tab.finger_move(css(yard), 550, 30, finger: 2)
+  expect tab.is_enabled("Zoom out")
+}
+
+test "the sidings can be changed from their panel" {
+  tab = open_tab("/")
+  tab.click("Sidings")
+  expect tab.is_visible("The open sidings hold 49 cars.") and tab.is_disabled("Siding A is open")
+  tab.click("Siding B is open")
+  expect tab.is_visible("The open sidings hold 63 cars.")
+  expect activity(tab) == "Pass 1 of 3: over the hump."
+  tab.type("Length of siding A", "5")
+  tab.type("Length of siding D", "2")
+  expect tab.is_visible("The open sidings hold 54 cars.") and tab.is_checked("Siding A is open")
+  for siding in ["B", "C", "E"] { tab.click("Siding {siding} is open") }
+  expect activity(tab) == "Pass 1 cut short. The sidings need room for 20 more cars."
+}
+
+// ## What a change does to the train
+
+test "a train waits when too many sidings are closed, and the header says why" {
+  set_time_limit(3m)
+  tab = open_world()
+  press_on(tab, lamp(3, 16))
+  expect activity(tab) == "The sidings need room for 3 more cars."
+  press_on(tab, lamp(2, 11))
+  press_on(tab, lamp(4, 13))
+  expect activity(tab) == "Pass 1 cut short. Sorting takes at least two open sidings."
+  press_on(tab, lamp(1, 14))
+  drag(tab, knob(1, 14), knob(1, 22))
+  drag(tab, knob(5, 9), knob(5, 22))
+  expect activity(tab) == "Pass 1 of 6 cut short: collecting siding F."
+}
+
+test "with every siding closed in mid-pass, no more cars go over, and the whole train waits" {
+  set_time_limit(3m)
+  tab = open_world()
+  tab.click("Train")
+  not_humped = numbers_in(tab, ".car")
+  tab.click("Done")
+  for (siding, length) in [(2, 11), (3, 16), (4, 13), (5, 9)] {
+    press_on(tab, lamp(siding, F32(length)))
+  }
+
+  tab.click("5×")
+  wait(10s)
+  expect activity(tab) == "Pass 1 cut short. Sorting takes at least two open sidings."
+  expect tab.count(css(".steps li")) == 2 and tab.count(css(".steps .done")) == 2
+  tab.click("Train")
+  expect not_humped.size == 22 and numbers_in(tab, ".car")[14..] == not_humped
+}
+
+test "a siding that's closed and shortened during a pass shows amber until its cars have left" {
+  set_time_limit(3m)
+  tab = open_world()
+  press_on(tab, lamp(5, 9))
+  drag(tab, knob(5, 9), knob(5, 1))
+
+  // It has been sent three cars.
+  wait(300ms)
+  point_at(tab, knob(5, 3))
+  expect tab.is_visible("Siding F will be cut back to hold 1 car, once this pass is done with it.")
+  look(tab)
+  expect is_amber(color_of(tab, lamp(5, 3) + vec2(0.28, 0))) and has_buffer_stop(tab, 5, 3)
+  expect is_amber(color_of(tab, map.siding_place(5, 1) + vec2(0, 0.47)))
+
+  tab.click("5×")
+  wait_for(tab, "collecting siding D")
+  look(tab)
+  expect is_red(color_of(tab, lamp(5, 1) + vec2(0.28, 0))) and has_buffer_stop(tab, 5, 1)
+  expect is_red(color_of(tab, map.siding_place(5, 0)))
+}
+
+test "sidings that are closed and opened again cost no pass, but only while paused" {
+  set_time_limit(3m)
+  is_paused = each(true, false)
+  tab = open_world()
+  if is_paused { tab.click("Pause") }
+  for _ in 0..2 {
+    for (siding, length) in [(3, 16), (4, 13)] { press_on(tab, lamp(siding, F32(length))) }
+    wait(300ms)
+  }
+
+  tab.click("1×")
+  wait(300ms)
+  if is_paused {
+    expect activity(tab) == "Pass 1 of 3: over the hump."
+
+    // This pass is as it was. The later ones are planned afresh, as after any change.
+    expect tab.texts(css(".steps li")) == ["17", "9", "3", "1"]
+  } else {
+    expect activity(tab) == "Pass 1 of 4 cut short: collecting siding F."
+  }
 }
 
 // ## By way of 0

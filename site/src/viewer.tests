@@ -1,4 +1,7 @@
 // What the page's tests do as a viewer would: wait, point, and look at the picture.
+//
+// Every visit opens on the same scene: The Old Rattler, partway through the first of three passes.
+// A test that only needs the panels can use `open_tab`. There's then no GPU, so time stands still.
 import shading { Vec2, vec2 }
 import test_tabs { BrowserTab, TestColor, becomes_true, css, open_blank_tab, wait }
 import ./motion/map
