@@ -5,7 +5,7 @@ import test_tabs { css, open_tab, wait }
 import ./motion/map
 import ./viewer {
   activity, color_of, has_buffer_stop, is_red, knob, look, open_world, point_at, press_on,
-  thread_color, wait_for, yard,
+  thread_color, wait_for, world_middle, yard,
 }
 
 with test_tabs
@@ -65,8 +65,9 @@ test "the yard is zoomed by its buttons, or by the wheel" {
   tab = open_world()
   tab.click("Zoom in")
   look(tab)
-  (gate, middle) = (map.siding_place(1, 0), vec2(23.9, 6.05))
-  expect is_red(color_of(tab, middle + (gate - middle) * 2)) and not is_red(color_of(tab, gate))
+  gate = map.siding_place(1, 0)
+  expect is_red(color_of(tab, world_middle + (gate - world_middle) * 2))
+    and not is_red(color_of(tab, gate))
   tab.click("Show all")
   expect tab.is_disabled("Zoom out")
   tab.scroll_by(css(yard), 0, -200)
@@ -87,7 +88,7 @@ test "the keys move and zoom the view, once the yard has the focus" {
   tab.press_in("Zoom in", "enter")
   tab.press("shift+tab")
   for _ in 0..8 { tab.press("right") }
-  point_at(tab, vec2(23.9, 6.05) + (knob(3, 16) - vec2(35.85, 6.05)) * 2)
+  point_at(tab, world_middle + (knob(3, 16) - vec2(35.85, 6.05)) * 2)
   expect tab.is_visible("Siding D holds 16 cars. Drag to change that.")
 }
 

@@ -4,7 +4,7 @@ import test_tabs { css, wait }
 import ./motion/map
 import ./viewer {
   brightness, color_of, crosses, is_blue, is_green, is_ink, is_pale, is_pink, is_red, is_vivid,
-  is_water, look, open_world, point_at, standing_car, thread_color, wait_for,
+  is_water, look, open_sidings, open_world, point_at, standing_car, thread_color, wait_for,
 }
 
 with test_tabs
@@ -47,8 +47,8 @@ test "cars stand against the buffer stop of an open siding, and none is in the c
   tab = open_world()
   wait(8s)
   look(tab)
-  for (siding, length) in [(2, 11), (3, 16), (4, 13), (5, 9)] {
-    expect is_vivid(color_of(tab, map.siding_place(siding, F32(length) - 0.5) + vec2(0, 0.22)))
+  for (siding, length) in open_sidings {
+    expect is_vivid(color_of(tab, map.siding_place(siding, length - 0.5) + vec2(0, 0.22)))
   }
 
   expect not is_vivid(color_of(tab, map.siding_place(1, 13.5) + vec2(0, 0.22)))

@@ -6,7 +6,7 @@ import ./motion/map
 import ./rules/tracks { Track }
 import ./viewer {
   activity, color_of, drag, has_buffer_stop, is_amber, is_green, is_red, knob, lamp, look,
-  numbers_in, on_screen, open_world, point_at, press_on, wait_for, yard,
+  numbers_in, on_screen, open_sidings, open_world, point_at, press_on, wait_for, yard,
 }
 
 with test_tabs
@@ -115,10 +115,7 @@ test "with every siding closed in mid-pass, no more cars go over, and the whole 
   tab.click("Train")
   not_humped = numbers_in(tab, ".car")
   tab.click("Done")
-  for (siding, length) in [(2, 11), (3, 16), (4, 13), (5, 9)] {
-    press_on(tab, lamp(siding, F32(length)))
-  }
-
+  for (siding, length) in open_sidings { press_on(tab, lamp(siding, length)) }
   tab.click("5×")
   wait(10s)
   expect activity(tab) == "Pass 1 cut short. Sorting takes at least two open sidings."

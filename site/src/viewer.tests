@@ -9,6 +9,9 @@ import ./rules/tracks { SidingId }
 
 pub const yard = "#yard"
 
+// The sidings that are open as a visit begins, with their lengths.
+pub const open_sidings: List<(SidingId, F32)> = [(2, 11), (3, 16), (4, 13), (5, 9)]
+
 // ## Time
 
 // The GPU is drawn in software, so the page only draws when a test looks at it.
@@ -50,16 +53,27 @@ pub fn lever_label(tab: BrowserTab, letter: Str) -> Text? {
 
 // ## Places
 
-// Where a point of the world is on the yard's canvas.
+// These figures are in cars' lengths. They're written out here, and not taken from the code that
+// they check. Zoomed out, the canvas just fits this much of the world, from (0, -3.2) to (47.8,
+// 15.3).
+const world_size = vec2(47.8, 18.5)
+pub const world_middle = vec2(23.9, 6.05)
+
+// Where a point of the world is on the yard's canvas, while that's zoomed out.
 pub fn on_screen(tab: BrowserTab, at: Vec2) -> (F64, F64) {
   box = tab.bounding_box(css(yard))
-  scale = min(box.width / 47.8, box.height / 18.5)
-  (box.width / 2 + (F64(at.x) - 23.9) * scale, box.height / 2 + (F64(at.y) - 6.05) * scale)
+  scale = min(box.width / F64(world_size.x), box.height / F64(world_size.y))
+  offset = at - world_middle
+  (box.width / 2 + F64(offset.x) * scale, box.height / 2 + F64(offset.y) * scale)
 }
 
-// The middle of a car in a train that's standing on the lead.
-pub fn standing_car(place: Int) -> Vec2 { vec2(7.3 + F32(place), 0) }
+// The junction is at 6, and a standing train's tail is 0.8 clear of it.
+const standing_tail: F32 = 6.8
 
+// The middle of a car in a train that's standing on the lead.
+pub fn standing_car(place: Int) -> Vec2 { vec2(standing_tail + F32(place) + 0.5, 0) }
+
+// A siding's knob is a little beyond its end, and the lamp with its letter is beyond that.
 pub fn knob(siding: SidingId, length: F32) -> Vec2 { map.siding_place(siding, length + 0.85) }
 
 pub fn lamp(siding: SidingId, length: F32) -> Vec2 { map.siding_place(siding, length + 1.9) }
@@ -87,7 +101,8 @@ pub fn color_of(tab: BrowserTab, at: Vec2) -> TestColor {
   tab.color_at(css(yard), x, y)
 }
 
-// The color in the tapestry, this far left of the loom's end and this far down, in threads.
+// The color in the tapestry, this far left of the loom's end and this far down, in threads. The
+// canvas is 50 threads high.
 pub fn thread_color(tab: BrowserTab, back: F64, down: F64) -> TestColor {
   box = tab.bounding_box(css("#tapestry"))
   tab.color_at(css("#tapestry"), box.width - back * box.height / 50, down * box.height / 50)
