@@ -28,15 +28,15 @@ canvas { display: block; width: 100%; }
 #tapestry { flex: none; height: clamp(84px, 23vh, 250px); }
 #yard.pointing { cursor: pointer; }
 #yard.carrying { cursor: grabbing; }
-#hint { position: absolute; bottom: 0.4rem; left: 50%; translate: -50%; width: max-content; max-width: calc(100% - 15rem); margin: 0; padding: 0.15rem 0.9rem; border-radius: 1rem; background: var(--night-glass); color: var(--cream); font-size: 0.85rem; text-align: center; pointer-events: none; }
+#caption { position: absolute; bottom: 0.4rem; left: 50%; translate: -50%; width: max-content; max-width: calc(100% - 15rem); margin: 0; padding: 0.15rem 0.9rem; border-radius: 1rem; background: var(--night-glass); color: var(--cream); font-size: 0.85rem; text-align: center; pointer-events: none; }
 /* In their usual corner, they would cover the controls at the end of the last siding. */
 .yard > div.zoomable-buttons { left: 0.5rem; right: auto; }
 .no-gpu { position: absolute; inset: 40% 0 auto; text-align: center; }
 
 /* On a narrow or low screen, the pointer's caption moves to the top of the yard. Beside the levers, there's no room for it at all. */
 @media (width <= 820px), (height <= 560px) {
-  #hint { top: 0.4rem; bottom: auto; max-width: calc(100% - 1rem); font-size: 0.75rem; }
-  .manned #hint { display: none; }
+  #caption { top: 0.4rem; bottom: auto; max-width: calc(100% - 1rem); font-size: 0.75rem; }
+  .manned #caption { display: none; }
 }
 
 /* ## The panels and dialogs, which are the same on every screen */

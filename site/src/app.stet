@@ -11,7 +11,7 @@ import ./page/commands
 import ./page/hand
 import ./page/header { Header }
 import ./page/help_dialog { HelpDialog }
-import ./page/hints { hint }
+import ./page/captions { caption }
 import ./page/levers { Levers }
 import ./page/play
 import ./page/sound { Bell, Speakers }
@@ -106,7 +106,7 @@ view Yard() {
     if @has_gpu == false {
       <p class="no-gpu">"This page needs WebGPU."</p>
     } else {
-      <p id="hint">{hint(play.railway, hand.pointing.target)}</p>
+      <p id="caption">{caption(play.railway, hand.pointing.target)}</p>
     }
   </div>
 }

@@ -112,7 +112,7 @@ test "a standing train has arcs for its stretches, and letters for its sidings" 
   expect not is_pale(color_of(tab, rim))
   point_at(tab, standing_car(5))
   look(tab)
-  expect tab.texts(css("#hint"))[0].contains("stop 23") and is_pale(color_of(tab, rim))
+  expect tab.texts(css("#caption"))[0].contains("stop 23") and is_pale(color_of(tab, rim))
 }
 
 // ## The tapestry

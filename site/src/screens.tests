@@ -27,7 +27,7 @@ test "the page fits a small window, and a phone" {
   wait(200ms)
   controls = tab.bounding_box(css(".controls"))
   expect controls.x + controls.width <= 390 and not tab.overflows_horizontally(css("header"))
-  expect not tab.bounding_box(css("#hint")).overlaps(tab.bounding_box("Zoom in"))
+  expect not tab.bounding_box(css("#caption")).overlaps(tab.bounding_box("Zoom in"))
 }
 
 test "after many useless passes, a phone's header still shows all that's to come" {
@@ -64,7 +64,8 @@ test "a long last siding can be dragged back in a low window" {
   expect tab.value("Length of siding H") == "5"
 }
 
-// `point_at` fails if something else is in the way. The hint lets a press through, but not a look.
+// `point_at` fails if something else is in the way. The caption lets a press through, but not a
+// look.
 test "in any window, nothing lies over a place where a car or a siding's control can be" {
   set_time_limit(5m)
   tab = open_world()
@@ -82,13 +83,18 @@ test "in any window, nothing lies over a place where a car or a siding's control
     (1280, 720), (1024, 520), (900, 500), (844, 390), (700, 460), (390, 700),
   ] {
     tab.resize(width, height)
-    hint = if tab.is_visible(css("#hint")) { some(tab.bounding_box(css("#hint"))) } else { none }
-    expect has_box or hint is not none
+    caption = if tab.is_visible(css("#caption")) {
+      some(tab.bounding_box(css("#caption")))
+    } else {
+      none
+    }
+
+    expect has_box or caption is not none
     top = tab.bounding_box(css(yard)).y
     for place in places {
       point_at(tab, place)
       (x, y) = on_screen(tab, place)
-      if hint is some(box) {
+      if caption is some(box) {
         expect not box.overlaps(BoundingBox { x, y: top + y, width: 1, height: 1 })
       }
     }

@@ -43,7 +43,7 @@ test "a siding is added, shortened and opened by its controls" {
   press_on(tab, lamp(1, 14))
   drag(tab, knob(1, 14), knob(1, 6))
   wait(1500ms)
-  expect tab.texts(css("#hint")) == ["Siding B holds 6 cars. Drag to change that."]
+  expect tab.texts(css("#caption")) == ["Siding B holds 6 cars. Drag to change that."]
   look(tab)
   expect has_buffer_stop(tab, 7, 12)
     and has_buffer_stop(tab, 1, 6)

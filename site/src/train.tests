@@ -18,7 +18,7 @@ test "a car is picked up, and put down elsewhere in the train" {
   tab.click("1×")
   expect becomes_true(20s, () => {
     point_at(tab, standing_car(35))
-    tab.texts(css("#hint"))[0].contains("stop 30")
+    tab.texts(css("#caption"))[0].contains("stop 30")
   })
 
   wait(1500ms)

@@ -22,7 +22,7 @@ test "however many stripes came before, a train's are woven and wound on just as
     for at, seen in on_loom(aged) { expect (seen - expected[at]).abs() < 0.01 }
   }
 
-  expect aged.dispatcher.tapestry.latest_train().size > 1
+  expect aged.dispatcher.tapestry.latest_try().size > 1
 }
 
 test "the plain cloth looks the same a repeat later, so it doesn't jump as its origin moves on" (
@@ -42,7 +42,7 @@ test "a stripe is framed just if a person sent a car in its pass" {
   run_until(edit railway, it => it.dispatcher.order() == :depart)
   railway.settle(10)
   stitched = embroidery(railway, 0)
-  is_framed = railway.dispatcher.tapestry.latest_train().map(
+  is_framed = railway.dispatcher.tapestry.latest_try().map(
     stripe => stitched.has(frame_at(stripe_left(stripe.number, railway.loom), stripe_width)[0])
   )
   expect is_framed == [false, true, false]

@@ -26,7 +26,7 @@ pub fn letter(siding: SidingId) -> Text { "{Char(u8('A' + siding))}" }
 pub fn report(railway: Railway) -> Report {
   dispatcher = railway.dispatcher
   var steps = List<Int>()
-  for stripe in dispatcher.tapestry.latest_train() {
+  for stripe in dispatcher.tapestry.latest_try() {
     // A shuffle by hand isn't a pass, so it only changes the count that the train had reached.
     if stripe.cause == :hand { _ = steps.pop() }
     steps.push(stripe.stretch_count)
@@ -34,7 +34,7 @@ pub fn report(railway: Railway) -> Report {
 
   steps_done = steps.size
   if not dispatcher.yard.is_gathered() { steps.push(find_stretches(dispatcher.forecast()).size) }
-  steps.append(dispatcher.outlook())
+  steps.append(dispatcher.stretches_to_come())
 
   // A person may make any number of passes.
   surplus = min(steps.size - most_steps + 1, steps_done - 1)

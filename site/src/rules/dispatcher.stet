@@ -204,7 +204,7 @@ pub fn Dispatcher.forecast(self) -> List<Car> {
 }
 
 // How many stretches will be left after each pass that hasn't begun.
-pub fn Dispatcher.outlook(self) -> List<Int> {
+pub fn Dispatcher.stretches_to_come(self) -> List<Int> {
   plan = @course.plan else return []
   stretch_counts(plan, @forecast())
 }

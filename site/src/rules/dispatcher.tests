@@ -67,7 +67,7 @@ fn Dispatcher.see_off(edit self) -> Score? {
 
 test "a train goes through the passes that were foretold" {
   var dispatcher = dispatcher_with([4, 4], [8, 7, 6, 5, 4, 3, 2, 1])
-  expect dispatcher.outlook() == [4, 2, 1]
+  expect dispatcher.stretches_to_come() == [4, 2, 1]
   expect dispatcher.finish() == [1, 2, 3, 4, 5, 6, 7, 8]
   expect dispatcher.passes_begun == 3
 }
@@ -196,7 +196,7 @@ test "a car that's moved during a pass keeps its siding" {
   _ = dispatcher.hump()
   dispatcher.move_cars([(0, 1)])
   expect dispatcher.forecast().map(car => car.stop) == [1, 2, 3, 4]
-  expect dispatcher.outlook().is_empty()
+  expect dispatcher.stretches_to_come().is_empty()
 }
 
 test "moves by hand share one stripe, which goes if they're undone" {

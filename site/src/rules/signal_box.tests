@@ -121,7 +121,7 @@ test "the hints give what's forecast, and so does the planner if it's handed the
   dispatcher.take_box()
   dispatcher.dabble(edit rng)
   run(edit dispatcher)
-  foretold = dispatcher.outlook()
+  foretold = dispatcher.stretches_to_come()
   var handed = copy dispatcher
   handed.hand_back()
   run(edit handed)
@@ -155,7 +155,7 @@ test "a person can beat par, and a train that's already in order has no score" {
   var dispatcher = manned([0, 0, 6, 8], [4, 2, 2, 1, 4, 4, 3, 2, 3, 1, 3, 1])
   expect dispatcher.par() == 3
   dispatcher.pull("DDDCDDCDCCCC")
-  expect dispatcher.par() == 3 and dispatcher.outlook().size == 2
+  expect dispatcher.par() == 3 and dispatcher.stretches_to_come().size == 2
   run(edit dispatcher)
   expect dispatcher.stops() == [1, 3, 3, 1, 3, 1, 4, 2, 2, 4, 4, 2]
   dispatcher.pull("CDDCDCDCCDDC")

@@ -106,7 +106,7 @@ test "a long train that's started over at any moment goes on just as a new arriv
   arrival.dabble(edit twin)
   dispatcher.follow_hints()
   arrival.follow_hints()
-  expect dispatcher.tapestry.latest_train().map(stripe => (stripe.cause, stripe.cars))
+  expect dispatcher.tapestry.latest_try().map(stripe => (stripe.cause, stripe.cars))
     == arrival.tapestry.stripes.map(stripe => (stripe.cause, stripe.cars))
   expect dispatcher.see_off() == arrival.see_off()
 }

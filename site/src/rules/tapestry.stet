@@ -63,8 +63,8 @@ pub fn Tapestry.weave(edit self, cause: Cause, cars: [Car]) {
   if @stripes.size > most_stripes { _ = @stripes.remove(0) }
 }
 
-// The stripes of the train that came last.
-pub fn Tapestry.latest_train(self) -> [Stripe] {
+// The stripes since the last train arrived, or since it was last started over.
+pub fn Tapestry.latest_try(self) -> [Stripe] {
   @stripes[(@stripes.find_last_where(stripe => stripe.cause == :arrival) else 0)..]
 }
 

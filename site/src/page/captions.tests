@@ -16,7 +16,7 @@ test "at each moment of a siding's removal, a press lays it, and is offered, jus
     var pressed = copy railway
     controls.press_knob(edit pressed, siding)
     expect (pressed.dispatcher.wanted != railway.dispatcher.wanted) == is_plus
-    expect hint(railway, :knob(siding)).starts_with("Press") == is_plus
+    expect caption(railway, :knob(siding)).starts_with("Press") == is_plus
     seen.add(is_plus)
     railway.settle(0.02)
     railway.run(0.02)
