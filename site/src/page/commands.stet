@@ -72,7 +72,7 @@ pub fn run(chosen: Action) {
     :speed(times) => play.set_speed(times)
     :jumble => play.jumble()
     :reverse => play.reverse()
-    :start_over => levers.start_over()
+    :start_over => start_over()
     :sidings => menus.open_menu("sidings")
     :sound => sound.toggle()
     :open(wanted) => @dialog = wanted
@@ -81,6 +81,13 @@ pub fn run(chosen: Action) {
     :take_back => levers.take_back()
     :lever(siding) => levers.pull(siding)
   }
+}
+
+// A hint or a refusal goes with the try that it was for, so it only stays if nothing changes.
+fn start_over() {
+  is_fresh = play.railway.dispatcher.is_untouched() and play.railway.dispatcher.choices().is_empty()
+  play.start_over()
+  if not is_fresh { levers.reset_prompt() }
 }
 
 pub fn close_dialog() { @dialog = none }

@@ -3,9 +3,9 @@ import icons { Icon }
 import ../rules/cars { Car }
 import ../rules/dispatcher { Dispatcher, Refusal }
 import ../rules/tracks { SidingId, siding_count }
+import ./car_badge { CarBadge }
 import ./play
 import ./report { letter }
-import ./train_dialog { CarBadge }
 
 // Both are about the next choice, and are forgotten once that's made.
 var is_hint_shown = false
@@ -16,16 +16,16 @@ live hinted = if @is_hint_shown { play.railway.dispatcher.hint() } else { none }
 
 pub fn toggle_box() {
   if @is_manned { play.hand_back() } else { play.take_box() }
-  start_afresh()
+  reset_prompt()
 }
 
 pub fn pull(siding: SidingId) {
   match play.railway.dispatcher.refusal(siding) {
     none => {
       play.choose(siding)
-      start_afresh()
+      reset_prompt()
     }
-    some(:absent | :closed | :full) => @refused = siding
+    some(:absent(_) | :closed(_) | :full(_)) => @refused = siding
     else => {}
   }
 }
@@ -33,41 +33,33 @@ pub fn pull(siding: SidingId) {
 pub fn take_back() {
   if play.railway.dispatcher.choices().is_empty() { return }
   play.take_back()
-  start_afresh()
-}
-
-// A hint or a refusal goes with the try that it was for.
-pub fn start_over() {
-  is_fresh = play.railway.dispatcher.is_untouched() and play.railway.dispatcher.choices().is_empty()
-  play.start_over()
-  if not is_fresh { start_afresh() }
+  reset_prompt()
 }
 
 pub fn show_hint() { (@is_hint_shown, @refused) = (true, none) }
 
-fn start_afresh() { (@is_hint_shown, @refused) = (false, none) }
+pub fn reset_prompt() { (@is_hint_shown, @refused) = (false, none) }
 
-fn reason(refusal: Refusal, siding: SidingId) -> Text {
+fn reason(refusal: Refusal) -> Text {
   match refusal {
     :sorted => "This train is in order, and takes no choices."
     :unsortable => "The sidings can't sort this train, so it takes no choices."
     :collecting => "No choices until the engine has collected the cars."
     :all_chosen => "Every car has a siding."
-    :absent => "Siding {letter(siding)} is absent."
-    :closed => "Siding {letter(siding)} is closed."
-    :full => "Siding {letter(siding)} is full."
+    :absent(siding) => "Siding {letter(siding)} is absent."
+    :closed(siding) => "Siding {letter(siding)} is closed."
+    :full(siding) => "Siding {letter(siding)} is full."
   }
 }
 
 // What the box says, and whether that's a complaint about the last lever.
 fn prompt(dispatcher: Dispatcher, tried: SidingId?, lit: SidingId?) -> (Text, Bool) {
-  car = dispatcher.unchosen().first()
-    else return (reason(dispatcher.refusal(0) else panic("there's no car to choose for"), 0), false)
-
+  if dispatcher.train_refusal() is some(refusal) { return (reason(refusal), false) }
   if tried is some(siding) and dispatcher.refusal(siding) is some(refusal) {
-    return (reason(refusal, siding), true)
+    return (reason(refusal), true)
   }
 
+  car = dispatcher.unchosen().first() else panic("a train that takes choices has a car for one")
   siding = lit else return ("Choose a siding for car {car.stop}.", false)
   ("The planner would send car {car.stop} to {letter(siding)}.", false)
 }

@@ -2,9 +2,9 @@
 // wait meanwhile.
 import extra/sortable { Sortable }
 import widgets/dialog
-import ../drawing/palette { color_for }
 import ../rules/cars { Car }
 import ../rules/timetable { Service }
+import ./car_badge { CarBadge }
 import ./commands
 import ./play
 import ./report
@@ -53,14 +53,6 @@ pub view TrainDialog(on.close) {
       </div>
     </div>
   </dialog.Dialog>
-}
-
-pub view CarBadge(car: Car) {
-  color = color_for(car.stop).to_srgb() * 100
-
-  <span class="car" style.background-color="rgb({F64(color.r)}% {F64(color.g)}% {F64(color.b)}%)">
-    "{car.stop}"
-  </span>
 }
 
 view Chip(car: Car, stretch: Int?) {

@@ -17,7 +17,14 @@ pub data SignalBox {
 }
 
 // Why a choice can't be made. The first four are so for every siding.
-pub type Refusal = sorted | unsortable | collecting | all_chosen | absent | closed | full
+pub type Refusal =
+  | sorted
+  | unsortable
+  | collecting
+  | all_chosen
+  | absent(SidingId)
+  | closed(SidingId)
+  | full(SidingId)
 
 // Whether the course begins with the choices, and the planner's own is only put by for a reason.
 spec fn is_in_step(box: SignalBox, course: Course, yard: Yard, wanted: [Track]) -> Bool {
@@ -76,18 +83,23 @@ pub fn Dispatcher.refusal(self, siding: SidingId) -> Refusal? {
 
   proof switch_list_fits(@course, @yard, @wanted)
   proof first_cars_fit(@choices(), @switch_list(), @wanted, @yard)
+  if @train_refusal() is some(refusal) { return refusal }
+  if @wanted[siding].length == 0 { return :absent(siding) }
+  if not @wanted[siding].is_open { return :closed(siding) }
+  if @spare_room(siding) == 0 { :full(siding) } else { none }
+}
+
+// Why the train takes no choice just now, whatever the siding.
+pub fn Dispatcher.train_refusal(self) -> Refusal? {
+  claim (result is none) == (@choices().size < @switch_list().size)
+
+  proof switch_list_fits(@course, @yard, @wanted)
   match @order() {
     :depart => :sorted
     :wait => :unsortable
     :collect(_) => :collecting
-    else => if @hint() is none { :all_chosen } else { @siding_refusal(siding) }
+    :hump | :hold => if @hint() is none { :all_chosen } else { none }
   }
-}
-
-fn Dispatcher.siding_refusal(self, siding: SidingId) -> Refusal? {
-  if @wanted[siding].length == 0 { return :absent }
-  if not @wanted[siding].is_open { return :closed }
-  if @spare_room(siding) == 0 { :full } else { none }
 }
 
 // It's none if the train is unscored, or if the planner couldn't sort it.

@@ -23,7 +23,7 @@ test "a full, absent or closed siding is refused, and a useless pass counts" {
   dispatcher.pull("CCCCCC")
   if each(false, true) { run(edit dispatcher) }
   before = copy dispatcher
-  for (siding, reason) in [(2, Refusal.full), (0, :absent), (1, :closed)] {
+  for (siding, reason) in [(2, Refusal.full(2)), (0, :absent(0)), (1, :closed(1))] {
     expect dispatcher.refusal(siding) == reason
     dispatcher.choose(siding)
     expect dispatcher == before
