@@ -4,11 +4,34 @@ import shading { vec2 }
 import test_tabs { css, open_tab, wait }
 import ./motion/map
 import ./viewer {
-  activity, color_of, has_buffer_stop, is_red, knob, look, open_world, point_at, press_on,
-  thread_color, wait_for, world_middle, yard,
+  activity, color_of, has_buffer_stop, is_red, knob, look, numbers_in, open_world, point_at, prompt,
+  press_on, thread_color, wait_for, world_middle, yard,
 }
 
 with test_tabs
+
+test "README.md's first visit goes as it's shown, however long the reader takes to pause" {
+  set_time_limit(5m)
+  tab = open_world()
+  tab.set_frame_rate(4)
+  tab.click("5×")
+  wait_for(tab, each("Pass 1 of 3: over the hump.", "Pass 3 of 3: collecting"))
+  tab.click("1×")
+
+  for key in ["p", "o"] { tab.press(key) }
+  wait(3s)
+  expect activity(tab) == "The train is in 17 stretches. Joining them takes 3 passes."
+  expect numbers_in(tab, ".steps li") == [17, 9, 4, 1]
+  tab.press("x")
+  expect tab.is_visible("No pass yet, par 3") and prompt(tab) == "Choose a siding for car 24."
+  tab.press("n")
+  expect prompt(tab) == "The planner would send car 24 to F."
+  expect tab.texts(css(".lit strong")) == ["F"]
+  tab.press("f")
+  expect prompt(tab) == "Choose a siding for car 2."
+  for key in ["x", "5"] { tab.press(key) }
+  wait_for(tab, "Arriving, as The Old Rattler leaves after 3 passes.")
+}
 
 // ## The GPU
 
