@@ -405,6 +405,8 @@ pub fn Dispatcher.set_track(edit self, siding: SidingId, track: Track) {
   // The humping has either been stopped, or been resumed by an undo.
   if next.to_hump.size != @course.to_hump.size { @is_cut_short = next.to_hump.is_empty() }
   @course = next
+
+  // No car has moved, so every snapshot is still for the cars that are on the lead.
   prove every snapshot in @history { is_resumable(snapshot, @yard) }
   prove is_resumable(before, @yard)
   @history.push(before)

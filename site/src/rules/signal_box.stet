@@ -57,7 +57,6 @@ pub fn Dispatcher.hint(self) -> SidingId? { @switch_list().get(@choices().size) 
 pub proof fn hints_are_taken(dispatcher: Dispatcher) {
   claim if dispatcher.hint() is some(siding) { dispatcher.refusal(siding) is none }
 
-  switch_list_fits(dispatcher.course, dispatcher.yard, dispatcher.wanted)
   if dispatcher.hint() is some(siding) {
     pass = dispatcher.switch_list()
     first_cars_fit(dispatcher.choices() + [siding], pass, dispatcher.wanted, dispatcher.yard)
@@ -81,7 +80,6 @@ pub fn Dispatcher.refusal(self, siding: SidingId) -> Refusal? {
     == (@choices().size < @switch_list().size
       and load(@choices(), siding) < room_left(@wanted, @yard, siding))
 
-  proof switch_list_fits(@course, @yard, @wanted)
   proof first_cars_fit(@choices(), @switch_list(), @wanted, @yard)
   if @train_refusal() is some(refusal) { return refusal }
   if @wanted[siding].length == 0 { return :absent(siding) }
@@ -180,7 +178,6 @@ pub fn Dispatcher.take_back(edit self) {
     @choices() == before[..before.size - 1]
   }
 
-  proof switch_list_fits(@course, @yard, @wanted)
   if edit @box is some(box) and not box.choices.is_empty() {
     _ = box.choices.pop()
     proof first_cars_fit(box.choices, @course.switch_list(@yard), @wanted, @yard)
@@ -223,7 +220,6 @@ fn SignalBox.steer(edit self, edit course: Course, yard: Yard, wanted: [Track]) 
   if current.is_empty() { return }
   proof switch_list_fits(course, yard, wanted)
   planned = @forsaken.take() else course
-  proof if not @has_strayed { switch_list_fits(planned, yard, wanted) }
   planned_pass = planned.switch_list(yard)
   if not @has_strayed and planned_pass.starts_with(@choices) {
     course = planned

@@ -59,6 +59,8 @@ pub fn Tapestry.weave(edit self, cause: Cause, cars: [Car]) {
   if cause == :hand and @stripes.last()?.cause == :hand { _ = @stripes.pop() }
   if cause == :hand and @stripes.last() is some(last) and last.cars == cars { return }
   @stripes.push(@next_stripe(cause, cars))
+
+  // The numbers run on before the oldest is let go. Without this step the proof is slow to find.
   prove every at in 1..@stripes.size { @stripes[at].number == @stripes[at - 1].number + 1 }
   if @stripes.size > most_stripes { _ = @stripes.remove(0) }
 }

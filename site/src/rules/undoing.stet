@@ -81,11 +81,6 @@ fn Course.resume_best(edit self, courses: [Course], is_manned: Bool, yard: Yard,
   }
 
   for at, course in courses {
-    invariant is_workable(self, yard, wanted) and @is_as_good_as(old self, is_manned)
-    invariant if old @to_hump.is_empty() and courses.all(it => it.to_hump.is_empty()) {
-      @to_hump.is_empty()
-    }
-
     invariant if not is_manned and at > 0 and is_workable(courses[0], yard, wanted) {
       @passes_to_come() <= courses[0].passes_to_come()
     }
@@ -135,7 +130,6 @@ fn SignalBox.restore_choices(
 
   @recent_changes += 1
   if course.switch_list(yard).is_empty() { return }
-  proof switch_list_fits(course, yard, wanted)
   recent = history[history.size - @recent_changes..]
   wished = recent[if is_undo { 0 } else { recent.size - 1 }]
   @choices = fitting(wished.choices, rooms_left(wanted, yard))
@@ -161,8 +155,6 @@ fn Course.keep_followed_plan(
   claim is_alternative(self, old self, yard, wanted)
 
   for snapshot in reverse recent {
-    invariant is_alternative(self, old self, yard, wanted)
-
     if snapshot.detour is none
         and snapshot.course.passes_to_come() <= @passes_to_come()
         and snapshot.course.can_replace(self, choices, yard, wanted) {
@@ -187,9 +179,6 @@ fn SignalBox.keep_shorter_hints(
   claim identical(self, SignalBox { ..old self, forsaken: @forsaken })
 
   for snapshot in recent {
-    invariant is_alternative(course, old course, yard, wanted)
-    invariant is_in_step(self, course, yard, wanted)
-
     hinted = snapshot.detour else snapshot.course
     if hinted.passes_to_come() < course.passes_to_come()
         and hinted.can_replace(course, @choices, yard, wanted) {
@@ -214,7 +203,6 @@ fn Course.can_replace(
     is_alternative(self, present, yard, wanted) and choices.is_prefix_of(@switch_list(yard))
   }
 
-  proof switch_list_fits(present, yard, wanted)
   plan = @plan else return false
   pass = @switch_list(yard)
   if present.plan is none or @to_hump.size != present.to_hump.size { return false }

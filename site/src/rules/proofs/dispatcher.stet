@@ -33,8 +33,6 @@ proof fn switch_list_fits(course: Course, yard: Yard, wanted: [Track]) {
   claim leaves_room(wanted, yard, pass)
   claim if pass.size > 0 { pass.size == yard.lead.size and has_next_car(course) }
   claim if yard.is_gathered() { outcome(yard, course.to_hump) == yard.lead }
-
-  if yard.is_gathered() { gathered_outcome(yard, []) }
 }
 
 // A course still works once its next car has gone over, and the pass will leave the same train.
